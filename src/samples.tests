@@ -1,6 +1,10 @@
 // Short ways to write values in tests.
+import time
+import ./awards { Award, Cost, Crew, Price }
+import ./book { Book, Neighbor }
 import ./codes { Code }
 import ./runs { Run }
+import ./travel { Travel }
 
 pub fn code(text: Str) -> Code { Code.read(text) else panic("that isn't a code") }
 
@@ -9,3 +13,18 @@ pub fn run(row: Str) -> Run {
   parsed = runs.parse("run,start,end,from,to\n{row}") catch _ { panic("that isn't a run") }
   parsed[0]
 }
+
+// Takes a garage, a driver and a bus, such as "NORTH D1 B1".
+pub fn crew(words: Str) -> Crew {
+  [garage, driver, bus] = words.words().list() else panic("a crew is three words")
+  Crew { garage: code(garage), driver: code(driver), bus: code(bus) }
+}
+
+pub fn price(overtime: Cost) -> Price { Price { overtime, empty_travel: 0 } }
+
+// A book in which any two places are 30 minutes apart.
+pub fn book_of(saved: [Award], neighbors: [Neighbor] = []) -> Book {
+  Book.open(copy saved, copy neighbors, Travel([], 30)) else panic("a run is held twice")
+}
+
+pub fn day(text: Str) -> time.Date { time.Date.read(text) else panic("that isn't a date") }

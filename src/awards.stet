@@ -1,0 +1,39 @@
+// Bids, and the awards that are made from them.
+import ./codes { Code }
+import ./runs { Run }
+
+pub type Money = Decimal(2)
+
+// The limit is far above any real cost, and keeps sums from overflowing.
+pub type Cost = Money where 0 <= it <= 1_000_000_000
+
+// A driver and a bus, as one garage offers them.
+pub data Crew { garage: Code, driver: Code, bus: Code }
+
+pub Crew is Ordered
+
+pub data Price { overtime: Cost, empty_travel: Cost }
+
+pub fn Price.total(self) -> Money { @overtime + @empty_travel }
+
+pub type Status =
+  // An award begins like this, so one that a crash interrupts needs no repair to be flagged.
+  | unanswered
+  | confirmed
+  // The garage confirmed, and then withdrew the bid without refusing the award.
+  | in_doubt
+  | refused(Text)
+  // The dispatcher took it back.
+  | released
+
+pub data Award { run: Run, crew: Crew, price: Price, status: Status = :unanswered }
+
+// Whether the garage may still be counting on the award. If so it holds the run, driver and bus.
+pub fn Award.is_held(self) -> Bool {
+  match @status {
+    :unanswered | :confirmed | :in_doubt => true
+    :refused(_) | :released => false
+  }
+}
+
+pub fn Crew.shares_with(self, other: Crew) -> Bool { @driver == other.driver or @bus == other.bus }

@@ -1,0 +1,106 @@
+// The book of one service day's awards. Every award is made and changed here, so the rules that are
+// claimed here hold whatever the rest of the program does.
+import time
+import ./awards { Award, Crew, Price }
+import ./codes { Code }
+import ./runs { Run }
+import ./travel { DayOffset, Travel }
+
+// An award of a nearby service day, whose run may reach into this one.
+pub data Neighbor { day: time.Date, offset: DayOffset, award: Award }
+
+// Awards are known to garages and to the dispatcher by their number, which counts from 1 each day.
+pub type Book {
+  pub readonly awards: List<Award>,
+  // How many of the awards are from earlier sessions, whose travel times may have been different.
+  pub readonly inherited: Size,
+  pub readonly neighbors: List<Neighbor>,
+  pub readonly travel: Travel,
+}
+  claim @inherited <= @awards.size
+
+  // No run is in the hands of two garages.
+  claim has_one_holder_per_run(@awards)
+
+  // No driver or bus is awarded a run that it can't do along with another that it holds.
+  claim every later in @inherited..@awards.size {
+    every earlier in 0..later {
+      can_stand_together(@travel, @awards[later], @awards[earlier], 0)
+    }
+  }
+  claim every later in @inherited..@awards.size {
+    every neighbor in @neighbors {
+      can_stand_together(@travel, @awards[later], neighbor.award, neighbor.offset)
+    }
+  }
+
+fn has_one_holder_per_run(all: [Award]) -> Bool {
+  every later in 0..all.size {
+    not all[later].is_held() or every earlier in 0..later {
+      not all[earlier].is_held() or all[earlier].run.id != all[later].run.id
+    }
+  }
+}
+
+spec fn can_stand_together(travel: Travel, a: Award, b: Award, offset: Int) -> Bool {
+  if a.is_held() and b.is_held() and (a.crew.driver == b.crew.driver or a.crew.bus == b.crew.bus) {
+    a.run.end.minute + travel.minutes(a.run.to, b.run.from) <= b.run.start.minute + offset
+      or b.run.end.minute + offset + travel.minutes(b.run.to, a.run.from) <= a.run.start.minute
+  }
+}
+
+// Returns none if two of the saved awards hold one run, which only a damaged ledger can have.
+pub fn Book.open(
+  take saved: List<Award>,
+  take neighbors: List<Neighbor>,
+  take travel: Travel,
+) -> Book? {
+  claim if result is some(book) {
+    book.awards == old saved and book.inherited == book.awards.size
+  }
+
+  if not has_one_holder_per_run(saved) { return none }
+  Book { inherited: saved.size, awards: saved, neighbors, travel }
+}
+
+pub fn Book.award(self, number: Int) -> read Award? {
+  if 1 <= number <= @awards.size { @awards[number - 1] } else { none }
+}
+
+// Returns the number of the award that holds the run.
+pub fn Book.holder(self, run: Code) -> Int? {
+  (try @awards.find_where(award => award.is_held() and award.run.id == run)) + 1
+}
+
+// Whether `held` keeps the crew's driver or bus from doing the run.
+pub fn blocks(travel: Travel, held: Award, run: Run, crew: Crew, offset: DayOffset = 0) -> Bool {
+  held.is_held() and crew.shares_with(held.crew) and not travel.allows_both(run, held.run, offset)
+}
+
+// An award that's in the way of another. `day` is none for one of this book's own.
+pub data Clash { award: Award, day: time.Date? }
+
+pub fn Book.clash(self, run: Run, crew: Crew) -> Clash? {
+  if @awards.first_where(held => blocks(@travel, held, run, crew)) is some(award) {
+    return Clash { award, day: none }
+  }
+
+  near = try @neighbors.first_where(near => blocks(@travel, near.award, run, crew, near.offset))
+  Clash { award: near.award, day: near.day }
+}
+
+// Awards the run, and returns the award's number. Returns none if the run is held already, or the
+// driver or the bus can't do it.
+pub fn Book.add(edit self, run: Run, crew: Crew, price: Price) -> Int? {
+  claim (result is none)
+    == ((old self).holder(run.id) is not none or (old self).clash(run, crew) is not none)
+  claim if result is some(number) {
+    number == @awards.size and @awards == old @awards + [Award { run, crew, price }]
+  } else {
+    @awards == old @awards
+  }
+
+  if @holder(run.id) is not none or @clash(run, crew) is not none { return none }
+  @awards.push(Award { run, crew, price })
+  @awards.size
+}
