@@ -1,7 +1,7 @@
 // The book of one service day's awards. Every award is made and changed here, so the rules that are
 // claimed here hold whatever the rest of the program does.
 import time
-import ./awards { Award, Crew, Price }
+import ./awards { Award, Crew, Price, Status }
 import ./codes { Code }
 import ./runs { Run }
 import ./travel { DayOffset, Travel }
@@ -103,4 +103,78 @@ pub fn Book.add(edit self, run: Run, crew: Crew, price: Price) -> Int? {
   if @holder(run.id) is not none or @clash(run, crew) is not none { return none }
   @awards.push(Award { run, crew, price })
   @awards.size
+}
+
+// What a garage can say about an award. `withdraw` is the withdrawal of the bid behind it.
+pub type Answer = confirm | refuse(Text) | withdraw
+
+// Why an answer or a ruling changed nothing.
+pub type Rejection = no_such_award | given_back
+
+// Records what a garage said about one of this session's awards.
+pub fn Book.record_answer(edit self, number: Int, garage: Code, answer: Answer) -> Rejection? {
+  claim differ_only_in_status(old @awards, @awards)
+
+  // Only a garage's own word about an award changes it, and only its refusal frees the run.
+  claim every at in 0..@awards.size {
+    if @awards[at].status != (old @awards)[at].status {
+      at == number - 1
+        and @awards[at].crew.garage == garage
+        and (@awards[at].status is :confirmed) == (answer is :confirm)
+        and @awards[at].is_held() == (answer is not :refuse(_))
+    }
+  }
+
+  // A garage that answers an award of its own is heard.
+  claim if @inherited < number <= @awards.size and @awards[number - 1].crew.garage == garage {
+    (result is none) == (old @awards)[number - 1].is_held()
+  }
+
+  claim if result is none and answer is :confirm { @awards[number - 1].status is :confirmed }
+  claim if result is none and answer is :refuse(_) { not @awards[number - 1].is_held() }
+
+  if not @inherited < number <= @awards.size { return :no_such_award }
+  edit award = @awards[number - 1]
+  if award.crew.garage != garage { return :no_such_award }
+  if not award.is_held() { return :given_back }
+
+  match answer {
+    :confirm => award.status = :confirmed
+    :refuse(reason) => award.status = :refused(reason)
+    // A withdrawal may have crossed with the award, which the garage could still go on to confirm.
+    :withdraw => if award.status is :confirmed { award.status = :in_doubt }
+  }
+
+  none
+}
+
+// What the dispatcher learned from the garage some other way, as by telephone.
+pub type Ruling = confirm | release
+
+pub fn Book.settle(edit self, number: Int, ruling: Ruling) -> Rejection? {
+  claim differ_only_in_status(old @awards, @awards)
+  claim every at in 0..@awards.size { at == number - 1 or @awards[at] == (old @awards)[at] }
+  claim (result is none) == (1 <= number <= @awards.size and (old @awards)[number - 1].is_held())
+  claim if result is none {
+    @awards[number - 1].status
+      == if ruling is :confirm { Status.confirmed } else { Status.released }
+  } else {
+    @awards == old @awards
+  }
+
+  if not 1 <= number <= @awards.size { return :no_such_award }
+  edit award = @awards[number - 1]
+  if not award.is_held() { return :given_back }
+  award.status = match ruling {
+    :confirm => :confirmed
+    :release => :released
+  }
+
+  none
+}
+
+spec fn differ_only_in_status(was: [Award], now: [Award]) -> Bool {
+  now.size == was.size and every at in 0..was.size {
+    now[at].run == was[at].run and now[at].crew == was[at].crew and now[at].price == was[at].price
+  }
 }

@@ -1,4 +1,3 @@
-import ./awards { Status }
 import ./samples { book_of, code, crew, day, price, run }
 
 fn morning(status: Status) -> Award {
@@ -32,4 +31,47 @@ test "last night's run keeps its driver, but not its name" {
 
 test "a book in which one run is held twice isn't opened" {
   expect Book.open([morning(:confirmed), morning(:unanswered)], [], Travel([], 0)) is none
+}
+
+fn book_with_new_award() -> Book {
+  var book = book_of([])
+  expect book.add(run("R1,06:00,08:00,A,B"), crew("NORTH D1 B1"), price(10)) == 1
+  book
+}
+
+fn status_after(answers: [Answer]) -> Status {
+  var book = book_with_new_award()
+  for answer in answers { _ = book.record_answer(1, code("NORTH"), answer) }
+  book.awards[0].status
+}
+
+test "an award follows its garage's last word, but a refusal is final" {
+  expect status_after([]) == :unanswered
+  expect status_after([:confirm]) == :confirmed
+  expect status_after([:confirm, :refuse("flat tire")]) == :refused("flat tire")
+  expect status_after([:refuse("sick"), :confirm]) == :refused("sick")
+}
+
+test "a withdrawal never frees an awarded run" {
+  expect status_after([:withdraw]) == :unanswered
+  expect status_after([:withdraw, :confirm]) == :confirmed
+  expect status_after([:confirm, :withdraw]) == :in_doubt
+  expect status_after([:confirm, :withdraw, :refuse("sick")]) == :refused("sick")
+}
+
+test "a garage can't answer for another, or for an earlier session" (answer: Answer) {
+  var book = book_with_new_award()
+  expect book.record_answer(1, code("SOUTH"), answer) == :no_such_award
+  expect book.record_answer(each(0, 2), code("NORTH"), answer) == :no_such_award
+  expect book.awards[0].status == :unanswered
+
+  var later = book_of(book.awards)
+  expect later.record_answer(1, code("NORTH"), answer) == :no_such_award
+}
+
+test "the dispatcher can confirm or release a held award, and can't bring one back" {
+  var book = book_of([morning(each(:unanswered, :confirmed, :in_doubt))])
+  expect book.settle(1, :confirm) is none and book.awards[0].status == :confirmed
+  expect book.settle(1, :release) is none and book.awards[0].status == :released
+  expect book.settle(1, :confirm) == :given_back and book.settle(2, :release) == :no_such_award
 }
