@@ -16,6 +16,8 @@ pub data Price { overtime: Cost, empty_travel: Cost }
 
 pub fn Price.total(self) -> Money { @overtime + @empty_travel }
 
+pub data Bid { crew: Crew, price: Price }
+
 pub type Status =
   // An award begins like this, so one that a crash interrupts needs no repair to be flagged.
   | unanswered

@@ -1,6 +1,6 @@
 // Short ways to write values in tests.
 import time
-import ./awards { Award, Cost, Crew, Price }
+import ./awards { Award, Bid, Cost, Crew, Price }
 import ./book { Book, Neighbor }
 import ./codes { Code }
 import ./runs { Run }
@@ -28,3 +28,7 @@ pub fn book_of(saved: [Award], neighbors: [Neighbor] = []) -> Book {
 }
 
 pub fn day(text: Str) -> time.Date { time.Date.read(text) else panic("that isn't a date") }
+
+pub fn bid(crew_words: Str, cost: Cost) -> Bid {
+  Bid { crew: crew(crew_words), price: price(cost) }
+}

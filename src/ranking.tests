@@ -1,0 +1,45 @@
+import ./samples { bid, run }
+
+fn winners(contests: [Contest]) -> List<Text> {
+  propose(copy contests, Travel([], 30))
+    .map(award => "{award.run.id} {award.crew.garage} {award.crew.driver} {award.crew.bus}")
+}
+
+test "the run with one option gets it, though another run would have it cheaper" {
+  expect winners([
+    Contest(run("R1,06:00,09:00,A,B"), [bid("N D1 B1", 1), bid("N D2 B2", 50)]),
+    Contest(run("R2,07:00,10:00,A,B"), [bid("S D1 B3", 90)]),
+  ]) == ["R2 S D1 B3", "R1 N D2 B2"]
+}
+
+test "one driver with several buses is one option" {
+  expect winners([
+    Contest(run("R1,06:00,09:00,A,B"), [bid("N D1 B1", 1), bid("N D2 B2", 50)]),
+    Contest(run("R2,07:00,10:00,A,B"), [bid("N D1 B3", 5), bid("N D1 B4", 6), bid("N D1 B5", 7)]),
+  ]) == ["R2 N D1 B3", "R1 N D2 B2"]
+}
+
+test "options are counted again after each award" {
+  expect winners([
+    Contest(run("R1,06:00,09:00,A,B"), [bid("N D1 B1", 1)]),
+    Contest(run("R2,06:10,09:00,A,B"), [bid("N D2 B2", 1), bid("N D3 B3", 9)]),
+    Contest(run("R3,06:20,09:00,A,B"), [bid("N D1 B1", 1), bid("N D2 B2", 9)]),
+  ]) == ["R1 N D1 B1", "R3 N D2 B2", "R2 N D3 B3"]
+}
+
+test "ties go to the earlier run and the first code, in whatever order they come" {
+  var contests: List<Contest> = [
+    Contest(run("R1,07:00,09:00,A,B"), [bid("N D1 B1", 5)]),
+    Contest(run("R2,06:00,09:00,A,B"), [bid("S D1 B1", 5), bid("N D1 B1", 5)]),
+    Contest(run("R3,06:00,09:00,A,B"), []),
+  ]
+  if each(false, true) { contests.reverse() }
+  expect winners(contests) == ["R2 N D1 B1"]
+}
+
+test "one crew can win runs that follow each other" {
+  expect winners([
+    Contest(run("R1,06:00,09:00,A,B"), [bid("N D1 B1", 5)]),
+    Contest(run("R2,09:30,11:00,A,B"), [bid("N D1 B1", 5)]),
+  ]) == ["R1 N D1 B1", "R2 N D1 B1"]
+}
