@@ -1,5 +1,6 @@
 // Short ways to write values in tests.
 import time
+import ./auction { Auction, Timing }
 import ./awards { Award, Bid, Cost, Crew, Price }
 import ./book { Book, Neighbor }
 import ./codes { Code }
@@ -31,4 +32,14 @@ pub fn day(text: Str) -> time.Date { time.Date.read(text) else panic("that isn't
 
 pub fn bid(crew_words: Str, cost: Cost) -> Bid {
   Bid { crew: crew(crew_words), price: price(cost) }
+}
+
+// Offers the runs to the garages NORTH and SOUTH, with 30s to bid and 20s to answer.
+pub fn auction_of(rows: [Str], saved: [Award] = []) -> Auction {
+  timing = Timing { bid_time: 30s, answer_time: 20s }
+  Auction(book_of(saved), rows.map(row => run(row)), [code("NORTH"), code("SOUTH")], timing)
+}
+
+pub fn place_bid(edit auction: Auction, run_id: Str, crew_words: Str, cost: Cost) {
+  if auction.add_bid(code(run_id), bid(crew_words, cost)) is not none { panic("it isn't offered") }
 }

@@ -1,0 +1,144 @@
+// One session of bidding and awarding. It uses no ports: the caller passes in what the garages say,
+// and the time since the call for bids went out.
+import ./awards { Award, Bid, Crew, Price }
+import ./book { Book }
+import ./codes { Code }
+import ./ranking { Contest }
+import ./runs { Run }
+
+// Only an open bid can win, and it wins at most once.
+pub type Standing = open | late | withdrawn | awarded(number: Int)
+
+pub data Entry { price: Price, standing: Standing }
+
+// A run that was offered, and every bid for it.
+pub data Lot { run: Run, bids: Map<Crew, Entry> = Map() }
+
+pub data Garage {
+  has_finished_bidding: Bool = false,
+  // How its planner ended, if that was before the session did.
+  ending: Text? = none,
+}
+
+pub data Timing { bid_time: Duration, answer_time: Duration }
+
+pub type Auction {
+  pub readonly book: Book,
+  pub readonly lots: Map<Code, Lot>,
+  pub readonly garages: Map<Code, Garage>,
+  pub readonly timing: Timing,
+  pub readonly is_bidding: Bool = true,
+  // Whether anything has happened since the last awards that could allow more.
+  may_award_more: Bool = true,
+}
+
+// The file gives other times or places for a run than it was awarded with.
+pub data ChangedRun { number: Int, awarded: Run }
+
+pub ChangedRun is Shown {
+  fn text(self) -> LogLine {
+    Run { id, start, end, from, to } = @awarded
+    "run {id} has changed since award {@number}, which is for {start} to {end} from {from} to {to}. Restore the run, or release the award"
+  }
+}
+
+// Offers those of the runs that no garage holds already.
+pub fn Auction.new(take book: Book, uncovered: [Run], garages: [Code], timing: Timing) -> Auction {
+  var lots = Map<Code, Lot>()
+  for run in uncovered {
+    if book.holder(run.id) is some(number) {
+      awarded = book.awards[number - 1].run
+      if awarded != run { fail ChangedRun { number, awarded } }
+    } else {
+      lots[run.id] = Lot { run }
+    }
+  }
+
+  Auction { book, lots, garages: Map.of(garages, name => (name, Garage {})), timing }
+}
+
+fn Auction.garage(self, name: Code) -> edit Garage {
+  @garages.get(name) else panic("only the auction's own garages have planners")
+}
+
+// Why a garage's message was ignored.
+pub type Mistake = not_offered(run: Code) | no_such_bid(run: Code)
+
+// A second bid with the same driver and bus replaces the first.
+pub fn Auction.add_bid(edit self, run: Code, bid: Bid) -> Mistake? {
+  edit lot = @lots.get(run) else return :not_offered(run)
+  if @is_bidding {
+    lot.bids[bid.crew] = Entry { price: bid.price, standing: :open }
+  } else if lot.bids.get(bid.crew)?.standing is not some(:open | :awarded(_)) {
+    // A late bid is kept for the report, since the dispatcher may want to ask about it.
+    lot.bids[bid.crew] = Entry { price: bid.price, standing: :late }
+  }
+
+  none
+}
+
+pub fn Auction.withdraw_bid(edit self, run: Code, crew: Crew) -> Mistake? {
+  edit lot = @lots.get(run) else return :not_offered(run)
+  edit entry = lot.bids.get(crew) else return :no_such_bid(run)
+  if entry.standing is :awarded(number) {
+    _ = @book.record_answer(number, crew.garage, :withdraw)
+  } else {
+    entry.standing = :withdrawn
+  }
+
+  none
+}
+
+pub fn Auction.finish_bidding(edit self, garage: Code) {
+  if @is_bidding { @garage(garage).has_finished_bidding = true }
+}
+
+// The garage's planner has ended, so its bids can't be confirmed. It keeps the awards that it has.
+pub fn Auction.lose(edit self, garage: Code, ending: Str) { @garage(garage).ending = ending }
+
+// Closes the bidding at its deadline, or once no more bids can come. Returns true if it did.
+pub fn Auction.close_bidding_if_due(edit self, now: Duration) -> Bool {
+  all_are_in = @garages.all((_, garage) => garage.has_finished_bidding or garage.ending is not none)
+  if not @is_bidding or (now < @timing.bid_time and not all_are_in) { return false }
+  @is_bidding = false
+  true
+}
+
+// Awards every open run that has a usable bid, and returns the numbers of the new awards.
+pub fn Auction.make_awards(edit self) -> List<Int> {
+  var numbers = List<Int>()
+  if @is_bidding or not @may_award_more { return numbers }
+  @may_award_more = false
+  for award in ranking.propose(@contests(), @book.travel) { numbers.push(@accept(award)) }
+  numbers
+}
+
+fn Auction.contests(self) -> List<Contest> {
+  var contests = List<Contest>()
+  for id, lot in @lots {
+    if @book.holder(id) is not none { continue }
+    var usable = List<Bid>()
+    for crew, entry in lot.bids {
+      if entry.standing is :open
+          and @can_award_to(crew.garage)
+          and @book.clash(lot.run, crew) is none {
+        usable.push(Bid { crew, price: entry.price })
+      }
+    }
+
+    contests.push(Contest(lot.run, usable))
+  }
+
+  contests
+}
+
+fn Auction.can_award_to(self, garage: Code) -> Bool { @garage(garage).ending is none }
+
+fn Auction.accept(edit self, proposed: Award) -> Int {
+  edit lot = @lots.get(proposed.run.id) else panic("only offered runs are proposed")
+  edit entry = lot.bids.get(proposed.crew) else panic("only bids are proposed")
+  if entry.standing is not :open { panic("only open bids are proposed") }
+  number = @book.add(lot.run, proposed.crew, entry.price) else panic("proposed awards don't clash")
+  entry.standing = :awarded(number)
+  number
+}
