@@ -1,7 +1,7 @@
 // One session of bidding and awarding. It uses no ports: the caller passes in what the garages say,
 // and the time since the call for bids went out.
 import ./awards { Award, Bid, Crew, Price }
-import ./book { Book }
+import ./book { Answer, Book }
 import ./codes { Code }
 import ./ranking { Contest }
 import ./runs { Run }
@@ -18,6 +18,8 @@ pub data Garage {
   has_finished_bidding: Bool = false,
   // How its planner ended, if that was before the session did.
   ending: Text? = none,
+  // It has let an award's deadline pass, and has answered none since.
+  is_silent: Bool = false,
 }
 
 pub data Timing { bid_time: Duration, answer_time: Duration }
@@ -28,6 +30,10 @@ pub type Auction {
   pub readonly garages: Map<Code, Garage>,
   pub readonly timing: Timing,
   pub readonly is_bidding: Bool = true,
+  // The awards that a garage confirmed after it had refused them. It may still send a bus.
+  pub readonly disputed: Set<Int> = Set(),
+  // When the answer to each award is due, for those that are still being waited for.
+  answers_due: Map<Int, Duration> = Map(),
   // Whether anything has happened since the last awards that could allow more.
   may_award_more: Bool = true,
 }
@@ -62,7 +68,7 @@ fn Auction.garage(self, name: Code) -> edit Garage {
 }
 
 // Why a garage's message was ignored.
-pub type Mistake = not_offered(run: Code) | no_such_bid(run: Code)
+pub type Mistake = not_offered(run: Code) | no_such_bid(run: Code) | no_such_award(number: Int)
 
 // A second bid with the same driver and bus replaces the first.
 pub fn Auction.add_bid(edit self, run: Code, bid: Bid) -> Mistake? {
@@ -94,7 +100,10 @@ pub fn Auction.finish_bidding(edit self, garage: Code) {
 }
 
 // The garage's planner has ended, so its bids can't be confirmed. It keeps the awards that it has.
-pub fn Auction.lose(edit self, garage: Code, ending: Str) { @garage(garage).ending = ending }
+pub fn Auction.lose(edit self, garage: Code, ending: Str) {
+  @garage(garage).ending = ending
+  @answers_due.retain((number, _) => @book.awards[number - 1].crew.garage != garage)
+}
 
 // Closes the bidding at its deadline, or once no more bids can come. Returns true if it did.
 pub fn Auction.close_bidding_if_due(edit self, now: Duration) -> Bool {
@@ -102,6 +111,11 @@ pub fn Auction.close_bidding_if_due(edit self, now: Duration) -> Bool {
   if not @is_bidding or (now < @timing.bid_time and not all_are_in) { return false }
   @is_bidding = false
   true
+}
+
+// Returns when something is next due, or none if there's nothing left to wait for.
+pub fn Auction.next_deadline(self) -> Duration? {
+  if @is_bidding { @timing.bid_time } else { @answers_due.values().min() }
 }
 
 // Awards every open run that has a usable bid, and returns the numbers of the new awards.
@@ -132,7 +146,10 @@ fn Auction.contests(self) -> List<Contest> {
   contests
 }
 
-fn Auction.can_award_to(self, garage: Code) -> Bool { @garage(garage).ending is none }
+// Each award to a garage that doesn't answer would tie up another run.
+fn Auction.can_award_to(self, garage: Code) -> Bool {
+  @garage(garage).ending is none and not @garage(garage).is_silent
+}
 
 fn Auction.accept(edit self, proposed: Award) -> Int {
   edit lot = @lots.get(proposed.run.id) else panic("only offered runs are proposed")
@@ -141,4 +158,46 @@ fn Auction.accept(edit self, proposed: Award) -> Int {
   number = @book.add(lot.run, proposed.crew, entry.price) else panic("proposed awards don't clash")
   entry.standing = :awarded(number)
   number
+}
+
+// Starts the clock on an award that has just been sent.
+pub fn Auction.await_answer(edit self, number: Int, now: Duration) {
+  @answers_due[number] = now + @timing.answer_time
+}
+
+// Stops waiting for the answers that are overdue. Their awards stand, and a late answer still
+// counts.
+pub fn Auction.expire_waits(edit self, now: Duration) {
+  for number, due in @answers_due {
+    if due <= now {
+      garage = @book.awards[number - 1].crew.garage
+      edit silent = @garages.get(garage) else panic("only the auction's own garages win")
+      silent.is_silent = true
+    }
+  }
+
+  @answers_due.retain((_, due) => due > now)
+}
+
+pub fn Auction.confirm(edit self, garage: Code, number: Int) -> Mistake? {
+  @answer(garage, number, :confirm)
+}
+
+// Reopens the run to the bids that are left, and frees the driver and bus for other runs.
+pub fn Auction.refuse(edit self, garage: Code, number: Int, reason: Str) -> Mistake? {
+  @answer(garage, number, :refuse(reason))
+}
+
+fn Auction.answer(edit self, garage: Code, number: Int, answer: Answer) -> Mistake? {
+  match @book.record_answer(number, garage, answer) {
+    some(:no_such_award) => return :no_such_award(number)
+    some(:given_back) => if answer is :confirm { @disputed.add(number) }
+    none => {
+      if answer is :refuse(_) or @garage(garage).is_silent { @may_award_more = true }
+      @garage(garage).is_silent = false
+      _ = @answers_due.swap_remove(number)
+    }
+  }
+
+  none
 }

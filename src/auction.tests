@@ -73,3 +73,74 @@ test "a garage can't withdraw another's bid" {
   expect auction.withdraw_bid(code("R1"), crew("SOUTH D1 B1")) == :no_such_bid(code("R1"))
   expect auction.next_winners() == ["R1 NORTH D1"]
 }
+
+// NORTH has award 1, for R1, which was sent at 30s. SOUTH's bid for it was dearer.
+fn awaiting_north() -> Auction {
+  var auction = auction_of([early, overlapping])
+  place_bid(edit auction, "R1", "NORTH D1 B1", 10)
+  place_bid(edit auction, "R1", "SOUTH D2 B2", 20)
+  expect auction.next_winners() == ["R1 NORTH D1"]
+  auction.await_answer(1, 30s)
+  auction
+}
+
+test "a confirmation ends the wait" {
+  var auction = awaiting_north()
+  expect auction.next_deadline() == 50s
+  expect auction.confirm(code("SOUTH"), 1) == :no_such_award(1) and auction.next_deadline() == 50s
+  expect auction.confirm(code("NORTH"), 1) is none and auction.next_deadline() is none
+  expect auction.book.awards[0].status == :confirmed and auction.next_winners().is_empty()
+}
+
+test "a refused run goes to the next bid, and never back to the refused one" {
+  var auction = awaiting_north()
+  expect auction.refuse(code("NORTH"), 1, "sick") is none
+  expect auction.next_winners() == ["R1 SOUTH D2"]
+  expect auction.refuse(code("SOUTH"), 2, "sick") is none
+  expect auction.next_winners().is_empty()
+}
+
+test "a refusal frees the driver for a run that had lost out" {
+  var auction = auction_of([early, overlapping])
+  place_bid(edit auction, "R1", "NORTH D1 B1", 10)
+  place_bid(edit auction, "R2", "SOUTH D1 B2", 10)
+  expect auction.next_winners() == ["R1 NORTH D1"]
+  expect auction.refuse(code("NORTH"), 1, "no bus") is none
+  expect auction.next_winners() == ["R2 SOUTH D1"]
+}
+
+test "silence, an exit or a withdrawal doesn't pass an award to a second garage" {
+  var auction = awaiting_north()
+  match each(1, 2, 3) {
+    1 => {}
+    2 => auction.lose(code("NORTH"), "exited")
+    else => expect auction.withdraw_bid(code("R1"), crew("NORTH D1 B1")) is none
+  }
+
+  auction.expire_waits(50s)
+  expect auction.next_winners().is_empty() and auction.next_deadline() is none
+  expect auction.book.awards[0].status == :unanswered
+}
+
+test "a garage that has missed a deadline wins nothing more until it answers" {
+  var auction = auction_of([early, overlapping])
+  place_bid(edit auction, "R1", "NORTH D1 B1", 10)
+  place_bid(edit auction, "R2", "SOUTH D2 B2", 10)
+  place_bid(edit auction, "R2", "NORTH D3 B3", 20)
+  expect auction.next_winners() == ["R1 NORTH D1", "R2 SOUTH D2"]
+  auction.await_answer(1, 30s)
+  auction.expire_waits(49.999s)
+  expect auction.next_deadline() == 50s
+
+  auction.expire_waits(50s)
+  expect auction.refuse(code("SOUTH"), 2, "sick") is none and auction.next_winners().is_empty()
+  expect auction.confirm(code("NORTH"), 1) is none and auction.next_winners() == ["R2 NORTH D3"]
+  expect auction.book.awards[0].status == :confirmed
+}
+
+test "a confirmation after a refusal is a dispute, and covers nothing" {
+  var auction = awaiting_north()
+  expect auction.refuse(code("NORTH"), 1, "sick") is none
+  expect auction.confirm(code("NORTH"), 1) is none
+  expect auction.disputed.keys() == [1] and auction.book.awards[0].status == :refused("sick")
+}
