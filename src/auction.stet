@@ -3,6 +3,7 @@
 import ./awards { Award, Bid, Crew, Price }
 import ./book { Answer, Book }
 import ./codes { Code }
+import ./protocol { Message }
 import ./ranking { Contest }
 import ./runs { Run }
 
@@ -14,12 +15,21 @@ pub data Entry { price: Price, standing: Standing }
 // A run that was offered, and every bid for it.
 pub data Lot { run: Run, bids: Map<Crew, Entry> = Map() }
 
+// Why a line from a planner was ignored.
+pub type Mistake =
+  | unreadable(why: Text)
+  | not_offered(run: Code)
+  | no_such_bid(run: Code)
+  | no_such_award(number: Int)
+
 pub data Garage {
   has_finished_bidding: Bool = false,
   // How its planner ended, if that was before the session did.
   ending: Text? = none,
   // It has let an award's deadline pass, and has answered none since.
   is_silent: Bool = false,
+  mistakes: Int = 0,
+  first_mistake: Mistake? = none,
 }
 
 pub data Timing { bid_time: Duration, answer_time: Duration }
@@ -67,11 +77,28 @@ fn Auction.garage(self, name: Code) -> edit Garage {
   @garages.get(name) else panic("only the auction's own garages have planners")
 }
 
-// Why a garage's message was ignored.
-pub type Mistake = not_offered(run: Code) | no_such_bid(run: Code) | no_such_award(number: Int)
+// Acts on a message from a garage's planner.
+pub fn Auction.hear(edit self, garage: Code, message: Message) {
+  mistake = match message {
+    :bid(offered) => @add_bid(offered.run, offered.by(garage))
+    :withdraw(withdrawal) => @withdraw_bid(withdrawal.run, withdrawal.crew(garage))
+    :done => return @finish_bidding(garage)
+    :confirm(confirmation) => @confirm(garage, confirmation.award)
+    :refuse(refusal) => @refuse(garage, refusal.award, refusal.reason else "")
+  }
+
+  if mistake is some(made) { @ignore(garage, made) }
+}
+
+// One bad line doesn't cost a garage its other bids, but the dispatcher is told of it.
+pub fn Auction.ignore(edit self, garage: Code, take mistake: Mistake) {
+  edit sender = @garage(garage)
+  sender.mistakes += 1
+  if sender.first_mistake is none { sender.first_mistake = mistake }
+}
 
 // A second bid with the same driver and bus replaces the first.
-pub fn Auction.add_bid(edit self, run: Code, bid: Bid) -> Mistake? {
+fn Auction.add_bid(edit self, run: Code, bid: Bid) -> Mistake? {
   edit lot = @lots.get(run) else return :not_offered(run)
   if @is_bidding {
     lot.bids[bid.crew] = Entry { price: bid.price, standing: :open }
@@ -83,7 +110,7 @@ pub fn Auction.add_bid(edit self, run: Code, bid: Bid) -> Mistake? {
   none
 }
 
-pub fn Auction.withdraw_bid(edit self, run: Code, crew: Crew) -> Mistake? {
+fn Auction.withdraw_bid(edit self, run: Code, crew: Crew) -> Mistake? {
   edit lot = @lots.get(run) else return :not_offered(run)
   edit entry = lot.bids.get(crew) else return :no_such_bid(run)
   if entry.standing is :awarded(number) {
@@ -95,7 +122,7 @@ pub fn Auction.withdraw_bid(edit self, run: Code, crew: Crew) -> Mistake? {
   none
 }
 
-pub fn Auction.finish_bidding(edit self, garage: Code) {
+fn Auction.finish_bidding(edit self, garage: Code) {
   if @is_bidding { @garage(garage).has_finished_bidding = true }
 }
 
@@ -179,12 +206,12 @@ pub fn Auction.expire_waits(edit self, now: Duration) {
   @answers_due.retain((_, due) => due > now)
 }
 
-pub fn Auction.confirm(edit self, garage: Code, number: Int) -> Mistake? {
+fn Auction.confirm(edit self, garage: Code, number: Int) -> Mistake? {
   @answer(garage, number, :confirm)
 }
 
 // Reopens the run to the bids that are left, and frees the driver and bus for other runs.
-pub fn Auction.refuse(edit self, garage: Code, number: Int, reason: Str) -> Mistake? {
+fn Auction.refuse(edit self, garage: Code, number: Int, reason: Str) -> Mistake? {
   @answer(garage, number, :refuse(reason))
 }
 

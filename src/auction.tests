@@ -144,3 +144,13 @@ test "a confirmation after a refusal is a dispute, and covers nothing" {
   expect auction.confirm(code("NORTH"), 1) is none
   expect auction.disputed.keys() == [1] and auction.book.awards[0].status == :refused("sick")
 }
+
+test "a garage's mistakes are counted, and its other bids stand" {
+  var auction = auction_of([early])
+  place_bid(edit auction, "R9", "NORTH D1 B1", 10)
+  auction.ignore(code("NORTH"), :unreadable("it isn't JSON"))
+  place_bid(edit auction, "R1", "NORTH D1 B1", 10)
+  north = auction.garages[code("NORTH")]
+  expect north.mistakes == 2 and north.first_mistake == :not_offered(code("R9"))
+  expect auction.next_winners() == ["R1 NORTH D1"]
+}

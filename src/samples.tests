@@ -4,6 +4,7 @@ import ./auction { Auction, Timing }
 import ./awards { Award, Bid, Cost, Crew, Price }
 import ./book { Book, Neighbor }
 import ./codes { Code }
+import ./protocol { NewBid }
 import ./runs { Run }
 import ./travel { Travel }
 
@@ -41,5 +42,12 @@ pub fn auction_of(rows: [Str], saved: [Award] = []) -> Auction {
 }
 
 pub fn place_bid(edit auction: Auction, run_id: Str, crew_words: Str, cost: Cost) {
-  if auction.add_bid(code(run_id), bid(crew_words, cost)) is not none { panic("it isn't offered") }
+  Crew { garage, driver, bus } = crew(crew_words)
+  auction.hear(garage, :bid(NewBid {
+    run: code(run_id),
+    driver,
+    bus,
+    overtime: cost,
+    empty_travel: 0,
+  }))
 }

@@ -1,0 +1,190 @@
+// Compares the auction with a slow model on random mornings. The model is written from the rules in
+// NOTES.md, and shares no code with the program.
+import random
+import ./auction { Auction }
+import ./awards { Money }
+import ./protocol { Confirmation, NewBid, Refusal, Withdrawal }
+import ./samples { auction_of, code }
+
+const garage_names = ["NORTH", "SOUTH"]
+
+// Times are in hours, places are numbers, and any two places are half an hour apart.
+data ModelRun { start: Int, end: Int, from: Int, to: Int }
+
+data Offer { run: Int, garage: Int, driver: Int, bus: Int }
+data ModelBid { offer: Offer, cost: Int }
+type State = unanswered | confirmed | in_doubt | refused
+data ModelAward { offer: Offer, state: State, due: Duration? }
+
+type Model {
+  runs: List<ModelRun>,
+  bids: List<ModelBid> = [],
+  awards: List<ModelAward> = [],
+  is_closed: Bool = false,
+  gone: Set<Int> = Set(),
+  silent: Set<Int> = Set(),
+}
+
+fn can_follow(first: ModelRun, second: ModelRun) -> Bool {
+  first.end * 60 + (if first.to == second.from { 0 } else { 30 }) <= second.start * 60
+}
+
+fn Model.is_usable(self, offer: Offer) -> Bool {
+  if @gone.has(offer.garage) or @silent.has(offer.garage) { return false }
+  @awards.all(award => {
+    (held, wanted) = (@runs[award.offer.run], @runs[offer.run])
+    is_shared = award.offer.driver == offer.driver or award.offer.bus == offer.bus
+    fits = not is_shared or can_follow(held, wanted) or can_follow(wanted, held)
+    award.state is :refused or (award.offer.run != offer.run and fits)
+  })
+}
+
+fn Model.options(self, run: Int) -> Int {
+  usable = @bids.map(bid => bid.offer).filter(offer => offer.run == run and @is_usable(offer))
+  min(Set.of(usable.map(offer => offer.driver)).size, Set.of(usable.map(offer => offer.bus)).size)
+}
+
+fn Model.next_winner(self) -> Offer? {
+  usable = @bids.filter(bid => @is_usable(bid.offer))
+  best = try usable.min_by(bid => {
+    Offer { run, garage, driver, bus } = bid.offer
+    ((@options(run), @runs[run].start, run), (bid.cost, garage, driver, bus))
+  })
+
+  best.offer
+}
+
+fn Model.advance(edit self, now: Duration) {
+  if now >= 30s or @gone.size == 2 { @is_closed = true }
+  for edit award in @awards {
+    if award.due is some(due) and due <= now {
+      @silent.add(award.offer.garage)
+      award.due = none
+    }
+  }
+
+  while @is_closed and @next_winner() is some(offer) {
+    @bids.retain(bid => bid.offer != offer)
+    @awards.push(ModelAward { offer, state: :unanswered, due: now + 20s })
+  }
+}
+
+fn Model.answer(edit self, garage: Int, number: Int, state: State) {
+  edit award = @awards.get(number - 1) else return
+  if award.offer.garage != garage or award.state is :refused { return }
+  (award.state, award.due) = (state, none)
+  @silent.swap_remove(garage)
+}
+
+// The auction and the model, which are both told of everything that happens.
+type Morning { auction: Auction, model: Model, now: Duration = 0s }
+
+fn Morning.bid(edit self, offer: Offer, overtime: u8, empty_travel: u8) {
+  @auction.hear(
+    code(garage_names[offer.garage]),
+    :bid(NewBid {
+      run: code("R{offer.run}"),
+      driver: code("D{offer.driver}"),
+      bus: code("B{offer.bus}"),
+      overtime: Money.units(overtime),
+      empty_travel: Money.units(empty_travel),
+    }),
+  )
+
+  if @model.is_closed { return }
+  @model.bids.retain(bid => bid.offer != offer)
+  @model.bids.push(ModelBid { offer, cost: Int(overtime) + empty_travel })
+}
+
+fn Morning.withdraw(edit self, offer: Offer) {
+  (run, driver, bus) = (code("R{offer.run}"), code("D{offer.driver}"), code("B{offer.bus}"))
+  @auction.hear(code(garage_names[offer.garage]), :withdraw(Withdrawal { run, driver, bus }))
+  @model.bids.retain(bid => bid.offer != offer)
+  for edit award in @model.awards {
+    if award.offer == offer and award.state is :confirmed { award.state = :in_doubt }
+  }
+}
+
+fn Morning.confirm(edit self, garage: Int, award: Int) {
+  @auction.hear(code(garage_names[garage]), :confirm(Confirmation { award }))
+  @model.answer(garage, award, :confirmed)
+}
+
+fn Morning.refuse(edit self, garage: Int, award: Int) {
+  @auction.hear(code(garage_names[garage]), :refuse(Refusal { award, reason: none }))
+  @model.answer(garage, award, :refused)
+}
+
+fn Morning.lose(edit self, garage: Int) {
+  @auction.lose(code(garage_names[garage]), "exited")
+  @model.gone.add(garage)
+  for edit award in @model.awards {
+    if award.offer.garage == garage { award.due = none }
+  }
+}
+
+fn Morning.advance(edit self, time: Duration) {
+  @now += time
+  _ = @auction.close_bidding_if_due(@now)
+  @auction.expire_waits(@now)
+  for number in @auction.make_awards() { @auction.await_answer(number, @now) }
+  @model.advance(@now)
+}
+
+fn Morning.check(self) {
+  real = @auction.book.awards.map(award => {
+    state = if award.status is :refused(_) { "refused" } else { "{award.status}".trim_prefix(":") }
+    "{award.run.id} {award.crew.garage} {award.crew.driver} {award.crew.bus} {state}"
+  })
+
+  expect real == @model.awards.map(award => {
+    Offer { run, garage, driver, bus } = award.offer
+    "R{run} {garage_names[garage]} D{driver} B{bus} {award.state.name}"
+  })
+
+  if @model.is_closed {
+    expect @auction.next_deadline() == @model.awards.filter_map(award => award.due).min()
+  }
+}
+
+fn random_run(edit rng: random.Rng) -> ModelRun {
+  start = 5 + rng.below(4)
+  ModelRun { start, end: start + 1 + rng.below(2), from: rng.below(2), to: rng.below(2) }
+}
+
+fn random_offer(edit rng: random.Rng) -> Offer {
+  Offer { run: rng.below(5), garage: rng.below(2), driver: rng.below(4), bus: rng.below(4) }
+}
+
+test "the auction makes the same awards as the model" (seed: u32) {
+  var rng = random.new(seed)
+  day_runs = List.filled_by(5, _ => random_run(edit rng))
+  rows = List.filled_by(5, at => {
+    ModelRun { start, end, from, to } = day_runs[at]
+    "R{at},{start}:00,{end}:00,P{from},P{to}"
+  })
+
+  var morning = Morning {
+    auction: auction_of(rows.map(row => row[..])),
+    model: Model { runs: day_runs },
+  }
+
+  var offers = List<Offer>()
+  for step in 0..70 {
+    // The first steps are all bids, so that there's something to compete for.
+    match if step < 20 { 0 } else { rng.below(40) } {
+      0..=5 => {
+        offers.push(random_offer(edit rng))
+        morning.bid(offers[offers.size - 1], u8(rng.below(3)), u8(rng.below(3)))
+      }
+      6..=11 => morning.withdraw(offers[rng.below(offers.size)])
+      12..=20 => morning.confirm(rng.below(2), rng.below(morning.model.awards.size + 2))
+      21..=30 => morning.refuse(rng.below(2), rng.below(morning.model.awards.size + 2))
+      31 => if rng.below(3) == 0 { morning.lose(rng.below(2)) }
+      else => morning.advance(5s * (1 + rng.below(4)))
+    }
+
+    morning.advance(0s)
+    morning.check()
+  }
+}
