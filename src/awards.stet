@@ -28,6 +28,16 @@ pub type Status =
   // The dispatcher took it back.
   | released
 
+pub fn Status.describe(self) -> Text {
+  match self {
+    :unanswered => "unanswered"
+    :confirmed => "confirmed"
+    :in_doubt => "confirmed, and then withdrawn"
+    :refused(reason) => if reason.is_blank() { "refused" } else { "refused ({reason})" }
+    :released => "released by the dispatcher"
+  }
+}
+
 pub data Award { run: Run, crew: Crew, price: Price, status: Status = :unanswered }
 
 // Whether the garage may still be counting on the award. If so it holds the run, driver and bus.

@@ -4,7 +4,7 @@ import ./auction { Auction, Timing }
 import ./awards { Award, Bid, Cost, Crew, Price }
 import ./book { Book, Neighbor }
 import ./codes { Code }
-import ./protocol { NewBid }
+import ./protocol { Confirmation, NewBid, Refusal }
 import ./runs { Run }
 import ./travel { Travel }
 
@@ -50,4 +50,18 @@ pub fn place_bid(edit auction: Auction, run_id: Str, crew_words: Str, cost: Cost
     overtime: cost,
     empty_travel: 0,
   }))
+}
+
+// Closes the bidding if it's open, and makes the awards that it can.
+pub fn award_runs(edit auction: Auction) {
+  _ = auction.close_bidding_if_due(30s)
+  for number in auction.make_awards() { auction.await_answer(number, 30s) }
+}
+
+pub fn confirm(edit auction: Auction, garage: Str, award: Int) {
+  auction.hear(code(garage), :confirm(Confirmation { award }))
+}
+
+pub fn refuse(edit auction: Auction, garage: Str, award: Int, reason: Str) {
+  auction.hear(code(garage), :refuse(Refusal { award, reason }))
 }
