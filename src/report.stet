@@ -1,0 +1,154 @@
+// What the dispatcher reads: confirmed cover, flagged awards, gaps and the reasons for them.
+import printf
+import time
+import unicode
+import ./auction { Auction, Garage, Lot, Mistake }
+import ./awards { Award }
+import ./codes { Code }
+import ./gaps
+
+// Awards are given by their numbers. They're all of the day's, and not only this session's.
+data Sections { covered: List<Int>, flagged: List<Int>, gaps: List<Code> }
+
+fn sections(auction: Auction) -> Sections {
+  spec all = auction.book.awards
+
+  // Only a confirmed award is cover, and any other that a garage may be counting on is flagged.
+  claim every number: Int {
+    result.covered.has(number) == (1 <= number <= all.size and all[number - 1].status is :confirmed)
+  }
+
+  claim every number: Int {
+    result.flagged.has(number)
+      == (1 <= number <= all.size and all[number - 1].status is :unanswered | :in_doubt)
+  }
+
+  // Any other run that was offered is a gap.
+  claim every id: Code {
+    result.gaps.has(id)
+      == (auction.lots.has(id) and not all.any(award => award.is_held() and award.run.id == id))
+  }
+
+  var covered = List<Int>(), flagged = List<Int>()
+  for at, award in auction.book.awards {
+    match award.status {
+      :confirmed => covered.push(at + 1)
+      :unanswered | :in_doubt => flagged.push(at + 1)
+      :refused(_) | :released => {}
+    }
+  }
+
+  Sections {
+    covered,
+    flagged,
+    gaps: auction.lots.keys().filter(id => auction.book.holder(id) is none),
+  }
+}
+
+pub type Outcome = all_covered | has_gaps | needs_attention
+
+pub data Report { text: Text, outcome: Outcome }
+
+pub fn of_session(day: time.Date, auction: Auction) -> Report {
+  found = sections(auction)
+  gap_count = found.gaps.size.with_noun("gap", "gaps")
+  var text = "{day}: {found.covered.size} covered, {found.flagged.size} flagged, {gap_count}\n"
+  text += section(
+    "FLAGGED: ask the garage, and then confirm or release the award",
+    award_table(auction.book.awards, found.flagged, number => why_flagged(auction, number)),
+  )
+  text += section("GAPS", gap_list(auction, found.gaps))
+  text += section("WARNINGS", warnings(auction).map(safe_line).join(""))
+  text += section("COVERED", award_table(auction.book.awards, found.covered, _ => "confirmed"))
+
+  outcome: Outcome = if not found.flagged.is_empty() or not auction.disputed.is_empty() {
+    :needs_attention
+  } else if not found.gaps.is_empty() {
+    :has_gaps
+  } else {
+    :all_covered
+  }
+
+  Report { text, outcome }
+}
+
+fn section(title: Str, body: Str) -> Text {
+  if body.is_empty() { "" } else { "\n{title}\n{body}" }
+}
+
+// Some of the text is a planner's, which mustn't be able to forge a line or control the terminal.
+fn safe_line(text: Str) -> Text { "{printf.replace_control_chars(text)}\n" }
+
+// Lists the awards in the order that their runs start.
+fn award_table(all: [Award], numbers: [Int], status: fn(Int) -> Text) -> Text {
+  if numbers.is_empty() { return "" }
+  var rows: List<List<Text>> = [
+    ["award", "run", "hours", "garage", "driver", "bus", "cost", "status"],
+  ]
+  for number in numbers.sorted_by(number => all[number - 1].run.start.minute) {
+    Award { run, crew, price, .. } = all[number - 1]
+    rows.push([
+      "{number}",
+      "{run.id}",
+      run.hours(),
+      "{crew.garage}",
+      "{crew.driver}",
+      "{crew.bus}",
+      "{price.total()}",
+      status(number),
+    ])
+  }
+
+  unicode.format_table(rows, [:right, :left, :left, :left, :left, :left, :right])
+}
+
+fn why_flagged(auction: Auction, number: Int) -> Text {
+  award = auction.book.awards[number - 1]
+  status = award.status.describe()
+  if number <= auction.book.inherited { return "{status} in an earlier session" }
+  if auction.garages[award.crew.garage].ending is some(ending) {
+    "{status}, and its planner {ending}"
+  } else {
+    status
+  }
+}
+
+fn gap_list(auction: Auction, ids: [Code]) -> Text {
+  var text = ""
+  for id in ids.sorted_by(id => auction.lots[id].run.start.minute) {
+    lot = auction.lots[id]
+    text += "{id} {lot.run.hours()} from {lot.run.from} to {lot.run.to}\n"
+    for reason in gaps.reasons(auction, lot) { text += safe_line("  {reason}") }
+  }
+
+  text
+}
+
+fn warnings(auction: Auction) -> List<Text> {
+  var lines = List<Text>()
+  for number in auction.disputed {
+    Award { run, crew, .. } = auction.book.awards[number - 1]
+    lines.push(
+      "{crew.garage} refused award {number}, and then confirmed it. Tell it not to send {crew.driver}/{crew.bus} on run {run.id}"
+    )
+  }
+
+  for name, garage in auction.garages {
+    if garage.ending is some(ending) { lines.push("{name}: its planner {ending}") }
+    if garage.first_mistake is some(first) {
+      count = garage.mistakes.with_noun("line", "lines")
+      lines.push("{name}: ignored {count} from its planner, starting with {describe(first)}")
+    }
+  }
+
+  lines
+}
+
+fn describe(mistake: Mistake) -> Text {
+  match mistake {
+    :unreadable(why) => "one that can't be read ({why})"
+    :not_offered(run) => "one about run {run}, which wasn't offered"
+    :no_such_bid(run) => "the withdrawal of a bid for run {run} that it hadn't made"
+    :no_such_award(number) => "an answer to award {number}, which it wasn't sent"
+  }
+}
