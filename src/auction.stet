@@ -52,7 +52,7 @@ pub type Auction {
 pub data ChangedRun { number: Int, awarded: Run }
 
 pub ChangedRun is Shown {
-  fn text(self) -> LogLine {
+  fn text(self) -> Text {
     Run { id, start, end, from, to } = @awarded
     "run {id} has changed since award {@number}, which is for {start} to {end} from {from} to {to}. Restore the run, or release the award"
   }

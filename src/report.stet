@@ -59,7 +59,7 @@ pub fn of_session(day: time.Date, auction: Auction) -> Report {
   )
   text += section("GAPS", gap_list(auction, found.gaps))
   text += section("WARNINGS", warnings(auction).map(safe_line).join(""))
-  text += section("COVERED", award_table(auction.book.awards, found.covered, _ => "confirmed"))
+  text += section("COVERED", of_awards(auction.book.awards, found.covered))
 
   outcome: Outcome = if not found.flagged.is_empty() or not auction.disputed.is_empty() {
     :needs_attention
@@ -70,6 +70,11 @@ pub fn of_session(day: time.Date, auction: Auction) -> Report {
   }
 
   Report { text, outcome }
+}
+
+// Lists the awards that have these numbers.
+pub fn of_awards(all: [Award], numbers: [Int]) -> Text {
+  award_table(all, numbers, number => all[number - 1].status.describe())
 }
 
 fn section(title: Str, body: Str) -> Text {

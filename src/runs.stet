@@ -36,7 +36,7 @@ pub fn Run.hours(self) -> Text { "{@start}-{@end}" }
 pub data ListedTwice { run: Code }
 
 pub ListedTwice is Shown {
-  fn text(self) -> LogLine { "run {@run} is listed twice" }
+  fn text(self) -> Text { "run {@run} is listed twice" }
 }
 
 // Reads a CSV file with the columns run, start, end, from and to.

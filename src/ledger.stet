@@ -1,0 +1,85 @@
+// The saved awards, in a file for each service day. They're what keeps a second session, or one
+// after a crash, from giving away what a garage already holds.
+import error
+import io
+import json { Json }
+import system
+import time
+import zone
+import ./awards { Award }
+import ./book { Book, Neighbor }
+import ./travel { DayOffset, Travel }
+
+data SavedDay { awards: List<Award> }
+
+SavedDay is Json { is_saved = true }
+
+fn file_of(folder: Path, day: time.Date) -> Path { "{folder}/{day}.json" }
+
+// This needs no lock, since a save replaces the whole file at once.
+pub fn read_awards(folder: Path, day: time.Date) -> List<Award> {
+  file = file_of(folder, day)
+  contents = io.read(file) catch io.Error { reason: :missing, .. } { return [] }
+  saved = json.decode_saved<SavedDay>(contents) catch e {
+    fail error.other("{file.display()} is damaged: {e}")
+  }
+
+  saved.awards
+}
+
+// The right to change one day's awards. It holds the lock on all days, since their runs can clash.
+pub unique type Ledger { folder: Path, pub readonly day: time.Date, lock: io.Lock }
+
+// Long enough for another dispatcher's `confirm` or `release`, but not for a whole session.
+const lock_wait = 2s
+
+pub fn Ledger.lock(folder: Path, day: time.Date) -> Ledger {
+  io.make_folders(folder)
+  lock = io.lock("{folder}/", lock_wait) catch io.Error { reason: :busy, .. } {
+    fail error.other("another cover is at work on this desk, so try again when it has finished")
+  }
+
+  Ledger { folder, day, lock }
+}
+
+pub fn Ledger.open_book(self, take travel: Travel) -> Book {
+  Book.open(read_awards(@folder, @day), @neighbors(), travel)
+    else fail error.other("{file_of(@folder, @day).display()} is damaged: a run is held twice")
+}
+
+// When this returns, the awards will survive a power cut.
+pub fn Ledger.save(self, all: [Award]) {
+  io.save(file_of(@folder, @day), "{json.pretty(json.encode(SavedDay { awards: copy all }))}\n")
+}
+
+// A run can end nearly two days after its service day begins, and travel can take a third.
+const days_in_reach = 3
+
+fn Ledger.neighbors(self) -> List<Neighbor> {
+  local_zone = zone.local(system.time_zone())
+  var found = List<Neighbor>()
+  for days_ahead in -days_in_reach..=days_in_reach {
+    if days_ahead == 0 { continue }
+    day = @day.plus_days(days_ahead) else continue  // The calendar ends there.
+    offset = day_offset(local_zone, @day, day)
+    for award in read_awards(@folder, day) {
+      if award.is_held() { found.push(Neighbor { day, offset, award }) }
+    }
+  }
+
+  found
+}
+
+// Nobody can travel in the hour that's lost when the clocks go forward. The hour that's gained when
+// they go back isn't counted on, since timetables differ on which day it belongs to.
+fn day_offset(local_zone: zone.Zone, from: time.Date, to: time.Date) -> DayOffset {
+  by_calendar = time.days_between(from, to) * 24 * 60
+  clock_change = utc_offset_minutes(local_zone, to) - utc_offset_minutes(local_zone, from)
+  elapsed = by_calendar - clock_change
+  DayOffset(if elapsed.abs() < by_calendar.abs() { elapsed } else { by_calendar })
+}
+
+// At about noon, which is well clear of any change of the clocks.
+fn utc_offset_minutes(local_zone: zone.Zone, day: time.Date) -> Int {
+  local_zone.offset_at(local_zone.start_of_day(day) + 12h).seconds / 60
+}

@@ -1,0 +1,53 @@
+import system { FakeDisk, FakeEnv }
+import ./awards { Status }
+import ./samples { crew, day, price, run }
+
+with Fs, Disk, FileInfo, FileControl = FakeDisk.new(), Env = FakeEnv.new()
+
+fn award_for(row: Str, status: Status) -> Award {
+  Award { run: run(row), crew: crew("NORTH D1 B1"), price: price(12.50), status }
+}
+
+fn save_day(date: Str, all: [Award]) { Ledger.lock("ledger", day(date)).save(all) }
+fn open_day(date: Str) -> Book { Ledger.lock("ledger", day(date)).open_book(Travel([], 30)) }
+
+test "saved awards are read back, on their own day" (status: Status) {
+  award = award_for("R1,06:00,25:30,A,B", status)
+  save_day("2027-01-07", [award])
+  expect open_day("2027-01-07").awards == [award] and open_day("2027-01-08").awards.is_empty()
+}
+
+test "nearby days' held awards are in the book" {
+  save_day("2027-01-06", [
+    award_for("N1,22:00,29:00,A,B", :confirmed),
+    award_for("N2,22:00,29:00,A,B", :released),
+  ])
+  save_day("2027-01-08", [award_for("R1,05:00,08:00,A,B", :unanswered)])
+  save_day("2027-01-11", [award_for("R2,05:00,08:00,A,B", :confirmed)])
+  expect open_day("2027-01-07").neighbors.map(near => "{near.award.run.id} {near.offset}")
+    == ["N1 -1440", "R1 1440"]
+}
+
+test "a damaged day is never taken for an empty one" {
+  Fs.files["ledger/2027-01-07.json"] = copy each("", `{"awards":[`, "\{}").bytes
+  expect open_day(each("2027-01-07", "2027-01-08")) fails error.Error { .. }
+}
+
+test "a day in which a run is held twice is refused" {
+  award = award_for("R1,06:00,09:00,A,B", :confirmed)
+  save_day("2027-01-07", [award, award])
+  expect open_day("2027-01-07") fails error.Error { .. }
+}
+
+test "the lock covers every day" {
+  _held = Ledger.lock("ledger", day("2027-01-07"))
+  expect open_day("2027-01-08") fails error.Error { .. }
+}
+
+test "a day is an hour shorter when the clocks go forward, and never longer" {
+  eastern = zone.local("EST5EDT,M3.2.0,M11.1.0")
+  expect day_offset(eastern, day("2027-03-13"), day("2027-03-14")) == 1380
+  expect day_offset(eastern, day("2027-03-14"), day("2027-03-13")) == -1380
+  expect day_offset(eastern, day("2027-03-14"), day("2027-03-15")) == 1440
+  expect day_offset(eastern, day("2027-11-06"), day("2027-11-07")) == 1440
+}
