@@ -4,9 +4,9 @@ import io
 import system
 import time
 import ./book { Ruling }
+import ./desk { Desk }
 import ./ledger { Ledger }
 import ./report
-import ./travel { Travel }
 
 // Finds cover for bus runs.
 data Options {
@@ -32,9 +32,9 @@ NotSettled is Shown {
   }
 }
 
-fn settle(ledger_folder: Path, day: time.Date, number: Int, ruling: Ruling) -> Text {
+fn settle(setup: Desk, ledger_folder: Path, day: time.Date, number: Int, ruling: Ruling) -> Text {
   locked = Ledger.lock(ledger_folder, day)
-  var day_book = locked.open_book(Travel([], 0))  // A ruling makes no award, so travel has no part.
+  var day_book = locked.open_book(setup.travel)
   if day_book.settle(number, ruling) is some(why) { fail NotSettled { day, number, why } }
   locked.save(day_book.awards)
   report.of_awards(day_book.awards, [number])
@@ -48,11 +48,14 @@ fn list_awards(ledger_folder: Path, day: time.Date) -> Text {
 
 fn run(options: Options) -> u8 {
   desk_folder: Path = options.desk?.path() else "."
+
+  // Every command needs desk.json, so that the wrong folder can't pass for an empty ledger.
+  setup = desk.load(desk_folder)
   ledger_folder: Path = "{desk_folder}/ledger"
   io.write_stdout(match options.command {
     :awards(day) => list_awards(ledger_folder, day)
-    :confirm(day, number) => settle(ledger_folder, day, number, :confirm)
-    :release(day, number) => settle(ledger_folder, day, number, :release)
+    :confirm(day, number) => settle(setup, ledger_folder, day, number, :confirm)
+    :release(day, number) => settle(setup, ledger_folder, day, number, :release)
   })
 
   0

@@ -16,8 +16,11 @@ const saved_day = """
   ]}
   """
 
+const desk_json = `{"garages":[{"name":"north","planner":"north"}],"unlisted_travel_minutes":30}`
+
 fn with_ledger(scene: fn()) {
-  scenarios.run(main, autostart: false, files: [("ledger/2027-01-07.json", saved_day)], scene)
+  files: [(Str, [u8])] = [("desk.json", desk_json), ("ledger/2027-01-07.json", saved_day)]
+  scenarios.run(main, autostart: false, files: files, scene)
 }
 
 test "a day's awards are listed" with scenarios {
@@ -31,6 +34,13 @@ test "a day's awards are listed" with scenarios {
       """
     expect run_command("awards 2027-01-08")
       == CommandResult { stdout: "2027-01-08 has no awards\n" }
+  })
+}
+
+test "a folder that isn't a desk is refused" with scenarios {
+  with_ledger(() => {
+    result = run_command("--desk elsewhere awards 2027-01-07")
+    expect result.exit_code == 2 and result.stderr.contains("no such file")
   })
 }
 

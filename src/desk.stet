@@ -1,0 +1,36 @@
+// The dispatcher's settings, which are in desk.json.
+import error
+import io
+import json { Json }
+import ./codes { Code }
+import ./travel { Travel, Trip, TripMinutes }
+
+pub type ShellLine = Text where not it.is_blank() and not it.has(0), "must be a shell command"
+
+pub data GarageSetup { name: Code, planner: ShellLine }
+
+data Settings {
+  garages: List<GarageSetup>,
+  travel: List<Trip> = [],
+  unlisted_travel_minutes: TripMinutes,
+}
+  where not garages.is_empty(), "must list a garage",
+    Set.of(garages.map(garage => garage.name)).size == garages.size, "lists a garage twice"
+
+Settings is Json
+
+pub data Desk { garages: List<GarageSetup>, travel: Travel }
+
+// This is strict, since a misspelled "travel" would otherwise drop the travel times unnoticed.
+fn parse(contents: [u8]) -> Desk {
+  settings = json.decode_strict<Settings>(contents)
+  Desk {
+    garages: settings.garages,
+    travel: Travel(settings.travel, settings.unlisted_travel_minutes),
+  }
+}
+
+pub fn load(folder: Path) -> Desk {
+  file: Path = "{folder}/desk.json"
+  parse(io.read(file)) catch json.Error(e) { fail error.other("{file.display()}: {e}") }
+}
