@@ -1,0 +1,61 @@
+import exec { FakeExec, FakeStreams, Script, Scripts }
+import ./samples { code }
+
+with Exec, Scripts = FakeExec.new(), Net = FakeStreams.new()
+
+fn start_north(script: Script) -> Planners {
+  Exec.register("sh", script, ["plan north"])
+  var planners = Planners()
+  planners.start(GarageSetup { name: code("NORTH"), planner: "plan north" }, ".", "north.log")
+  planners
+}
+
+fn Planners.events_to_the_end(edit self) -> List<Text> {
+  var seen = List<Text>()
+  while not @have_all_ended() {
+    @wait()
+    for event in @take_events() {
+      seen.push(match event {
+        :line(garage, line) => "{garage}: {line.utf8_lossy()}"
+        :line_too_long(garage) => "{garage} said too much"
+        :ended(garage, how) => "{garage} {how}"
+      })
+    }
+  }
+
+  seen
+}
+
+test "lines are put together from pieces, and the last needs no newline" {
+  var planners =
+    start_north(Script { steps: [:stdout("o"), :sleep(1s), :stdout("ne\r\n \ntwo")], code: 3 })
+  expect planners.events_to_the_end() == ["NORTH: one", "NORTH: two", "NORTH exited with code 3"]
+}
+
+test "a line that's too long is skipped" {
+  var planners =
+    start_north(Script { steps: [:stdout("x".repeat(max_line_bytes + 1) + "\nnext\n")] })
+  expect planners.events_to_the_end() == ["NORTH said too much", "NORTH: next", "NORTH exited"]
+}
+
+test "a planner gets what was sent before its input is closed" {
+  var planners = start_north(Script { steps: [:read_to_end, :stdout("bye\n")] })
+  planners.send_to_all("all\n")
+  planners.send(code("NORTH"), "you\n")
+  planners.dismiss(2s)
+  expect planners.events_to_the_end() == ["NORTH: bye", "NORTH exited"]
+  expect Exec.stdin_of(0) == "all\nyou\n"
+}
+
+test "a planner that won't leave is killed" {
+  var planners = start_north(Script { steps: [:sleep(24h)], ignores_signals: true })
+  planners.dismiss(2s)
+  expect planners.events_to_the_end() == ["NORTH was stopped"]
+  expect Exec.signals.has(:term) and Exec.signals.has(:kill)
+}
+
+test "a planner that can't start has ended" {
+  var planners = start_north(Script { runnable: false })
+  planners.send_to_all("anyone?\n")
+  expect planners.events_to_the_end() == ["NORTH couldn't be started"]
+}
