@@ -2,5 +2,7 @@ stet 55 sha384:26ddffcae810c9e652173bd82c143449b901fbec22662ef3d37be99e9c436ea6b
 
 // All that this program may access. If its code needs more, stet check says what to add.
 limits src/main.stet
-  may read $--desk/desk.json, desk.json, /etc/localtime, /usr/share/zoneinfo
+  may read $2, $--desk, ., /etc/localtime, /usr/share/zoneinfo
   may edit $--desk/ledger, ledger
+  may run sh -c *
+  only src/planners may use programs, exec.any_program

@@ -19,12 +19,14 @@ data Settings {
 
 Settings is Json
 
-pub data Desk { garages: List<GarageSetup>, travel: Travel }
+// The planners start in `folder`.
+pub data Desk { folder: Path, garages: List<GarageSetup>, travel: Travel }
 
 // This is strict, since a misspelled "travel" would otherwise drop the travel times unnoticed.
-fn parse(contents: [u8]) -> Desk {
+fn parse(folder: Path, contents: [u8]) -> Desk {
   settings = json.decode_strict<Settings>(contents)
   Desk {
+    folder,
     garages: settings.garages,
     travel: Travel(settings.travel, settings.unlisted_travel_minutes),
   }
@@ -32,5 +34,5 @@ fn parse(contents: [u8]) -> Desk {
 
 pub fn load(folder: Path) -> Desk {
   file: Path = "{folder}/desk.json"
-  parse(io.read(file)) catch json.Error(e) { fail error.other("{file.display()}: {e}") }
+  parse(folder, io.read(file)) catch json.Error(e) { fail error.other("{file.display()}: {e}") }
 }

@@ -8,6 +8,7 @@ import time
 import zone
 import ./awards { Award }
 import ./book { Book, Neighbor }
+import ./codes { Code }
 import ./travel { DayOffset, Travel }
 
 data SavedDay { awards: List<Award> }
@@ -51,6 +52,9 @@ pub fn Ledger.open_book(self, take travel: Travel) -> Book {
 pub fn Ledger.save(self, all: [Award]) {
   io.save(file_of(@folder, @day), "{json.pretty(json.encode(SavedDay { awards: copy all }))}\n")
 }
+
+// Where a garage's planner writes its errors.
+pub fn Ledger.log_of(self, garage: Code) -> Path { "{@folder}/{@day}.{garage}.log" }
 
 // A run can end nearly two days after its service day begins, and travel can take a third.
 const days_in_reach = 3

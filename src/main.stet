@@ -1,12 +1,16 @@
 // cover: offers uncovered bus runs to the garages' planners, and keeps a ledger of the awards.
 import cli
+import error
 import io
 import system
 import time
+import ./auction { Auction, Timing }
 import ./book { Ruling }
 import ./desk { Desk }
 import ./ledger { Ledger }
-import ./report
+import ./report { Outcome, Report }
+import ./runs
+import ./session
 
 // Finds cover for bus runs.
 data Options {
@@ -17,9 +21,53 @@ data Options {
 Options is cli.Cli { desk as "--desk FOLDER", command as "COMMAND" }
 
 type Subcommand =
+  // offer the runs in a CSV file, and award them
+  | offer(day: time.Date, runs: cli.File, Deadlines)
   | awards(day: time.Date)               // list a day's awards
   | confirm(day: time.Date, award: Int)  // record that a garage has confirmed some other way
   | release(day: time.Date, award: Int)  // take an award back, so that its run can be offered again
+
+type Wait = Duration where it > 0s, "must be more than 0s"
+
+data Deadlines {
+  bid_time: Wait = 30s,     // how long the garages have to bid
+  answer_time: Wait = 20s,  // how long a winner has to confirm
+}
+
+Deadlines is cli.Cli {
+  bid_time as "--bid-time TIME", answer_time as "--answer-time TIME"
+}
+
+// 2 is for a command that failed.
+table exit_code(outcome: Outcome) -> u8 {
+  :all_covered     => 0
+  :has_gaps        => 1
+  :needs_attention => 3
+}
+
+fn offer(
+  setup: Desk,
+  ledger_folder: Path,
+  day: time.Date,
+  file: Path,
+  deadlines: Deadlines,
+) -> Report {
+  text = io.read_text(file)
+  uncovered = runs.parse(text) catch e { fail error.other("{file.display()}: {e}") }
+  locked = Ledger.lock(ledger_folder, day)
+  opened = Auction(
+    locked.open_book(setup.travel),
+    uncovered,
+    setup.garages.map(garage => garage.name),
+    Timing { bid_time: deadlines.bid_time, answer_time: deadlines.answer_time },
+  )
+
+  ended = session.run(opened, setup, locked) catch e {
+    fail error.other("{e}. Awards may have gone out, and `cover awards` lists them")
+  }
+
+  report.of_session(day, ended)
+}
 
 data NotSettled { day: time.Date, number: Int, why: book.Rejection }
 
@@ -52,13 +100,18 @@ fn run(options: Options) -> u8 {
   // Every command needs desk.json, so that the wrong folder can't pass for an empty ledger.
   setup = desk.load(desk_folder)
   ledger_folder: Path = "{desk_folder}/ledger"
-  io.write_stdout(match options.command {
-    :awards(day) => list_awards(ledger_folder, day)
-    :confirm(day, number) => settle(setup, ledger_folder, day, number, :confirm)
-    :release(day, number) => settle(setup, ledger_folder, day, number, :release)
-  })
+  (text, code): (Text, u8) = match options.command {
+    :offer(day, file, deadlines) => {
+      made = offer(setup, ledger_folder, day, file.path(), deadlines)
+      (made.text, exit_code(made.outcome))
+    }
+    :awards(day) => (list_awards(ledger_folder, day), 0)
+    :confirm(day, number) => (settle(setup, ledger_folder, day, number, :confirm), 0)
+    :release(day, number) => (settle(setup, ledger_folder, day, number, :release), 0)
+  }
 
-  0
+  io.write_stdout(text)
+  code
 }
 
 fn main() -> u8 {

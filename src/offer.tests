@@ -1,0 +1,106 @@
+// These tests run the real `cover offer` on a simulated machine, against fake planners.
+import server/scenarios { CommandResult, run_command, write_file }
+import ./fake_planner { Inboxes, Received }
+import ./main
+
+with Received = Inboxes {}
+
+const offer = "offer 2027-01-07 runs.csv"
+const two_runs = "run,start,end,from,to\nR1,06:00,09:00,A,B\nR2,07:00,10:00,A,B\n"
+
+fn set_planners(north: Str, south: Str) {
+  garages =
+    "[\{\"name\":\"north\",\"planner\":\"{north}\"},\{\"name\":\"south\",\"planner\":\"{south}\"}]"
+  write_file("desk.json", "\{\"garages\":{garages},\"unlisted_travel_minutes\":30}")
+}
+
+// The runs R1 and R2 overlap, and the planners follow these steps (see fake_planner.tests).
+fn with_planners(north: Str, south: Str, scene: fn()) {
+  scenarios.run(main.main, autostart: false, other_programs: _ => fake_planner.play(), () => {
+    write_file("runs.csv", two_runs)
+    set_planners(north, south)
+    scene()
+  })
+}
+
+test "both runs are covered, though both garages offer one driver" with scenarios {
+  with_planners(
+    "bid R1 D1 B1 5|bid R1 D2 B2 50|done|award|confirm",
+    "bid R2 D1 B3 20|done|award|confirm",
+    () => {
+      expect run_command(offer) == CommandResult {
+        stdout: """
+          2027-01-07: 2 covered, 0 flagged, 0 gaps
+
+          COVERED
+          award  run  hours        garage  driver  bus   cost  status
+              2  R1   06:00-09:00  NORTH   D2      B2   50.00  confirmed
+              1  R2   07:00-10:00  SOUTH   D1      B3   20.00  confirmed
+
+          """,
+        stderr: "cover: taking bids for up to 30s\ncover: bidding has closed\n",
+      }
+    },
+  )
+}
+
+test "a refused run is reopened, and a late bid only shows up in a gap's reasons" with scenarios {
+  with_planners(
+    "bid R1 D1 B1 5|done|award|sleep 5|refuse",
+    "bid R1 D2 B2 9|sleep 31|bid R2 D3 B3 1|award|confirm",
+    () => {
+      result = run_command(offer)
+      expect result.exit_code == 1 and Received.awards == ["R1 NORTH", "R1 SOUTH"]
+      expect result.stdout.starts_with("2027-01-07: 1 covered, 0 flagged, 1 gap\n")
+      expect result.stdout.contains("SOUTH: D3/B3 at 1.00: came after bidding closed\n")
+    },
+  )
+}
+
+test "an unanswered award goes to nobody else until the dispatcher releases it" with scenarios {
+  north = "bid R1 D1 B1 5|done|award|{each("sleep 3600", "exit 1", "withdraw R1 D1 B1", "say ok")}"
+  with_planners(north, "bid R1 D2 B2 9|done|award|confirm", () => {
+    for _ in 0..2 {
+      result = run_command(offer)
+      expect result.exit_code == 3 and result.stdout.contains("0 covered, 1 flagged, 1 gap")
+      expect Received.awards == ["R1 NORTH"]
+    }
+
+    expect run_command("release 2027-01-07 1").exit_code == 0
+    set_planners("done", "bid R1 D2 B2 9|done|award|confirm")
+    expect run_command(offer).stdout.contains("1 covered, 0 flagged, 1 gap")
+    expect Received.awards == ["R1 NORTH", "R1 SOUTH"]
+  })
+}
+
+test "an answer that comes as the session ends is saved" with scenarios {
+  with_planners("bid R1 D1 B1 5|done|award|sleep 21|confirm", "done", () => {
+    expect run_command(offer).stdout.contains("1 covered, 0 flagged")
+    expect run_command("awards 2027-01-07").stdout.ends_with("  confirmed\n")
+  })
+}
+
+test "a planner that fails or babbles is reported, and holds nobody up" with scenarios {
+  with_planners("say hello|exit 7", "bid R1 D2 B2 9|done|award|confirm", () => {
+    result = run_command(offer)
+    expect result.stdout.contains("1 covered") and scenarios.now() < 5_000
+    expect result.stdout.contains("NORTH: its planner exited with code 7\n")
+    expect result.stdout.contains("NORTH: ignored 1 line from its planner")
+  })
+}
+
+test "a driver who's on last night's run isn't awarded this morning's" with scenarios {
+  with_planners("bid R1 D1 B1 5|done|award|confirm", "done", () => {
+    write_file("night.csv", "run,start,end,from,to\nR1,22:00,29:45,A,B\n")
+    expect run_command("offer 2027-01-06 night.csv").exit_code == 0
+    expect run_command(offer).stdout.contains("driver D1 has run R1, 22:00-29:45 on 2027-01-06")
+  })
+}
+
+test "a mistake in the runs stops it before anything is offered" with scenarios {
+  with_planners("bid R1 D1 B1 5|done|award|confirm", "done", () => {
+    write_file("runs.csv", two_runs + "R3,7am,10:00,A,B\n")
+    result = run_command(offer)
+    expect result.exit_code == 2 and result.stderr.contains("line 4") and Received.awards.is_empty()
+  })
+}
