@@ -2,6 +2,7 @@
 import cli
 import error
 import io
+import sockets
 import system
 import time
 import ./auction { Auction, Timing }
@@ -62,7 +63,10 @@ fn offer(
     Timing { bid_time: deadlines.bid_time, answer_time: deadlines.answer_time },
   )
 
-  ended = session.run(opened, setup, locked) catch e {
+  ended = sockets.receive_signals(
+    [:int, :term, :hup],
+    signals => session.run(opened, setup, locked, signals),
+  ) catch e {
     fail error.other("{e}. Awards may have gone out, and `cover awards` lists them")
   }
 

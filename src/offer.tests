@@ -1,5 +1,5 @@
 // These tests run the real `cover offer` on a simulated machine, against fake planners.
-import server/scenarios { CommandResult, run_command, write_file }
+import server/scenarios { CommandResult, run_command, start_command, wait, write_file }
 import ./fake_planner { Inboxes, Received }
 import ./main
 
@@ -103,4 +103,30 @@ test "a mistake in the runs stops it before anything is offered" with scenarios 
     result = run_command(offer)
     expect result.exit_code == 2 and result.stderr.contains("line 4") and Received.awards.is_empty()
   })
+}
+
+test "a signal during the bidding ends it with no awards" with scenarios {
+  with_planners("bid R1 D1 B1 5|done|award|confirm", "sleep 3600", () => {
+    process = start_command(offer)
+    wait(5s)
+    process.signal(each(:int, :term, :hup))
+    expect process.wait_for_exit(5s) == 1 and Received.awards.is_empty()
+    expect process.stdout().contains("D1/B1 at 5.00: the session ended before it could be awarded")
+  })
+}
+
+test "after a signal, a refusal is recorded but not acted on, and silence is flagged"
+    with scenarios {
+  with_planners(
+    "bid R1 D1 B1 5|done|award|sleep 6|refuse",
+    "bid R1 D2 B2 9|bid R2 D3 B3 9|done",
+    () => {
+      process = start_command(offer)
+      wait(5s)
+      process.signal(:int)
+      expect process.wait_for_exit(5s) == 3 and Received.awards.sorted() == ["R1 NORTH", "R2 SOUTH"]
+      expect process.stdout().starts_with("2027-01-07: 0 covered, 1 flagged, 1 gap\n")
+      expect run_command("awards 2027-01-07").stdout.contains("refused (sick)")
+    },
+  )
 }

@@ -1,5 +1,6 @@
 // The event loop of `cover offer`. It connects the auction to the planners, the clock and the
 // ledger.
+import sockets { SignalQueue }
 import tasks
 import ./auction { Auction }
 import ./awards { Award }
@@ -20,7 +21,8 @@ type Session {
 }
 
 // Offers the auction's runs, and returns the auction as it ended, with all of its awards saved.
-pub fn run(take auction: Auction, desk: Desk, ledger: Ledger) -> Auction {
+// A signal ends the session early, and in good order.
+pub fn run(take auction: Auction, desk: Desk, ledger: Ledger, signals: SignalQueue) -> Auction {
   if auction.lots.is_empty() { return auction }
   var planners = Planners()
   for garage in desk.garages {
@@ -29,7 +31,7 @@ pub fn run(take auction: Auction, desk: Desk, ledger: Ledger) -> Auction {
 
   var session = Session { saved: auction.book.awards, auction, planners, began: Clock.monotonic() }
   session.call_for_bids(ledger)
-  session.bid_and_award(ledger)
+  session.bid_and_award(ledger, signals)
   session.wind_down(ledger)
   session.auction
 }
@@ -43,7 +45,7 @@ fn Session.call_for_bids(edit self, ledger: Ledger) {
   Log.line("cover: taking bids for up to {bid_time}")
 }
 
-fn Session.bid_and_award(edit self, ledger: Ledger) {
+fn Session.bid_and_award(edit self, ledger: Ledger, signals: SignalQueue) {
   loop {
     if @auction.close_bidding_if_due(@now()) {
       @planners.send_to_all(protocol.bidding_closed())
@@ -56,8 +58,12 @@ fn Session.bid_and_award(edit self, ledger: Ledger) {
     for number in numbers { @auction.await_answer(number, @now()) }
 
     deadline = @auction.next_deadline() else return
-    tasks.limit_waits(max(deadline - @now(), 0s), () => @planners.wait())
+    time_left = max(deadline - @now(), 0s)
+    (_, signal) = tasks.race(() => @planners.wait(), () => signals.next(wait: time_left))
     for event in @planners.take_events() { @handle(event) }
+    if signal is not none {
+      return Log.line("cover: interrupted, so nothing more will be awarded")
+    }
   }
 }
 
@@ -89,12 +95,12 @@ fn Session.handle(edit self, event: Event) {
 // Nothing more is awarded, but what the planners say on their way out still counts.
 fn Session.wind_down(edit self, ledger: Ledger) {
   @planners.dismiss(exit_time)
-  while not @planners.have_all_ended() {
+  loop {
+    @save_and_send(ledger, [])
+    if @planners.have_all_ended() { return }
     @planners.wait()
     for event in @planners.take_events() {
       if event is not :ended(_, _) { @handle(event) }
     }
-
-    @save_and_send(ledger, [])
   }
 }
