@@ -1,5 +1,8 @@
 // These tests run the real `cover offer` on a simulated machine, against fake planners.
-import server/scenarios { CommandResult, run_command, start_command, wait, write_file }
+import tasks
+import server/scenarios {
+  CommandResult, kill, power_loss, set_disk_fault, run_command, start_command, wait, write_file,
+}
 import ./fake_planner { Inboxes, Received }
 import ./main
 
@@ -129,4 +132,53 @@ test "after a signal, a refusal is recorded but not acted on, and silence is fla
       expect run_command("awards 2027-01-07").stdout.contains("refused (sick)")
     },
   )
+}
+
+test "an award that was out when the machine failed is flagged, and not offered again"
+    with scenarios {
+  with_planners("bid R1 D1 B1 5|done|award|sleep 10|confirm", "done", () => {
+    _ = start_command(offer)
+    wait(5s)
+    if each(false, true) { kill() } else { power_loss() }
+
+    set_planners("done", "bid R1 D2 B2 9|bid R2 D1 B2 9|done|award|confirm")
+    result = run_command(offer)
+    expect result.exit_code == 3 and Received.awards == ["R1 NORTH"]
+    expect result.stdout.contains("unanswered in an earlier session")
+    expect result.stdout.contains("driver D1 has run R1")
+  })
+}
+
+test "an award that can't be saved isn't sent" with scenarios {
+  with_planners("bid R1 D1 B1 5|sleep 10|done|award|confirm", "done", () => {
+    process = start_command(offer)
+    wait(5s)
+    set_disk_fault(:full)
+    expect process.wait_for_exit(1m) == 2 and Received.awards.is_empty()
+  })
+}
+
+test "whatever fails, no run or driver reaches two garages" with scenarios {
+  with_planners("bid R1 D1 B1 5|done|award|confirm", "done", () => {
+    _ = simulate(() => run_command(offer))
+    north_was_told = Received.awards.has("R1 NORTH")
+
+    // SOUTH now bids for the same run, and offers the same driver for one that overlaps it.
+    set_planners("done", "bid R1 D2 B2 9|bid R2 D1 B3 9|done|award|confirm|award|confirm")
+    result = run_command(offer)
+    expect result.exit_code != 2
+    if north_was_told { expect Received.awards == ["R1 NORTH"] }
+  })
+}
+
+test "of two sessions at once, only one awards the run" with scenarios {
+  thinking_time = each(0, 10)
+  with_planners("bid R1 D1 B1 5|sleep {thinking_time}|done|award|confirm", "done", () => {
+    results = simulate(only: [], () => tasks.map_index(2, _ => run_command(offer)))
+    expect Received.awards == ["R1 NORTH"]
+    for result in results {
+      expect result.stdout.contains("1 covered")
+        or result.stderr.contains("another cover is at work")
+    }
+  })
 }
