@@ -51,7 +51,7 @@ pub data Report { text: Text, outcome: Outcome }
 
 pub fn of_session(day: time.Date, auction: Auction) -> Report {
   found = sections(auction)
-  gap_count = found.gaps.size.with_noun("gap", "gaps")
+  gap_count = if found.gaps.size == 1 { "1 gap" } else { "{found.gaps.size} gaps" }
   var text = "{day}: {found.covered.size} covered, {found.flagged.size} flagged, {gap_count}\n"
   text += section(
     "FLAGGED: ask the garage, and then confirm or release the award",

@@ -1,0 +1,88 @@
+#!/usr/bin/env python3
+"""Tries $PROGRAM against real pipes, signals and badly behaved planners, in an empty folder."""
+import fcntl
+import json
+import os
+import signal
+import subprocess
+import time
+
+BID = """echo '{"type":"bid","run":"R0","driver":"D1","bus":"B1","overtime":1,"empty_travel":0}'"""
+DONE = """echo '{"type":"done"}'"""
+WAIT_FOR_AWARD = """grep -q '"type":"award"'"""
+GOOD = f"""{BID}; {DONE}; {WAIT_FOR_AWARD}; echo '{{"type":"confirm","award":1}}'; cat >/dev/null"""
+
+# Ignores SIGTERM, and leaves a process in another session. The lock is held until they're all gone.
+STUBBORN = "trap '' TERM; exec 9>alive; flock 9; setsid sleep 60 & touch started; sleep 60"
+
+
+def start(desk, planners, run_count=1, bid_time="30s"):
+    os.makedirs(desk, exist_ok=True)
+    garages = [dict(name=name, planner=line) for name, line in planners.items()]
+    with open(f"{desk}/desk.json", "w") as file:
+        json.dump(dict(garages=garages, unlisted_travel_minutes=30), file)
+    with open(f"{desk}/runs.csv", "w") as file:
+        file.write("run,start,end,from,to\n")
+        file.writelines(f"R{n},06:00,09:00,A,B\n" for n in range(run_count))
+    return subprocess.Popen(
+        [os.environ["PROGRAM"], "--desk", desk, "offer", "2027-01-07", f"{desk}/runs.csv",
+         "--bid-time", bid_time],
+        stdout=subprocess.PIPE, stderr=subprocess.STDOUT, text=True, start_new_session=True)
+
+
+def finish(process, code, *texts):
+    output = process.communicate(timeout=25)[0]
+    assert process.returncode == code, (process.returncode, output[:2000])
+    for text in texts:
+        assert text in output, (text, output[:2000], output[-2000:])
+
+
+def wait_until(condition):
+    deadline = time.monotonic() + 20
+    while not condition():
+        assert time.monotonic() < deadline, "gave up waiting"
+        time.sleep(0.02)
+
+
+def all_are_gone(desk):
+    with open(f"{desk}/alive") as file:
+        try:
+            fcntl.flock(file, fcntl.LOCK_EX | fcntl.LOCK_NB)
+        except BlockingIOError:
+            return False
+    return True
+
+
+def bad_planners_hold_nobody_up():
+    planners = dict(
+        deaf=STUBBORN, endless_line="cat /dev/zero", babbler="yes", missing="./no-such-planner",
+        closed="exec <&- >&-; sleep 60", good=GOOD)
+    # The call for this many runs is larger than a pipe holds.
+    process = start("bad", planners, run_count=2000, bid_time="3s")
+    finish(process, 1, "1 covered, 0 flagged, 1999 gaps", "MISSING: its planner exited with code 127",
+           "BABBLER: ignored", "ENDLESS_LINE: ignored 1 line")
+    assert all_are_gone("bad")
+    assert "no-such-planner" in open("bad/ledger/2027-01-07.MISSING.log").read()
+
+
+def ctrl_c_prints_the_report():
+    process = start("interrupted", dict(north=f"{BID}; {DONE}; {WAIT_FOR_AWARD}; {STUBBORN}"))
+    wait_until(lambda: os.path.exists("interrupted/started"))
+    os.killpg(process.pid, signal.SIGINT)
+    finish(process, 3, "interrupted", "0 covered, 1 flagged, 0 gaps")
+    assert all_are_gone("interrupted")
+
+
+def a_kill_leaves_a_flag_and_no_planners():
+    process = start("killed", dict(north=f"{BID}; {DONE}; {WAIT_FOR_AWARD}; {STUBBORN}"))
+    wait_until(lambda: os.path.exists("killed/started"))
+    finish(start("killed", dict(south=GOOD)), 2, "another cover is at work")
+    process.kill()
+    process.wait()
+    wait_until(lambda: all_are_gone("killed"))
+    finish(start("killed", dict(south=GOOD)), 3, "NORTH", "unanswered in an earlier session")
+
+
+bad_planners_hold_nobody_up()
+ctrl_c_prints_the_report()
+a_kill_leaves_a_flag_and_no_planners()
