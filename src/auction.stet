@@ -47,6 +47,24 @@ pub type Auction {
   // Whether anything has happened since the last awards that could allow more.
   may_award_more: Bool = true,
 }
+  // Time, silence, a bad line and a planner's exit never change an award.
+  claim every method except [
+    garage,
+    hear,
+    withdraw_bid,
+    confirm,
+    refuse,
+    answer,
+    make_awards,
+    accept,
+  ] { @book.awards == (old self).book.awards }
+
+  // Bidding never opens again.
+  claim every method except [garage] { (old self).is_bidding or not @is_bidding }
+
+spec fn Auction.has_open_bid(self, run: Code, crew: Crew) -> Bool {
+  @lots.get(run) is some(lot) and lot.bids.get(crew) is some(entry) and entry.standing is :open
+}
 
 // The file gives other times or places for a run than it was awarded with.
 pub data ChangedRun { number: Int, awarded: Run }
@@ -79,6 +97,34 @@ fn Auction.garage(self, name: Code) -> edit Garage {
 
 // Acts on a message from a garage's planner.
 pub fn Auction.hear(edit self, garage: Code, message: Message) {
+  spec was = (old self).book.awards
+  claim book.differ_only_in_status(was, @book.awards)
+
+  // An award becomes confirmed, or frees its run, only when its own garage says so by its number.
+  claim every at in 0..was.size {
+    if @book.awards[at].status is :confirmed and was[at].status is not :confirmed {
+      was[at].crew.garage == garage and message is :confirm(said) and said.award == at + 1
+    }
+  }
+
+  claim every at in 0..was.size {
+    if was[at].is_held() and not @book.awards[at].is_held() {
+      was[at].crew.garage == garage and message is :refuse(said) and said.award == at + 1
+    }
+  }
+
+  // A bid becomes open only if it comes while the bidding is, and a withdrawal ends that.
+  claim every run: Code, crew: Crew {
+    if @has_open_bid(run, crew) and not (old self).has_open_bid(run, crew) {
+      (old self).is_bidding
+        and message is :bid(said)
+        and said.run == run
+        and said.by(garage).crew == crew
+    }
+  }
+
+  claim if message is :withdraw(said) { not @has_open_bid(said.run, said.crew(garage)) }
+
   mistake = match message {
     :bid(offered) => @add_bid(offered.run, offered.by(garage))
     :withdraw(withdrawal) => @withdraw_bid(withdrawal.run, withdrawal.crew(garage))
@@ -147,6 +193,11 @@ pub fn Auction.next_deadline(self) -> Duration? {
 
 // Awards every open run that has a usable bid, and returns the numbers of the new awards.
 pub fn Auction.make_awards(edit self) -> List<Int> {
+  // The awards that were there are left as they were, and the new ones begin unanswered.
+  spec was = (old self).book.awards
+  claim @book.awards.size >= was.size and @book.awards[..was.size] == was
+  claim every award in @book.awards[was.size..] { award.status is :unanswered }
+
   var numbers = List<Int>()
   if @is_bidding or not @may_award_more { return numbers }
   @may_award_more = false

@@ -42,6 +42,8 @@ pub data Award { run: Run, crew: Crew, price: Price, status: Status = :unanswere
 
 // Whether the garage may still be counting on the award. If so it holds the run, driver and bus.
 pub fn Award.is_held(self) -> Bool {
+  claim result == (@status is not :refused(_) | :released)
+
   match @status {
     :unanswered | :confirmed | :in_doubt => true
     :refused(_) | :released => false

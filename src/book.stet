@@ -49,6 +49,19 @@ spec fn can_stand_together(travel: Travel, a: Award, b: Award, offset: Int) -> B
   }
 }
 
+// What the rule above is for, said without the travel table: nobody is on two runs at one moment.
+pub proof fn nobody_is_in_two_places(book: Book, later: Int, earlier: Int, minute: Int) {
+  require book.inherited <= later < book.awards.size, 0 <= earlier < later
+
+  spec (a, b) = (book.awards[later], book.awards[earlier])
+
+  require a.is_held(), b.is_held()
+  require a.run.start.minute <= minute < a.run.end.minute,
+    b.run.start.minute <= minute < b.run.end.minute
+
+  claim a.crew.driver != b.crew.driver and a.crew.bus != b.crew.bus
+}
+
 // Returns none if two of the saved awards hold one run, which only a damaged ledger can have.
 pub fn Book.open(
   take saved: List<Award>,
@@ -173,7 +186,7 @@ pub fn Book.settle(edit self, number: Int, ruling: Ruling) -> Rejection? {
   none
 }
 
-spec fn differ_only_in_status(was: [Award], now: [Award]) -> Bool {
+pub spec fn differ_only_in_status(was: [Award], now: [Award]) -> Bool {
   now.size == was.size and every at in 0..was.size {
     now[at].run == was[at].run and now[at].crew == was[at].crew and now[at].price == was[at].price
   }

@@ -4,6 +4,7 @@ import sockets { SignalQueue }
 import tasks
 import ./auction { Auction }
 import ./awards { Award }
+import ./book { Book }
 import ./desk { Desk }
 import ./ledger { Ledger }
 import ./planners { Event, Planners }
@@ -23,6 +24,10 @@ type Session {
 // Offers the auction's runs, and returns the auction as it ended, with all of its awards saved.
 // A signal ends the session early, and in good order.
 pub fn run(take auction: Auction, desk: Desk, ledger: Ledger, signals: SignalQueue) -> Auction {
+  // Awards go out only through `save_and_send`, and a session never rules for the dispatcher.
+  claim never uses Planners.send except [Session.save_and_send]
+  claim never uses Book.settle
+
   if auction.lots.is_empty() { return auction }
   var planners = Planners()
   for garage in desk.garages {
@@ -70,6 +75,10 @@ fn Session.bid_and_award(edit self, ledger: Ledger, signals: SignalQueue) {
 // Saves the book if it has changed, and then sends the new awards. In the other order, a crash
 // could leave a garage with an award that the next session knows nothing about.
 fn Session.save_and_send(edit self, ledger: Ledger, new_numbers: [Int]) {
+  claim before Planners.send(_, _, _) {
+    last Ledger.save(_, stored) returned _ and stored == old @auction.book.awards
+  }
+
   all = @auction.book.awards
   if all == @saved { return }
   ledger.save(all)
