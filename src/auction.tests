@@ -111,7 +111,8 @@ test "a refusal frees the driver for a run that had lost out" {
 
 test "silence, an exit or a withdrawal doesn't pass an award to a second garage" {
   var auction = awaiting_north()
-  match each(1, 2, 3) {
+  event = each(1, 2, 3)
+  match event {
     1 => {}
     2 => auction.lose(code("NORTH"), "exited")
     else => expect auction.withdraw_bid(code("R1"), crew("NORTH D1 B1")) is none
@@ -119,7 +120,7 @@ test "silence, an exit or a withdrawal doesn't pass an award to a second garage"
 
   auction.expire_waits(50s)
   expect auction.next_winners().is_empty() and auction.next_deadline() is none
-  expect auction.book.awards[0].status == :unanswered
+  expect auction.book.awards[0].status == if event == 3 { :in_doubt } else { :unanswered }
 }
 
 test "a garage that has missed a deadline wins nothing more until it answers" {

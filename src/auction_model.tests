@@ -101,7 +101,7 @@ fn Morning.withdraw(edit self, offer: Offer) {
   @auction.hear(code(garage_names[offer.garage]), :withdraw(Withdrawal { run, driver, bus }))
   @model.bids.retain(bid => bid.offer != offer)
   for edit award in @model.awards {
-    if award.offer == offer and award.state is :confirmed { award.state = :in_doubt }
+    if award.offer == offer and award.state is not :refused { award.state = :in_doubt }
   }
 }
 

@@ -22,7 +22,7 @@ pub type Status =
   // An award begins like this, so one that a crash interrupts needs no repair to be flagged.
   | unanswered
   | confirmed
-  // The garage confirmed, and then withdrew the bid without refusing the award.
+  // The garage withdrew the bid, without refusing the award.
   | in_doubt
   | refused(Text)
   // The dispatcher took it back.
@@ -32,7 +32,7 @@ pub fn Status.describe(self) -> Text {
   match self {
     :unanswered => "unanswered"
     :confirmed => "confirmed"
-    :in_doubt => "confirmed, and then withdrawn"
+    :in_doubt => "withdrawn, but not refused"
     :refused(reason) => if reason.is_blank() { "refused" } else { "refused ({reason})" }
     :released => "released by the dispatcher"
   }

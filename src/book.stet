@@ -144,6 +144,7 @@ pub fn Book.record_answer(edit self, number: Int, garage: Code, answer: Answer) 
   }
 
   claim if result is none and answer is :confirm { @awards[number - 1].status is :confirmed }
+  claim if result is none and answer is :withdraw { @awards[number - 1].status is :in_doubt }
   claim if result is none and answer is :refuse(_) { not @awards[number - 1].is_held() }
 
   if not @inherited < number <= @awards.size { return :no_such_award }
@@ -155,7 +156,7 @@ pub fn Book.record_answer(edit self, number: Int, garage: Code, answer: Answer) 
     :confirm => award.status = :confirmed
     :refuse(reason) => award.status = :refused(reason)
     // A withdrawal may have crossed with the award, which the garage could still go on to confirm.
-    :withdraw => if award.status is :confirmed { award.status = :in_doubt }
+    :withdraw => award.status = :in_doubt
   }
 
   none

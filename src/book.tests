@@ -53,7 +53,7 @@ test "an award follows its garage's last word, but a refusal is final" {
 }
 
 test "a withdrawal never frees an awarded run" {
-  expect status_after([:withdraw]) == :unanswered
+  expect status_after([:withdraw]) == :in_doubt
   expect status_after([:withdraw, :confirm]) == :confirmed
   expect status_after([:confirm, :withdraw]) == :in_doubt
   expect status_after([:confirm, :withdraw, :refuse("sick")]) == :refused("sick")

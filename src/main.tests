@@ -28,7 +28,7 @@ test "a day's awards are listed" with scenarios {
     expect run_command("awards 2027-01-07").stdout == """
       award  run  hours        garage  driver  bus   cost  status
           2  R2   05:00-08:00  SOUTH   D2      B2   20.00  refused (sick)
-          3  R2   05:00-08:00  NORTH   D3      B3   30.00  confirmed, and then withdrawn
+          3  R2   05:00-08:00  NORTH   D3      B3   30.00  withdrawn, but not refused
           1  R1   06:00-09:00  NORTH   D1      B1   12.50  unanswered
 
       """
