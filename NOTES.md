@@ -15,3 +15,20 @@ SPEC.md is a short brief, so these were decided without the owner.
 5. A bid that came late, or was withdrawn, never wins.
 6. The run with the fewest options is awarded first, to its cheapest bid.
 7. Every run that was offered is in the report, and every gap says why.
+
+## Other rules
+- A run's options are the number of different drivers in its usable bids, or of different buses if that's smaller. They're counted again after each award.
+- A tie between runs goes to the earlier start, and then the first code. A tie between bids goes to the first garage, driver and bus by code.
+- Bidding closes early once every planner is done or has exited. A bid is late if it's read after that.
+- A second bid with the same run, driver and bus replaces the first, unless it's late.
+- A reopened run goes to the bids that are left. There's no second call for bids until the next `offer`.
+- A garage that lets an award's deadline pass wins nothing more until it answers one. Nor does one whose planner has exited.
+- A late answer counts for as long as the session lasts. After that, only the dispatcher can settle the award.
+- A confirmation after a refusal covers nothing. That session's report warns of it and exits with 3, but the ledger has only the refusal.
+- A line from a planner that can't be read, or is over 1 MiB, is ignored with a warning.
+- The report has all of the day's held awards, but only the gaps among the runs that were just offered.
+- `offer` refuses to start if the file changes the times or places of a run that's held. It doesn't check whether a run's start has passed.
+- A driver or a bus needs time to travel between every two of its runs, even with a third between them. If the travel times change, the awards already made stand.
+- Runs of nearby service days can clash. A day counts as 23 hours when the machine's clocks go forward, and never as more than 24.
+- One command at a time changes a desk's ledger. Another waits for 2s, and then fails. `awards` never waits, and shows an award that's still being waited for as unanswered.
+- A desk belongs to one Unix user, since the planners' logs are private.
