@@ -59,6 +59,13 @@ pub type Auction {
     accept,
   ] { @book.awards == (old self).book.awards }
 
+  // Nothing but a garage's message opens a bid.
+  claim every method except [garage, hear, add_bid] {
+    every run: Code, crew: Crew {
+      (old self).has_open_bid(run, crew) or not @has_open_bid(run, crew)
+    }
+  }
+
   // Bidding never opens again.
   claim every method except [garage] { (old self).is_bidding or not @is_bidding }
 
@@ -97,6 +104,8 @@ fn Auction.garage(self, name: Code) -> edit Garage {
 
 // Acts on a message from a garage's planner.
 pub fn Auction.hear(edit self, garage: Code, message: Message) {
+  require @garages.has(garage)
+
   spec was = (old self).book.awards
   claim book.differ_only_in_status(was, @book.awards)
 
@@ -138,6 +147,8 @@ pub fn Auction.hear(edit self, garage: Code, message: Message) {
 
 // One bad line doesn't cost a garage its other bids, but the dispatcher is told of it.
 pub fn Auction.ignore(edit self, garage: Code, take mistake: Mistake) {
+  require @garages.has(garage)
+
   edit sender = @garage(garage)
   sender.mistakes += 1
   if sender.first_mistake is none { sender.first_mistake = mistake }
@@ -174,6 +185,8 @@ fn Auction.finish_bidding(edit self, garage: Code) {
 
 // The garage's planner has ended, so its bids can't be confirmed. It keeps the awards that it has.
 pub fn Auction.lose(edit self, garage: Code, ending: Str) {
+  require @garages.has(garage)
+
   @garage(garage).ending = ending
   @answers_due.retain((number, _) => @book.awards[number - 1].crew.garage != garage)
 }

@@ -25,6 +25,7 @@ type Session {
 // A signal ends the session early, and in good order.
 pub fn run(take auction: Auction, desk: Desk, ledger: Ledger, signals: SignalQueue) -> Auction {
   // Awards go out only through `save_and_send`, and a session never rules for the dispatcher.
+  claim never uses protocol.award_notice except [Session.save_and_send]
   claim never uses Planners.send except [Session.save_and_send]
   claim never uses Book.settle
 
