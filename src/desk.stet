@@ -24,6 +24,12 @@ pub data Desk { folder: Path, garages: List<GarageSetup>, travel: Travel }
 
 // This is strict, since a misspelled "travel" would otherwise drop the travel times unnoticed.
 fn parse(folder: Path, contents: [u8]) -> Desk {
+  claim if succeeds {
+    any json.decode_strict<Settings>(text) returned written {
+      text == contents and result.travel.follows(written.travel, written.unlisted_travel_minutes)
+    }
+  }
+
   settings = json.decode_strict<Settings>(contents)
   Desk {
     folder,
