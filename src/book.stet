@@ -34,6 +34,15 @@ pub type Book {
     }
   }
 
+  // Nothing gets around those rules by changing what the awards are judged against.
+  claim every method { @has_same_terms(old self) }
+
+pub spec fn Book.has_same_terms(self, other: Book) -> Bool {
+  @inherited == other.inherited
+    and @neighbors == other.neighbors
+    and identical(@travel, other.travel)
+}
+
 fn has_one_holder_per_run(all: [Award]) -> Bool {
   every later in 0..all.size {
     not all[later].is_held() or every earlier in 0..later {
@@ -44,8 +53,7 @@ fn has_one_holder_per_run(all: [Award]) -> Bool {
 
 spec fn can_stand_together(travel: Travel, a: Award, b: Award, offset: Int) -> Bool {
   if a.is_held() and b.is_held() and (a.crew.driver == b.crew.driver or a.crew.bus == b.crew.bus) {
-    a.run.end.minute + travel.minutes(a.run.to, b.run.from) <= b.run.start.minute + offset
-      or b.run.end.minute + offset + travel.minutes(b.run.to, a.run.from) <= a.run.start.minute
+    travel.leaves_time(a.run, b.run, offset)
   }
 }
 
@@ -62,6 +70,14 @@ pub proof fn nobody_is_in_two_places(book: Book, later: Int, earlier: Int, minut
   claim a.crew.driver != b.crew.driver and a.crew.bus != b.crew.bus
 }
 
+// The first rule, said without the helper that `Book.open` runs.
+pub proof fn no_run_is_held_twice(book: Book, first: Int, second: Int) {
+  require 0 <= first < book.awards.size, 0 <= second < book.awards.size
+
+  spec (a, b) = (book.awards[first], book.awards[second])
+  claim if a.is_held() and b.is_held() and a.run.id == b.run.id { first == second }
+}
+
 // Returns none if two of the saved awards hold one run, which only a damaged ledger can have.
 pub fn Book.open(
   take saved: List<Award>,
@@ -72,12 +88,14 @@ pub fn Book.open(
     book.awards == old saved and book.inherited == book.awards.size
   }
 
+  claim if result is some(book) {
+    book.neighbors == old neighbors and identical(book.travel, old travel)
+  }
+
+  claim (result is not none) == has_one_holder_per_run(old saved)
+
   if not has_one_holder_per_run(saved) { return none }
   Book { inherited: saved.size, awards: saved, neighbors, travel }
-}
-
-pub fn Book.award(self, number: Int) -> read Award? {
-  if 1 <= number <= @awards.size { @awards[number - 1] } else { none }
 }
 
 // Returns the number of the award that holds the run.

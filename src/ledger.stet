@@ -9,6 +9,7 @@ import zone
 import ./awards { Award }
 import ./book { Book, Neighbor }
 import ./codes { Code }
+import ./runs { Run }
 import ./travel { DayOffset, Travel }
 
 data SavedDay { awards: List<Award> }
@@ -44,6 +45,13 @@ pub fn Ledger.lock(folder: Path, day: time.Date) -> Ledger {
 }
 
 pub fn Ledger.open_book(self, take travel: Travel) -> Book {
+  claim if succeeds {
+    identical(result.travel, old travel) and result.inherited == result.awards.size
+  }
+
+  claim if succeeds { read_awards(@folder, @day) returned result.awards }
+  claim if succeeds { @has_read_nearby_days(result.neighbors) }
+
   Book.open(read_awards(@folder, @day), @neighbors(), travel)
     else fail error.other("{file_of(@folder, @day).display()} is damaged: a run is held twice")
 }
@@ -59,24 +67,64 @@ pub fn Ledger.log_of(self, garage: Code) -> Path { "{@folder}/{@day}.{garage}.lo
 // A run can end nearly two days after its service day begins, and travel can take a third.
 const days_in_reach = 3
 
+// Whether the three days on each side have been read, and `found` has every award that's held
+// there.
+spec fn Ledger.has_read_nearby_days(self, found: [Neighbor]) -> Bool {
+  every days_ahead in -3..4 { @has_read_day(days_ahead, found) }
+}
+
+spec fn Ledger.has_read_day(self, days_ahead: Int, found: [Neighbor]) -> Bool {
+  if days_ahead != 0 and @day.plus_days(days_ahead) is some(nearby) {
+    any read_awards(folder, day) returned saved {
+      folder == @folder and day == nearby and any day_offset(_, from, to) returned offset {
+        from == @day and to == day and every award in saved {
+          not award.is_held() or found.has(Neighbor { day, offset, award })
+        }
+      }
+    }
+  }
+}
+
+// No run can clash with one that's four days away, even if the clocks lose a whole day in between.
+pub proof fn farther_days_cannot_clash(travel: Travel, a: Run, b: Run, offset: Int) {
+  require offset >= 3 * 24 * 60 or offset <= -3 * 24 * 60
+
+  claim travel.leaves_time(a, b, offset)
+}
+
 fn Ledger.neighbors(self) -> List<Neighbor> {
+  claim if succeeds { @has_read_nearby_days(result) }
+
   local_zone = zone.local(system.time_zone())
   var found = List<Neighbor>()
   for days_ahead in -days_in_reach..=days_in_reach {
+    invariant every done in -3..days_ahead { @has_read_day(done, found) }
+
     if days_ahead == 0 { continue }
     day = @day.plus_days(days_ahead) else continue  // The calendar ends there.
     offset = day_offset(local_zone, @day, day)
-    for award in read_awards(@folder, day) {
-      if award.is_held() { found.push(Neighbor { day, offset, award }) }
-    }
+    found.append(held_on(day, offset, read_awards(@folder, day)))
   }
 
   found
 }
 
+fn held_on(day: time.Date, offset: DayOffset, saved: [Award]) -> List<Neighbor> {
+  claim every award in saved {
+    result.has(Neighbor { day, offset, award }) == award.is_held()
+  }
+
+  saved.filter(award => award.is_held()).map(award => Neighbor { day, offset, award })
+}
+
 // Nobody can travel in the hour that's lost when the clocks go forward. The hour that's gained when
 // they go back isn't counted on, since timetables differ on which day it belongs to.
 fn day_offset(local_zone: zone.Zone, from: time.Date, to: time.Date) -> DayOffset {
+  spec days = time.days_between(from, to)
+  spec put_forward = utc_offset_minutes(local_zone, to) - utc_offset_minutes(local_zone, from)
+  claim if days > 0 and put_forward <= 1440 { result == days * 1440 - max(put_forward, 0) }
+  claim if days < 0 and put_forward >= -1440 { result == days * 1440 - min(put_forward, 0) }
+
   by_calendar = time.days_between(from, to) * 24 * 60
   clock_change = utc_offset_minutes(local_zone, to) - utc_offset_minutes(local_zone, from)
   elapsed = by_calendar - clock_change

@@ -28,6 +28,16 @@ test "nearby days' held awards are in the book" {
     == ["N1 -1440", "R1 1440"]
 }
 
+test "the latest run and the longest trip reach the second day after, in either order" {
+  late = ("2027-01-05", "N1,46:00,47:59,A,B")
+  early = ("2027-01-07", "R1,23:58,24:30,A,B")
+  (held, wanted) = each((late, early), (early, late))
+  save_day(held.0, [award_for(held.1, each(:unanswered, :confirmed, :in_doubt))])
+
+  book = Ledger.lock("ledger", day(wanted.0)).open_book(Travel([], 1440))
+  expect book.clash(run(wanted.1), crew("SOUTH D1 B2")) is some(clash) and clash.day == day(held.0)
+}
+
 test "a damaged day is never taken for an empty one" {
   Fs.files["ledger/2027-01-07.json"] = copy each("", `{"awards":[`, "\{}").bytes
   expect open_day(each("2027-01-07", "2027-01-08")) fails error.Error { .. }
