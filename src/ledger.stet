@@ -18,15 +18,29 @@ SavedDay is Json { is_saved = true }
 
 fn file_of(folder: Path, day: time.Date) -> Path { "{folder}/{day}.json" }
 
+fn text_of(all: [Award]) -> Text {
+  claim awards_in(result) == all
+
+  "{json.pretty(json.encode(SavedDay { awards: copy all }))}\n"
+}
+
+fn awards_in(contents: [u8]) -> List<Award> { json.decode_saved<SavedDay>(contents).awards }
+
 // This needs no lock, since a save replaces the whole file at once.
 pub fn read_awards(folder: Path, day: time.Date) -> List<Award> {
-  file = file_of(folder, day)
-  contents = io.read(file) catch io.Error { reason: :missing, .. } { return [] }
-  saved = json.decode_saved<SavedDay>(contents) catch e {
-    fail error.other("{file.display()} is damaged: {e}")
+  // Only a missing file counts as an empty day.
+  claim if succeeds {
+    (any io.read(file, _) failed problem {
+      file == file_of(folder, day) and problem.reason is :missing and result.is_empty()
+    })
+      or any io.read(file, _) returned contents {
+        file == file_of(folder, day) and awards_in(contents) returns saved and saved == result
+      }
   }
 
-  saved.awards
+  file = file_of(folder, day)
+  contents = io.read(file) catch io.Error { reason: :missing, .. } { return [] }
+  awards_in(contents) catch e { fail error.other("{file.display()} is damaged: {e}") }
 }
 
 // The right to change one day's awards. It holds the lock on all days, since their runs can clash.
@@ -58,7 +72,14 @@ pub fn Ledger.open_book(self, take travel: Travel) -> Book {
 
 // When this returns, the awards will survive a power cut.
 pub fn Ledger.save(self, all: [Award]) {
-  io.save(file_of(@folder, @day), "{json.pretty(json.encode(SavedDay { awards: copy all }))}\n")
+  claim if succeeds {
+    last io.save(file, contents, is_durable) returned _
+      and file == file_of(@folder, @day)
+      and contents == text_of(all).bytes
+      and is_durable
+  }
+
+  io.save(file_of(@folder, @day), text_of(all))
 }
 
 // Where a garage's planner writes its errors.
