@@ -47,6 +47,8 @@ pub type Auction {
   // Whether anything has happened since the last awards that could allow more.
   may_award_more: Bool = true,
 }
+  claim every id, lot in @lots { lot.run.id == id }
+
   // Time, silence, a bad line and a planner's exit never change an award.
   claim every method except [
     garage,
@@ -219,8 +221,12 @@ pub fn Auction.make_awards(edit self) -> List<Int> {
 }
 
 fn Auction.contests(self) -> List<Contest> {
+  claim result.all_distinct(contest => contest.run.id)
+
   var contests = List<Contest>()
   for id, lot in @lots {
+    invariant every contest in contests { not _rest.has(contest.run.id) }
+
     if @book.holder(id) is not none { continue }
     var usable = List<Bid>()
     for crew, entry in lot.bids {

@@ -1,12 +1,12 @@
 // Which run is awarded next, and to which bid. This only proposes awards, and the book decides.
-import ./awards { Award, Bid }
+import ./awards { Award, Bid, Crew }
 import ./codes { Code }
 import ./runs { Run }
 import ./travel { Travel }
 
 // An open run, and the bids that could win it now.
-pub type Contest { run: Run, bids: List<Bid>, options: Size }
-  claim @options == count_options(@bids)
+pub type Contest { pub readonly run: Run, pub readonly bids: List<Bid>, options: Size }
+  claim @options == options_in(@bids)
 
 pub fn Contest.new(take run: Run, take bids: List<Bid>) -> Contest {
   Contest { run, options: count_options(bids), bids }
@@ -14,9 +14,20 @@ pub fn Contest.new(take run: Run, take bids: List<Bid>) -> Contest {
 
 // One driver who's offered with five buses is still one option, since they all go if the driver
 // does. The same goes for one bus with five drivers.
+spec fn options_in(bids: [Bid]) -> Int {
+  drivers = SpecSet.of(bids.map(bid => bid.crew.driver))
+  buses = SpecSet.of(bids.map(bid => bid.crew.bus))
+  min(drivers.size(), buses.size())
+}
+
 fn count_options(bids: [Bid]) -> Size {
+  claim result == options_in(bids)
+
   var drivers = Set<Code>(), buses = Set<Code>()
-  for bid in bids {
+  for at, bid in bids {
+    invariant is_set_of(drivers, bids[..at].map(seen => seen.crew.driver))
+    invariant is_set_of(buses, bids[..at].map(seen => seen.crew.bus))
+
     drivers.add(bid.crew.driver)
     buses.add(bid.crew.bus)
   }
@@ -24,13 +35,16 @@ fn count_options(bids: [Bid]) -> Size {
   min(drivers.size, buses.size)
 }
 
+spec fn is_set_of(set: Set<Code>, listed: [Code]) -> Bool {
+  set.size == SpecSet.of(listed).size() and every code: Code { set.has(code) == listed.has(code) }
+}
+
 // Returns the position of the run with the fewest options. A tie goes to the one that starts first.
 fn most_urgent(contests: [Contest]) -> Size? {
   claim (result is none) == contests.is_empty()
   claim if result is some(at) {
-    at < contests.size and every other in contests {
-      count_options(contests[at].bids) <= count_options(other.bids)
-    }
+    at < contests.size
+      and every other in contests { options_in(contests[at].bids) <= options_in(other.bids) }
   }
 
   contests.find_min_by(contest => (contest.options, contest.run.start.minute, contest.run.id))
@@ -50,20 +64,107 @@ fn cheapest(bids: [Bid]) -> Bid? {
 }
 
 fn Contest.drop_bids_blocked_by(edit self, award: Award, travel: Travel) {
+  claim @run == old @run
+  claim @bids == (old @bids).filter(bid => leaves_free(award, @run, bid.crew, travel))
+
   if travel.allows_both(@run, award.run) { return }
   count_before = @bids.size
   @bids.retain(bid => not bid.crew.shares_with(award.crew))
   if @bids.size < count_before { @options = count_options(@bids) }
 }
 
+// Whether the crew could still do the run, once the award has been made.
+pub spec fn leaves_free(award: Award, run: Run, crew: Crew, travel: Travel) -> Bool {
+  (crew.driver != award.crew.driver and crew.bus != award.crew.bus)
+    or travel.leaves_time(run, award.run, 0)
+}
+
+// The bids that could still win, once these awards have been made.
+pub spec fn Contest.bids_after(self, made: [Award], travel: Travel) -> [Bid] {
+  claim every bid: Bid {
+    result.has(bid)
+      == (@bids.has(bid) and every award in made {
+        award.run.id != @run.id and leaves_free(award, @run, bid.crew, travel)
+      })
+  }
+
+  last = made.last() else return @bids
+  if last.run.id == @run.id { return [] }
+  @bids_after(made[..made.size - 1], travel)
+    .filter(bid => leaves_free(last, @run, bid.crew, travel))
+}
+
+// Whether the award is for the run, and goes to the cheapest of the bids, at that bid's price.
+spec fn goes_to_cheapest(award: Award, run: Run, bids: [Bid]) -> Bool {
+  award.run == run
+    and bids.has(Bid { crew: award.crew, price: award.price })
+    and every bid in bids {
+      award.price.overtime + award.price.empty_travel <= bid.price.overtime + bid.price.empty_travel
+    }
+}
+
+// Whether the award may come after those in `made`: no run that can still be awarded has fewer
+// options, and no bid that's left for it is cheaper.
+spec fn may_come_next(award: Award, made: [Award], contests: [Contest], travel: Travel) -> Bool {
+  any contest in contests {
+    bids = contest.bids_after(made, travel)
+    goes_to_cheapest(award, contest.run, bids) and every other in contests {
+      rivals = other.bids_after(made, travel)
+      rivals.is_empty() or options_in(bids) <= options_in(rivals)
+    }
+  }
+}
+
+// Whether the awards go fewest options first, each to its cheapest bid, until no bid is left.
+pub spec fn is_ranked(made: [Award], contests: [Contest], travel: Travel) -> Bool {
+  (every at in 0..made.size { may_come_next(made[at], made[..at], contests, travel) })
+    and every contest in contests { contest.bids_after(made, travel).is_empty() }
+}
+
 // Returns awards that don't clash with each other, in the order that they were chosen. The options
 // are counted again after each one.
 pub fn propose(take contests: List<Contest>, travel: Travel) -> List<Award> {
+  proved require contests.all_distinct(contest => contest.run.id)
+
+  claim is_ranked(result, old contests, travel)
+  claim every award in result { award.status is :unanswered }
+
+  // `waiting` has each of the contests that are left, as it was at the start.
+  spec all = contests
+  spec var waiting = contests
   var proposed = List<Award>()
   while most_urgent(contests) is some(at) {
+    invariant waiting.size == contests.size and waiting.all_distinct(each => each.run.id)
+    invariant every i in 0..contests.size {
+      all.has(waiting[i])
+        and contests[i].run == waiting[i].run
+        and contests[i].bids == waiting[i].bids_after(proposed, travel)
+    }
+
+    invariant every each in all {
+      waiting.has(each) or each.bids_after(proposed, travel).is_empty()
+    }
+
+    invariant every i in 0..proposed.size { may_come_next(proposed[i], proposed[..i], all, travel) }
+    invariant every award in proposed { award.status is :unanswered }
+
+    spec chosen = waiting[at]
+    prove every other in all {
+      rivals = other.bids_after(proposed, travel)
+      rivals.is_empty() or options_in(chosen.bids_after(proposed, travel)) <= options_in(rivals)
+    }
+
+    spec waiting = waiting.with_item_at(at, waiting[waiting.size - 1])[..waiting.size - 1]
+    prove every each in all {
+      each == chosen or waiting.has(each) or each.bids_after(proposed, travel).is_empty()
+    }
+
+    prove every each in waiting { each.run.id != chosen.run.id }
     contest = contests.swap_remove(at)
     winner = cheapest(contest.bids) else continue
     award = Award { run: contest.run, crew: winner.crew, price: winner.price }
+    prove goes_to_cheapest(award, chosen.run, chosen.bids_after(proposed, travel))
+    prove may_come_next(award, proposed, all, travel)
     for edit other in contests { other.drop_bids_blocked_by(award, travel) }
     proposed.push(award)
   }

@@ -19,6 +19,13 @@ test "one driver with several buses is one option" {
   ]) == ["R2 N D1 B3", "R1 N D2 B2"]
 }
 
+test "one bus with several drivers is one option" {
+  expect winners([
+    Contest(run("R1,06:00,09:00,A,B"), [bid("N D1 B1", 1), bid("N D2 B2", 50)]),
+    Contest(run("R2,07:00,10:00,A,B"), [bid("N D3 B1", 5), bid("N D4 B1", 6), bid("N D5 B1", 7)]),
+  ]) == ["R2 N D3 B1", "R1 N D2 B2"]
+}
+
 test "options are counted again after each award" {
   expect winners([
     Contest(run("R1,06:00,09:00,A,B"), [bid("N D1 B1", 1)]),
