@@ -49,6 +49,24 @@ pub type Auction {
 }
   claim every id, lot in @lots { lot.run.id == id }
 
+  // Nothing is awarded until the bidding has closed.
+  claim if @is_bidding { @book.awards.size == @book.inherited }
+
+  // This session's awards and the bids that won them name each other.
+  claim every at in @book.inherited..@book.awards.size {
+    award = @book.awards[at]
+    @entry(award.run.id, award.crew) is some(won)
+      and won.standing is :awarded(number)
+      and number == at + 1
+  }
+  claim every run: Code, crew: Crew {
+    if @entry(run, crew) is some(won) and won.standing is :awarded(number) {
+      @book.inherited < number <= @book.awards.size
+        and @book.awards[number - 1].run.id == run
+        and @book.awards[number - 1].crew == crew
+    }
+  }
+
   // Time, silence, a bad line and a planner's exit never change an award.
   claim every method except [
     garage,
@@ -68,11 +86,24 @@ pub type Auction {
     }
   }
 
-  // Bidding never opens again.
+  // Nothing but a garage's message or an award takes one away.
+  claim every method except [garage, hear, add_bid, withdraw_bid, make_awards, accept] {
+    identical(@lots, old @lots)
+  }
+
+  // Bidding closes in just one way, and never opens again.
+  claim every method except [garage, close_bidding_if_due] { @is_bidding == old @is_bidding }
   claim every method except [garage] { (old self).is_bidding or not @is_bidding }
 
+spec fn Auction.entry(self, run: Code, crew: Crew) -> Entry? { (try @lots.get(run)).bids.get(crew) }
+
 spec fn Auction.has_open_bid(self, run: Code, crew: Crew) -> Bool {
-  @lots.get(run) is some(lot) and lot.bids.get(crew) is some(entry) and entry.standing is :open
+  @entry(run, crew) is some(entry) and entry.standing is :open
+}
+
+// Whether this session gave the garage an award with that number.
+spec fn Auction.has_awarded(self, number: Int, garage: Code) -> Bool {
+  @book.inherited < number <= @book.awards.size and @book.awards[number - 1].crew.garage == garage
 }
 
 // The file gives other times or places for a run than it was awarded with.
@@ -87,8 +118,12 @@ pub ChangedRun is Shown {
 
 // Offers those of the runs that no garage holds already.
 pub fn Auction.new(take book: Book, uncovered: [Run], garages: [Code], timing: Timing) -> Auction {
+  proved require book.inherited == book.awards.size
+
   var lots = Map<Code, Lot>()
   for run in uncovered {
+    invariant every _, lot in lots { lot.bids.is_empty() }
+
     if book.holder(run.id) is some(number) {
       awarded = book.awards[number - 1].run
       if awarded != run { fail ChangedRun { number, awarded } }
@@ -135,6 +170,48 @@ pub fn Auction.hear(edit self, garage: Code, message: Message) {
   }
 
   claim if message is :withdraw(said) { not @has_open_bid(said.run, said.crew(garage)) }
+
+  // A bid that comes in time can win, at the price that it gave.
+  claim if message is :bid(said) and old @is_bidding and (old @lots).has(said.run) {
+    @entry(said.run, Crew { garage, driver: said.driver, bus: said.bus }) == Entry {
+      price: Price { overtime: said.overtime, empty_travel: said.empty_travel },
+      standing: :open,
+    }
+  }
+
+  // It stays that way until its own garage withdraws it, or replaces it in time.
+  claim every run: Code, crew: Crew {
+    if (old self).has_open_bid(run, crew) and @entry(run, crew) != (old self).entry(run, crew) {
+      (message is :withdraw(said) and said.run == run and said.crew(garage) == crew)
+        or (message is :bid(said)
+          and said.run == run
+          and said.by(garage).crew == crew
+          and old @is_bidding)
+    }
+  }
+
+  // A winner's confirmation covers the run, or is disputed if the garage had given the run back.
+  claim if message is :confirm(said) and (old self).has_awarded(said.award, garage) {
+    if was[said.award - 1].is_held() {
+      @book.awards[said.award - 1].status is :confirmed
+    } else {
+      @disputed.has(said.award)
+    }
+  }
+
+  // A winner's refusal frees the run.
+  claim if message is :refuse(said) and (old self).has_awarded(said.award, garage) {
+    not @book.awards[said.award - 1].is_held()
+  }
+
+  // Withdrawing a bid that has won flags its award, and no other.
+  claim if message is :withdraw(said) {
+    every at, award in was {
+      is_named =
+        at >= @book.inherited and award.run.id == said.run and award.crew == said.crew(garage)
+      @book.awards[at].status == if is_named and award.is_held() { :in_doubt } else { award.status }
+    }
+  }
 
   mistake = match message {
     :bid(offered) => @add_bid(offered.run, offered.by(garage))
@@ -195,6 +272,12 @@ pub fn Auction.lose(edit self, garage: Code, ending: Str) {
 
 // Closes the bidding at its deadline, or once no more bids can come. Returns true if it did.
 pub fn Auction.close_bidding_if_due(edit self, now: Duration) -> Bool {
+  claim result == (old @is_bidding and not @is_bidding)
+  claim @is_bidding
+    == (old @is_bidding
+      and now < @timing.bid_time
+      and any _, garage in @garages { not garage.has_finished_bidding and garage.ending is none })
+
   all_are_in = @garages.all((_, garage) => garage.has_finished_bidding or garage.ending is not none)
   if not @is_bidding or (now < @timing.bid_time and not all_are_in) { return false }
   @is_bidding = false
@@ -249,6 +332,8 @@ fn Auction.can_award_to(self, garage: Code) -> Bool {
 }
 
 fn Auction.accept(edit self, proposed: Award) -> Int {
+  proved require not @is_bidding
+
   edit lot = @lots.get(proposed.run.id) else panic("only offered runs are proposed")
   edit entry = lot.bids.get(proposed.crew) else panic("only bids are proposed")
   if entry.standing is not :open { panic("only open bids are proposed") }

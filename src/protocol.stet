@@ -27,7 +27,11 @@ pub fn NewBid.by(self, garage: Code) -> Bid {
   }
 }
 
-pub fn Withdrawal.crew(self, garage: Code) -> Crew { Crew { garage, driver: @driver, bus: @bus } }
+pub fn Withdrawal.crew(self, garage: Code) -> Crew {
+  claim result.garage == garage and result.driver == @driver and result.bus == @bus
+
+  Crew { garage, driver: @driver, bus: @bus }
+}
 
 pub fn read(line: [u8]) -> Message { json.decode<Message>(line) }
 
