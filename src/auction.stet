@@ -67,6 +67,9 @@ pub type Auction {
     }
   }
 
+  // Skipping a round of awards never passes over a bid.
+  claim if not @may_award_more { not @is_bidding and @has_nothing_to_award() }
+
   // Time, silence, a bad line and a planner's exit never change an award.
   claim every method except [
     garage,
@@ -91,6 +94,11 @@ pub type Auction {
     identical(@lots, old @lots)
   }
 
+  // The runs, and what their awards are judged against, stay as they were given.
+  claim every method except [garage] {
+    @offers_same_runs(old self) and @book.has_same_terms(old @book)
+  }
+
   // Bidding closes in just one way, and never opens again.
   claim every method except [garage, close_bidding_if_due] { @is_bidding == old @is_bidding }
   claim every method except [garage] { (old self).is_bidding or not @is_bidding }
@@ -99,6 +107,34 @@ spec fn Auction.entry(self, run: Code, crew: Crew) -> Entry? { (try @lots.get(ru
 
 spec fn Auction.has_open_bid(self, run: Code, crew: Crew) -> Bool {
   @entry(run, crew) is some(entry) and entry.standing is :open
+}
+
+// Whether the garage's planner is still running, and isn't behind with its answers.
+spec fn Auction.is_in_touch(self, name: Code) -> Bool {
+  @garages.get(name) is some(garage) and garage.ending is none and not garage.is_silent
+}
+
+// Whether the run needs cover, and the crew's bid for it could be awarded now.
+spec fn Auction.could_win(self, run: Code, crew: Crew) -> Bool {
+  @has_open_bid(run, crew)
+    and not @book.holds(run)
+    and @is_in_touch(crew.garage)
+    and @book.has_room_for(@lots[run].run, crew)
+}
+
+// The same, of a bid for just this run at just this price.
+spec fn Auction.could_award(self, run: Run, crew: Crew, price: Price) -> Bool {
+  @could_win(run.id, crew) and @offered(run.id) == run and @entry(run.id, crew)?.price == price
+}
+
+pub spec fn Auction.offered(self, run: Code) -> Run? { @lots.get(run)?.run }
+
+pub spec fn Auction.offers_same_runs(self, other: Auction) -> Bool {
+  every run: Code { @offered(run) == other.offered(run) }
+}
+
+pub spec fn Auction.has_nothing_to_award(self) -> Bool {
+  every run: Code, crew: Crew { not @could_win(run, crew) }
 }
 
 // Whether this session gave the garage an award with that number.
@@ -295,35 +331,112 @@ pub fn Auction.make_awards(edit self) -> List<Int> {
   spec was = (old self).book.awards
   claim @book.awards.size >= was.size and @book.awards[..was.size] == was
   claim every award in @book.awards[was.size..] { award.status is :unanswered }
+  claim result == range_list(was.size + 1, @book.awards.size + 1)
+
+  // Each is for a bid that could win, at that bid's price.
+  claim every award in @book.awards[was.size..] {
+    (old self).could_award(award.run, award.crew, award.price)
+  }
+
+  // They go fewest options first, each to its cheapest bid, until no run could have one.
+  claim if not old @is_bidding {
+    ranking.is_ranked(@book.awards[was.size..], (old self).contests(), @book.travel)
+  }
+
+  claim if not old @is_bidding { @has_nothing_to_award() }
 
   var numbers = List<Int>()
   if @is_bidding or not @may_award_more { return numbers }
+  proposed = ranking.propose(@contests(), @book.travel)
+  prove every award in proposed { @could_award(award.run, award.crew, award.price) }
+  prove every run: Code, crew: Crew {
+    if @could_win(run, crew) {
+      any award in proposed {
+        award.run.id == run or not book.leaves_free(@book.travel, award, @lots[run].run, crew, 0)
+      }
+    }
+  }
+
+  prove every at, award in proposed {
+    every earlier in proposed[..at] {
+      earlier.run.id != award.run.id
+        and book.leaves_free(@book.travel, earlier, award.run, award.crew, 0)
+    }
+  }
+
+  for at, award in proposed {
+    invariant not @is_bidding and @may_award_more and @book.has_same_terms(old @book)
+    invariant identical(@garages, old @garages) and @offers_same_runs(old self)
+    invariant @book.awards == was + proposed[..at]
+    invariant numbers == range_list(was.size + 1, was.size + at + 1)
+    invariant every run: Code, crew: Crew {
+      @book.holds(run) or @entry(run, crew) == (old self).entry(run, crew)
+    }
+
+    numbers.push(@accept(award))
+  }
+
   @may_award_more = false
-  for award in ranking.propose(@contests(), @book.travel) { numbers.push(@accept(award)) }
   numbers
 }
 
 fn Auction.contests(self) -> List<Contest> {
   claim result.all_distinct(contest => contest.run.id)
 
+  // They have all of the bids that could win, and no others.
+  claim every contest in result {
+    every bid in contest.bids { @could_award(contest.run, bid.crew, bid.price) }
+  }
+
+  claim every run: Code, crew: Crew {
+    if @could_win(run, crew) { has_bid(result, @lots[run].run, crew) }
+  }
+
   var contests = List<Contest>()
   for id, lot in @lots {
     invariant every contest in contests { not _rest.has(contest.run.id) }
-
-    if @book.holder(id) is not none { continue }
-    var usable = List<Bid>()
-    for crew, entry in lot.bids {
-      if entry.standing is :open
-          and @can_award_to(crew.garage)
-          and @book.clash(lot.run, crew) is none {
-        usable.push(Bid { crew, price: entry.price })
-      }
+    invariant every contest in contests {
+      every bid in contest.bids { @could_award(contest.run, bid.crew, bid.price) }
     }
 
-    contests.push(Contest(lot.run, usable))
+    invariant every run: Code, crew: Crew {
+      if @could_win(run, crew) and not _rest.has(run) { has_bid(contests, @lots[run].run, crew) }
+    }
+
+    if @book.holder(id) is none { contests.push(Contest(lot.run, @usable_bids(lot))) }
   }
 
   contests
+}
+
+spec fn has_bid(contests: [Contest], run: Run, crew: Crew) -> Bool {
+  any contest in contests {
+    contest.run == run and any bid in contest.bids { bid.crew == crew }
+  }
+}
+
+fn Auction.usable_bids(self, lot: Lot) -> List<Bid> {
+  proved require @lots.get(lot.run.id) is some(own)
+    and identical(own, lot)
+    and not @book.holds(lot.run.id)
+
+  claim every bid in result { @could_award(lot.run, bid.crew, bid.price) }
+  claim every crew: Crew {
+    if @could_win(lot.run.id, crew) {
+      any bid in result { bid.crew == crew }
+    }
+  }
+
+  var usable = List<Bid>()
+  for crew, entry in lot.bids {
+    if entry.standing is :open
+        and @can_award_to(crew.garage)
+        and @book.clash(lot.run, crew) is none {
+      usable.push(Bid { crew, price: entry.price })
+    }
+  }
+
+  usable
 }
 
 // Each award to a garage that doesn't answer would tie up another run.
@@ -332,7 +445,16 @@ fn Auction.can_award_to(self, garage: Code) -> Bool {
 }
 
 fn Auction.accept(edit self, proposed: Award) -> Int {
-  proved require not @is_bidding
+  proved require not @is_bidding and @may_award_more
+
+  // So none of the panics below can cut a morning short.
+  proved require @could_award(proposed.run, proposed.crew, proposed.price)
+
+  claim result == @book.awards.size and identical(@garages, old @garages) and @may_award_more
+  claim @book.awards == old @book.awards + [Award { ..proposed, status: :unanswered }]
+  claim every run: Code, crew: Crew {
+    run == proposed.run.id or @entry(run, crew) == (old self).entry(run, crew)
+  }
 
   edit lot = @lots.get(proposed.run.id) else panic("only offered runs are proposed")
   edit entry = lot.bids.get(proposed.crew) else panic("only bids are proposed")

@@ -98,8 +98,27 @@ pub fn Book.open(
   Book { inherited: saved.size, awards: saved, neighbors, travel }
 }
 
+pub spec fn Book.holds(self, run: Code) -> Bool {
+  any award in @awards { award.is_held() and award.run.id == run }
+}
+
+// Whether the crew could do the run along with all that its driver and its bus hold.
+pub spec fn Book.has_room_for(self, run: Run, crew: Crew) -> Bool {
+  (every award in @awards { leaves_free(@travel, award, run, crew, 0) })
+    and every near in @neighbors { leaves_free(@travel, near.award, run, crew, near.offset) }
+}
+
+// Whether the crew could do the run, as far as this one award goes.
+pub spec fn leaves_free(travel: Travel, award: Award, run: Run, crew: Crew, offset: Int) -> Bool {
+  if award.is_held() and (crew.driver == award.crew.driver or crew.bus == award.crew.bus) {
+    travel.leaves_time(run, award.run, offset)
+  }
+}
+
 // Returns the number of the award that holds the run.
 pub fn Book.holder(self, run: Code) -> Int? {
+  claim (result is not none) == @holds(run)
+
   (try @awards.find_where(award => award.is_held() and award.run.id == run)) + 1
 }
 
@@ -112,6 +131,8 @@ pub fn blocks(travel: Travel, held: Award, run: Run, crew: Crew, offset: DayOffs
 pub data Clash { award: Award, day: time.Date? }
 
 pub fn Book.clash(self, run: Run, crew: Crew) -> Clash? {
+  claim (result is none) == @has_room_for(run, crew)
+
   if @awards.first_where(held => blocks(@travel, held, run, crew)) is some(award) {
     return Clash { award, day: none }
   }

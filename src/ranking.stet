@@ -1,5 +1,6 @@
 // Which run is awarded next, and to which bid. This only proposes awards, and the book decides.
 import ./awards { Award, Bid, Crew }
+import ./book { leaves_free }
 import ./codes { Code }
 import ./runs { Run }
 import ./travel { Travel }
@@ -64,8 +65,10 @@ fn cheapest(bids: [Bid]) -> Bid? {
 }
 
 fn Contest.drop_bids_blocked_by(edit self, award: Award, travel: Travel) {
+  proved require award.is_held()
+
   claim @run == old @run
-  claim @bids == (old @bids).filter(bid => leaves_free(award, @run, bid.crew, travel))
+  claim @bids == (old @bids).filter(bid => leaves_free(travel, award, @run, bid.crew, 0))
 
   if travel.allows_both(@run, award.run) { return }
   count_before = @bids.size
@@ -73,25 +76,19 @@ fn Contest.drop_bids_blocked_by(edit self, award: Award, travel: Travel) {
   if @bids.size < count_before { @options = count_options(@bids) }
 }
 
-// Whether the crew could still do the run, once the award has been made.
-pub spec fn leaves_free(award: Award, run: Run, crew: Crew, travel: Travel) -> Bool {
-  (crew.driver != award.crew.driver and crew.bus != award.crew.bus)
-    or travel.leaves_time(run, award.run, 0)
-}
-
 // The bids that could still win, once these awards have been made.
 pub spec fn Contest.bids_after(self, made: [Award], travel: Travel) -> [Bid] {
   claim every bid: Bid {
     result.has(bid)
       == (@bids.has(bid) and every award in made {
-        award.run.id != @run.id and leaves_free(award, @run, bid.crew, travel)
+        award.run.id != @run.id and leaves_free(travel, award, @run, bid.crew, 0)
       })
   }
 
   last = made.last() else return @bids
   if last.run.id == @run.id { return [] }
   @bids_after(made[..made.size - 1], travel)
-    .filter(bid => leaves_free(last, @run, bid.crew, travel))
+    .filter(bid => leaves_free(travel, last, @run, bid.crew, 0))
 }
 
 // Whether the award is for the run, and goes to the cheapest of the bids, at that bid's price.
