@@ -99,6 +99,21 @@ pub type Auction {
     @offers_same_runs(old self) and @book.has_same_terms(old @book)
   }
 
+  // A garage is passed over only once its planner has ended, or has missed a deadline.
+  claim every method except [garage, lose, expire_waits] {
+    every name: Code { @is_in_touch(name) or not (old self).is_in_touch(name) }
+  }
+
+  // Bidding waits for a garage until it says that it's done, or its planner ends.
+  claim every method except [garage, lose, hear, finish_bidding] {
+    every name: Code { @may_still_bid(name) == (old self).may_still_bid(name) }
+  }
+
+  // A dispute is never forgotten.
+  claim every method except [garage] {
+    every number in old @disputed { @disputed.has(number) }
+  }
+
   // Bidding closes in just one way, and never opens again.
   claim every method except [garage, close_bidding_if_due] { @is_bidding == old @is_bidding }
   claim every method except [garage] { (old self).is_bidding or not @is_bidding }
@@ -112,6 +127,10 @@ spec fn Auction.has_open_bid(self, run: Code, crew: Crew) -> Bool {
 // Whether the garage's planner is still running, and isn't behind with its answers.
 spec fn Auction.is_in_touch(self, name: Code) -> Bool {
   @garages.get(name) is some(garage) and garage.ending is none and not garage.is_silent
+}
+
+spec fn Auction.may_still_bid(self, name: Code) -> Bool {
+  @garages.get(name) is some(garage) and garage.ending is none and not garage.has_finished_bidding
 }
 
 // Whether the run needs cover, and the crew's bid for it could be awarded now.
@@ -128,6 +147,12 @@ spec fn Auction.could_award(self, run: Run, crew: Crew, price: Price) -> Bool {
 }
 
 pub spec fn Auction.offered(self, run: Code) -> Run? { @lots.get(run)?.run }
+
+// Whether just this run is on offer, or held from an earlier session.
+pub spec fn Auction.accounts_for(self, run: Run) -> Bool {
+  @offered(run.id) == run
+    or any award in @book.awards[..@book.inherited] { award.is_held() and award.run == run }
+}
 
 pub spec fn Auction.offers_same_runs(self, other: Auction) -> Bool {
   every run: Code { @offered(run) == other.offered(run) }
@@ -155,6 +180,28 @@ pub ChangedRun is Shown {
 // Offers those of the runs that no garage holds already.
 pub fn Auction.new(take book: Book, uncovered: [Run], garages: [Code], timing: Timing) -> Auction {
   proved require book.inherited == book.awards.size
+  proved require uncovered.all_distinct(run => run.id)
+
+  claim if succeeds { identical(result.book, old book) and result.timing == timing }
+  claim if succeeds { result.is_bidding and result.disputed.is_empty() }
+  claim if succeeds {
+    every name in garages { result.is_in_touch(name) and result.may_still_bid(name) }
+  }
+
+  // Each run is offered or held, with the times and places that it was listed with.
+  claim if succeeds {
+    every run in uncovered { result.accounts_for(run) }
+  }
+
+  claim if succeeds {
+    every id, lot in result.lots { uncovered.has(lot.run) and not result.book.holds(id) }
+  }
+
+  claim fails == any run in uncovered {
+    any award in (old book).awards {
+      award.is_held() and award.run.id == run.id and award.run != run
+    }
+  }
 
   var lots = Map<Code, Lot>()
   for run in uncovered {
@@ -224,6 +271,11 @@ pub fn Auction.hear(edit self, garage: Code, message: Message) {
           and said.by(garage).crew == crew
           and old @is_bidding)
     }
+  }
+
+  claim every name: Code {
+    is_done = name == garage and message is :done and old @is_bidding
+    @may_still_bid(name) == ((old self).may_still_bid(name) and not is_done)
   }
 
   // A winner's confirmation covers the run, or is disputed if the garage had given the run back.
@@ -301,6 +353,11 @@ fn Auction.finish_bidding(edit self, garage: Code) {
 // The garage's planner has ended, so its bids can't be confirmed. It keeps the awards that it has.
 pub fn Auction.lose(edit self, garage: Code, ending: Str) {
   require @garages.has(garage)
+
+  claim every name: Code {
+    @is_in_touch(name) == ((old self).is_in_touch(name) and name != garage)
+      and @may_still_bid(name) == ((old self).may_still_bid(name) and name != garage)
+  }
 
   @garage(garage).ending = ending
   @answers_due.retain((number, _) => @book.awards[number - 1].crew.garage != garage)
@@ -472,7 +529,21 @@ pub fn Auction.await_answer(edit self, number: Int, now: Duration) {
 // Stops waiting for the answers that are overdue. Their awards stand, and a late answer still
 // counts.
 pub fn Auction.expire_waits(edit self, now: Duration) {
+  claim every name: Code {
+    @is_in_touch(name)
+      == ((old self).is_in_touch(name) and every number, due in old @answers_due {
+        due > now or @book.awards.get(number - 1)?.crew.garage != name
+      })
+  }
+
   for number, due in @answers_due {
+    invariant every name: Code {
+      @is_in_touch(name)
+        == ((old self).is_in_touch(name) and every seen, time in @answers_due {
+          _rest.has(seen) or time > now or @book.awards.get(seen - 1)?.crew.garage != name
+        })
+    }
+
     if due <= now {
       garage = @book.awards[number - 1].crew.garage
       edit silent = @garages.get(garage) else panic("only the auction's own garages win")

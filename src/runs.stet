@@ -41,6 +41,8 @@ pub ListedTwice is Shown {
 
 // Reads a CSV file with the columns run, start, end, from and to.
 pub fn parse(text: Str) -> List<Run> {
+  claim if succeeds { result.all_distinct(run => run.id) }
+
   runs = csv.decode<Run>(text, ',')
   var seen = Set<Code>()
   for run in runs {
