@@ -42,7 +42,12 @@ pub fn Planners.start(edit self, garage: GarageSetup, folder: Path, log: Path) {
 
 // Queues the line, so that a planner which doesn't read holds nobody up. One that has closed its
 // input misses the line, and is then like any other that doesn't answer.
-pub fn Planners.send(edit self, garage: Code, line: Str) { _ = @processes.send(garage, line) }
+pub fn Planners.send(edit self, garage: Code, line: Str) {
+  claim before Children<Code>.send(_, to, sent) { to == garage and sent == line.bytes }
+  claim Children<Code>.send.calls.size == 1
+
+  _ = @processes.send(garage, line)
+}
 
 pub fn Planners.send_to_all(edit self, line: Str) {
   for garage, _ in @readers { _ = @processes.send(garage, line) }

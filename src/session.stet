@@ -29,6 +29,28 @@ pub fn run(take auction: Auction, desk: Desk, ledger: Ledger, signals: SignalQue
   claim never uses Planners.send except [Session.save_and_send]
   claim never uses Book.settle
 
+  // An award goes only to its winner, as it was saved and under its own number.
+  claim before Planners.send(_, garage, line) {
+    last protocol.award_notice(day, number, award, _) returned notice
+      and line == notice
+      and garage == award.crew.garage
+      and day == ledger.day
+      and last Ledger.save(_, stored) returned _
+      and stored.get(number - 1) == award
+  }
+
+  claim before Planners.send_to_all(_, line) {
+    (last protocol.call_for_bids returned call and line == call)
+      or (last protocol.bidding_closed returned closing and line == closing)
+  }
+
+  // Every new award is sent, and none is sent twice.
+  spec was = (old auction).book.awards
+  claim if succeeds { has_sent(was.size, result.book.awards.size) }
+
+  // At the end, the ledger has the awards that the report is made from.
+  claim if succeeds { ledger_has(result.book.awards, was) }
+
   if auction.lots.is_empty() { return auction }
   var planners = Planners()
   for garage in desk.garages {
@@ -42,6 +64,30 @@ pub fn run(take auction: Auction, desk: Desk, ledger: Ledger, signals: SignalQue
   session.auction
 }
 
+// Whether one notice has gone out for each award after number `known`, up to number `newest`.
+spec fn has_sent(known: Int, newest: Int) -> Bool {
+  Planners.send.calls.size == newest - known
+    and every wanted in known + 1..newest + 1 { was_sent(wanted) }
+}
+
+spec fn was_sent(wanted: Int) -> Bool {
+  any protocol.award_notice(_, number, award, _) returned notice {
+    number == wanted
+      and any Planners.send(_, garage, line) returned _ {
+        garage == award.crew.garage and line == notice
+      }
+  }
+}
+
+// Whether the ledger has these awards now, if it had `at_first` when the call began.
+spec fn ledger_has(all: [Award], at_first: [Award]) -> Bool {
+  if Ledger.save called {
+    last Ledger.save(_, stored) returned _ and stored == all
+  } else {
+    all == at_first
+  }
+}
+
 fn Session.now(self) -> Duration { Clock.monotonic() - @began }
 
 fn Session.call_for_bids(edit self, ledger: Ledger) {
@@ -52,15 +98,36 @@ fn Session.call_for_bids(edit self, ledger: Ledger) {
 }
 
 fn Session.bid_and_award(edit self, ledger: Ledger, signals: SignalQueue) {
+  proved require @saved == @auction.book.awards
+
+  spec was = old @saved
+  claim if succeeds {
+    ledger_has(@saved, was) and has_sent(was.size, @auction.book.awards.size)
+  }
+
   loop {
+    invariant ledger_has(@saved, was) and has_sent(was.size, @auction.book.awards.size)
+    invariant @saved.size == @auction.book.awards.size
+
     if @auction.close_bidding_if_due(@now()) {
       @planners.send_to_all(protocol.bidding_closed())
       Log.line("cover: bidding has closed")
     }
 
     @auction.expire_waits(@now())
+    spec known = @saved.size
     numbers = @auction.make_awards()
+    prove every number in known + 1..@auction.book.awards.size + 1 {
+      numbers[number - known - 1] == number
+    }
+
     @save_and_send(ledger, numbers)
+    prove every number in known + 1..@auction.book.awards.size + 1 { was_sent(number) } by {
+      prove numbers[number - known - 1] == number
+    }
+
+    prove every number in was.size + 1..known + 1 { was_sent(number) }
+    prove has_sent(was.size, @auction.book.awards.size)
     for number in numbers { @auction.await_answer(number, @now()) }
 
     deadline = @auction.next_deadline() else return
@@ -76,8 +143,19 @@ fn Session.bid_and_award(edit self, ledger: Ledger, signals: SignalQueue) {
 // Saves the book if it has changed, and then sends the new awards. In the other order, a crash
 // could leave a garage with an award that the next session knows nothing about.
 fn Session.save_and_send(edit self, ledger: Ledger, new_numbers: [Int]) {
+  proved require every number in new_numbers { @saved.size < number <= @auction.book.awards.size }
+
   claim before Planners.send(_, _, _) {
     last Ledger.save(_, stored) returned _ and stored == old @auction.book.awards
+  }
+
+  claim if succeeds {
+    @saved == @auction.book.awards and ledger_has(@saved, old @saved)
+  }
+
+  claim if succeeds {
+    Planners.send.calls.size == new_numbers.size
+      and every number in new_numbers { was_sent(number) }
   }
 
   all = @auction.book.awards
@@ -104,8 +182,13 @@ fn Session.handle(edit self, event: Event) {
 
 // Nothing more is awarded, but what the planners say on their way out still counts.
 fn Session.wind_down(edit self, ledger: Ledger) {
+  claim if succeeds { ledger_has(@auction.book.awards, old @saved) }
+  claim Planners.send never called
+
   @planners.dismiss(exit_time)
   loop {
+    invariant ledger_has(@saved, old @saved)
+
     @save_and_send(ledger, [])
     if @planners.have_all_ended() { return }
     @planners.wait()
