@@ -51,6 +51,13 @@ pub fn run(take auction: Auction, desk: Desk, ledger: Ledger, signals: SignalQue
   // At the end, the ledger has the awards that the report is made from.
   claim if succeeds { ledger_has(result.book.awards, was) }
 
+  // Over the whole session, only its winner's word makes an award cover, or frees its run.
+  claim if succeeds { follows_answers(was, result.book.awards) }
+  claim if succeeds { continues(result, old auction) }
+
+  // Nothing speaks for a garage but its planner.
+  claim never uses Auction.hear except [Session.handle]
+
   if auction.lots.is_empty() { return auction }
   var planners = Planners()
   for garage in desk.garages {
@@ -88,6 +95,32 @@ spec fn ledger_has(all: [Award], at_first: [Award]) -> Bool {
   }
 }
 
+// Whether each award that has been confirmed or freed since `was` had that answer from its garage.
+spec fn follows_answers(was: [Award], now: [Award]) -> Bool {
+  now.size >= was.size and every at, award in now {
+    if award.status is :confirmed {
+      was.get(at) == award
+        or any Auction.hear(_, garage, message) returned _ {
+          garage == award.crew.garage and message is :confirm(said) and said.award == at + 1
+        }
+    } else if not award.is_held() {
+      was.get(at) == award
+        or any Auction.hear(_, garage, message) returned _ {
+          garage == award.crew.garage and message is :refuse(said) and said.award == at + 1
+        }
+    } else {
+      true
+    }
+  }
+}
+
+// Whether `now` has the same runs, travel times, nearby days and earlier sessions' awards as `was`.
+spec fn continues(now: Auction, was: Auction) -> Bool {
+  now.offers_same_runs(was)
+    and now.book.has_same_terms(was.book)
+    and every at in 0..was.book.inherited { now.book.awards[at] == was.book.awards[at] }
+}
+
 fn Session.now(self) -> Duration { Clock.monotonic() - @began }
 
 fn Session.call_for_bids(edit self, ledger: Ledger) {
@@ -105,7 +138,16 @@ fn Session.bid_and_award(edit self, ledger: Ledger, signals: SignalQueue) {
     ledger_has(@saved, was) and has_sent(was.size, @auction.book.awards.size)
   }
 
+  claim follows_answers(was, @auction.book.awards) and continues(@auction, old @auction)
+
+  // Unless it's interrupted, it goes on until no answer is due, and no gap has a bid that could
+  // win.
+  claim if succeeds and not SignalQueue.next returned some(_) {
+    @auction.next_deadline() is none and @auction.has_nothing_to_award()
+  }
+
   loop {
+    invariant follows_answers(was, @auction.book.awards) and continues(@auction, old @auction)
     invariant ledger_has(@saved, was) and has_sent(was.size, @auction.book.awards.size)
     invariant @saved.size == @auction.book.awards.size
 
@@ -170,6 +212,16 @@ fn Session.save_and_send(edit self, ledger: Ledger, new_numbers: [Int]) {
 }
 
 fn Session.handle(edit self, event: Event) {
+  // Each line that can be read is heard, as the word of the garage that it came from.
+  claim before Auction.hear(_, garage, message) {
+    event is :line(sender, line) and sender == garage and protocol.read(line) returned message
+  }
+
+  claim if event is :line(_, line) { protocol.read(line) failed _ or Auction.hear called }
+  claim follows_answers(old @auction.book.awards, @auction.book.awards)
+  claim book.differ_only_in_status(old @auction.book.awards, @auction.book.awards)
+  claim continues(@auction, old @auction)
+
   match event {
     :line(garage, line) => {
       message = protocol.read(line) catch e { return @auction.ignore(garage, :unreadable("{e}")) }
@@ -184,10 +236,14 @@ fn Session.handle(edit self, event: Event) {
 fn Session.wind_down(edit self, ledger: Ledger) {
   claim if succeeds { ledger_has(@auction.book.awards, old @saved) }
   claim Planners.send never called
+  claim follows_answers(old @auction.book.awards, @auction.book.awards)
+  claim continues(@auction, old @auction)
 
   @planners.dismiss(exit_time)
   loop {
     invariant ledger_has(@saved, old @saved)
+    invariant follows_answers(old @auction.book.awards, @auction.book.awards)
+    invariant continues(@auction, old @auction)
 
     @save_and_send(ledger, [])
     if @planners.have_all_ended() { return }
