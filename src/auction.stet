@@ -48,6 +48,9 @@ pub type Auction {
   may_award_more: Bool = true,
 }
   claim every id, lot in @lots { lot.run.id == id }
+  claim every award in @book.awards {
+    if award.is_held() and @offered(award.run.id) is some(run) { award.run == run }
+  }
 
   // Nothing is awarded until the bidding has closed.
   claim if @is_bidding { @book.awards.size == @book.inherited }

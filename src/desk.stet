@@ -39,6 +39,10 @@ fn parse(folder: Path, contents: [u8]) -> Desk {
 }
 
 pub fn load(folder: Path) -> Desk {
+  claim if succeeds {
+    last parse returned parsed and identical(result.travel, parsed.travel)
+  }
+
   file: Path = "{folder}/desk.json"
   parse(folder, io.read(file)) catch json.Error(e) { fail error.other("{file.display()}: {e}") }
 }

@@ -6,12 +6,15 @@ import sockets
 import system
 import time
 import ./auction { Auction, Timing }
-import ./book { Ruling }
+import ./book { Book, Ruling }
 import ./desk { Desk }
 import ./ledger { Ledger }
 import ./report { Outcome, Report }
 import ./runs
 import ./session
+
+// Only a session or the dispatcher's ruling changes the ledger.
+claim never uses Ledger.save except [session.run, settle]
 
 // Finds cover for bus runs.
 data Options {
@@ -46,6 +49,14 @@ table exit_code(outcome: Outcome) -> u8 {
   :needs_attention => 3
 }
 
+spec fn has_covered_every_run() -> Bool {
+  any runs.parse returned listed {
+    any session.run returned ended {
+      every each in listed { report.is_covered(ended, each) }
+    }
+  }
+}
+
 fn offer(
   setup: Desk,
   ledger_folder: Path,
@@ -53,6 +64,18 @@ fn offer(
   file: Path,
   deadlines: Deadlines,
 ) -> Report {
+  // The session starts from the day's ledger and the desk's travel times, with all of the file's
+  // runs.
+  claim before session.run(opened, _, held, _) {
+    held.day == day
+      and identical(opened.book.travel, setup.travel)
+      and (last Ledger.open_book returned saved and identical(opened.book, saved))
+      and last runs.parse returned listed
+      and every each in listed { opened.accounts_for(each) }
+  }
+
+  claim if succeeds and result.outcome is :all_covered { has_covered_every_run() }
+
   text = io.read_text(file)
   uncovered = runs.parse(text) catch e { fail error.other("{file.display()}: {e}") }
   locked = Ledger.lock(ledger_folder, day)
@@ -85,6 +108,23 @@ NotSettled is Shown {
 }
 
 fn settle(setup: Desk, ledger_folder: Path, day: time.Date, number: Int, ruling: Ruling) -> Text {
+  // A ruling is saved, and changes just the status of the award that it names.
+  claim if succeeds { Ledger.save returned _ }
+  claim before Ledger.save(held, now) {
+    held.day == day
+      and last Ledger.open_book returned was
+      and book.differ_only_in_status(was.awards, now)
+      and every at, award in now {
+        if at != number - 1 {
+          award == was.awards[at]
+        } else if ruling is :confirm {
+          award.status is :confirmed and was.awards[at].is_held()
+        } else {
+          award.status is :released
+        }
+      }
+  }
+
   locked = Ledger.lock(ledger_folder, day)
   var day_book = locked.open_book(setup.travel)
   if day_book.settle(number, ruling) is some(why) { fail NotSettled { day, number, why } }
@@ -99,6 +139,35 @@ fn list_awards(ledger_folder: Path, day: time.Date) -> Text {
 }
 
 fn run(options: Options) -> u8 {
+  claim before offer(setup) {
+    last desk.load returned loaded and identical(setup.travel, loaded.travel)
+  }
+
+  // Only the dispatcher's own command confirms or releases an award for a garage.
+  claim before Book.settle(_, number, ruling) {
+    match options.command {
+      :confirm(_, named) => number == named and ruling is :confirm
+      :release(_, named) => number == named and ruling is :release
+      :offer(_, _, _) | :awards(_) => false
+    }
+  }
+
+  // `offer` prints the report of its session, and its exit code tells the same story.
+  claim if succeeds and options.command is :offer(_, _, _) {
+    any session.run returned ended {
+      result
+          == (if report.needs_a_call(ended) { 3 } else if report.has_a_gap(ended) { 1 } else { 0 })
+        and any report.of_session(_, reported) returned made {
+          identical(reported, ended) and io.printed() == made.text.bytes
+        }
+    }
+  }
+
+  // It never says that all is well while a run in the file has no confirmed driver and bus.
+  claim if succeeds and options.command is :offer(_, _, _) and result == 0 {
+    has_covered_every_run()
+  }
+
   desk_folder: Path = options.desk?.path() else "."
 
   // Every command needs desk.json, so that the wrong folder can't pass for an empty ledger.
@@ -119,6 +188,9 @@ fn run(options: Options) -> u8 {
 }
 
 fn main() -> u8 {
+  claim every run returned code { result == code }
+  claim if run failed _ { result == 2 }
+
   options = cli.read<Options>("cover") catch e { return cli.report(e) }
   run(options) catch e {
     message: Text = "{e}"

@@ -6,6 +6,7 @@ import ./auction { Auction, Garage, Lot, Mistake }
 import ./awards { Award }
 import ./codes { Code }
 import ./gaps
+import ./runs { Run }
 
 // Awards are given by their numbers. They're all of the day's, and not only this session's.
 data Sections { covered: List<Int>, flagged: List<Int>, gaps: List<Code> }
@@ -49,7 +50,26 @@ pub type Outcome = all_covered | has_gaps | needs_attention
 
 pub data Report { text: Text, outcome: Outcome }
 
+pub spec fn needs_a_call(auction: Auction) -> Bool {
+  auction.disputed.size > 0
+    or any award in auction.book.awards { award.is_held() and award.status is not :confirmed }
+}
+
+pub spec fn has_a_gap(auction: Auction) -> Bool {
+  any id, _ in auction.lots { not auction.book.holds(id) }
+}
+
+pub spec fn is_covered(auction: Auction, run: Run) -> Bool {
+  any award in auction.book.awards { award.run == run and award.status is :confirmed }
+}
+
 pub fn of_session(day: time.Date, auction: Auction) -> Report {
+  claim (result.outcome is :needs_attention) == needs_a_call(auction)
+  claim (result.outcome is :has_gaps) == (has_a_gap(auction) and not needs_a_call(auction))
+  claim if result.outcome is :all_covered {
+    every run: Run { not auction.accounts_for(run) or is_covered(auction, run) }
+  }
+
   found = sections(auction)
   gap_count = if found.gaps.size == 1 { "1 gap" } else { "{found.gaps.size} gaps" }
   var text = "{day}: {found.covered.size} covered, {found.flagged.size} flagged, {gap_count}\n"

@@ -42,6 +42,7 @@ pub ListedTwice is Shown {
 // Reads a CSV file with the columns run, start, end, from and to.
 pub fn parse(text: Str) -> List<Run> {
   claim if succeeds { result.all_distinct(run => run.id) }
+  claim if succeeds { csv.decode<Run>(text) returned result }
 
   runs = csv.decode<Run>(text, ',')
   var seen = Set<Code>()
