@@ -47,6 +47,7 @@ pub type Auction {
   // Whether anything has happened since the last awards that could allow more.
   may_award_more: Bool = true,
 }
+  claim @garages.size > 0
   claim every id, lot in @lots { lot.run.id == id }
   claim every award in @book.awards {
     if award.is_held() and @offered(award.run.id) is some(run) { award.run == run }
@@ -183,7 +184,7 @@ pub ChangedRun is Shown {
 // Offers those of the runs that no garage holds already.
 pub fn Auction.new(take book: Book, uncovered: [Run], garages: [Code], timing: Timing) -> Auction {
   proved require book.inherited == book.awards.size
-  proved require uncovered.all_distinct(run => run.id)
+  proved require uncovered.all_distinct(run => run.id) and garages.size > 0
 
   claim if succeeds { identical(result.book, old book) and result.timing == timing }
   claim if succeeds { result.is_bidding and result.disputed.is_empty() }

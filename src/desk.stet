@@ -21,6 +21,7 @@ Settings is Json
 
 // The planners start in `folder`.
 pub data Desk { folder: Path, garages: List<GarageSetup>, travel: Travel }
+  where not garages.is_empty()
 
 // This is strict, since a misspelled "travel" would otherwise drop the travel times unnoticed.
 fn parse(folder: Path, contents: [u8]) -> Desk {

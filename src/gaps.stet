@@ -10,25 +10,63 @@ data Loss { crew: Crew, cost: Money, count: Int }
 
 // Returns at least one line for each garage.
 pub fn reasons(auction: Auction, lot: Lot) -> List<Text> {
-  var lines = List<Text>()
-  for name, garage in auction.garages {
-    lost = losses(auction, lot, name)
-    if lost.is_empty() { lines.push("{name}: {why_no_bid(garage)}") }
-    for why, loss in lost {
-      others = if loss.count > 1 {
-        " and {(loss.count - 1).with_noun("other", "others")}"
-      } else {
-        ""
-      }
+  claim result.size > 0
+  claim every name, _ in auction.garages {
+    any line in result { is_about(line, name) }
+  }
 
-      lines.push("{name}: {loss.crew.driver}/{loss.crew.bus} at {loss.cost}{others}: {why}")
+  // No bid goes unexplained.
+  claim every crew, entry in lot.bids {
+    if auction.garages.has(crew.garage) {
+      explains(result, crew.garage, why_lost(auction, lot.run, crew, entry))
     }
   }
 
+  var lines = List<Text>()
+  for name, garage in auction.garages {
+    invariant every crew, entry in lot.bids {
+      if auction.garages.has(crew.garage) and not _rest.has(crew.garage) {
+        explains(lines, crew.garage, why_lost(auction, lot.run, crew, entry))
+      }
+    }
+
+    lines.append(reasons_from(auction, lot, name, garage))
+  }
+
+  prove auction.garages.has(auction.garages.entry_list()[0].key)
   lines
 }
 
+// Whether the line names the garage, and goes on to say something.
+spec fn is_about(line: Text, garage: Code) -> Bool {
+  line.starts_with("{garage}: ") and line.size > "{garage}: ".size
+}
+
+spec fn explains(lines: [Text], garage: Code, why: Text) -> Bool {
+  any line in lines { is_about(line, garage) and line.ends_with(why) }
+}
+
+fn reasons_from(auction: Auction, lot: Lot, name: Code, garage: Garage) -> List<Text> {
+  claim result.size > 0 and every line in result { is_about(line, name) }
+  claim every crew, entry in lot.bids {
+    crew.garage != name or explains(result, name, why_lost(auction, lot.run, crew, entry))
+  }
+
+  lost = losses(auction, lot, name)
+  if lost.is_empty() { return ["{name}: {why_no_bid(garage)}"] }
+  lost.map((why, loss) => "{name}: {loss.describe()}: {why}")
+}
+
+fn Loss.describe(self) -> Text {
+  others = if @count > 1 { " and {(@count - 1).with_noun("other", "others")}" } else { "" }
+  "{@crew.driver}/{@crew.bus} at {@cost}{others}"
+}
+
 fn losses(auction: Auction, lot: Lot, garage: Code) -> Map<Text, Loss> {
+  claim every crew, entry in lot.bids {
+    crew.garage != garage or result.has(why_lost(auction, lot.run, crew, entry))
+  }
+
   var by_reason = Map<Text, Loss>()
   for crew, entry in lot.bids {
     if crew.garage != garage { continue }
@@ -52,6 +90,8 @@ fn why_no_bid(garage: Garage) -> Text {
 }
 
 fn why_lost(auction: Auction, run: Run, crew: Crew, entry: Entry) -> Text {
+  claim result.size > 0
+
   match entry.standing {
     :late => "came after bidding closed"
     :withdrawn => "withdrawn"

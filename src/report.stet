@@ -70,16 +70,22 @@ pub fn of_session(day: time.Date, auction: Auction) -> Report {
     every run: Run { not auction.accounts_for(run) or is_covered(auction, run) }
   }
 
+  // Every gap is in the text, with its reasons.
+  claim every id, lot in auction.lots {
+    auction.book.holds(id) or result.text.contains(gap_entry(auction, lot))
+  }
+
   found = sections(auction)
   gap_count = if found.gaps.size == 1 { "1 gap" } else { "{found.gaps.size} gaps" }
   var text = "{day}: {found.covered.size} covered, {found.flagged.size} flagged, {gap_count}\n"
-  text += section(
+  add_section(
+    edit text,
     "FLAGGED: ask the garage, and then confirm or release the award",
     award_table(auction.book.awards, found.flagged, number => why_flagged(auction, number)),
   )
-  text += section("GAPS", gap_list(auction, found.gaps))
-  text += section("WARNINGS", warnings(auction).map(safe_line).join(""))
-  text += section("COVERED", of_awards(auction.book.awards, found.covered))
+  add_section(edit text, "GAPS", gap_list(auction, found.gaps))
+  add_section(edit text, "WARNINGS", warnings(auction).map(safe_line).join(""))
+  add_section(edit text, "COVERED", of_awards(auction.book.awards, found.covered))
 
   outcome: Outcome = if not found.flagged.is_empty() or not auction.disputed.is_empty() {
     :needs_attention
@@ -97,8 +103,16 @@ pub fn of_awards(all: [Award], numbers: [Int]) -> Text {
   award_table(all, numbers, number => all[number - 1].status.describe())
 }
 
-fn section(title: Str, body: Str) -> Text {
-  if body.is_empty() { "" } else { "\n{title}\n{body}" }
+fn add_section(edit text: Text, title: Str, body: Str) {
+  claim every part: Text {
+    if (old text).contains(part) or body.contains(part) { text.contains(part) }
+  }
+
+  heading = if body.is_empty() { "" } else { "\n{title}\n" }
+  proof joining_keeps_parts(text.bytes, heading.bytes)
+  text += heading
+  proof joining_keeps_parts(text.bytes, body.bytes)
+  text += body
 }
 
 // Some of the text is a planner's, which mustn't be able to forge a line or control the terminal.
@@ -139,14 +153,62 @@ fn why_flagged(auction: Auction, number: Int) -> Text {
 }
 
 fn gap_list(auction: Auction, ids: [Code]) -> Text {
+  claim every id in ids { result.contains(gap_entry(auction, auction.lots[id])) }
+
   var text = ""
-  for id in ids.sorted_by(id => auction.lots[id].run.start.minute) {
-    lot = auction.lots[id]
-    text += "{id} {lot.run.hours()} from {lot.run.from} to {lot.run.to}\n"
-    for reason in gaps.reasons(auction, lot) { text += safe_line("  {reason}") }
+  in_order = ids.sorted_by(id => auction.lots[id].run.start.minute)
+  for at, id in in_order {
+    invariant every done in in_order[..at] { text.contains(gap_entry(auction, auction.lots[done])) }
+
+    entry = gap_entry(auction, auction.lots[id])
+    proof joining_keeps_parts(text.bytes, entry.bytes)
+    text += entry
   }
 
   text
+}
+
+fn gap_entry(auction: Auction, lot: Lot) -> Text {
+  claim result.starts_with("{lot.run.id} ")
+  claim every reason in gaps.reasons(auction, lot) { result.contains(reason_line(reason)) }
+
+  var text = "{lot.run.id} {lot.run.hours()} from {lot.run.from} to {lot.run.to}\n"
+  reasons = gaps.reasons(auction, lot)
+  for at, reason in reasons {
+    invariant text.starts_with("{lot.run.id} ")
+    invariant every done in reasons[..at] { text.contains(reason_line(done)) }
+
+    proof joining_keeps_parts(text.bytes, reason_line(reason).bytes)
+    text += reason_line(reason)
+  }
+
+  text
+}
+
+fn reason_line(reason: Str) -> Text { safe_line("  {reason}") }
+
+proof fn joining_keeps_parts(first: [u8], second: [u8]) {
+  claim (first + second).contains(second)
+  claim every part: Text {
+    if first.contains(part.bytes) or second.contains(part.bytes) {
+      (first + second).contains(part.bytes)
+    }
+  }
+
+  prove appears_at(first + second, second, first.size)
+  prove every part: Text {
+    every at in 0..=first.size {
+      if appears_at(first, part.bytes, at) { appears_at(first + second, part.bytes, at) }
+    }
+  }
+
+  prove every part: Text {
+    every at in 0..=second.size {
+      if appears_at(second, part.bytes, at) {
+        appears_at(first + second, part.bytes, first.size + at)
+      }
+    }
+  }
 }
 
 fn warnings(auction: Auction) -> List<Text> {
