@@ -88,8 +88,10 @@ pub fn Ledger.log_of(self, garage: Code) -> Path { "{@folder}/{@day}.{garage}.lo
 // A run can end nearly two days after its service day begins, and travel can take a third.
 const days_in_reach = 3
 
+const minutes_in_day = 24 * 60
+
 // Whether the three days on each side have been read, and `found` has every award that's held
-// there.
+// there, both by the clock and by the time that elapses.
 spec fn Ledger.has_read_nearby_days(self, found: [Neighbor]) -> Bool {
   every days_ahead in -3..4 { @has_read_day(days_ahead, found) }
 }
@@ -97,13 +99,19 @@ spec fn Ledger.has_read_nearby_days(self, found: [Neighbor]) -> Bool {
 spec fn Ledger.has_read_day(self, days_ahead: Int, found: [Neighbor]) -> Bool {
   if days_ahead != 0 and @day.plus_days(days_ahead) is some(nearby) {
     any read_awards(folder, day) returned saved {
-      folder == @folder and day == nearby and any day_offset(_, from, to) returned offset {
+      folder == @folder and day == nearby and any elapsed_minutes(_, from, to) returned elapsed {
         from == @day and to == day and every award in saved {
-          not award.is_held() or found.has(Neighbor { day, offset, award })
+          if award.is_held() {
+            has_award(found, award, days_ahead * 1440) and has_award(found, award, elapsed)
+          }
         }
       }
     }
   }
+}
+
+spec fn has_award(found: [Neighbor], award: Award, offset: Int) -> Bool {
+  any near in found { near.award == award and near.offset == offset }
 }
 
 // No run can clash with one that's four days away, even if the clocks lose a whole day in between.
@@ -123,8 +131,14 @@ fn Ledger.neighbors(self) -> List<Neighbor> {
 
     if days_ahead == 0 { continue }
     day = @day.plus_days(days_ahead) else continue  // The calendar ends there.
-    offset = day_offset(local_zone, @day, day)
-    found.append(held_on(day, offset, read_awards(@folder, day)))
+    saved = read_awards(@folder, day)
+    by_clock = DayOffset(days_ahead * minutes_in_day)
+    found.append(held_on(day, by_clock, saved))
+
+    // Timetables differ on how they write the night that the clocks change, so an award is listed
+    // at both times, and a new one has to fit with each.
+    elapsed = elapsed_minutes(local_zone, @day, day)
+    if elapsed != by_clock { found.append(held_on(day, elapsed, saved)) }
   }
 
   found
@@ -138,18 +152,10 @@ fn held_on(day: time.Date, offset: DayOffset, saved: [Award]) -> List<Neighbor> 
   saved.filter(award => award.is_held()).map(award => Neighbor { day, offset, award })
 }
 
-// Nobody can travel in the hour that's lost when the clocks go forward. The hour that's gained when
-// they go back isn't counted on, since timetables differ on which day it belongs to.
-fn day_offset(local_zone: zone.Zone, from: time.Date, to: time.Date) -> DayOffset {
-  spec days = time.days_between(from, to)
-  spec put_forward = utc_offset_minutes(local_zone, to) - utc_offset_minutes(local_zone, from)
-  claim if days > 0 and put_forward <= 1440 { result == days * 1440 - max(put_forward, 0) }
-  claim if days < 0 and put_forward >= -1440 { result == days * 1440 - min(put_forward, 0) }
-
-  by_calendar = time.days_between(from, to) * 24 * 60
+// A day is an hour shorter when the clocks go forward, and an hour longer when they go back.
+fn elapsed_minutes(local_zone: zone.Zone, from: time.Date, to: time.Date) -> DayOffset {
   clock_change = utc_offset_minutes(local_zone, to) - utc_offset_minutes(local_zone, from)
-  elapsed = by_calendar - clock_change
-  DayOffset(if elapsed.abs() < by_calendar.abs() { elapsed } else { by_calendar })
+  DayOffset(time.days_between(from, to) * minutes_in_day - clock_change)
 }
 
 // At about noon, which is well clear of any change of the clocks.

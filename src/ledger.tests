@@ -54,10 +54,48 @@ test "the lock covers every day" {
   expect open_day("2027-01-08") fails error.Error { .. }
 }
 
-test "a day is an hour shorter when the clocks go forward, and never longer" {
+test "a day is an hour shorter when the clocks go forward, and longer when they go back" {
   eastern = zone.local("EST5EDT,M3.2.0,M11.1.0")
-  expect day_offset(eastern, day("2027-03-13"), day("2027-03-14")) == 1380
-  expect day_offset(eastern, day("2027-03-14"), day("2027-03-13")) == -1380
-  expect day_offset(eastern, day("2027-03-14"), day("2027-03-15")) == 1440
-  expect day_offset(eastern, day("2027-11-06"), day("2027-11-07")) == 1440
+  expect elapsed_minutes(eastern, day("2027-03-13"), day("2027-03-14")) == 1380
+  expect elapsed_minutes(eastern, day("2027-03-14"), day("2027-03-13")) == -1380
+  expect elapsed_minutes(eastern, day("2027-03-14"), day("2027-03-15")) == 1440
+  expect elapsed_minutes(eastern, day("2027-11-06"), day("2027-11-07")) == 1500
+}
+
+// Whether one driver is kept from doing both runs, in a zone whose clocks change at 02:00 on
+// Sunday.
+fn clash_over_weekend(saturday: Str, first: Str, sunday: Str, second: Str) -> Bool {
+  Env.vars["TZ"] = "EST5EDT,M3.2.0,M11.1.0"
+  (held, wanted) =
+    each(((saturday, first), (sunday, second)), ((sunday, second), (saturday, first)))
+  save_day(held.0, [award_for(held.1, :confirmed)])
+  open_day(wanted.0).clash(run(wanted.1), crew("SOUTH D1 B2")) is not none
+}
+
+test "runs that overlap by the clock still clash on the night that it goes forward" {
+  expect clash_over_weekend("2027-03-13", "N1,24:30,25:30,A,B", "2027-03-14", "R1,00:15,01:00,A,B")
+}
+
+test "nobody travels in the hour that's lost" {
+  start = each("05:29", "05:30")
+  expect clash_over_weekend(
+    "2027-03-13",
+    "N1,22:00,28:00,A,B",
+    "2027-03-14",
+    "R1,{start},08:00,A,B",
+  ) == (start == "05:29")
+}
+
+test "runs that overlap in elapsed time clash on the night that the clocks go back" {
+  expect clash_over_weekend("2027-11-06", "N1,28:00,29:00,A,B", "2027-11-07", "R1,02:30,03:30,A,B")
+}
+
+test "the hour that's gained isn't counted on for travel" {
+  start = each("04:29", "04:30")
+  expect clash_over_weekend(
+    "2027-11-06",
+    "N1,22:00,28:00,A,B",
+    "2027-11-07",
+    "R1,{start},08:00,A,B",
+  ) == (start == "04:29")
 }
