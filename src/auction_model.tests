@@ -4,7 +4,8 @@ import random
 import ./auction { Auction }
 import ./awards { Money }
 import ./protocol { Confirmation, NewBid, Refusal, Withdrawal }
-import ./samples { auction_of, code }
+import ./report
+import ./samples { auction_of, code, day }
 
 const garage_names = ["NORTH", "SOUTH"]
 
@@ -147,6 +148,54 @@ fn Morning.check(self) {
   }
 }
 
+// The lines of the report's section that has this title.
+fn lines_under(title: Str, text: Str) -> List<Text> {
+  section = text.split_text("\n\n").first_where(part => part.starts_with(title)) else return []
+  section.lines()[1..].map(line => "{line}")
+}
+
+// The number, run, garage, driver and bus of each award in one of the report's tables.
+fn rows_under(title: Str, text: Str) -> List<Text> {
+  lines_under(title, text)
+    .map(line => line.words().list())
+    .filter(cells => cells[0] != "award")
+    .map(cells => "{cells[0]} {cells[1]} {cells[3]} {cells[4]} {cells[5]}")
+    .sorted()
+}
+
+fn Model.rows(self, states: [State]) -> List<Text> {
+  var rows = List<Text>()
+  for at, award in @awards {
+    Offer { run, garage, driver, bus } = award.offer
+    if states.has(award.state) {
+      rows.push("{at + 1} R{run} {garage_names[garage]} D{driver} B{bus}")
+    }
+  }
+
+  rows.sorted()
+}
+
+fn Morning.check_report(self) {
+  text = report.of_session(day("2027-01-07"), @auction).text
+  covered = @model.rows([:confirmed])
+  flagged = @model.rows([:unanswered, :in_doubt])
+  gaps = List
+    .filled_by(@model.runs.size, run => run)
+    .filter(run => @model.awards.all(award => award.offer.run != run or award.state is :refused))
+
+  expect text.starts_with(
+    "2027-01-07: {covered.size} covered, {flagged.size} flagged, {gaps.size} gap"
+  )
+  expect rows_under("COVERED", text) == covered
+  expect rows_under("FLAGGED", text) == flagged
+
+  headings = lines_under("GAPS", text).filter(line => not line.starts_with(" "))
+  expect headings.map(line => "{line.cut(' ').0}").sorted() == gaps.map(run => "R{run}")
+
+  // That reason is only for a session that was cut short.
+  if @model.is_closed { expect not text.contains("the session ended before") }
+}
+
 fn random_run(edit rng: random.Rng) -> ModelRun {
   start = 5 + rng.below(4)
   ModelRun { start, end: start + 1 + rng.below(2), from: rng.below(2), to: rng.below(2) }
@@ -156,7 +205,7 @@ fn random_offer(edit rng: random.Rng) -> Offer {
   Offer { run: rng.below(5), garage: rng.below(2), driver: rng.below(4), bus: rng.below(4) }
 }
 
-test "the auction makes the same awards as the model" (seed: u32) {
+test "the auction makes and reports the same awards as the model" (seed: u32) {
   var rng = random.new(seed)
   day_runs = List.filled_by(5, _ => random_run(edit rng))
   rows = List.filled_by(5, at => {
@@ -186,5 +235,6 @@ test "the auction makes the same awards as the model" (seed: u32) {
 
     morning.advance(0s)
     morning.check()
+    if step % 10 == 9 { morning.check_report() }
   }
 }

@@ -69,4 +69,7 @@ test "a planner's words can't forge a line of the report" {
   refuse(edit auction, "NORTH", 1, "no\nCOVERED\u{1b}[2J")
   text = report_of(auction).text
   expect not text.contains("\nCOVERED") and not text.contains("\u{1b}")
+
+  listed = of_awards(auction.book.awards, [1])
+  expect listed.lines().size == 2 and not listed.contains("\u{1b}")
 }
