@@ -100,6 +100,87 @@ test "a driver who's on last night's run isn't awarded this morning's" with scen
   })
 }
 
+test "the desk's travel times decide whether one driver can do both runs" with scenarios {
+  minutes = each(10, 11)
+  with_planners("done", "done", () => {
+    planner = "bid R1 D1 B1 5|bid R2 D1 B2 5|done|award|confirm|award|confirm"
+    write_file("runs.csv", "run,start,end,from,to\nR1,06:00,09:00,A,B\nR2,09:10,10:00,C,D\n")
+    write_file(
+      "desk.json",
+      """
+        \{"garages":[\{"name":"north","planner":"{planner}"}],"unlisted_travel_minutes":0,
+         "travel":[\{"from":"B","to":"C","minutes":{minutes}},\{"from":"C","to":"B","minutes":1}]}
+        """,
+    )
+
+    result = run_command(offer)
+    if minutes == 10 {
+      expect result.exit_code == 0 and Received.awards == ["R1 NORTH", "R2 NORTH"]
+    } else {
+      expect result.exit_code == 1 and Received.awards == ["R1 NORTH"]
+    }
+  })
+}
+
+test "bids are taken for the whole of --bid-time, and no longer" with scenarios {
+  (delay, winner) = each((59, "R1 SOUTH"), (61, "R1 NORTH"))
+  with_planners(
+    "bid R1 D1 B1 9|done|award|sleep 3|confirm",
+    "sleep {delay}|bid R1 D2 B2 5|award|confirm",
+    () => {
+      expect run_command("{offer} --bid-time 60s --answer-time 10s").stdout.contains("1 covered")
+      expect Received.awards == [winner]
+    },
+  )
+}
+
+test "an answer is waited for during the whole of --answer-time" with scenarios {
+  (delay, summary) = each((59, "1 covered, 0 flagged"), (65, "0 covered, 1 flagged"))
+  with_planners("bid R1 D1 B1 9|award|sleep {delay}|confirm", "done", () => {
+    expect run_command("{offer} --bid-time 10s --answer-time 60s").stdout.contains(summary)
+  })
+}
+
+test "a garage can't confirm, refuse or withdraw another's award" with scenarios {
+  (step, warning) = each(
+    (`say {\"type\":\"confirm\",\"award\":1}`, "an answer to award 1, which it wasn't sent"),
+    (`say {\"type\":\"refuse\",\"award\":1}`, "an answer to award 1, which it wasn't sent"),
+    ("withdraw R1 D1 B1", "the withdrawal of a bid for run R1 that it hadn't made"),
+  )
+  with_planners("bid R1 D1 B1 5|done", "bid R1 D2 B2 9|done|sleep 1|{step}", () => {
+    result = run_command(offer)
+    expect result.exit_code == 3 and Received.awards == ["R1 NORTH"]
+    expect result.stdout.contains(
+      "SOUTH: ignored 1 line from its planner, starting with {warning}\n"
+    )
+    expect run_command("awards 2027-01-07").stdout.ends_with("  unanswered\n")
+  })
+}
+
+test "runs that are all covered aren't offered again, and can't be changed" with scenarios {
+  with_planners("bid R1 D1 B1 5|done|award|confirm", "bid R2 D2 B2 5|done|award|confirm", () => {
+    first = run_command(offer)
+    expect first.exit_code == 0 and run_command(offer) == CommandResult { stdout: first.stdout }
+
+    write_file("runs.csv", two_runs.replace("09:00", "09:30"))
+    changed = run_command(offer)
+    expect changed.exit_code == 2 and changed.stderr.contains("run R1 has changed since award 1")
+    expect Received.awards.sorted() == ["R1 NORTH", "R2 SOUTH"]
+  })
+}
+
+test "a confirmation that can't be saved isn't reported as cover" with scenarios {
+  with_planners("bid R1 D1 B1 5|done|award|sleep {each(10, 21)}|confirm", "done", () => {
+    process = start_command(offer)
+    wait(5s)
+    set_disk_fault(:full)
+    expect process.wait_for_exit(1m) == 2 and process.stdout().is_empty()
+
+    set_disk_fault(:ok)
+    expect run_command("awards 2027-01-07").stdout.ends_with("  unanswered\n")
+  })
+}
+
 test "a mistake in the runs stops it before anything is offered" with scenarios {
   with_planners("bid R1 D1 B1 5|done|award|confirm", "done", () => {
     write_file("runs.csv", two_runs + "R3,7am,10:00,A,B\n")

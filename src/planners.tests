@@ -32,6 +32,21 @@ test "lines are put together from pieces, and the last needs no newline" {
   expect planners.events_to_the_end() == ["NORTH: one", "NORTH: two", "NORTH exited with code 3"]
 }
 
+test "two planners' lines aren't mixed, and each gets only its own" {
+  var planners =
+    start_north(Script { steps: [:stdout("no"), :sleep(2s), :stdout("rth\n"), :read_to_end] })
+  south = Script { steps: [:sleep(1s), :stdout("so"), :sleep(2s), :stdout("uth\n"), :read_to_end] }
+  Exec.register("sh", south, ["plan south"])
+  planners.start(GarageSetup { name: code("SOUTH"), planner: "plan south" }, ".", "south.log")
+  planners.send_to_all("all\n")
+  planners.send(code("SOUTH"), "you\n")
+  planners.dismiss(10s)
+
+  expect planners.events_to_the_end()
+    == ["NORTH: north", "NORTH exited", "SOUTH: south", "SOUTH exited"]
+  expect Exec.stdin_of(0) == "all\n" and Exec.stdin_of(1) == "all\nyou\n"
+}
+
 test "a line that's too long is skipped" {
   var planners =
     start_north(Script { steps: [:stdout("x".repeat(max_line_bytes + 1) + "\nnext\n")] })
