@@ -409,6 +409,8 @@ pub fn Auction.make_awards(edit self) -> List<Int> {
   var numbers = List<Int>()
   if @is_bidding or not @may_award_more { return numbers }
   proposed = ranking.propose(@contests(), @book.travel)
+
+  // The proposals could each win, leave no other bid able to, and don't clash with each other.
   prove every award in proposed { @could_award(award.run, award.crew, award.price) }
   prove every run: Code, crew: Crew {
     if @could_win(run, crew) {
@@ -426,10 +428,8 @@ pub fn Auction.make_awards(edit self) -> List<Int> {
   }
 
   for at, award in proposed {
-    invariant not @is_bidding and @may_award_more and @book.has_same_terms(old @book)
     invariant identical(@garages, old @garages) and @offers_same_runs(old self)
     invariant @book.awards == was + proposed[..at]
-    invariant numbers == range_list(was.size + 1, was.size + at + 1)
     invariant every run: Code, crew: Crew {
       @book.holds(run) or @entry(run, crew) == (old self).entry(run, crew)
     }
@@ -456,9 +456,6 @@ fn Auction.contests(self) -> List<Contest> {
   var contests = List<Contest>()
   for id, lot in @lots {
     invariant every contest in contests { not _rest.has(contest.run.id) }
-    invariant every contest in contests {
-      every bid in contest.bids { @could_award(contest.run, bid.crew, bid.price) }
-    }
 
     invariant every run: Code, crew: Crew {
       if @could_win(run, crew) and not _rest.has(run) { has_bid(contests, @lots[run].run, crew) }

@@ -33,7 +33,6 @@ pub fn reasons(auction: Auction, lot: Lot) -> List<Text> {
     lines.append(reasons_from(auction, lot, name, garage))
   }
 
-  prove auction.garages.has(auction.garages.entry_list()[0].key)
   lines
 }
 
