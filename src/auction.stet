@@ -246,6 +246,13 @@ pub fn Auction.hear(edit self, garage: Code, message: Message) {
     }
   }
 
+  // Cover is lost only by a refusal or a withdrawal.
+  claim every at, award in @book.awards {
+    if was[at].status is :confirmed and award.is_held() and message is not :withdraw(_) {
+      award.status is :confirmed
+    }
+  }
+
   // A bid becomes open only if it comes while the bidding is, and a withdrawal ends that.
   claim every run: Code, crew: Crew {
     if @has_open_bid(run, crew) and not (old self).has_open_bid(run, crew) {
@@ -289,6 +296,14 @@ pub fn Auction.hear(edit self, garage: Code, message: Message) {
     } else {
       @disputed.has(said.award)
     }
+  }
+
+  claim every number in @disputed {
+    (old @disputed).has(number)
+      or (message is :confirm(said)
+        and said.award == number
+        and (old self).has_awarded(number, garage)
+        and not was[number - 1].is_held())
   }
 
   // A winner's refusal frees the run.

@@ -9,12 +9,14 @@ import ./auction { Auction, Timing }
 import ./book { Book, Ruling }
 import ./desk { Desk }
 import ./ledger { Ledger }
+import ./planners
 import ./report { Outcome, Report }
 import ./runs
 import ./session
 
 // Only a session or the dispatcher's ruling changes the ledger.
 claim never uses Ledger.save except [session.run, settle]
+claim never uses files except [files.read, Ledger.lock, Ledger.save, planners.Planners.start]
 
 // Finds cover for bus runs.
 data Options {

@@ -29,6 +29,11 @@ pub fn run(take auction: Auction, desk: Desk, ledger: Ledger, signals: SignalQue
   claim never uses Planners.send except [Session.save_and_send]
   claim never uses Book.settle
 
+  // The call for bids has all of the runs on offer.
+  claim before protocol.call_for_bids(_, open, _) {
+    every _, lot in (old auction).lots { open.has(lot.run) }
+  }
+
   // An award goes only to its winner, as it was saved and under its own number.
   claim before Planners.send(_, garage, line) {
     last protocol.award_notice(day, number, award, _) returned notice
@@ -218,6 +223,7 @@ fn Session.handle(edit self, event: Event) {
   }
 
   claim if event is :line(_, line) { protocol.read(line) failed _ or Auction.hear called }
+  claim before Auction.lose(_, garage, _) { event is :ended(gone, _) and gone == garage }
   claim follows_answers(old @auction.book.awards, @auction.book.awards)
   claim book.differ_only_in_status(old @auction.book.awards, @auction.book.awards)
   claim continues(@auction, old @auction)
