@@ -53,6 +53,9 @@ pub type Auction {
     if award.is_held() and @offered(award.run.id) is some(run) { award.run == run }
   }
 
+  // Every bid is from one of the auction's garages.
+  claim every run: Code, crew: Crew { @entry(run, crew) is none or @garages.has(crew.garage) }
+
   // Nothing is awarded until the bidding has closed.
   claim if @is_bidding { @book.awards.size == @book.inherited }
 
@@ -342,6 +345,8 @@ pub fn Auction.ignore(edit self, garage: Code, take mistake: Mistake) {
 
 // A second bid with the same driver and bus replaces the first.
 fn Auction.add_bid(edit self, run: Code, bid: Bid) -> Mistake? {
+  proved require @garages.has(bid.crew.garage)
+
   edit lot = @lots.get(run) else return :not_offered(run)
   if @is_bidding {
     lot.bids[bid.crew] = Entry { price: bid.price, standing: :open }
