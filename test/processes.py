@@ -83,6 +83,16 @@ def a_kill_leaves_a_flag_and_no_planners():
     finish(start("killed", dict(south=GOOD)), 3, "NORTH", "unanswered in an earlier session")
 
 
+def only_the_winner_hears_of_an_award():
+    dearer = BID.replace('"overtime":1', '"overtime":2')
+    confirm = """sed -un 's/.*"type":"award".*/{"type":"confirm","award":1}/p'"""
+    planners = dict(north=f"{dearer}; {DONE}; cat >north", south=f"{BID}; {DONE}; tee south | {confirm}")
+    finish(start("heard", planners), 0, "1 covered, 0 flagged, 0 gaps")
+    heard = {name: [json.loads(line)["type"] for line in open(f"heard/{name}")] for name in planners}
+    assert heard == dict(north=["call", "closed"], south=["call", "closed", "award"]), heard
+
+
+only_the_winner_hears_of_an_award()
 bad_planners_hold_nobody_up()
 ctrl_c_prints_the_report()
 a_kill_leaves_a_flag_and_no_planners()
