@@ -426,6 +426,9 @@ pub fn Auction.make_awards(edit self) -> List<Int> {
 
   claim if not old @is_bidding { @has_nothing_to_award() }
 
+  // The bids that lose stand, in case a run is reopened.
+  claim @keeps_losing_bids(old self)
+
   var numbers = List<Int>()
   if @is_bidding or not @may_award_more { return numbers }
   proposed = ranking.propose(@contests(), @book.travel)
@@ -449,7 +452,7 @@ pub fn Auction.make_awards(edit self) -> List<Int> {
 
   for at, award in proposed {
     invariant identical(@garages, old @garages) and @offers_same_runs(old self)
-    invariant @book.awards == was + proposed[..at]
+    invariant @book.awards == was + proposed[..at] and @keeps_losing_bids(old self)
     invariant every run: Code, crew: Crew {
       @book.holds(run) or @entry(run, crew) == (old self).entry(run, crew)
     }
@@ -459,6 +462,12 @@ pub fn Auction.make_awards(edit self) -> List<Int> {
 
   @may_award_more = false
   numbers
+}
+
+spec fn Auction.keeps_losing_bids(self, was: Auction) -> Bool {
+  every run: Code, crew: Crew {
+    @entry(run, crew) == was.entry(run, crew) or @entry(run, crew)?.standing is some(:awarded(_))
+  }
 }
 
 fn Auction.contests(self) -> List<Contest> {
@@ -530,6 +539,7 @@ fn Auction.accept(edit self, proposed: Award) -> Int {
 
   claim result == @book.awards.size and identical(@garages, old @garages) and @may_award_more
   claim @book.awards == old @book.awards + [Award { ..proposed, status: :unanswered }]
+  claim @keeps_losing_bids(old self)
   claim every run: Code, crew: Crew {
     run == proposed.run.id or @entry(run, crew) == (old self).entry(run, crew)
   }
