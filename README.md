@@ -59,15 +59,20 @@ A planner starts in the desk's folder, with its garage's code in `COVER_GARAGE` 
 | `{"type":"refuse","award":1,"reason":"flat tire"}` | Gives the run back for good, even after a confirmation. The reason is optional |
 
 ## What's proved, and what's tested
-**Proved**
-- No new award gives a driver or a bus a run that overlaps another it holds, or leaves too little time to travel between them. Looking up a travel time, and loading the awards of nearby days, are only tested.
-- No run is held by two of a day's awards at once.
-- During a session, an award becomes confirmed, or frees its run, only on a message from its own garage that says so. A deadline, a withdrawal or a planner's exit never frees it. Reading a planner's lines into messages is only tested.
-- The report counts exactly the confirmed awards as cover, flags every other that a garage holds, and counts each remaining offered run as a gap. Printing them, and the reasons, are only tested.
-- A bid that comes after the bidding has closed is never put among those that can win, and a withdrawn one is taken out.
-- The awards are saved before any is sent. That the right one is sent, and that the ledger survives a crash, are only tested.
-- Among the runs and bids that it's given, the ranking picks a run with the fewest options and its cheapest bid. Counting the options, and finding the usable bids, are only tested.
+Each item says what's proved, and then where its proof stops.
 
-**Checked on every award:** the winning bid is still among those that can win.
+- **No overlaps.** No new award gives a driver or a bus a run that overlaps another it holds, or leaves too little time to travel between them. That counts the held awards of the three days on each side, and uses the travel times in the desk's table. Reading desk.json, and working out when the clocks change, are only tested.
+- **One garage for a run.** No run is held by two of a day's awards at once.
+- **Bids.** Bidding closes at its deadline, or once every planner is done or gone, and nothing is awarded before that. A bid that comes in time, for a run on offer, is recorded at its price, and only its own garage can withdraw or replace it. A late or withdrawn bid never wins. Setting the deadline, reading the clock and waking on time are only tested.
+- **Fewest options first.** Each award is for a run with the fewest options at that point, and goes to its cheapest usable bid. A standing bid is usable if its driver and bus are free, and its garage hasn't exited or missed an answer's deadline. Unless it's interrupted or fails, a session dismisses the planners only once no open run has a usable bid. The bids that lose stand, so that includes a run that's reopened. Breaking ties, setting answers' deadlines and letting a silent garage back in are only tested.
+- **Answers.** During a session, an award becomes confirmed, or frees its run, only on a message from its own garage that says so, and such a message about a held award of that session always does it. Withdrawing a bid that has won flags its award. A deadline, a withdrawal or a planner's exit never frees a run, and a session never changes an earlier session's awards. Reading the planners' output into messages, and passing each one on, are only tested.
+- **Sending.** Each award is saved before it's sent, and goes only to its winner. A session that doesn't fail sends each of its awards once. The notice's wording and the pipes are only tested.
+- **The ledger.** When a session ends without failing, the ledger has the awards that the report is made from. What's saved reads back the same, and a file that can't be read is never taken for an empty day. `confirm` and `release` save their ruling, and change just the award that they name. The lock, the files' names and surviving a crash are only tested.
+- **The report.** It counts exactly the confirmed awards as cover, flags every other that a garage holds, and counts each remaining offered run as a gap. Every gap is printed, with a line for each garage and a reason for each bid. That a reason is the right one, and printing the first line, the tables and the warnings, are only tested.
+- **The exit code.** `offer` exits with 2 if it fails, or else 3 if an award is flagged or was confirmed after a refusal, or else 1 if there's a gap, or else 0. After a session, 0 means that every run in the file has a confirmed award, with the same times and places. Reading the CSV and the command line is only tested.
 
-**Tested:** the whole auction against a separate model on random mornings; the program under simulated kills, power cuts, disk faults and two sessions at once; and the built program with real signals, planners that hang or flood it, and 400 runs with 48,000 bids, which takes about a second.
+Nothing proves that a session ends, or that the program never panics.
+
+**Checked at run time:** a saved day that can't be read, or in which a run is held twice, is refused before anything changes it.
+
+**Tested:** the whole auction and its printed report against a separate model on random mornings; the program under simulated kills, power cuts, disk faults and two sessions at once; and the built program with real signals, planners that hang or flood it, and 400 runs with 48,000 bids, which takes about a second.
