@@ -190,6 +190,7 @@ fn run(options: Options) -> u8 {
 }
 
 fn main() -> u8 {
+  claim run called or cli.read<Options> failed _
   claim every run returned code { result == code }
   claim if run failed _ { result == 2 }
 

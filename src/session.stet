@@ -29,7 +29,11 @@ pub fn run(take auction: Auction, desk: Desk, ledger: Ledger, signals: SignalQue
   claim never uses Planners.send except [Session.save_and_send]
   claim never uses Book.settle
 
-  // The call for bids has all of the runs on offer.
+  // If any run is on offer, there's an auction, and the call for bids has all of the runs.
+  claim if succeeds and (old auction).lots.size > 0 {
+    protocol.call_for_bids called and Session.bid_and_award returned _
+  }
+
   claim before protocol.call_for_bids(_, open, _) {
     every _, lot in (old auction).lots { open.has(lot.run) }
   }
