@@ -83,6 +83,18 @@ def a_kill_leaves_a_flag_and_no_planners():
     finish(start("killed", dict(south=GOOD)), 3, "NORTH", "unanswered in an earlier session")
 
 
+def a_bid_is_late_even_if_the_deadline_was_slept_through():
+    north = f"read call; touch called; until [ -e go ]; do sleep 0.02; done; {BID}; touch bid; cat >/dev/null"
+    process = start("suspended", dict(north=north), bid_time="2s")
+    wait_until(lambda: os.path.exists("suspended/called"))
+    process.send_signal(signal.SIGSTOP)
+    time.sleep(2.5)
+    open("suspended/go", "w").close()
+    wait_until(lambda: os.path.exists("suspended/bid"))
+    process.send_signal(signal.SIGCONT)
+    finish(process, 1, "0 covered, 0 flagged, 1 gap", "D1/B1 at 1.00: came after bidding closed")
+
+
 def only_the_winner_hears_of_an_award():
     dearer = BID.replace('"overtime":1', '"overtime":2')
     confirm = """sed -un 's/.*"type":"award".*/{"type":"confirm","award":1}/p'"""
@@ -96,3 +108,4 @@ only_the_winner_hears_of_an_award()
 bad_planners_hold_nobody_up()
 ctrl_c_prints_the_report()
 a_kill_leaves_a_flag_and_no_planners()
+a_bid_is_late_even_if_the_deadline_was_slept_through()
