@@ -227,6 +227,12 @@ fn Session.handle(edit self, event: Event) {
   }
 
   claim if event is :line(_, line) { protocol.read(line) failed _ or Auction.hear called }
+
+  // However late this program wakes, it hears nothing as part of the bidding after the deadline.
+  claim before Auction.hear(hearing, _, _) {
+    last Session.now returned now and (now < hearing.timing.bid_time or not hearing.is_bidding)
+  }
+
   claim before Auction.lose(_, garage, _) { event is :ended(gone, _) and gone == garage }
   claim follows_answers(old @auction.book.awards, @auction.book.awards)
   claim book.differ_only_in_status(old @auction.book.awards, @auction.book.awards)
