@@ -20,7 +20,7 @@ SPEC.md is a short brief, so these were decided without the owner.
 ## Other rules
 - A run's options are the number of different drivers in its usable bids, or of different buses if that's smaller. They're counted again after each award.
 - A tie between runs goes to the earlier start, and then the first code. A tie between bids goes to the first garage, driver and bus by code.
-- Bidding closes early once every planner is done or has exited. A bid is late if it's read after that.
+- Bidding closes early once every planner is done or has exited. A bid is late if it's read after that, or after the deadline, even if it was waiting in the pipe while this program was suspended.
 - A second bid with the same run, driver and bus replaces the first, unless it's late.
 - A reopened run goes to the bids that are left. There's no second call for bids until the next `offer`.
 - A garage that lets an award's deadline pass wins nothing more until it answers one. Nor does one whose planner has exited.

@@ -139,6 +139,13 @@ fn Session.call_for_bids(edit self, ledger: Ledger) {
   Log.line("cover: taking bids for up to {bid_time}")
 }
 
+fn Session.close_bidding_if_due(edit self) {
+  if @auction.close_bidding_if_due(@now()) {
+    @planners.send_to_all(protocol.bidding_closed())
+    Log.line("cover: bidding has closed")
+  }
+}
+
 fn Session.bid_and_award(edit self, ledger: Ledger, signals: SignalQueue) {
   proved require @saved == @auction.book.awards
 
@@ -160,11 +167,7 @@ fn Session.bid_and_award(edit self, ledger: Ledger, signals: SignalQueue) {
     invariant ledger_has(@saved, was) and has_sent(was.size, @auction.book.awards.size)
     invariant @saved.size == @auction.book.awards.size
 
-    if @auction.close_bidding_if_due(@now()) {
-      @planners.send_to_all(protocol.bidding_closed())
-      Log.line("cover: bidding has closed")
-    }
-
+    @close_bidding_if_due()
     @auction.expire_waits(@now())
     spec known = @saved.size
     numbers = @auction.make_awards()
@@ -241,6 +244,7 @@ fn Session.handle(edit self, event: Event) {
   match event {
     :line(garage, line) => {
       message = protocol.read(line) catch e { return @auction.ignore(garage, :unreadable("{e}")) }
+      @close_bidding_if_due()
       @auction.hear(garage, message)
     }
     :line_too_long(garage) => @auction.ignore(garage, :unreadable("it's too long"))
