@@ -64,10 +64,10 @@ test "a day is an hour shorter when the clocks go forward, and longer when they 
 
 // Whether one driver is kept from doing both runs, in a zone whose clocks change at 02:00 on
 // Sunday.
-fn clash_over_weekend(saturday: Str, first: Str, sunday: Str, second: Str) -> Bool {
+fn clash_over_weekend(first_day: Str, first: Str, second_day: Str, second: Str) -> Bool {
   Env.vars["TZ"] = "EST5EDT,M3.2.0,M11.1.0"
   (held, wanted) =
-    each(((saturday, first), (sunday, second)), ((sunday, second), (saturday, first)))
+    each(((first_day, first), (second_day, second)), ((second_day, second), (first_day, first)))
   save_day(held.0, [award_for(held.1, :confirmed)])
   open_day(wanted.0).clash(run(wanted.1), crew("SOUTH D1 B2")) is not none
 }
@@ -98,4 +98,11 @@ test "the hour that's gained isn't counted on for travel" {
     "2027-11-07",
     "R1,{start},08:00,A,B",
   ) == (start == "04:29")
+}
+
+test "01:50 to 03:00 is ten minutes when the clocks go forward, whichever days the runs are on" {
+  (saturday, sunday) = ("2027-03-13", "2027-03-14")
+  first = each((sunday, "N1,00:30,01:50,A,B"), (saturday, "N1,24:30,25:50,A,B"))
+  second = each((sunday, "R1,03:00,04:00,A,B"), (saturday, "R1,27:00,28:00,A,B"))
+  expect clash_over_weekend(first.0, first.1, second.0, second.1)
 }
