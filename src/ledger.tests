@@ -1,3 +1,4 @@
+import random
 import system { FakeDisk, FakeEnv }
 import ./awards { Status }
 import ./samples { crew, day, price, run }
@@ -105,4 +106,66 @@ test "01:50 to 03:00 is ten minutes when the clocks go forward, whichever days t
   first = each((sunday, "N1,00:30,01:50,A,B"), (saturday, "N1,24:30,25:50,A,B"))
   second = each((sunday, "R1,03:00,04:00,A,B"), (saturday, "R1,27:00,28:00,A,B"))
   expect clash_over_weekend(first.0, first.1, second.0, second.1)
+}
+
+// The ways to read a timetable: as if the clocks never changed, as what they show, or as the time
+// that has passed since 12 hours before noon.
+type Reading = as_written | by_the_clock | elapsed
+
+fn Reading.moment(self, local_zone: zone.Zone, date: time.Date, minute: Int) -> Moment {
+  written = date.start_of_day() + 1m * minute
+  match self {
+    :as_written => written
+    :elapsed => Reading.by_the_clock.moment(local_zone, date, 12 * 60) - 12h + 1m * minute
+    :by_the_clock => match local_zone.to_moment(zone.Zone.new_utc().to_local(written)) {
+      :unique(moment) | :ambiguous(moment, _) => moment
+      :skipped(earlier, _) => local_zone.next_change(earlier) else panic("the clocks jump here")
+    }
+  }
+}
+
+// A run of 20 minutes, from A to B.
+data NightRun { date: time.Date, start: Int }
+
+// Picks one that starts between 21:00 and 06:00, in either of the night's two service days.
+fn NightRun.draw(edit rng: random.Rng, saturday: time.Date) -> NightRun {
+  start = 21 * 60 + 10 * rng.below(54) + rng.below(2)
+  if start < 1440 or rng.below(2) == 0 { return NightRun { date: saturday, start } }
+  NightRun { date: saturday.plus_days(1) else panic("Sunday comes next"), start: start - 1440 }
+}
+
+fn NightRun.row(self, id: Str) -> Text {
+  "{id},{runs.ClockTime { minute: @start }},{runs.ClockTime { minute: @start + 20 }},A,B"
+}
+
+// The trip back to A takes 30 minutes.
+fn NightRun.can_precede(self, next: NightRun, local_zone: zone.Zone) -> Bool {
+  Reading.all.all(reading => {
+    back = reading.moment(local_zone, @date, @start + 20) + 30m
+    back <= reading.moment(local_zone, next.date, next.start)
+  })
+}
+
+test "around any change of the clocks, a driver gets two runs only if they fit by every reading" (
+  seed: u32,
+) {
+  (rule, saturday) = each(
+    ("EST5EDT,M3.2.0,M11.1.0", "2027-03-13"),
+    ("EST5EDT,M3.2.0,M11.1.0", "2027-11-06"),
+    ("CST5CDT,M3.2.0/0,M11.1.0/1", "2027-03-13"),            // Havana skips midnight.
+    ("<-02>2<-01>,M3.5.0/-1,M10.5.0/0", "2027-03-27"),       // Nuuk skips Saturday's last hour.
+    ("<+1030>-10:30<+11>-11,M10.1.0,M4.1.0", "2027-10-02"),  // Lord Howe skips half an hour.
+  )
+  Env.vars["TZ"] = rule
+  local_zone = zone.local(rule)
+
+  var rng = random.new(seed)
+  held = NightRun.draw(edit rng, day(saturday))
+  save_day("{held.date}", [award_for(held.row("N1"), :confirmed)])
+  for _ in 0..10 {
+    wanted = NightRun.draw(edit rng, day(saturday))
+    fits = held.can_precede(wanted, local_zone) or wanted.can_precede(held, local_zone)
+    clash = open_day("{wanted.date}").clash(run(wanted.row("R1")), crew("SOUTH D1 B2"))
+    expect (clash is none) == fits
+  }
 }
