@@ -6,7 +6,7 @@ SPEC.md is a short brief, so these were decided without the owner.
 - **Should awards go out one at a time?** We send them together, because the dispatcher has minutes. So a refused run may find that its second choice has gone to another run. Taking the fewest options first is a rule of thumb, and may leave a gap that a full search would fill.
 - **Who knows the travel times?** We take them from the dispatcher's own table, and not from the bids, since one driver may be offered by two garages. Getting from a garage to a first run, rest breaks and legal hours are left to the garage that confirms.
 - **Do all garages use the same codes for drivers and buses?** We take it that they do. One driver under two codes looks like two drivers.
-- **How does the timetable write the night that the clocks change?** Between two service days we allow for both ways, which may cost a usable bid. Within one service day we take the times as written, so 25:50 to 27:00 counts as 70 minutes for travel, even if the clocks skip 60 of them.
+- **How does the timetable write the night that the clocks change?** We allow both for clock time and for the time since 12 hours before noon, which may cost a usable bid. When the clocks go back, a time such as 01:30 comes twice, and we take runs in the order that their times are written.
 
 ## Rules that must always hold
 1. No driver or bus is awarded runs that overlap, counting the time to travel between them.
@@ -30,6 +30,6 @@ SPEC.md is a short brief, so these were decided without the owner.
 - The report has all of the day's held awards, but only the gaps among the runs that were just offered.
 - `offer` refuses to start if the file changes the times or places of a run that's held. It doesn't check whether a run's start has passed.
 - A driver or a bus needs time to travel between every two of its runs, even with a third between them. If the travel times change, the awards already made stand.
-- Runs of nearby service days can clash. If the machine's clocks change between two days, their runs have to fit both ways: with the days 24 hours apart, and with them 23 or 25.
+- Runs of nearby service days can clash. If the machine's clocks change between two days, their runs have to fit both ways: with the days 24 hours apart, and with them 23 or 25. The hour that the clocks skip never counts as time to travel.
 - One command at a time changes a desk's ledger. Another waits for 2s, and then fails. `awards` never waits, and shows an award that's still being waited for as unanswered.
 - A desk belongs to one Unix user, since the planners' logs are private.

@@ -61,7 +61,7 @@ A planner starts in the desk's folder, with its garage's code in `COVER_GARAGE` 
 ## What's proved, and what's tested
 Each item says what's proved, and then where its proof stops.
 
-- **No overlaps.** No new award gives a driver or a bus a run that overlaps another it holds, or leaves too little time to travel between them. That counts the held awards of the three days on each side, and uses the travel times in the desk's table. Reading desk.json, and working out when the clocks change, are only tested.
+- **No overlaps.** No new award gives a driver or a bus a run that overlaps another it holds, or leaves too little time to travel between them. That counts the held awards of the three days on each side, and uses the travel times in the desk's table. Reading desk.json, and working out when the clocks change and how much of a gap they skip, are only tested.
 - **One garage for a run.** No run is held by two of a day's awards at once.
 - **Bids.** Bidding closes at its deadline, or once every planner is done or gone, and nothing is awarded before that. A bid that comes in time, for a run on offer, is recorded at its price, and only its own garage can withdraw or replace it. A withdrawn bid never wins, and nor does one that's read after the deadline, however late the program wakes. Setting the deadline, measuring the time and waking on time are only tested.
 - **Fewest options first.** Each award is for a run with the fewest options at that point, and goes to its cheapest usable bid. A standing bid is usable if its driver and bus are free, and its garage hasn't exited or missed an answer's deadline. Unless it's interrupted or fails, a session dismisses the planners only once no open run has a usable bid. The bids that lose stand, so that includes a run that's reopened. Breaking ties, setting answers' deadlines and letting a silent garage back in are only tested.

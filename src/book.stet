@@ -51,7 +51,7 @@ fn has_one_holder_per_run(all: [Award]) -> Bool {
   }
 }
 
-spec fn can_stand_together(travel: Travel, a: Award, b: Award, offset: Int) -> Bool {
+spec fn can_stand_together(travel: Travel, a: Award, b: Award, offset: DayOffset) -> Bool {
   if a.is_held() and b.is_held() and (a.crew.driver == b.crew.driver or a.crew.bus == b.crew.bus) {
     travel.leaves_time(a.run, b.run, offset)
   }
@@ -109,7 +109,13 @@ pub spec fn Book.has_room_for(self, run: Run, crew: Crew) -> Bool {
 }
 
 // Whether the crew could do the run, as far as this one award goes.
-pub spec fn leaves_free(travel: Travel, award: Award, run: Run, crew: Crew, offset: Int) -> Bool {
+pub spec fn leaves_free(
+  travel: Travel,
+  award: Award,
+  run: Run,
+  crew: Crew,
+  offset: DayOffset,
+) -> Bool {
   if award.is_held() and (crew.driver == award.crew.driver or crew.bus == award.crew.bus) {
     travel.leaves_time(run, award.run, offset)
   }

@@ -10,7 +10,7 @@ import ./awards { Award }
 import ./book { Book, Neighbor }
 import ./codes { Code }
 import ./runs { Run }
-import ./travel { DayOffset, Travel }
+import ./travel { DayOffset, SkippedTime, Travel, minutes_in_day }
 
 data SavedDay { awards: List<Award> }
 
@@ -60,13 +60,19 @@ pub fn Ledger.lock(folder: Path, day: time.Date) -> Ledger {
 
 pub fn Ledger.open_book(self, take travel: Travel) -> Book {
   claim if succeeds {
-    identical(result.travel, old travel) and result.inherited == result.awards.size
+    result.travel.has_same_trips(old travel) and result.inherited == result.awards.size
+  }
+
+  claim if succeeds {
+    last skipped_near(_, day) returned skipped and day == @day and skipped == result.travel.skipped
   }
 
   claim if succeeds { read_awards(@folder, @day) returned result.awards }
   claim if succeeds { @has_read_nearby_days(result.neighbors) }
 
-  Book.open(read_awards(@folder, @day), @neighbors(), travel)
+  local_zone = zone.local(system.time_zone())
+  travel_today = travel.skipping(skipped_near(local_zone, @day))
+  Book.open(read_awards(@folder, @day), @neighbors(local_zone), travel_today)
     else fail error.other("{file_of(@folder, @day).display()} is damaged: a run is held twice")
 }
 
@@ -87,8 +93,6 @@ pub fn Ledger.log_of(self, garage: Code) -> Path { "{@folder}/{@day}.{garage}.lo
 
 // A run can end nearly two days after its service day begins, and travel can take a third.
 const days_in_reach = 3
-
-const minutes_in_day = 24 * 60
 
 // Whether the three days on each side have been read, and `found` has every award that's held
 // there, both by the clock and by the time that elapses.
@@ -114,17 +118,18 @@ spec fn has_award(found: [Neighbor], award: Award, offset: Int) -> Bool {
   any near in found { near.award == award and near.offset == offset }
 }
 
-// No run can clash with one that's four days away, even if the clocks lose a whole day in between.
-pub proof fn farther_days_cannot_clash(travel: Travel, a: Run, b: Run, offset: Int) {
-  require offset >= 3 * 24 * 60 or offset <= -3 * 24 * 60
+// No run can clash with one that's four days away, even if the clocks lose most of a day in
+// between.
+pub proof fn farther_days_cannot_clash(travel: Travel, a: Run, b: Run, offset: DayOffset) {
+  require offset > 3 * 24 * 60 or offset < -3 * 24 * 60
+  require if travel.skipped is some(skipped) { skipped.to - skipped.from <= 24 * 60 }
 
   claim travel.leaves_time(a, b, offset)
 }
 
-fn Ledger.neighbors(self) -> List<Neighbor> {
+fn Ledger.neighbors(self, local_zone: zone.Zone) -> List<Neighbor> {
   claim if succeeds { @has_read_nearby_days(result) }
 
-  local_zone = zone.local(system.time_zone())
   var found = List<Neighbor>()
   for days_ahead in -days_in_reach..=days_in_reach {
     invariant every done in -3..days_ahead { @has_read_day(done, found) }
@@ -161,4 +166,25 @@ fn elapsed_minutes(local_zone: zone.Zone, from: time.Date, to: time.Date) -> Day
 // At about noon, which is well clear of any change of the clocks.
 fn utc_offset_minutes(local_zone: zone.Zone, day: time.Date) -> Int {
   local_zone.offset_at(local_zone.start_of_day(day) + 12h).seconds / 60
+}
+
+// Finds where the clocks go forward, if they do while a run of this day or a nearby one could be
+// on.
+fn skipped_near(local_zone: zone.Zone, day: time.Date) -> SkippedTime? {
+  midnight = local_zone.start_of_day(day)
+  var moment = midnight - 24h * days_in_reach
+  while local_zone.next_change(moment) is some(change)
+      and change < midnight + 24h * (days_in_reach + 2) {
+    jump = (local_zone.offset_at(change).seconds - local_zone.offset_at(moment).seconds) / 60
+    if jump > 0 {
+      shown = local_zone.to_local(change)
+      to = time.days_between(day, shown.date) * minutes_in_day
+        + shown.time.ms_since_midnight() / 60_000
+      return SkippedTime { from: i32(to - jump), to: i32(to) }
+    }
+
+    moment = change
+  }
+
+  none
 }

@@ -70,7 +70,7 @@ fn offer(
   // runs.
   claim before session.run(opened, _, held, _) {
     held.day == day
-      and identical(opened.book.travel, setup.travel)
+      and opened.book.travel.has_same_trips(setup.travel)
       and (last Ledger.open_book returned saved and identical(opened.book, saved))
       and last runs.parse returned listed
       and every each in listed { opened.accounts_for(each) }

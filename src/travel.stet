@@ -9,7 +9,16 @@ pub type TripMinutes = Int where 0 <= it <= longest_trip_minutes
 
 pub data Trip is Json { from: Code, to: Code, minutes: TripMinutes }
 
-pub type Travel { listed: Map<Code, Map<Code, TripMinutes>>, unlisted: TripMinutes }
+pub const minutes_in_day = 24 * 60
+
+// The times that the clocks jump over as they go forward, in minutes from the service day's 00:00.
+pub data SkippedTime { from: i32, to: i32 } where from < to
+
+pub type Travel {
+  listed: Map<Code, Map<Code, TripMinutes>>,
+  unlisted: TripMinutes,
+  pub readonly skipped: SkippedTime? = none,
+}
 
 // `unlisted` is the time between any two places that `trips` doesn't mention.
 pub fn Travel.new(trips: [Trip], unlisted: TripMinutes) -> Travel {
@@ -34,6 +43,17 @@ pub fn Travel.new(trips: [Trip], unlisted: TripMinutes) -> Travel {
   }
 
   Travel { listed, unlisted }
+}
+
+// The same trips, on a day when nobody can travel during `skipped`.
+pub fn Travel.skipping(take self, skipped: SkippedTime?) -> Travel {
+  claim result.has_same_trips(old self) and result.skipped == skipped
+
+  Travel { ..self, skipped }
+}
+
+pub spec fn Travel.has_same_trips(self, other: Travel) -> Bool {
+  identical(@listed, other.listed) and @unlisted == other.unlisted
 }
 
 // Whether every trip takes the time that the dispatcher's table gives it.
@@ -76,10 +96,21 @@ fn Travel.listed_minutes(self, from: Code, to: Code) -> TripMinutes? {
 // How many minutes after one service day's 00:00 another's comes.
 pub type DayOffset = i32
 
+// How many of the minutes between two runs never happen. An offset that isn't whole days has
+// allowed for the change of the clocks already.
+fn Travel.minutes_lost(self, end: Int, start: Int, offset: DayOffset) -> Int {
+  claim 0 <= result <= if @skipped is some(skipped) { skipped.to - skipped.from } else { 0 }
+
+  skipped = @skipped else return 0
+  if offset % minutes_in_day != 0 { return 0 }
+  max(start.clamp(skipped.from, skipped.to) - end.clamp(skipped.from, skipped.to), 0)
+}
+
 // Whether one of the runs ends soon enough to get to the start of the other.
-pub spec fn Travel.leaves_time(self, a: Run, b: Run, offset: Int) -> Bool {
-  a.end.minute + @minutes(a.to, b.from) <= b.start.minute + offset
-    or b.end.minute + offset + @minutes(b.to, a.from) <= a.start.minute
+pub spec fn Travel.leaves_time(self, a: Run, b: Run, offset: DayOffset) -> Bool {
+  (start, end) = (b.start.minute + offset, b.end.minute + offset)
+  a.end.minute + @minutes(a.to, b.from) + @minutes_lost(a.end.minute, start, offset) <= start
+    or end + @minutes(b.to, a.from) + @minutes_lost(end, a.start.minute, offset) <= a.start.minute
 }
 
 // Whether one driver or one bus could do both runs, in either order. `offset` is how far the second
@@ -89,8 +120,12 @@ pub fn Travel.allows_both(self, first: Run, second: Run, offset: DayOffset = 0) 
 
   (start, end) = (second.start.minute + offset, second.end.minute + offset)
   if first.end.minute <= start {
-    first.end.minute + @minutes(first.to, second.from) <= start
+    lost = @minutes_lost(first.end.minute, start, offset)
+    first.end.minute + @minutes(first.to, second.from) + lost <= start
+  } else if end <= first.start.minute {
+    lost = @minutes_lost(end, first.start.minute, offset)
+    end + @minutes(second.to, first.from) + lost <= first.start.minute
   } else {
-    end <= first.start.minute and end + @minutes(second.to, first.from) <= first.start.minute
+    false
   }
 }
