@@ -46,4 +46,6 @@ def check(runs, status):
 os.mkdir("ledger")
 garages = [dict(name="north", planner=f"cat bids; {CONFIRM}")]
 write("desk.json", json.dumps(dict(garages=garages, unlisted_travel_minutes=30)))
-check(["R1"], dict(refused="sick"))
+for runs in ["R1", "R2"], ["R1"]:
+    for status in "released", dict(refused="sick"):
+        check(runs, status)
