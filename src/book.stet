@@ -16,8 +16,13 @@ pub type Book {
   pub readonly inherited: Size,
   pub readonly neighbors: List<Neighbor>,
   pub readonly travel: Travel,
+  // The positions of the awards that are held. Every bid is checked against those, and a garage
+  // that keeps refusing can leave thousands of others.
+  held: List<Int>,
 }
   claim @inherited <= @awards.size
+  claim every at in @held { 0 <= at < @awards.size and @awards[at].is_held() }
+  claim every at, award in @awards { @held.has(at) or not award.is_held() }
 
   // No run is in the hands of two garages.
   claim has_one_holder_per_run(@awards)
@@ -95,7 +100,12 @@ pub fn Book.open(
   claim (result is not none) == has_one_holder_per_run(old saved)
 
   if not has_one_holder_per_run(saved) { return none }
-  Book { inherited: saved.size, awards: saved, neighbors, travel }
+  var held = List<Int>()
+  for at, award in saved {
+    if award.is_held() { held.push(at) }
+  }
+
+  Book { inherited: saved.size, awards: saved, neighbors, travel, held }
 }
 
 pub spec fn Book.holds(self, run: Code) -> Bool {
@@ -139,8 +149,8 @@ pub data Clash { award: Award, day: time.Date? }
 pub fn Book.clash(self, run: Run, crew: Crew) -> Clash? {
   claim (result is none) == @has_room_for(run, crew)
 
-  if @awards.first_where(held => blocks(@travel, held, run, crew)) is some(award) {
-    return Clash { award, day: none }
+  if @held.first_where(at => blocks(@travel, @awards[at], run, crew)) is some(at) {
+    return Clash { award: @awards[at], day: none }
   }
 
   near = try @neighbors.first_where(near => blocks(@travel, near.award, run, crew, near.offset))
@@ -159,6 +169,7 @@ pub fn Book.add(edit self, run: Run, crew: Crew, price: Price) -> Int? {
   }
 
   if @holder(run.id) is not none or @clash(run, crew) is not none { return none }
+  @held.push(@awards.size)
   @awards.push(Award { run, crew, price })
   @awards.size
 }
@@ -204,6 +215,7 @@ pub fn Book.record_answer(edit self, number: Int, garage: Code, answer: Answer) 
     :withdraw => award.status = :in_doubt
   }
 
+  if not award.is_held() { @held.retain(at => at != number - 1) }
   none
 }
 
@@ -229,6 +241,7 @@ pub fn Book.settle(edit self, number: Int, ruling: Ruling) -> Rejection? {
     :release => :released
   }
 
+  if not award.is_held() { @held.retain(at => at != number - 1) }
   none
 }
 
