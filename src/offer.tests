@@ -157,6 +157,16 @@ test "a garage can't confirm, refuse or withdraw another's award" with scenarios
   })
 }
 
+test "the dispatcher is told when a garage refuses an earlier session's award" with scenarios {
+  with_planners("bid R1 D1 B1 5|done|award|confirm", "done", () => {
+    expect run_command(offer).stdout.contains("1 covered")
+
+    set_planners(`say {\"type\":\"refuse\",\"award\":1}|done`, "done")
+    expect run_command(offer).stdout
+      .contains("an answer to award 1, which is from an earlier session. Ask the garage about it\n")
+  })
+}
+
 test "runs that are all covered aren't offered again, and can't be changed" with scenarios {
   with_planners("bid R1 D1 B1 5|done|award|confirm", "bid R2 D2 B2 5|done|award|confirm", () => {
     first = run_command(offer)
