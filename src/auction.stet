@@ -595,6 +595,10 @@ fn Auction.refuse(edit self, garage: Code, number: Int, reason: Str) -> Mistake?
 }
 
 fn Auction.answer(edit self, garage: Code, number: Int, answer: Answer) -> Mistake? {
+  // The dispatcher is told that a garage had no such award only if that's so.
+  claim (result is some(:no_such_award(_)))
+    == not (1 <= number <= @book.awards.size and @book.awards[number - 1].crew.garage == garage)
+
   match @book.record_answer(number, garage, answer) {
     some(:no_such_award) => return :no_such_award(number)
     some(:given_back) => if answer is :confirm { @disputed.add(number) }
