@@ -21,6 +21,7 @@ pub type Mistake =
   | not_offered(run: Code)
   | no_such_bid(run: Code)
   | no_such_award(number: Int)
+  | earlier_award(number: Int)
 
 pub data Garage {
   has_finished_bidding: Bool = false,
@@ -600,7 +601,10 @@ fn Auction.answer(edit self, garage: Code, number: Int, answer: Answer) -> Mista
     == not (1 <= number <= @book.awards.size and @book.awards[number - 1].crew.garage == garage)
 
   match @book.record_answer(number, garage, answer) {
-    some(:no_such_award) => return :no_such_award(number)
+    some(:no_such_award) => {
+      is_its_own = 1 <= number <= @book.inherited and @book.awards[number - 1].crew.garage == garage
+      return if is_its_own { :earlier_award(number) } else { :no_such_award(number) }
+    }
     some(:given_back) => if answer is :confirm { @disputed.add(number) }
     none => {
       if answer is :refuse(_) or @garage(garage).is_silent { @may_award_more = true }

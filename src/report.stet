@@ -211,5 +211,7 @@ fn describe(mistake: Mistake) -> Text {
     :not_offered(run) => "one about run {run}, which wasn't offered"
     :no_such_bid(run) => "the withdrawal of a bid for run {run} that it hadn't made"
     :no_such_award(number) => "an answer to award {number}, which it wasn't sent"
+    :earlier_award(number) =>
+      "an answer to award {number}, which is from an earlier session. Ask the garage about it"
   }
 }
