@@ -63,7 +63,7 @@ Each item says what's proved, and then where its proof stops.
 
 - **No overlaps.** No new award gives a driver or a bus a run that overlaps another it holds, or leaves too little time to travel between them. That counts the held awards of the three days on each side, and uses the travel times in the desk's table. Reading desk.json, and working out when the clocks change and how much of a gap they skip, are only tested.
 - **One garage for a run.** No run is held by two of a day's awards at once.
-- **Bids.** Bidding closes at its deadline, or once every planner is done or gone, and nothing is awarded before that. A bid that comes in time, for a run on offer, is recorded at its price, and only its own garage can withdraw or replace it. A withdrawn bid never wins, and nor does one that's read after the deadline, however late the program wakes. Setting the deadline, measuring the time and waking on time are only tested.
+- **Bids.** Bidding closes after `--bid-time`, or once the planner of every garage in the desk is done or gone, and nothing is awarded before that. A bid that comes in time, for a run on offer, is recorded at its price, and only its own garage can withdraw or replace it. A withdrawn bid never wins, and nor does one that's read after the deadline, however late the program wakes. Getting the call through the pipes, measuring the time and waking on time are only tested.
 - **Fewest options first.** Each award is for a run with the fewest options at that point, and goes to its cheapest usable bid. A standing bid is usable if its driver and bus are free, and its garage hasn't exited or missed an answer's deadline. Unless it's interrupted or fails, a session dismisses the planners only once no open run has a usable bid. The bids that lose stand, so that includes a run that's reopened. Breaking ties, setting answers' deadlines and letting a silent garage back in are only tested.
 - **Answers.** During a session, an award becomes confirmed, or frees its run, only on a message from its own garage that says so, and such a message about a held award of that session always does it. Withdrawing a bid that has won flags its award. A deadline, a withdrawal or a planner's exit never frees a run, and a session never changes an earlier session's awards. Reading the planners' output into messages, and passing each one on, are only tested.
 - **Sending.** Each award is saved before it's sent, and goes only to its winner. A session that doesn't fail sends each of its awards once. The notice's wording and the pipes are only tested.

@@ -137,7 +137,7 @@ spec fn Auction.is_in_touch(self, name: Code) -> Bool {
   @garages.get(name) is some(garage) and garage.ending is none and not garage.is_silent
 }
 
-spec fn Auction.may_still_bid(self, name: Code) -> Bool {
+pub spec fn Auction.may_still_bid(self, name: Code) -> Bool {
   @garages.get(name) is some(garage) and garage.ending is none and not garage.has_finished_bidding
 }
 

@@ -76,6 +76,13 @@ fn offer(
       and every each in listed { opened.accounts_for(each) }
   }
 
+  // It waits for all of the desk's garages, for as long as the dispatcher said.
+  claim before session.run(opened, _, _, _) {
+    opened.timing.bid_time == deadlines.bid_time
+      and opened.timing.answer_time == deadlines.answer_time
+      and every garage in setup.garages { opened.may_still_bid(garage.name) }
+  }
+
   claim if succeeds and result.outcome is :all_covered { has_covered_every_run() }
 
   text = io.read_text(file)

@@ -38,6 +38,17 @@ pub fn run(take auction: Auction, desk: Desk, ledger: Ledger, signals: SignalQue
     every _, lot in (old auction).lots { open.has(lot.run) }
   }
 
+  // Every garage's planner is started and sent the call, and none is dismissed before the end.
+  claim before Session.call_for_bids(_, _) {
+    every garage in desk.garages { Planners.start(_, garage, _, _) returned _ }
+  }
+
+  claim before Session.bid_and_award(_, _, _) {
+    last protocol.call_for_bids returned call and Planners.send_to_all(_, call) returned _
+  }
+
+  claim before Planners.dismiss(_, _) { Session.bid_and_award returned _ }
+
   // An award goes only to its winner, as it was saved and under its own number.
   claim before Planners.send(_, garage, line) {
     last protocol.award_notice(day, number, award, _) returned notice
@@ -66,6 +77,7 @@ pub fn run(take auction: Auction, desk: Desk, ledger: Ledger, signals: SignalQue
 
   // Nothing speaks for a garage but its planner.
   claim never uses Auction.hear except [Session.handle]
+  claim never uses Auction.lose except [Session.handle]
 
   if auction.lots.is_empty() { return auction }
   var planners = Planners()
@@ -237,6 +249,7 @@ fn Session.handle(edit self, event: Event) {
   }
 
   claim before Auction.lose(_, garage, _) { event is :ended(gone, _) and gone == garage }
+  claim if event is :ended(_, _) { Auction.lose called }
   claim follows_answers(old @auction.book.awards, @auction.book.awards)
   claim book.differ_only_in_status(old @auction.book.awards, @auction.book.awards)
   claim continues(@auction, old @auction)
