@@ -192,13 +192,19 @@ test "a confirmation that can't be saved isn't reported as cover" with scenarios
 }
 
 test "the dispatcher is warned when the ledger may show cover that was taken back" with scenarios {
-  with_planners("bid R1 D1 B1 5|done|award|confirm|sleep 10|refuse", "bid R2 D2 B2 5|done", () => {
-    process = start_command(offer)
-    wait(5s)
-    set_disk_fault(:full)
-    expect process.wait_for_exit(1m) == 2
-    expect process.stderr().contains("check even the confirmed ones with the garages")
-  })
+  // After 20s, SOUTH's answer is overdue, and the planners have been dismissed.
+  second_thoughts = "sleep {each(10, 21)}|{each("refuse", "withdraw R1 D1 B1")}"
+  with_planners(
+    "bid R1 D1 B1 5|done|award|confirm|{second_thoughts}",
+    "bid R2 D2 B2 5|done",
+    () => {
+      process = start_command(offer)
+      wait(5s)
+      set_disk_fault(each(:full, :error))
+      expect process.wait_for_exit(1m) == 2
+      expect process.stderr().contains("check even the confirmed ones with the garages")
+    },
+  )
 }
 
 test "a mistake in the runs stops it before anything is offered" with scenarios {
