@@ -99,7 +99,9 @@ fn offer(
     [:int, :term, :hup],
     signals => session.run(opened, setup, locked, signals),
   ) catch e {
-    fail error.other("{e}. Awards may have gone out, and `cover awards` lists them")
+    fail error.other(
+      "{e}. Awards may have gone out, and `cover awards` lists them. The last answers may not have been saved, so check even the confirmed ones with the garages"
+    )
   }
 
   report.of_session(day, ended)
