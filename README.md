@@ -67,7 +67,7 @@ Each item says what's proved, and then where its proof stops.
 - **Fewest options first.** Each award is for a run with the fewest options at that point, and goes to its cheapest usable bid. A standing bid is usable if its driver and bus are free, and its garage hasn't exited or missed an answer's deadline. Unless it's interrupted or fails, a session dismisses the planners only once no open run has a usable bid. The bids that lose stand, so that includes a run that's reopened. Breaking ties, setting answers' deadlines and letting a silent garage back in are only tested.
 - **Answers.** During a session, an award becomes confirmed, or frees its run, only on a message from its own garage that says so, and such a message about a held award of that session always does it. Withdrawing a bid that has won flags its award. A deadline, a withdrawal or a planner's exit never frees a run, and a session never changes an earlier session's awards. Reading the planners' output into messages, and passing each one on, are only tested.
 - **Sending.** Each award is saved before it's sent, and goes only to its winner. A session that doesn't fail sends each of its awards once. The notice's wording and the pipes are only tested.
-- **The ledger.** When a session ends without failing, the ledger has the awards that the report is made from. What's saved reads back the same, and a file that can't be read is never taken for an empty day. `confirm` and `release` save their ruling, and change just the award that they name. The lock, the files' names and surviving a crash are only tested.
+- **The ledger.** When a session ends without failing, the ledger has the awards that the report is made from. What's saved reads back the same, and only a missing file, or a link to one, is taken for an empty day. `confirm` and `release` save their ruling, and change just the award that they name. The lock, the files' names and surviving a crash are only tested.
 - **The report.** It counts exactly the confirmed awards as cover, flags every other that a garage holds, and counts each remaining offered run as a gap. Every gap is printed, with a line for each garage and a reason for each bid. That a reason is the right one, and printing the first line, the tables and the warnings, are only tested.
 - **The exit code.** `offer` exits with 2 if it fails, or else 3 if an award is flagged or was confirmed after a refusal, or else 1 if there's a gap, or else 0. After a session, 0 means that every run in the file has a confirmed award, with the same times and places. Reading the CSV and the command line is only tested.
 
@@ -75,4 +75,4 @@ Nothing proves that a session ends, or that the program never panics.
 
 **Checked at run time:** a saved day that can't be read, or in which a run is held twice, is refused before anything changes it.
 
-**Tested:** the whole auction and its printed report against a separate model on random mornings; the program under simulated kills, power cuts, disk faults and two sessions at once; and the built program with real signals, planners that hang or flood it, and 400 runs with 48,000 bids, which takes about a second.
+**Tested:** the whole auction and its printed report against a separate model on random mornings; the program under simulated kills, power cuts, disk faults and two sessions at once; and the built program with real signals, planners that hang or flood it with junk, a ledger full of refusals, and 400 runs with 48,000 bids, which takes about a second.

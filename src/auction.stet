@@ -117,7 +117,7 @@ pub type Auction {
     every name: Code { @may_still_bid(name) == (old self).may_still_bid(name) }
   }
 
-  // A dispute is never forgotten.
+  // A dispute lasts for the rest of the session.
   claim every method except [garage] {
     every number in old @disputed { @disputed.has(number) }
   }
