@@ -2,7 +2,7 @@
 //
 //     bid R1 D1 B1 10        withdraw R1 D1 B1        done
 //     award                  waits for an award, and notes it in Received
-//     confirm, refuse        answers the latest award
+//     confirm, refuse        answers the latest award, or the one whose number follows
 //     sleep 5                say TEXT                 exit 3
 //
 // After the last step it confirms nothing, and exits when its input closes.
@@ -26,6 +26,7 @@ fn follow_steps() -> u8 {
       ["award"] => award = next_award(edit input) else return 0
       ["confirm"] => say("\"confirm\",\"award\":{award}")
       ["refuse"] => say("\"refuse\",\"award\":{award},\"reason\":\"sick\"")
+      [answer, number] if answer is "confirm" | "refuse" => say("\"{answer}\",\"award\":{number}")
       ["sleep", seconds] =>
         _ = tasks.sleep(1s * (seconds.to_int() else panic("sleep takes a number")))
       ["say", text] => io.write_stdout("{text}\n")

@@ -157,6 +157,55 @@ test "a garage can't confirm, refuse or withdraw another's award" with scenarios
   })
 }
 
+const run_41 = "run,start,end,from,to\n41,06:00,09:30,A,A\n"
+
+// NORTH refuses award 1 and then confirms it, and SOUTH gets the run.
+fn with_change_of_mind(scene: fn()) {
+  north = "bid 41 D1 B1 10|done|award|refuse|confirm"
+  with_planners(north, "bid 41 D2 B2 20|done|award|confirm", () => {
+    write_file("runs.csv", run_41)
+    scene()
+  })
+}
+
+test "a confirmation after a refusal is in every report until it's released" with scenarios {
+  with_change_of_mind(() => {
+    for _ in 0..2 {
+      result = run_command(offer)
+      expect result.exit_code == 3
+      expect result.stdout == """
+        2027-01-07: 1 covered, 1 flagged, 0 gaps
+
+        FLAGGED: ask the garage, and then confirm or release the award
+        award  run  hours        garage  driver  bus   cost  status
+            1  41   06:00-09:30  NORTH   D1      B1   10.00  given back, but then confirmed
+
+        WARNINGS
+        NORTH confirmed award 1 after it was given back. Tell it not to send D1/B1 on run 41, and then release the award
+
+        COVERED
+        award  run  hours        garage  driver  bus   cost  status
+            2  41   06:00-09:30  SOUTH   D2      B2   20.00  confirmed
+
+        """
+      expect run_command("confirm 2027-01-07 1") == CommandResult {
+        exit_code: 2,
+        stderr: "cover: award 1 has been refused or released already\n",
+      }
+    }
+
+    expect run_command("release 2027-01-07 1") == CommandResult {
+      stdout: """
+        award  run  hours        garage  driver  bus   cost  status
+            1  41   06:00-09:30  NORTH   D1      B1   10.00  released by the dispatcher
+
+        """,
+    }
+
+    expect run_command(offer).exit_code == 0
+  })
+}
+
 test "the dispatcher is told when a garage refuses an earlier session's award" with scenarios {
   with_planners("bid R1 D1 B1 5|done|award|confirm", "done", () => {
     expect run_command(offer).stdout.contains("1 covered")
