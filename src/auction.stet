@@ -293,6 +293,11 @@ pub fn Auction.hear(edit self, garage: Code, message: Message) {
     @may_still_bid(name) == ((old self).may_still_bid(name) and not is_done)
   }
 
+  // A garage that says it will send a bus never has the award put down as given back.
+  claim if message is :confirm(said) and @book.has_awarded(said.award, garage) {
+    @book.awards[said.award - 1].status is not :refused(_) | :released
+  }
+
   // A winner's confirmation covers the run, or is disputed if the garage had given the run back.
   claim if message is :confirm(said) and (old self).has_awarded(said.award, garage) {
     if was[said.award - 1].is_held() {

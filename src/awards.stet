@@ -50,4 +50,7 @@ pub fn Award.is_held(self) -> Bool {
   }
 }
 
+// Whether the dispatcher has to ask the garage about the award.
+pub spec fn Award.is_flagged(self) -> Bool { @status is not :confirmed | :refused(_) | :released }
+
 pub fn Crew.shares_with(self, other: Crew) -> Bool { @driver == other.driver or @bus == other.bus }

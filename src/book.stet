@@ -112,6 +112,11 @@ pub spec fn Book.holds(self, run: Code) -> Bool {
   any award in @awards { award.is_held() and award.run.id == run }
 }
 
+// Whether any of the day's sessions gave the garage an award with that number.
+pub spec fn Book.has_awarded(self, number: Int, garage: Code) -> Bool {
+  1 <= number <= @awards.size and @awards[number - 1].crew.garage == garage
+}
+
 // Whether the crew could do the run along with all that its driver and its bus hold.
 pub spec fn Book.has_room_for(self, run: Run, crew: Crew) -> Bool {
   (every award in @awards { leaves_free(@travel, award, run, crew, 0) })

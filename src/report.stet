@@ -50,9 +50,9 @@ pub type Outcome = all_covered | has_gaps | needs_attention
 
 pub data Report { text: Text, outcome: Outcome }
 
+// This depends only on the awards, which are saved, so the next session can't forget it.
 pub spec fn needs_a_call(auction: Auction) -> Bool {
-  auction.disputed.size > 0
-    or any award in auction.book.awards { award.is_held() and award.status is not :confirmed }
+  any award in auction.book.awards { award.is_flagged() }
 }
 
 pub spec fn has_a_gap(auction: Auction) -> Bool {
