@@ -41,8 +41,6 @@ pub type Auction {
   pub readonly garages: Map<Code, Garage>,
   pub readonly timing: Timing,
   pub readonly is_bidding: Bool = true,
-  // The awards that a garage confirmed after it had refused them. It may still send a bus.
-  pub readonly disputed: Set<Int> = Set(),
   // When the answer to each award is due, for those that are still being waited for.
   answers_due: Map<Int, Duration> = Map(),
   // Whether anything has happened since the last awards that could allow more.
@@ -119,7 +117,9 @@ pub type Auction {
 
   // A dispute lasts for the rest of the session.
   claim every method except [garage] {
-    every number in old @disputed { @disputed.has(number) }
+    every at, award in (old self).book.awards {
+      award.status is not :disputed or @book.awards.get(at) == award
+    }
   }
 
   // Bidding closes in just one way, and never opens again.
@@ -191,7 +191,7 @@ pub fn Auction.new(take book: Book, uncovered: [Run], garages: [Code], timing: T
   proved require uncovered.all_distinct(run => run.id) and garages.size > 0
 
   claim if succeeds { identical(result.book, old book) and result.timing == timing }
-  claim if succeeds { result.is_bidding and result.disputed.is_empty() }
+  claim if succeeds { result.is_bidding }
   claim if succeeds {
     every name in garages { result.is_in_touch(name) and result.may_still_bid(name) }
   }
@@ -298,21 +298,24 @@ pub fn Auction.hear(edit self, garage: Code, message: Message) {
     @book.awards[said.award - 1].status is not :refused(_) | :released
   }
 
-  // A winner's confirmation covers the run, or is disputed if the garage had given the run back.
-  claim if message is :confirm(said) and (old self).has_awarded(said.award, garage) {
+  // A winner's confirmation covers the run, or is disputed if the award had been given back.
+  claim if message is :confirm(said) and @book.has_awarded(said.award, garage) {
     if was[said.award - 1].is_held() {
-      @book.awards[said.award - 1].status is :confirmed
+      said.award <= @book.inherited or @book.awards[said.award - 1].status is :confirmed
     } else {
-      @disputed.has(said.award)
+      @book.awards[said.award - 1].status is :disputed
     }
   }
 
-  claim every number in @disputed {
-    (old @disputed).has(number)
-      or (message is :confirm(said)
-        and said.award == number
-        and (old self).has_awarded(number, garage)
-        and not was[number - 1].is_held())
+  // Nothing else starts a dispute, or changes an award that was given back.
+  claim every at, award in @book.awards {
+    if award != was[at] and (award.status is :disputed or not was[at].is_held()) {
+      award.status is :disputed
+        and not was[at].is_held()
+        and award.crew.garage == garage
+        and message is :confirm(said)
+        and said.award == at + 1
+    }
   }
 
   // A winner's refusal frees the run.
@@ -602,16 +605,13 @@ fn Auction.refuse(edit self, garage: Code, number: Int, reason: Str) -> Mistake?
 
 fn Auction.answer(edit self, garage: Code, number: Int, answer: Answer) -> Mistake? {
   // The dispatcher is told that a garage had no such award only if that's so.
-  claim (result is some(:no_such_award(_)))
-    == not (1 <= number <= @book.awards.size and @book.awards[number - 1].crew.garage == garage)
+  claim (result is some(:no_such_award(_))) == not @book.has_awarded(number, garage)
 
   match @book.record_answer(number, garage, answer) {
-    some(:no_such_award) => {
-      is_its_own = 1 <= number <= @book.inherited and @book.awards[number - 1].crew.garage == garage
-      return if is_its_own { :earlier_award(number) } else { :no_such_award(number) }
-    }
-    some(:given_back) => if answer is :confirm { @disputed.add(number) }
-    none => {
+    :no_such_award => return :no_such_award(number)
+    :earlier_session => return :earlier_award(number)
+    :flagged | :given_back => {}
+    :recorded => {
       if answer is :refuse(_) or @garage(garage).is_silent { @may_award_more = true }
       @garage(garage).is_silent = false
       _ = @answers_due.swap_remove(number)

@@ -143,7 +143,7 @@ test "a confirmation after a refusal is a dispute, and covers nothing" {
   var auction = awaiting_north()
   expect auction.refuse(code("NORTH"), 1, "sick") is none
   expect auction.confirm(code("NORTH"), 1) is none
-  expect auction.disputed.keys() == [1] and auction.book.awards[0].status == :refused("sick")
+  expect auction.book.awards[0].status == :disputed and auction.next_winners() == ["R1 SOUTH D2"]
 }
 
 test "a garage's mistakes are counted, and its other bids stand" {

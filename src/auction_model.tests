@@ -3,9 +3,10 @@
 import random
 import ./auction { Auction }
 import ./awards { Money }
+import ./book { Ruling }
 import ./protocol { Confirmation, NewBid, Refusal, Withdrawal }
 import ./report
-import ./samples { auction_of, code, day }
+import ./samples { auction_of, book_of, code, day }
 
 const garage_names = ["NORTH", "SOUTH"]
 
@@ -14,13 +15,17 @@ data ModelRun { start: Int, end: Int, from: Int, to: Int }
 
 data Offer { run: Int, garage: Int, driver: Int, bus: Int }
 data ModelBid { offer: Offer, cost: Int }
-type State = unanswered | confirmed | in_doubt | refused
+type State = unanswered | confirmed | in_doubt | refused | released | disputed
 data ModelAward { offer: Offer, state: State, due: Duration? }
+
+fn ModelAward.is_given_back(self) -> Bool { @state is :refused | :released | :disputed }
 
 type Model {
   runs: List<ModelRun>,
   bids: List<ModelBid> = [],
   awards: List<ModelAward> = [],
+  // How many of the awards are from earlier sessions.
+  earlier: Int = 0,
   is_closed: Bool = false,
   gone: Set<Int> = Set(),
   silent: Set<Int> = Set(),
@@ -36,7 +41,7 @@ fn Model.is_usable(self, offer: Offer) -> Bool {
     (held, wanted) = (@runs[award.offer.run], @runs[offer.run])
     is_shared = award.offer.driver == offer.driver or award.offer.bus == offer.bus
     fits = not is_shared or can_follow(held, wanted) or can_follow(wanted, held)
-    award.state is :refused or (award.offer.run != offer.run and fits)
+    award.is_given_back() or (award.offer.run != offer.run and fits)
   })
 }
 
@@ -72,13 +77,50 @@ fn Model.advance(edit self, now: Duration) {
 
 fn Model.answer(edit self, garage: Int, number: Int, state: State) {
   edit award = @awards.get(number - 1) else return
-  if award.offer.garage != garage or award.state is :refused { return }
+  if award.offer.garage != garage { return }
+  if award.is_given_back() {
+    if state is :confirmed { award.state = :disputed }
+    return
+  }
+
+  if number <= @earlier { return }
   (award.state, award.due) = (state, none)
   @silent.swap_remove(garage)
 }
 
+fn Model.settle(edit self, number: Int, ruling: Ruling) -> Bool {
+  edit award = @awards.get(number - 1) else return false
+  match (award.state, ruling) {
+    (:refused | :released, _) | (:disputed, :confirm) => return false
+    (_, :confirm) => award.state = :confirmed
+    (_, :release) => award.state = :released
+  }
+
+  true
+}
+
 // The auction and the model, which are both told of everything that happens.
 type Morning { auction: Auction, model: Model, now: Duration = 0s }
+
+fn rows_of(day_runs: [ModelRun]) -> List<Text> {
+  List.filled_by(day_runs.size, at => {
+    ModelRun { start, end, from, to } = day_runs[at]
+    "R{at},{start}:00,{end}:00,P{from},P{to}"
+  })
+}
+
+// Ends the session, lets the dispatcher settle some awards, and offers the same runs again.
+fn Morning.next_session(self, rulings: [(Int, Ruling)]) -> Morning {
+  var saved = book_of(@auction.book.awards)
+  var model = Model { runs: @model.runs, awards: @model.awards, earlier: @model.awards.size }
+  for edit award in model.awards { award.due = none }
+  for (number, ruling) in rulings {
+    expect (saved.settle(number, ruling) is none) == model.settle(number, ruling)
+  }
+
+  rows = rows_of(model.runs)
+  Morning { auction: auction_of(rows.map(row => row[..]), saved.awards), model }
+}
 
 fn Morning.bid(edit self, offer: Offer, overtime: u8, empty_travel: u8) {
   @auction.hear(
@@ -101,8 +143,8 @@ fn Morning.withdraw(edit self, offer: Offer) {
   (run, driver, bus) = (code("R{offer.run}"), code("D{offer.driver}"), code("B{offer.bus}"))
   @auction.hear(code(garage_names[offer.garage]), :withdraw(Withdrawal { run, driver, bus }))
   @model.bids.retain(bid => bid.offer != offer)
-  for edit award in @model.awards {
-    if award.offer == offer and award.state is not :refused { award.state = :in_doubt }
+  for edit award in @model.awards[@model.earlier..] {
+    if award.offer == offer and not award.is_given_back() { award.state = :in_doubt }
   }
 }
 
@@ -178,10 +220,10 @@ fn Model.rows(self, states: [State]) -> List<Text> {
 fn Morning.check_report(self) {
   text = report.of_session(day("2027-01-07"), @auction).text
   covered = @model.rows([:confirmed])
-  flagged = @model.rows([:unanswered, :in_doubt])
+  flagged = @model.rows([:unanswered, :in_doubt, :disputed])
   gaps = List
     .filled_by(@model.runs.size, run => run)
-    .filter(run => @model.awards.all(award => award.offer.run != run or award.state is :refused))
+    .filter(run => @model.awards.all(award => award.offer.run != run or award.is_given_back()))
 
   expect text.starts_with(
     "2027-01-07: {covered.size} covered, {flagged.size} flagged, {gaps.size} gap"
@@ -205,36 +247,41 @@ fn random_offer(edit rng: random.Rng) -> Offer {
   Offer { run: rng.below(5), garage: rng.below(2), driver: rng.below(4), bus: rng.below(4) }
 }
 
-test "the auction makes and reports the same awards as the model" (seed: u32) {
-  var rng = random.new(seed)
-  day_runs = List.filled_by(5, _ => random_run(edit rng))
-  rows = List.filled_by(5, at => {
-    ModelRun { start, end, from, to } = day_runs[at]
-    "R{at},{start}:00,{end}:00,P{from},P{to}"
-  })
-
-  var morning = Morning {
-    auction: auction_of(rows.map(row => row[..])),
-    model: Model { runs: day_runs },
-  }
-
+fn Morning.play_session(edit self, edit rng: random.Rng) {
   var offers = List<Offer>()
   for step in 0..70 {
     // The first steps are all bids, so that there's something to compete for.
     match if step < 20 { 0 } else { rng.below(40) } {
       0..=5 => {
         offers.push(random_offer(edit rng))
-        morning.bid(offers[offers.size - 1], u8(rng.below(3)), u8(rng.below(3)))
+        @bid(offers[offers.size - 1], u8(rng.below(3)), u8(rng.below(3)))
       }
-      6..=11 => morning.withdraw(offers[rng.below(offers.size)])
-      12..=20 => morning.confirm(rng.below(2), rng.below(morning.model.awards.size + 2))
-      21..=30 => morning.refuse(rng.below(2), rng.below(morning.model.awards.size + 2))
-      31 => if rng.below(3) == 0 { morning.lose(rng.below(2)) }
-      else => morning.advance(5s * (1 + rng.below(4)))
+      6..=11 => @withdraw(offers[rng.below(offers.size)])
+      12..=20 => @confirm(rng.below(2), rng.below(@model.awards.size + 2))
+      21..=30 => @refuse(rng.below(2), rng.below(@model.awards.size + 2))
+      31 => if rng.below(3) == 0 { @lose(rng.below(2)) }
+      else => @advance(5s * (1 + rng.below(4)))
     }
 
-    morning.advance(0s)
-    morning.check()
-    if step % 10 == 9 { morning.check_report() }
+    @advance(0s)
+    @check()
+    if step % 10 == 9 { @check_report() }
+  }
+}
+
+test "the auction makes and reports the same awards as the model" (seed: u32) {
+  var rng = random.new(seed)
+  day_runs = List.filled_by(5, _ => random_run(edit rng))
+  rows = rows_of(day_runs)
+  var morning = Morning {
+    auction: auction_of(rows.map(row => row[..])),
+    model: Model { runs: day_runs },
+  }
+
+  for _ in 0..3 {
+    morning.play_session(edit rng)
+    rulings =
+      List.filled_by(5, _ => (rng.below(morning.model.awards.size + 2), Ruling.all[rng.below(2)]))
+    morning = morning.next_session(rulings)
   }
 }

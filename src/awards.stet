@@ -27,6 +27,8 @@ pub type Status =
   | refused(Text)
   // The dispatcher took it back.
   | released
+  // The garage confirmed it after it was refused or released, and may still send a bus.
+  | disputed
 
 pub fn Status.describe(self) -> Text {
   match self {
@@ -35,18 +37,19 @@ pub fn Status.describe(self) -> Text {
     :in_doubt => "withdrawn, but not refused"
     :refused(reason) => if reason.is_blank() { "refused" } else { "refused ({reason})" }
     :released => "released by the dispatcher"
+    :disputed => "given back, but then confirmed"
   }
 }
 
 pub data Award { run: Run, crew: Crew, price: Price, status: Status = :unanswered }
 
-// Whether the garage may still be counting on the award. If so it holds the run, driver and bus.
+// Whether the award keeps its run, driver and bus from other bids.
 pub fn Award.is_held(self) -> Bool {
-  claim result == (@status is not :refused(_) | :released)
+  claim result == (@status is not :refused(_) | :released | :disputed)
 
   match @status {
     :unanswered | :confirmed | :in_doubt => true
-    :refused(_) | :released => false
+    :refused(_) | :released | :disputed => false
   }
 }
 

@@ -182,35 +182,51 @@ pub fn Book.add(edit self, run: Run, crew: Crew, price: Price) -> Int? {
 // What a garage can say about an award. `withdraw` is the withdrawal of the bid behind it.
 pub type Answer = confirm | refuse(Text) | withdraw
 
-// Why an answer or a ruling changed nothing.
-pub type Rejection = no_such_award | given_back
+// What became of an answer. Only the first two change its award.
+pub type Receipt =
+  | recorded
+  // It came too late to be acted on, so the award is left for the dispatcher to settle.
+  | flagged
+  | given_back
+  | earlier_session
+  | no_such_award
 
-// Records what a garage said about one of this session's awards.
-pub fn Book.record_answer(edit self, number: Int, garage: Code, answer: Answer) -> Rejection? {
-  claim differ_only_in_status(old @awards, @awards)
+// Records what a garage said about one of the day's awards.
+pub fn Book.record_answer(edit self, number: Int, garage: Code, answer: Answer) -> Receipt {
+  spec was = old @awards
+  claim differ_only_in_status(was, @awards)
 
-  // Only a garage's own word about an award changes it, and only its refusal frees the run.
+  // Only a garage's own word about an award changes it.
   claim every at in 0..@awards.size {
-    if @awards[at].status != (old @awards)[at].status {
-      at == number - 1
-        and @awards[at].crew.garage == garage
-        and (@awards[at].status is :confirmed) == (answer is :confirm)
-        and @awards[at].is_held() == (answer is not :refuse(_))
-    }
+    @awards[at] == was[at] or (at == number - 1 and was[at].crew.garage == garage)
   }
 
   // A garage that answers an award of its own is heard.
-  claim if @inherited < number <= @awards.size and @awards[number - 1].crew.garage == garage {
-    (result is none) == (old @awards)[number - 1].is_held()
+  claim (result is :no_such_award) == not @has_awarded(number, garage)
+  claim if @has_awarded(number, garage) {
+    (before, status) = (was[number - 1], @awards[number - 1].status)
+    if before.is_held() and number > @inherited {
+      result is :recorded and match answer {
+        :confirm => status is :confirmed
+        :refuse(_) => status is :refused(_)
+        :withdraw => status is :in_doubt
+      }
+    } else if not before.is_held() and answer is :confirm {
+      result is :flagged and status is :disputed
+    } else {
+      result is not :recorded | :flagged and status == before.status
+    }
   }
 
-  claim if result is none and answer is :confirm { @awards[number - 1].status is :confirmed }
-  claim if result is none and answer is :withdraw { @awards[number - 1].status is :in_doubt }
-  claim if result is none and answer is :refuse(_) { not @awards[number - 1].is_held() }
-
-  if not @inherited < number <= @awards.size { return :no_such_award }
+  if not 1 <= number <= @awards.size { return :no_such_award }
   edit award = @awards[number - 1]
   if award.crew.garage != garage { return :no_such_award }
+  if not award.is_held() and answer is :confirm {
+    award.status = :disputed
+    return :flagged
+  }
+
+  if number <= @inherited { return :earlier_session }
   if not award.is_held() { return :given_back }
 
   match answer {
@@ -221,16 +237,21 @@ pub fn Book.record_answer(edit self, number: Int, garage: Code, answer: Answer) 
   }
 
   if not award.is_held() { @held.retain(at => at != number - 1) }
-  none
+  :recorded
 }
 
 // What the dispatcher learned from the garage some other way, as by telephone.
 pub type Ruling = confirm | release
 
+// Why a ruling changed nothing.
+pub type Rejection = no_such_award | given_back
+
 pub fn Book.settle(edit self, number: Int, ruling: Ruling) -> Rejection? {
   claim differ_only_in_status(old @awards, @awards)
   claim every at in 0..@awards.size { at == number - 1 or @awards[at] == (old @awards)[at] }
-  claim (result is none) == (1 <= number <= @awards.size and (old @awards)[number - 1].is_held())
+  claim (result is none)
+    == ((old @awards).get(number - 1) is some(named)
+      and (named.is_held() or (named.status is :disputed and ruling is :release)))
   claim if result is none {
     @awards[number - 1].status
       == if ruling is :confirm { Status.confirmed } else { Status.released }
@@ -240,7 +261,8 @@ pub fn Book.settle(edit self, number: Int, ruling: Ruling) -> Rejection? {
 
   if not 1 <= number <= @awards.size { return :no_such_award }
   edit award = @awards[number - 1]
-  if not award.is_held() { return :given_back }
+  ends_dispute = award.status is :disputed and ruling is :release
+  if not award.is_held() and not ends_dispute { return :given_back }
   award.status = match ruling {
     :confirm => :confirmed
     :release => :released

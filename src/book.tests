@@ -16,7 +16,7 @@ test "a held award keeps its run, driver and bus from every garage" {
 }
 
 test "an award that was given back holds nothing" {
-  var book = book_of([morning(each(:refused("sick"), :released))])
+  var book = book_of([morning(each(:refused("sick"), :released, :disputed))])
   expect book.add(run("R1,06:00,08:00,A,B"), crew("NORTH D1 B1"), price(1)) == 2
 }
 
@@ -49,7 +49,9 @@ test "an award follows its garage's last word, but a refusal is final" {
   expect status_after([]) == :unanswered
   expect status_after([:confirm]) == :confirmed
   expect status_after([:confirm, :refuse("flat tire")]) == :refused("flat tire")
-  expect status_after([:refuse("sick"), :confirm]) == :refused("sick")
+  expect status_after([:refuse("sick"), :confirm]) == :disputed
+  expect status_after([:refuse("sick"), :confirm, each(:confirm, :refuse(""), :withdraw)])
+    == :disputed
 }
 
 test "a withdrawal never frees an awarded run" {
@@ -66,7 +68,7 @@ test "a garage can't answer for another, or for an earlier session" (answer: Ans
   expect book.awards[0].status == :unanswered
 
   var later = book_of(book.awards)
-  expect later.record_answer(1, code("NORTH"), answer) == :no_such_award
+  expect later.record_answer(1, code("NORTH"), answer) == :earlier_session
 }
 
 test "the dispatcher can confirm or release a held award, and can't bring one back" {
@@ -74,4 +76,11 @@ test "the dispatcher can confirm or release a held award, and can't bring one ba
   expect book.settle(1, :confirm) is none and book.awards[0].status == :confirmed
   expect book.settle(1, :release) is none and book.awards[0].status == :released
   expect book.settle(1, :confirm) == :given_back and book.settle(2, :release) == :no_such_award
+}
+
+test "the dispatcher can only release a disputed award" {
+  var book = book_of([morning(:disputed), morning(:confirmed)])
+  expect book.settle(1, :confirm) == :given_back and book.settle(1, :release) is none
+  expect book.awards[0].status == :released and book.holder(code("R1")) == 2
+  expect book.settle(1, :release) == :given_back
 }

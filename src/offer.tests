@@ -206,6 +206,19 @@ test "a confirmation after a refusal is in every report until it's released" wit
   })
 }
 
+test "a confirmation after a refusal is still flagged after a crash" with scenarios {
+  with_planners("bid R1 D1 B1 5|done|award|refuse|sleep 1|confirm", "bid R1 D2 B2 9|done", () => {
+    _ = start_command(offer)
+    wait(5s)
+    if each(false, true) { kill() } else { power_loss() }
+
+    expect run_command("confirm 2027-01-07 2").exit_code == 0
+    set_planners("refuse 1|done", "done")
+    result = run_command(offer)
+    expect result.exit_code == 3 and result.stdout.contains("  given back, but then confirmed\n")
+  })
+}
+
 test "the dispatcher is told when a garage refuses an earlier session's award" with scenarios {
   with_planners("bid R1 D1 B1 5|done|award|confirm", "done", () => {
     expect run_command(offer).stdout.contains("1 covered")

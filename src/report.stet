@@ -20,8 +20,7 @@ fn sections(auction: Auction) -> Sections {
   }
 
   claim every number: Int {
-    result.flagged.has(number)
-      == (1 <= number <= all.size and all[number - 1].status is :unanswered | :in_doubt)
+    result.flagged.has(number) == (1 <= number <= all.size and all[number - 1].is_flagged())
   }
 
   // Any other run that was offered is a gap.
@@ -34,7 +33,7 @@ fn sections(auction: Auction) -> Sections {
   for at, award in auction.book.awards {
     match award.status {
       :confirmed => covered.push(at + 1)
-      :unanswered | :in_doubt => flagged.push(at + 1)
+      :unanswered | :in_doubt | :disputed => flagged.push(at + 1)
       :refused(_) | :released => {}
     }
   }
@@ -86,7 +85,7 @@ pub fn of_session(day: time.Date, auction: Auction) -> Report {
   text += section("WARNINGS", warnings(auction).map(safe_line).join(""))
   text += section("COVERED", of_awards(auction.book.awards, found.covered))
 
-  outcome: Outcome = if not found.flagged.is_empty() or not auction.disputed.is_empty() {
+  outcome: Outcome = if not found.flagged.is_empty() {
     :needs_attention
   } else if not found.gaps.is_empty() {
     :has_gaps
@@ -137,6 +136,7 @@ fn award_table(all: [Award], numbers: [Int], status: fn(Int) -> Text) -> Text {
 fn why_flagged(auction: Auction, number: Int) -> Text {
   award = auction.book.awards[number - 1]
   status = award.status.describe()
+  if award.status is :disputed { return status }
   if number <= auction.book.inherited { return "{status} in an earlier session" }
   if auction.garages[award.crew.garage].ending is some(ending) {
     "{status}, and its planner {ending}"
@@ -187,10 +187,11 @@ proof fn joining_keeps_parts(first: [u8], second: [u8]) {
 
 fn warnings(auction: Auction) -> List<Text> {
   var lines = List<Text>()
-  for number in auction.disputed {
-    Award { run, crew, .. } = auction.book.awards[number - 1]
+  for at, award in auction.book.awards {
+    if award.status is not :disputed { continue }
+    Award { run, crew, .. } = award
     lines.push(
-      "{crew.garage} refused award {number}, and then confirmed it. Tell it not to send {crew.driver}/{crew.bus} on run {run.id}"
+      "{crew.garage} confirmed award {at + 1} after it was given back. Tell it not to send {crew.driver}/{crew.bus} on run {run.id}, and then release the award"
     )
   }
 

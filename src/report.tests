@@ -52,7 +52,43 @@ test "the outcome follows the award" {
 
   confirm(edit auction, "NORTH", 1)
   expect report_of(auction).outcome == :needs_attention
-  expect report_of(auction).text.contains("NORTH refused award 1, and then confirmed it.")
+  expect report_of(auction).text.contains("NORTH confirmed award 1 after it was given back.")
+}
+
+test "disputes are warned of by number, and their status takes no suffix" {
+  released = Award {
+    run: run(early),
+    crew: crew("SOUTH D2 B2"),
+    price: price(1),
+    status: :released,
+  }
+
+  var auction = auction_of([early], [released])
+  place_bid(edit auction, "R1", "NORTH D1 B1", 10)
+  award_runs(edit auction)
+  refuse(edit auction, "NORTH", 2, "sick")
+  confirm(edit auction, "NORTH", 2)
+  for _ in 0..2 { confirm(edit auction, "SOUTH", 1) }
+  auction.lose(code("NORTH"), "exited")
+  expect report_of(auction).text == """
+    2027-01-07: 0 covered, 2 flagged, 1 gap
+
+    FLAGGED: ask the garage, and then confirm or release the award
+    award  run  hours        garage  driver  bus   cost  status
+        1  R1   06:00-09:00  SOUTH   D2      B2    1.00  given back, but then confirmed
+        2  R1   06:00-09:00  NORTH   D1      B1   10.00  given back, but then confirmed
+
+    GAPS
+    R1 06:00-09:00 from A to B
+      NORTH: D1/B1 at 10.00: given back, but then confirmed
+      SOUTH: no bid before bidding closed
+
+    WARNINGS
+    SOUTH confirmed award 1 after it was given back. Tell it not to send D2/B2 on run R1, and then release the award
+    NORTH confirmed award 2 after it was given back. Tell it not to send D1/B1 on run R1, and then release the award
+    NORTH: its planner exited
+
+    """
 }
 
 test "an earlier session's flag stays up, even if its run and its garage are no longer listed" {

@@ -5,6 +5,7 @@ import tasks
 import ./auction { Auction }
 import ./awards { Award }
 import ./book { Book }
+import ./codes { Code }
 import ./desk { Desk }
 import ./ledger { Ledger }
 import ./planners { Event, Planners }
@@ -116,30 +117,39 @@ spec fn ledger_has(all: [Award], at_first: [Award]) -> Bool {
   }
 }
 
-// Whether each award that has been confirmed or freed since `was` had that answer from its garage.
+// Whether each award that has been confirmed, freed or disputed since `was` had that answer from
+// its garage.
 spec fn follows_answers(was: [Award], now: [Award]) -> Bool {
   now.size >= was.size and every at, award in now {
-    if award.status is :confirmed {
-      was.get(at) == award
-        or any Auction.hear(_, garage, message) returned _ {
-          garage == award.crew.garage and message is :confirm(said) and said.award == at + 1
-        }
-    } else if not award.is_held() {
-      was.get(at) == award
-        or any Auction.hear(_, garage, message) returned _ {
-          garage == award.crew.garage and message is :refuse(said) and said.award == at + 1
-        }
-    } else {
-      true
-    }
+    is_freed = not award.is_held() and (at >= was.size or was[at].is_held())
+    is_confirmed = award.status is :confirmed | :disputed and was.get(at) != award
+    (not is_freed or heard_refusal(award.crew.garage, at + 1))
+      and (not is_confirmed or heard_confirmation(award.crew.garage, at + 1))
   }
 }
 
-// Whether `now` has the same runs, travel times, nearby days and earlier sessions' awards as `was`.
+spec fn heard_confirmation(winner: Code, number: Int) -> Bool {
+  any Auction.hear(_, garage, message) returned _ {
+    garage == winner and message is :confirm(said) and said.award == number
+  }
+}
+
+spec fn heard_refusal(winner: Code, number: Int) -> Bool {
+  any Auction.hear(_, garage, message) returned _ {
+    garage == winner and message is :refuse(said) and said.award == number
+  }
+}
+
+// Whether `now` has the same runs, travel times and nearby days as `was`, and the same awards from
+// earlier sessions, unless a garage's change of mind has flagged them.
 spec fn continues(now: Auction, was: Auction) -> Bool {
   now.offers_same_runs(was)
     and now.book.has_same_terms(was.book)
-    and every at in 0..was.book.inherited { now.book.awards[at] == was.book.awards[at] }
+    and every at in 0..was.book.inherited { is_kept(was.book.awards[at], now.book.awards[at]) }
+}
+
+spec fn is_kept(was: Award, now: Award) -> Bool {
+  now == was or (not was.is_held() and now == Award { ..was, status: :disputed })
 }
 
 fn Session.now(self) -> Duration { Clock.monotonic() - @began }
