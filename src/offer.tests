@@ -219,6 +219,45 @@ test "a confirmation after a refusal is still flagged after a crash" with scenar
   })
 }
 
+test "both garages change their minds in a later session" with scenarios {
+  with_change_of_mind(() => {
+    expect run_command(offer).exit_code == 3 and run_command("release 2027-01-07 1").exit_code == 0
+
+    write_file("runs.csv", run_41 + "52,07:00,10:00,A,A\n")
+    set_planners(
+      "confirm 1|bid 52 D1 B1 30|done|award|confirm",
+      "refuse 2|bid 52 D2 B2 5|done|award|confirm",
+    )
+    result = run_command(offer)
+    expect result.stdout == """
+      2027-01-07: 1 covered, 2 flagged, 0 gaps
+
+      FLAGGED: ask the garage, and then confirm or release the award
+      award  run  hours        garage  driver  bus   cost  status
+          1  41   06:00-09:30  NORTH   D1      B1   10.00  given back, but then confirmed
+          2  41   06:00-09:30  SOUTH   D2      B2   20.00  refused after its session
+
+      WARNINGS
+      NORTH confirmed award 1 after it was given back. Tell it not to send D1/B1 on run 41, and then release the award
+
+      COVERED
+      award  run  hours        garage  driver  bus   cost  status
+          3  52   07:00-10:00  NORTH   D1      B1   30.00  confirmed
+
+      """
+    expect result.exit_code == 3
+    expect run_command("awards 2027-01-07") == CommandResult {
+      stdout: """
+        award  run  hours        garage  driver  bus   cost  status
+            1  41   06:00-09:30  NORTH   D1      B1   10.00  given back, but then confirmed
+            2  41   06:00-09:30  SOUTH   D2      B2   20.00  refused after its session
+            3  52   07:00-10:00  NORTH   D1      B1   30.00  confirmed
+
+        """,
+    }
+  })
+}
+
 test "the dispatcher is told when a garage refuses an earlier session's award" with scenarios {
   with_planners("bid R1 D1 B1 5|done|award|confirm", "done", () => {
     expect run_command(offer).stdout.contains("1 covered")
