@@ -115,6 +115,9 @@ pub type Auction {
     every name: Code { @may_still_bid(name) == (old self).may_still_bid(name) }
   }
 
+  // Nothing in a session undoes a refusal.
+  claim every method except [garage] { book.keeps_refusals((old self).book.awards, @book.awards) }
+
   // A dispute lasts for the rest of the session.
   claim every method except [garage] {
     every at, award in (old self).book.awards {
@@ -316,6 +319,11 @@ pub fn Auction.hear(edit self, garage: Code, message: Message) {
         and message is :confirm(said)
         and said.award == at + 1
     }
+  }
+
+  // An award that its garage has refused isn't cover, whichever session it's from.
+  claim if message is :refuse(said) and @book.has_awarded(said.award, garage) {
+    not @book.awards[said.award - 1].could_cover()
   }
 
   // A winner's refusal frees the run.

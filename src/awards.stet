@@ -56,4 +56,7 @@ pub fn Award.is_held(self) -> Bool {
 // Whether the dispatcher has to ask the garage about the award.
 pub spec fn Award.is_flagged(self) -> Bool { @status is not :confirmed | :refused(_) | :released }
 
+// Whether the award is cover, or its garage's word alone could make it so.
+pub spec fn Award.could_cover(self) -> Bool { @status is :unanswered | :confirmed | :in_doubt }
+
 pub fn Crew.shares_with(self, other: Crew) -> Bool { @driver == other.driver or @bus == other.bus }

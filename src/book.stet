@@ -277,3 +277,8 @@ pub spec fn differ_only_in_status(was: [Award], now: [Award]) -> Bool {
     now[at].run == was[at].run and now[at].crew == was[at].crew and now[at].price == was[at].price
   }
 }
+
+pub spec fn keeps_refusals(was: [Award], now: [Award]) -> Bool {
+  now.size >= was.size
+    and every at, award in was { award.could_cover() or not now[at].could_cover() }
+}
