@@ -115,14 +115,9 @@ pub type Auction {
     every name: Code { @may_still_bid(name) == (old self).may_still_bid(name) }
   }
 
-  // Nothing in a session undoes a refusal.
-  claim every method except [garage] { book.keeps_refusals((old self).book.awards, @book.awards) }
-
-  // A dispute lasts for the rest of the session.
+  // Nothing in a session undoes a refusal, or ends a dispute.
   claim every method except [garage] {
-    every at, award in (old self).book.awards {
-      award.status is not :disputed or @book.awards.get(at) == award
-    }
+    book.keeps_refusals_and_disputes((old self).book.awards, @book.awards)
   }
 
   // Bidding closes in just one way, and never opens again.
@@ -257,6 +252,20 @@ pub fn Auction.hear(edit self, garage: Code, message: Message) {
   claim every at, award in @book.awards {
     if was[at].status is :confirmed and award.is_held() and message is not :withdraw(_) {
       award.status is :confirmed
+        or (award.status is :refused_late
+          and award.crew.garage == garage
+          and message is :refuse(said)
+          and said.award == at + 1)
+    }
+  }
+
+  // An earlier session's award that's held stays held, and only its garage's refusal changes it.
+  claim every at in 0..@book.inherited {
+    if was[at].is_held() and @book.awards[at] != was[at] {
+      @book.awards[at].status is :refused_late
+        and was[at].crew.garage == garage
+        and message is :refuse(said)
+        and said.award == at + 1
     }
   }
 
@@ -326,7 +335,7 @@ pub fn Auction.hear(edit self, garage: Code, message: Message) {
     not @book.awards[said.award - 1].could_cover()
   }
 
-  // A winner's refusal frees the run.
+  // Refusing one of this session's awards frees the run.
   claim if message is :refuse(said) and (old self).has_awarded(said.award, garage) {
     not @book.awards[said.award - 1].is_held()
   }

@@ -15,7 +15,7 @@ data ModelRun { start: Int, end: Int, from: Int, to: Int }
 
 data Offer { run: Int, garage: Int, driver: Int, bus: Int }
 data ModelBid { offer: Offer, cost: Int }
-type State = unanswered | confirmed | in_doubt | refused | released | disputed
+type State = unanswered | confirmed | in_doubt | refused | released | disputed | refused_late
 data ModelAward { offer: Offer, state: State, due: Duration? }
 
 fn ModelAward.is_given_back(self) -> Bool { @state is :refused | :released | :disputed }
@@ -83,7 +83,11 @@ fn Model.answer(edit self, garage: Int, number: Int, state: State) {
     return
   }
 
-  if number <= @earlier { return }
+  if number <= @earlier {
+    if state is :refused { award.state = :refused_late }
+    return
+  }
+
   (award.state, award.due) = (state, none)
   @silent.swap_remove(garage)
 }
@@ -220,7 +224,7 @@ fn Model.rows(self, states: [State]) -> List<Text> {
 fn Morning.check_report(self) {
   text = report.of_session(day("2027-01-07"), @auction).text
   covered = @model.rows([:confirmed])
-  flagged = @model.rows([:unanswered, :in_doubt, :disputed])
+  flagged = @model.rows([:unanswered, :in_doubt, :disputed, :refused_late])
   gaps = List
     .filled_by(@model.runs.size, run => run)
     .filter(run => @model.awards.all(award => award.offer.run != run or award.is_given_back()))

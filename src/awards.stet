@@ -29,6 +29,8 @@ pub type Status =
   | released
   // The garage confirmed it after it was refused or released, and may still send a bus.
   | disputed
+  // The garage refused it during a later session. It stays held until the dispatcher settles it.
+  | refused_late
 
 pub fn Status.describe(self) -> Text {
   match self {
@@ -38,6 +40,7 @@ pub fn Status.describe(self) -> Text {
     :refused(reason) => if reason.is_blank() { "refused" } else { "refused ({reason})" }
     :released => "released by the dispatcher"
     :disputed => "given back, but then confirmed"
+    :refused_late => "refused after its session"
   }
 }
 
@@ -48,7 +51,7 @@ pub fn Award.is_held(self) -> Bool {
   claim result == (@status is not :refused(_) | :released | :disputed)
 
   match @status {
-    :unanswered | :confirmed | :in_doubt => true
+    :unanswered | :confirmed | :in_doubt | :refused_late => true
     :refused(_) | :released | :disputed => false
   }
 }

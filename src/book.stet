@@ -24,6 +24,9 @@ pub type Book {
   claim every at in @held { 0 <= at < @awards.size and @awards[at].is_held() }
   claim every at, award in @awards { @held.has(at) or not award.is_held() }
 
+  // Only an earlier session's award is refused after its session.
+  claim every at in @inherited..@awards.size { @awards[at].status is not :refused_late }
+
   // No run is in the hands of two garages.
   claim has_one_holder_per_run(@awards)
 
@@ -213,6 +216,8 @@ pub fn Book.record_answer(edit self, number: Int, garage: Code, answer: Answer) 
       }
     } else if not before.is_held() and answer is :confirm {
       result is :flagged and status is :disputed
+    } else if before.is_held() and answer is :refuse(_) {
+      result is :flagged and status is :refused_late
     } else {
       result is not :recorded | :flagged and status == before.status
     }
@@ -226,7 +231,12 @@ pub fn Book.record_answer(edit self, number: Int, garage: Code, answer: Answer) 
     return :flagged
   }
 
-  if number <= @inherited { return :earlier_session }
+  if number <= @inherited {
+    if not award.is_held() or answer is not :refuse(_) { return :earlier_session }
+    award.status = :refused_late
+    return :flagged
+  }
+
   if not award.is_held() { return :given_back }
 
   match answer {
@@ -278,7 +288,9 @@ pub spec fn differ_only_in_status(was: [Award], now: [Award]) -> Bool {
   }
 }
 
-pub spec fn keeps_refusals(was: [Award], now: [Award]) -> Bool {
-  now.size >= was.size
-    and every at, award in was { award.could_cover() or not now[at].could_cover() }
+pub spec fn keeps_refusals_and_disputes(was: [Award], now: [Award]) -> Bool {
+  now.size >= was.size and every at, award in was {
+    (award.could_cover() or not now[at].could_cover())
+      and (award.status is not :disputed or now[at].status is :disputed)
+  }
 }

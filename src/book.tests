@@ -5,7 +5,7 @@ fn morning(status: Status) -> Award {
 }
 
 test "a held award keeps its run, driver and bus from every garage" {
-  var book = book_of([morning(each(:unanswered, :confirmed, :in_doubt))])
+  var book = book_of([morning(each(:unanswered, :confirmed, :in_doubt, :refused_late))])
   overlapping = run("R2,08:29,10:00,A,B")
   expect book.add(run("R1,06:00,08:00,A,B"), crew("SOUTH D2 B2"), price(1)) is none
   expect book.add(overlapping, crew("SOUTH D1 B2"), price(1)) is none
@@ -61,18 +61,26 @@ test "a withdrawal never frees an awarded run" {
   expect status_after([:confirm, :withdraw, :refuse("sick")]) == :refused("sick")
 }
 
-test "a garage can't answer for another, or for an earlier session" (answer: Answer) {
+test "a garage can't answer for another, and can only refuse an earlier session's held award" (
+  answer: Answer,
+) {
   var book = book_with_new_award()
   expect book.record_answer(1, code("SOUTH"), answer) == :no_such_award
   expect book.record_answer(each(0, 2), code("NORTH"), answer) == :no_such_award
   expect book.awards[0].status == :unanswered
 
   var later = book_of(book.awards)
-  expect later.record_answer(1, code("NORTH"), answer) == :earlier_session
+  expect later.record_answer(1, code("SOUTH"), answer) == :no_such_award
+  receipt = later.record_answer(1, code("NORTH"), answer)
+  if answer is :refuse(_) {
+    expect receipt == :flagged and later.awards[0].status == :refused_late
+  } else {
+    expect receipt == :earlier_session and later.awards[0].status == :unanswered
+  }
 }
 
 test "the dispatcher can confirm or release a held award, and can't bring one back" {
-  var book = book_of([morning(each(:unanswered, :confirmed, :in_doubt))])
+  var book = book_of([morning(each(:unanswered, :confirmed, :in_doubt, :refused_late))])
   expect book.settle(1, :confirm) is none and book.awards[0].status == :confirmed
   expect book.settle(1, :release) is none and book.awards[0].status == :released
   expect book.settle(1, :confirm) == :given_back and book.settle(2, :release) == :no_such_award

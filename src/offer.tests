@@ -258,13 +258,20 @@ test "both garages change their minds in a later session" with scenarios {
   })
 }
 
-test "the dispatcher is told when a garage refuses an earlier session's award" with scenarios {
+test "only the dispatcher can undo the refusal of an earlier session's award" with scenarios {
   with_planners("bid R1 D1 B1 5|done|award|confirm", "done", () => {
     expect run_command(offer).stdout.contains("1 covered")
 
-    set_planners(`say {\"type\":\"refuse\",\"award\":1}|done`, "done")
-    expect run_command(offer).stdout
-      .contains("an answer to award 1, which is from an earlier session. Ask the garage about it\n")
+    set_planners("refuse 1|refuse 1|confirm 1|done", "done")
+    result = run_command(offer)
+    expect result.exit_code == 3 and result.stdout.contains("0 covered, 1 flagged, 1 gap")
+    expect result.stdout.contains(
+      "NORTH: ignored 1 line from its planner, starting with an answer to award 1, which is from an earlier session. Ask the garage about it\n"
+    )
+
+    expect run_command("confirm 2027-01-07 1").exit_code == 0
+    set_planners("done", "done")
+    expect run_command(offer).stdout.contains("1 covered, 0 flagged, 1 gap")
   })
 }
 

@@ -76,6 +76,9 @@ pub fn run(take auction: Auction, desk: Desk, ledger: Ledger, signals: SignalQue
   claim if succeeds { follows_answers(was, result.book.awards) }
   claim if succeeds { continues(result, old auction) }
 
+  // Whatever else was said, no refusal has been undone, and no dispute forgotten.
+  claim if succeeds { heeds_second_thoughts(result.book.awards) }
+
   // Nothing speaks for a garage but its planner.
   claim never uses Auction.hear except [Session.handle]
   claim never uses Auction.lose except [Session.handle]
@@ -140,6 +143,20 @@ spec fn heard_refusal(winner: Code, number: Int) -> Bool {
   }
 }
 
+// Whether each award that its garage was heard to refuse is no cover, and each that it confirmed
+// once it had been given back is disputed.
+spec fn heeds_second_thoughts(now: [Award]) -> Bool {
+  every Auction.hear(hearing, garage, message) returned _ {
+    if message is :refuse(said) and hearing.book.has_awarded(said.award, garage) {
+      now.get(said.award - 1) is some(award) and not award.could_cover()
+    } else if message is :confirm(said) and hearing.book.has_awarded(said.award, garage) {
+      hearing.book.awards[said.award - 1].is_held() or now.get(said.award - 1)?.status == :disputed
+    } else {
+      true
+    }
+  }
+}
+
 // Whether `now` has the same runs, travel times and nearby days as `was`, and the same awards from
 // earlier sessions, unless a garage's change of mind has flagged them.
 spec fn continues(now: Auction, was: Auction) -> Bool {
@@ -149,7 +166,8 @@ spec fn continues(now: Auction, was: Auction) -> Bool {
 }
 
 spec fn is_kept(was: Award, now: Award) -> Bool {
-  now == was or (not was.is_held() and now == Award { ..was, status: :disputed })
+  now == was
+    or now == Award { ..was, status: if was.is_held() { :refused_late } else { :disputed } }
 }
 
 fn Session.now(self) -> Duration { Clock.monotonic() - @began }
@@ -177,6 +195,7 @@ fn Session.bid_and_award(edit self, ledger: Ledger, signals: SignalQueue) {
   }
 
   claim follows_answers(was, @auction.book.awards) and continues(@auction, old @auction)
+  claim heeds_second_thoughts(@auction.book.awards)
 
   // Unless it's interrupted, it goes on until no answer is due, and no gap has a bid that could
   // win.
@@ -186,6 +205,7 @@ fn Session.bid_and_award(edit self, ledger: Ledger, signals: SignalQueue) {
 
   loop {
     invariant follows_answers(was, @auction.book.awards) and continues(@auction, old @auction)
+    invariant heeds_second_thoughts(@auction.book.awards)
     invariant ledger_has(@saved, was) and has_sent(was.size, @auction.book.awards.size)
     invariant @saved.size == @auction.book.awards.size
 
@@ -209,7 +229,12 @@ fn Session.bid_and_award(edit self, ledger: Ledger, signals: SignalQueue) {
     deadline = @auction.next_deadline() else return
     time_left = max(deadline - @now(), 0s)
     (_, signal) = tasks.race(() => @planners.wait(), () => signals.next(wait: time_left))
-    for event in @planners.take_events() { @handle(event) }
+    for event in @planners.take_events() {
+      invariant heeds_second_thoughts(@auction.book.awards)
+
+      @handle(event)
+    }
+
     if signal is not none {
       return Log.line("cover: interrupted, so nothing more will be awarded")
     }
@@ -262,7 +287,8 @@ fn Session.handle(edit self, event: Event) {
   claim if event is :ended(_, _) { Auction.lose called }
   claim follows_answers(old @auction.book.awards, @auction.book.awards)
   claim book.differ_only_in_status(old @auction.book.awards, @auction.book.awards)
-  claim continues(@auction, old @auction)
+  claim book.keeps_refusals_and_disputes(old @auction.book.awards, @auction.book.awards)
+  claim continues(@auction, old @auction) and heeds_second_thoughts(@auction.book.awards)
 
   match event {
     :line(garage, line) => {
@@ -279,14 +305,16 @@ fn Session.handle(edit self, event: Event) {
 fn Session.wind_down(edit self, ledger: Ledger) {
   claim if succeeds { ledger_has(@auction.book.awards, old @saved) }
   claim Planners.send never called
+  claim book.keeps_refusals_and_disputes(old @auction.book.awards, @auction.book.awards)
   claim follows_answers(old @auction.book.awards, @auction.book.awards)
-  claim continues(@auction, old @auction)
+  claim continues(@auction, old @auction) and heeds_second_thoughts(@auction.book.awards)
 
   @planners.dismiss(exit_time)
   loop {
     invariant ledger_has(@saved, old @saved)
+    invariant book.keeps_refusals_and_disputes(old @auction.book.awards, @auction.book.awards)
     invariant follows_answers(old @auction.book.awards, @auction.book.awards)
-    invariant continues(@auction, old @auction)
+    invariant continues(@auction, old @auction) and heeds_second_thoughts(@auction.book.awards)
 
     @save_and_send(ledger, [])
     if @planners.have_all_ended() { return }
