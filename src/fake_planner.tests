@@ -4,6 +4,7 @@
 //     award                  waits for an award, and notes it in Received
 //     confirm, refuse        answers the latest award, or the one whose number follows
 //     sleep 5                say TEXT                 exit 3
+//     write caf%E9%0A        writes bytes that are percent-encoded
 //
 // After the last step it confirms nothing, and exits when its input closes.
 import io
@@ -30,6 +31,8 @@ fn follow_steps() -> u8 {
       ["sleep", seconds] =>
         _ = tasks.sleep(1s * (seconds.to_int() else panic("sleep takes a number")))
       ["say", text] => io.write_stdout("{text}\n")
+      ["write", encoded] =>
+        io.write_stdout(encoded.bytes.percent_decode() else panic("that isn't encoded"))
       ["exit", code] => return u8(code.to_int() else panic("exit takes a number"))
       else => panic("there's no such step")
     }

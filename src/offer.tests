@@ -275,6 +275,24 @@ test "only the dispatcher can undo the refusal of an earlier session's award" wi
   })
 }
 
+test "a refusal counts though its reason is in Latin-1" with scenarios {
+  refusal = `{\"type\":\"refuse\",\"award\":1,\"reason\":\"pneu%20crev%E9\"}%0A`
+  with_planners("bid 41 D1 B1 10|done|award|confirm|write {refusal}", "done", () => {
+    write_file("runs.csv", run_41)
+    result = run_command(offer)
+    expect result.stdout == """
+      2027-01-07: 0 covered, 0 flagged, 1 gap
+
+      GAPS
+      41 06:00-09:30 from A to A
+        NORTH: D1/B1 at 10.00: refused (pneu crev\u{fffd})
+        SOUTH: no bid
+
+      """
+    expect result.exit_code == 1
+  })
+}
+
 test "runs that are all covered aren't offered again, and can't be changed" with scenarios {
   with_planners("bid R1 D1 B1 5|done|award|confirm", "bid R2 D2 B2 5|done|award|confirm", () => {
     first = run_command(offer)
