@@ -7,7 +7,6 @@ SPEC.md is a short brief, so these were decided without the owner.
 - **Who knows the travel times?** We take them from the dispatcher's own table, and not from the bids, since one driver may be offered by two garages. Getting from a garage to a first run, rest breaks and legal hours are left to the garage that confirms.
 - **Do all garages use the same codes for drivers and buses?** We take it that they do. One driver under two codes looks like two drivers.
 - **How does the timetable write the night that the clocks change?** We allow both for clock time and for the time since 12 hours before noon, which may cost a usable bid. When the clocks go back, a time such as 01:30 comes twice, and we take runs in the order that their times are written.
-- **Should an ignored line flag its garage's cover?** A refusal that can't be read leaves the run covered, and `offer` can exit with 0. The report counts each garage's ignored lines, and describes only the first.
 - **Should a session have a time limit, or a garage a limit on refusals?** There's neither. A refusal ends just that bid, so a garage that offered a sick driver with ten buses is asked ten times, with the whole answer time for each. Ctrl-C ends that, but the next `offer` starts it again.
 - **How much may a planner send?** Only a line's length is limited. A planner that's stuck in a loop can fill the memory with different bids, or the ledger's disk with its log, at hundreds of MB a second.
 
@@ -33,7 +32,7 @@ SPEC.md is a short brief, so these were decided without the owner.
 - A garage's refusal of its own held award from an earlier session makes it `refused after its session`. That's flagged, and keeps its run, driver and bus until the dispatcher confirms or releases it.
 - A garage's confirmation of its own refused or released award, from any of the day's sessions, makes it `given back, but then confirmed`. That holds no run, driver or bus, and replaces the refusal's reason, even in a gap. Confirming it again isn't an ignored line.
 - Neither of those statuses takes a suffix in the report. Any other answer to an earlier session's award is ignored with a warning.
-- A line from a planner that can't be read, or is over 1 MiB, is ignored with a warning.
+- A planner's bytes that aren't UTF-8 are read as U+FFFD. A line that still can't be read, or is over 1 MiB, is ignored with a warning.
 - The report has all of the day's held or flagged awards, but only the gaps among the runs that were just offered.
 - `offer` refuses to start if the file changes the times or places of a run that's held. It doesn't check whether a run's start has passed.
 - A driver or a bus needs time to travel between every two of its runs, even with a third between them. If the travel times change, the awards already made stand.

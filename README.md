@@ -58,6 +58,8 @@ A planner starts in the desk's folder, with its garage's code in `COVER_GARAGE` 
 | `{"type":"confirm","award":1}` | The run is covered |
 | `{"type":"refuse","award":1,"reason":"flat tire"}` | Gives the run back for good, even after a confirmation. The reason is optional |
 
+Bytes that aren't UTF-8 are read as U+FFFD. A line that still can't be read is ignored with a warning, which doesn't change the exit code. **That can hide a refusal,** and leave its run listed as covered, so ask a garage about its ignored lines.
+
 ## What's proved, and what's tested
 Each item says what's proved, and then where its proof stops.
 

@@ -33,7 +33,8 @@ pub fn Withdrawal.crew(self, garage: Code) -> Crew {
   Crew { garage, driver: @driver, bus: @bus }
 }
 
-pub fn read(line: [u8]) -> Message { json.decode<Message>(line) }
+// Bytes that aren't UTF-8 are read as U+FFFD, so that a refusal isn't lost over its reason.
+pub fn read(line: [u8]) -> Message { json.decode<Message>(line.utf8_lossy()) }
 
 type Notice = call(Call) | closed | award(AwardNotice)
 

@@ -14,6 +14,12 @@ test "a planner's messages are read" {
   expect read(`{"type":"refuse","award":3}`) == :refuse(Refusal { award: 3, reason: none })
 }
 
+test "a refusal is read whatever encoding its reason is in" (drawn: List<u8>) {
+  reason = drawn.map(byte => byte | 0x80)
+  expect read(concat([`{"type":"refuse","reason":"`, reason, `","award":3}`]))
+    == :refuse(Refusal { award: 3, reason: reason.utf8_lossy() })
+}
+
 test "a line that isn't a whole message is refused" {
   expect read(
     each(
