@@ -1,15 +1,5 @@
 # Notes
 
-## Open questions
-SPEC.md is a short brief, so these were decided without the owner.
-- **Does a garage's withdrawal free a run that it was already awarded?** We say no, since the two messages may have crossed. Only a refusal that names the award frees it. A withdrawal flags the award, until the garage confirms or refuses it.
-- **Should awards go out one at a time?** We send them together, because the dispatcher has minutes. So a refused run may find that its second choice has gone to another run. Taking the fewest options first is a rule of thumb, and may leave a gap that a full search would fill.
-- **Who knows the travel times?** We take them from the dispatcher's own table, and not from the bids, since one driver may be offered by two garages. Getting from a garage to a first run, rest breaks and legal hours are left to the garage that confirms.
-- **Do all garages use the same codes for drivers and buses?** We take it that they do. One driver under two codes looks like two drivers.
-- **How does the timetable write the night that the clocks change?** We allow both for clock time and for the time since 12 hours before noon, which may cost a usable bid. When the clocks go back, a time such as 01:30 comes twice, and we take runs in the order that their times are written.
-- **Should a session have a time limit, or a garage a limit on refusals?** There's neither. A refusal ends just that bid, so a garage that offered a sick driver with ten buses is asked ten times, with the whole answer time for each. Ctrl-C ends that, but the next `offer` starts it again.
-- **How much may a planner send?** Only a line's length is limited. A planner that's stuck in a loop can fill the memory with different bids, or the ledger's disk with its log, at hundreds of MB a second.
-
 ## Rules that must always hold
 1. No driver or bus is awarded runs that overlap, counting the time to travel between them.
 2. No run is in the hands of two garages at once.
@@ -20,13 +10,22 @@ SPEC.md is a short brief, so these were decided without the owner.
 7. Every run that was offered is in the report, and every gap says why.
 8. An award that was given back and then confirmed stays flagged until the dispatcher releases it, across sessions and crashes.
 9. Once a garage's refusal of its own award has been read, that award never counts as cover again unless the dispatcher confirms it.
+10. In one session, no garage is awarded the same run more than three times.
 
 ## Other rules
+- A withdrawal doesn't free a run that was already awarded, since the two messages may have crossed. Only a refusal that names the award does. A withdrawal flags the award, until the garage confirms or refuses it.
+- Awards go out together. So a refused run may find that its second choice has gone to another run. Taking the fewest options first is a rule of thumb, and may leave a gap that a full search would fill.
+- Travel times come from the dispatcher's own table, and not from the bids. Getting from a garage to a first run, rest breaks and legal hours are left to the garage that confirms.
+- All garages use the same codes for drivers and buses. One driver under two codes looks like two drivers.
+- On the night that the clocks change, runs have to fit both by clock time and by the time since 12 hours before noon, which may cost a usable bid. When the clocks go back, a time such as 01:30 comes twice, and runs are taken in the order that their times are written.
 - A run's options are the number of different drivers in its usable bids, or of different buses if that's smaller. They're counted again after each award.
 - A tie between runs goes to the earlier start, and then the first code. A tie between bids goes to the first garage, driver and bus by code.
 - Bidding closes early once every planner is done or has exited. A bid is late if it's read after that, or after the deadline, even if it was waiting in the pipe while this program was suspended.
 - A second bid with the same run, driver and bus replaces the first, unless it's late.
 - A reopened run goes to the bids that are left. There's no second call for bids until the next `offer`. A session ends as soon as no answer is due, and a run that's refused while the planners exit is a gap.
+- Once a garage has refused three of this session's awards for one run, its remaining bids for that run aren't usable, and don't count as options. That's their reason in a gap, unless they were late or withdrawn. A refusal counts even if the garage then confirms. Its bids for other runs stand, and the next `offer` counts afresh. A session has no overall time limit.
+- A session keeps each garage's first 100,000 different bids for the runs on offer, counting late and withdrawn ones. Each further one is an ignored line. The garage can still replace or withdraw a kept bid, win and answer.
+- A session adds at most the first 1 MiB of a planner's standard error to its log, and drops the rest without stopping the planner. That garage's last warning then says so. Neither this warning nor the one on bids changes the exit code.
 - A garage that lets an award's deadline pass wins nothing more until it answers one. Nor does one whose planner has exited.
 - A late answer counts for as long as the session lasts. After that, only the dispatcher can settle the award.
 - A garage's refusal of its own held award from an earlier session makes it `refused after its session`. That's flagged, and keeps its run, driver and bus until the dispatcher confirms or releases it.
