@@ -13,7 +13,20 @@ pub type Standing = open | late | withdrawn | awarded(number: Int)
 pub data Entry { price: Price, standing: Standing }
 
 // A run that was offered, and every bid for it.
-pub data Lot { run: Run, bids: Map<Crew, Entry> = Map() }
+pub data Lot {
+  run: Run,
+  bids: Map<Crew, Entry> = Map(),
+  // How many times each garage has been awarded the run.
+  wins: Map<Code, Int> = Map(),
+}
+
+// A garage that offered a sick driver with ten buses would otherwise be asked ten times.
+pub const max_refusals = 3
+
+// This is for a run that's open, so every award of it has been refused.
+pub fn Lot.has_given_up_on(self, garage: Code) -> Bool {
+  (@wins.get(garage) else 0) >= max_refusals
+}
 
 // Why a line from a planner was ignored.
 pub type Mistake =
@@ -70,6 +83,14 @@ pub type Auction {
       @book.inherited < number <= @book.awards.size
         and @book.awards[number - 1].run.id == run
         and @book.awards[number - 1].crew == crew
+    }
+  }
+
+  // No garage is awarded the same run more than three times.
+  claim every run: Code, garage: Code { @book.times_awarded(run, garage) <= 3 }
+  claim every run: Code, garage: Code {
+    if @lots.get(run) is some(lot) {
+      (lot.wins.get(garage) else 0) == @book.times_awarded(run, garage)
     }
   }
 
@@ -144,6 +165,7 @@ spec fn Auction.could_win(self, run: Code, crew: Crew) -> Bool {
   @has_open_bid(run, crew)
     and not @book.holds(run)
     and @is_in_touch(crew.garage)
+    and @book.times_awarded(run, crew.garage) < 3
     and @book.has_room_for(@lots[run].run, crew)
 }
 
@@ -211,7 +233,7 @@ pub fn Auction.new(take book: Book, uncovered: [Run], garages: [Code], timing: T
 
   var lots = Map<Code, Lot>()
   for run in uncovered {
-    invariant every _, lot in lots { lot.bids.is_empty() }
+    invariant every _, lot in lots { lot.bids.is_empty() and lot.wins.is_empty() }
 
     if book.holder(run.id) is some(number) {
       awarded = book.awards[number - 1].run
@@ -483,6 +505,11 @@ pub fn Auction.make_awards(edit self) -> List<Int> {
       @book.holds(run) or @entry(run, crew) == (old self).entry(run, crew)
     }
 
+    invariant every run: Code, garage: Code {
+      @book.holds(run)
+        or @book.times_awarded(run, garage) == (old self).book.times_awarded(run, garage)
+    }
+
     numbers.push(@accept(award))
   }
 
@@ -544,6 +571,7 @@ fn Auction.usable_bids(self, lot: Lot) -> List<Bid> {
   for crew, entry in lot.bids {
     if entry.standing is :open
         and @can_award_to(crew.garage)
+        and not lot.has_given_up_on(crew.garage)
         and @book.clash(lot.run, crew) is none {
       usable.push(Bid { crew, price: entry.price })
     }
@@ -570,11 +598,17 @@ fn Auction.accept(edit self, proposed: Award) -> Int {
     run == proposed.run.id or @entry(run, crew) == (old self).entry(run, crew)
   }
 
+  claim every run: Code, garage: Code {
+    run == proposed.run.id
+      or @book.times_awarded(run, garage) == (old self).book.times_awarded(run, garage)
+  }
+
   edit lot = @lots.get(proposed.run.id) else panic("only offered runs are proposed")
   edit entry = lot.bids.get(proposed.crew) else panic("only bids are proposed")
   if entry.standing is not :open { panic("only open bids are proposed") }
   number = @book.add(lot.run, proposed.crew, entry.price) else panic("proposed awards don't clash")
   entry.standing = :awarded(number)
+  lot.wins.increment(proposed.crew.garage)
   number
 }
 

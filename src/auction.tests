@@ -100,6 +100,29 @@ test "a refused run goes to the next bid, and never back to the refused one" {
   expect auction.next_winners().is_empty()
 }
 
+test "after a garage's third refusal of a run, its other bids for it are no options" {
+  var auction = auction_of([early, overlapping])
+  for bus in 1..=5 { place_bid(edit auction, "R2", "NORTH D1 B{bus}", 10) }
+  for other in 6..=8 { place_bid(edit auction, "R2", "NORTH D{other} B{other}", 20) }
+  place_bid(edit auction, "R2", "SOUTH D2 B9", 50)
+  for driver in 2..=4 {
+    place_bid(edit auction, "R1", "SOUTH D{driver} S{driver}", 10)
+  }
+
+  expect auction.next_winners() == ["R1 SOUTH D2", "R2 NORTH D1"]
+
+  // Each award counts once, whatever else its garage says of it.
+  for number in 2..=3 {
+    for _ in 0..2 { expect auction.refuse(code("NORTH"), number, "sick") is none }
+    expect auction.confirm(code("NORTH"), number) is none
+    expect auction.next_winners() == ["R2 NORTH D1"]
+  }
+
+  expect auction.refuse(code("NORTH"), 4, "sick") is none
+  expect auction.refuse(code("SOUTH"), 1, "no bus") is none
+  expect auction.next_winners() == ["R2 SOUTH D2", "R1 SOUTH D3"]
+}
+
 test "a refusal frees the driver for a run that had lost out" {
   var auction = auction_of([early, overlapping])
   place_bid(edit auction, "R1", "NORTH D1 B1", 10)

@@ -37,6 +37,12 @@ fn can_follow(first: ModelRun, second: ModelRun) -> Bool {
 
 fn Model.is_usable(self, offer: Offer) -> Bool {
   if @gone.has(offer.garage) or @silent.has(offer.garage) { return false }
+  refusals = @awards[@earlier..].count(
+    award => award.is_given_back()
+      and award.offer.run == offer.run
+      and award.offer.garage == offer.garage
+  )
+  if refusals >= 3 { return false }
   @awards.all(award => {
     (held, wanted) = (@runs[award.offer.run], @runs[offer.run])
     is_shared = award.offer.driver == offer.driver or award.offer.bus == offer.bus
@@ -255,7 +261,7 @@ fn Morning.play_session(edit self, edit rng: random.Rng) {
   var offers = List<Offer>()
   for step in 0..70 {
     // The first steps are all bids, so that there's something to compete for.
-    match if step < 20 { 0 } else { rng.below(40) } {
+    match if step < 20 { 0 } else { rng.below(50) } {
       0..=5 => {
         offers.push(random_offer(edit rng))
         @bid(offers[offers.size - 1], u8(rng.below(3)), u8(rng.below(3)))
@@ -263,7 +269,11 @@ fn Morning.play_session(edit self, edit rng: random.Rng) {
       6..=11 => @withdraw(offers[rng.below(offers.size)])
       12..=20 => @confirm(rng.below(2), rng.below(@model.awards.size + 2))
       21..=30 => @refuse(rng.below(2), rng.below(@model.awards.size + 2))
-      31 => if rng.below(3) == 0 { @lose(rng.below(2)) }
+      // Refusing the newest award makes a series of refusals for one run likely.
+      31..=40 => if @model.awards.last() is some(newest) {
+        @refuse(newest.offer.garage, @model.awards.size)
+      }
+      41 => if rng.below(3) == 0 { @lose(rng.below(2)) }
       else => @advance(5s * (1 + rng.below(4)))
     }
 

@@ -120,6 +120,20 @@ pub spec fn Book.has_awarded(self, number: Int, garage: Code) -> Bool {
   1 <= number <= @awards.size and @awards[number - 1].crew.garage == garage
 }
 
+// How many of this session's awards gave the run to the garage.
+pub spec fn Book.times_awarded(self, run: Code, garage: Code) -> Int {
+  @awards[@inherited..].count(award => award.run.id == run and award.crew.garage == garage)
+}
+
+// So for a run that's open, it's how many of them the garage has refused.
+pub proof fn open_runs_were_given_back(book: Book, run: Code, garage: Code) {
+  require not book.holds(run)
+
+  claim book.times_awarded(run, garage) == book.awards[book.inherited..].count(award => {
+    award.run.id == run and award.crew.garage == garage and not award.is_held()
+  })
+}
+
 // Whether the crew could do the run along with all that its driver and its bus hold.
 pub spec fn Book.has_room_for(self, run: Run, crew: Crew) -> Bool {
   (every award in @awards { leaves_free(@travel, award, run, crew, 0) })
@@ -174,6 +188,12 @@ pub fn Book.add(edit self, run: Run, crew: Crew, price: Price) -> Int? {
     number == @awards.size and @awards == old @awards + [Award { run, crew, price }]
   } else {
     @awards == old @awards
+  }
+
+  claim every id: Code, garage: Code {
+    is_added = result is not none and id == run.id and garage == crew.garage
+    @times_awarded(id, garage)
+      == (old self).times_awarded(id, garage) + if is_added { 1 } else { 0 }
   }
 
   if @holder(run.id) is not none or @clash(run, crew) is not none { return none }

@@ -1,5 +1,5 @@
 // Explains why a run that was offered has no cover.
-import ./auction { Auction, Entry, Garage, Lot }
+import ./auction { Auction, Entry, Garage, Lot, max_refusals }
 import ./awards { Crew, Money }
 import ./book { Clash }
 import ./codes { Code }
@@ -18,7 +18,7 @@ pub fn reasons(auction: Auction, lot: Lot) -> List<Text> {
   // No bid goes unexplained.
   claim every crew, entry in lot.bids {
     if auction.garages.has(crew.garage) {
-      explains(result, crew.garage, why_lost(auction, lot.run, crew, entry))
+      explains(result, crew.garage, why_lost(auction, lot, crew, entry))
     }
   }
 
@@ -26,7 +26,7 @@ pub fn reasons(auction: Auction, lot: Lot) -> List<Text> {
   for name, garage in auction.garages {
     invariant every crew, entry in lot.bids {
       if auction.garages.has(crew.garage) and not _rest.has(crew.garage) {
-        explains(lines, crew.garage, why_lost(auction, lot.run, crew, entry))
+        explains(lines, crew.garage, why_lost(auction, lot, crew, entry))
       }
     }
 
@@ -48,7 +48,7 @@ spec fn explains(lines: [Text], garage: Code, why: Text) -> Bool {
 fn reasons_from(auction: Auction, lot: Lot, name: Code, garage: Garage) -> List<Text> {
   claim result.size > 0 and every line in result { is_about(line, name) }
   claim every crew, entry in lot.bids {
-    crew.garage != name or explains(result, name, why_lost(auction, lot.run, crew, entry))
+    crew.garage != name or explains(result, name, why_lost(auction, lot, crew, entry))
   }
 
   lost = losses(auction, lot, name)
@@ -63,14 +63,14 @@ fn Loss.describe(self) -> Text {
 
 fn losses(auction: Auction, lot: Lot, garage: Code) -> Map<Text, Loss> {
   claim every crew, entry in lot.bids {
-    crew.garage != garage or result.has(why_lost(auction, lot.run, crew, entry))
+    crew.garage != garage or result.has(why_lost(auction, lot, crew, entry))
   }
 
   var by_reason = Map<Text, Loss>()
   for crew, entry in lot.bids {
     if crew.garage != garage { continue }
     cost = entry.price.total()
-    why = why_lost(auction, lot.run, crew, entry)
+    why = why_lost(auction, lot, crew, entry)
     edit loss = by_reason.get_or_insert(why, Loss { crew, cost, count: 0 })
     loss.count += 1
     if cost < loss.cost { (loss.crew, loss.cost) = (crew, cost) }
@@ -88,7 +88,7 @@ fn why_no_bid(garage: Garage) -> Text {
   }
 }
 
-fn why_lost(auction: Auction, run: Run, crew: Crew, entry: Entry) -> Text {
+fn why_lost(auction: Auction, lot: Lot, crew: Crew, entry: Entry) -> Text {
   claim result.size > 0
 
   match entry.standing {
@@ -96,7 +96,14 @@ fn why_lost(auction: Auction, run: Run, crew: Crew, entry: Entry) -> Text {
     :withdrawn => "withdrawn"
     :awarded(number) => auction.book.awards[number - 1].status.describe()
     :open => {
-      if auction.book.clash(run, crew) is some(clash) { return describe_clash(run, crew, clash) }
+      if lot.has_given_up_on(crew.garage) {
+        return "the garage has refused this run {max_refusals} times"
+      }
+
+      if auction.book.clash(lot.run, crew) is some(clash) {
+        return describe_clash(lot.run, crew, clash)
+      }
+
       garage = auction.garages[crew.garage]
       if garage.ending is some(ending) { return "its planner {ending}" }
       if garage.is_silent { return "the garage has left another award unanswered" }

@@ -40,6 +40,30 @@ test "bids that were withdrawn, refused or late are listed, and like ones are gr
   ]
 }
 
+test "three refusals are the reason for all but late and withdrawn bids" {
+  held = Award { run: run("R2,07:00,10:00,A,B"), crew: crew("SOUTH D9 B4"), price: price(1) }
+  var auction = auction_of([early], [held])
+  for bus in 1..=6 { place_bid(edit auction, "R1", "NORTH D1 B{bus}", 10) }
+  for number in 2..=4 {
+    award_runs(edit auction)
+    refuse(edit auction, "NORTH", number, "sick")
+  }
+
+  auction.hear(
+    code("NORTH"),
+    :withdraw(Withdrawal { run: code("R1"), driver: code("D1"), bus: code("B6") }),
+  )
+  place_bid(edit auction, "R1", "NORTH D1 B7", 10)
+  auction.lose(code("NORTH"), "exited")
+  expect reasons_for(auction, "R1") == [
+    "NORTH: D1/B1 at 10.00 and 2 others: refused (sick)",
+    "NORTH: D1/B4 at 10.00 and 1 other: the garage has refused this run 3 times",
+    "NORTH: D1/B6 at 10.00: withdrawn",
+    "NORTH: D1/B7 at 10.00: came after bidding closed",
+    "SOUTH: no bid before bidding closed",
+  ]
+}
+
 test "a clash names the run that's in the way" {
   held = Award { run: run(early), crew: crew("NORTH D1 B1"), price: price(1) }
   night = Award { run: run("N1,24:00,33:00,A,B"), crew: crew("NORTH D7 B7"), price: price(1) }

@@ -293,6 +293,34 @@ test "a refusal counts though its reason is in Latin-1" with scenarios {
   })
 }
 
+test "each session asks a garage three times for one run, and its other bids stand" with scenarios {
+  bids = List.filled_by(5, at => "bid 41 D1 B{at + 1} {at + 11}|").join("")
+  north = "{bids}bid 52 D1 B1 30|done|{"award|refuse|".repeat(3)}award|confirm"
+  with_planners(north, "bid 41 D1 B9 50|done|award|refuse", () => {
+    write_file("runs.csv", run_41 + "52,07:00,10:00,A,A\n")
+    result = run_command(offer)
+    expect result.exit_code == 1
+    expect result.stdout == """
+      2027-01-07: 1 covered, 0 flagged, 1 gap
+
+      GAPS
+      41 06:00-09:30 from A to A
+        NORTH: D1/B1 at 11.00 and 2 others: refused (sick)
+        NORTH: D1/B4 at 14.00 and 1 other: the garage has refused this run 3 times
+        SOUTH: D1/B9 at 50.00: refused (sick)
+
+      COVERED
+      award  run  hours        garage  driver  bus   cost  status
+          5  52   07:00-10:00  NORTH   D1      B1   30.00  confirmed
+
+      """
+
+    expect run_command("release 2027-01-07 5").exit_code == 0
+    expect run_command(offer).exit_code == 1
+    expect Received.awards.count(award => award == "41 NORTH") == 6
+  })
+}
+
 test "runs that are all covered aren't offered again, and can't be changed" with scenarios {
   with_planners("bid R1 D1 B1 5|done|award|confirm", "bid R2 D2 B2 5|done|award|confirm", () => {
     first = run_command(offer)
