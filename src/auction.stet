@@ -32,11 +32,16 @@ pub fn Lot.has_given_up_on(self, garage: Code) -> Bool {
 pub type Mistake =
   | unreadable(why: Text)
   | not_offered(run: Code)
+  | too_many_bids
   | no_such_bid(run: Code)
   | no_such_award(number: Int)
   | earlier_award(number: Int)
 
+// For each garage, so that a planner that's stuck in a loop can't fill the memory.
+pub const max_bids = 100_000
+
 pub data Garage {
+  bids_kept: Int = 0,
   has_finished_bidding: Bool = false,
   // How its planner ended, if that was before the session did.
   ending: Text? = none,
@@ -67,6 +72,11 @@ pub type Auction {
 
   // Every bid is from one of the auction's garages.
   claim every run: Code, crew: Crew { @entry(run, crew) is none or @garages.has(crew.garage) }
+
+  // No garage has more than 100,000 bids kept.
+  claim every name, garage in @garages {
+    garage.bids_kept == @bids_from(name) and @bids_from(name) <= 100_000
+  }
 
   // Nothing is awarded until the bidding has closed.
   claim if @is_bidding { @book.awards.size == @book.inherited }
@@ -149,6 +159,15 @@ spec fn Auction.entry(self, run: Code, crew: Crew) -> Entry? { (try @lots.get(ru
 
 spec fn Auction.has_open_bid(self, run: Code, crew: Crew) -> Bool {
   @entry(run, crew) is some(entry) and entry.standing is :open
+}
+
+// How many different bids the garage has for all of the runs, whatever their standing.
+spec fn Auction.bids_from(self, garage: Code) -> Int {
+  @lots.values().sum(lot => lot.bids.keys().count(crew => crew.garage == garage))
+}
+
+spec fn Auction.is_over_limit(self, run: Code, crew: Crew) -> Bool {
+  @entry(run, crew) is none and @bids_from(crew.garage) >= 100_000
 }
 
 // Whether the garage's planner is still running, and isn't behind with its answers.
@@ -303,12 +322,14 @@ pub fn Auction.hear(edit self, garage: Code, message: Message) {
 
   claim if message is :withdraw(said) { not @has_open_bid(said.run, said.crew(garage)) }
 
-  // A bid that comes in time can win, at the price that it gave.
+  // A bid that comes in time can win, at the price that it gave, unless it's over the limit.
   claim if message is :bid(said) and old @is_bidding and (old @lots).has(said.run) {
-    @entry(said.run, Crew { garage, driver: said.driver, bus: said.bus }) == Entry {
-      price: Price { overtime: said.overtime, empty_travel: said.empty_travel },
-      standing: :open,
-    }
+    crew = Crew { garage, driver: said.driver, bus: said.bus }
+    (old self).is_over_limit(said.run, crew)
+      or @entry(said.run, crew) == Entry {
+        price: Price { overtime: said.overtime, empty_travel: said.empty_travel },
+        standing: :open,
+      }
   }
 
   // It stays that way until its own garage withdraws it, or replaces it in time.
@@ -395,7 +416,22 @@ pub fn Auction.ignore(edit self, garage: Code, take mistake: Mistake) {
 fn Auction.add_bid(edit self, run: Code, bid: Bid) -> Mistake? {
   proved require @garages.has(bid.crew.garage)
 
+  claim (result is some(:too_many_bids))
+    == (@lots.has(run) and (old self).is_over_limit(run, bid.crew))
+
+  // No bid is dropped to make room, and a late one leaves an open one alone.
+  claim every id: Code, crew: Crew {
+    @entry(id, crew) == (old self).entry(id, crew)
+      or (id == run and crew == bid.crew and (@is_bidding or not (old self).has_open_bid(id, crew)))
+  }
+
   edit lot = @lots.get(run) else return :not_offered(run)
+  if not lot.bids.has(bid.crew) {
+    edit sender = @garages.get(bid.crew.garage) else panic("only the auction's own garages bid")
+    if sender.bids_kept >= max_bids { return :too_many_bids }
+    sender.bids_kept += 1
+  }
+
   if @is_bidding {
     lot.bids[bid.crew] = Entry { price: bid.price, standing: :open }
   } else if lot.bids.get(bid.crew)?.standing is not some(:open | :awarded(_)) {

@@ -178,3 +178,20 @@ test "a garage's mistakes are counted, and its other bids stand" {
   expect north.mistakes == 2 and north.first_mistake == :not_offered(code("R9"))
   expect auction.next_winners() == ["R1 NORTH D1"]
 }
+
+test "a garage's first 100,000 different bids are kept, counting late and withdrawn ones" {
+  var auction = auction_of([early, overlapping])
+  for driver in 1..=99_997 { place_bid(edit auction, "R1", "NORTH D{driver} B1", 50) }
+  for _ in 0..2 { place_bid(edit auction, "R2", "NORTH D1 B2", 50) }
+  place_bid(edit auction, "R2", "NORTH D2 B2", 50)
+  expect auction.withdraw_bid(code("R2"), crew("NORTH D2 B2")) is none
+  expect auction.close_bidding_if_due(30s)
+
+  expect auction.add_bid(code("R2"), bid("NORTH D3 B2", 1)) is none
+  expect auction.add_bid(code("R2"), bid("NORTH D4 B2", 1)) == :too_many_bids
+  expect auction.lots[code("R2")].bids.size == 3
+
+  expect auction.add_bid(code("R2"), bid("NORTH D3 B2", 2)) is none
+  expect auction.withdraw_bid(code("R2"), crew("NORTH D1 B2")) is none
+  expect auction.add_bid(code("R2"), bid("SOUTH D4 B2", 1)) is none
+}

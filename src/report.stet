@@ -2,7 +2,7 @@
 import printf
 import time
 import unicode
-import ./auction { Auction, Garage, Lot, Mistake }
+import ./auction { Auction, Garage, Lot, Mistake, max_bids }
 import ./awards { Award }
 import ./codes { Code }
 import ./gaps
@@ -210,6 +210,7 @@ fn describe(mistake: Mistake) -> Text {
   match mistake {
     :unreadable(why) => "one that can't be read ({why})"
     :not_offered(run) => "one about run {run}, which wasn't offered"
+    :too_many_bids => "a bid over the limit of {max_bids}"
     :no_such_bid(run) => "the withdrawal of a bid for run {run} that it hadn't made"
     :no_such_award(number) => "an answer to award {number}, which it wasn't sent"
     :earlier_award(number) =>

@@ -18,11 +18,14 @@ def write(path, text):
 
 
 def cpu_seconds(runs, bid_count, given_back, status):
-    """Offers runs that overlap to a garage with one bus, so that all but one are gaps."""
+    """Offers runs that overlap to a garage each, all with the same bus, so that all but one are gaps."""
+    garages = [dict(name=f"G{run}", planner=f"cat {run}.bids; {CONFIRM}") for run in runs]
+    write("desk.json", json.dumps(dict(garages=garages, unlisted_travel_minutes=30)))
     write("runs.csv", "run,start,end,from,to\n" + "".join(f"{run},06:00,09:00,A,B\n" for run in runs))
-    bids = [dict(type="bid", run=run, driver=f"D{n}", bus="B1", overtime=1, empty_travel=0)
-            for run in runs for n in range(bid_count)]
-    write("bids", "".join(json.dumps(line) + "\n" for line in [*bids, dict(type="done")]))
+    for run in runs:
+        bids = [dict(type="bid", run=run, driver=f"D{n}", bus="B1", overtime=1, empty_travel=0)
+                for n in range(bid_count)]
+        write(f"{run}.bids", "".join(json.dumps(line) + "\n" for line in [*bids, dict(type="done")]))
     award = dict(run={"id": "R1", "start": "06:00", "end": "09:00", "from": "A", "to": "B"},
                  crew=dict(garage="NORTH", driver="D1", bus="B1"),
                  price=dict(overtime=1, empty_travel=0), status=status)
@@ -33,6 +36,7 @@ def cpu_seconds(runs, bid_count, given_back, status):
                             capture_output=True, text=True, timeout=300)
     after = resource.getrusage(resource.RUSAGE_CHILDREN)
     assert result.stdout.startswith(f"2027-01-07: 1 covered, 0 flagged, {len(runs) - 1} gap"), result
+    assert "WARNINGS" not in result.stdout, result
     return after.ru_utime + after.ru_stime - before.ru_utime - before.ru_stime
 
 
@@ -44,8 +48,6 @@ def check(runs, status):
 
 
 os.mkdir("ledger")
-garages = [dict(name="north", planner=f"cat bids; {CONFIRM}")]
-write("desk.json", json.dumps(dict(garages=garages, unlisted_travel_minutes=30)))
 for runs in ["R1", "R2"], ["R1"]:
     for status in "released", dict(refused="sick"):
         check(runs, status)
