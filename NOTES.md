@@ -37,4 +37,5 @@
 - A driver or a bus needs time to travel between every two of its runs, even with a third between them. If the travel times change, the awards already made stand.
 - Runs of nearby service days can clash. If the machine's clocks change between two days, their runs have to fit both ways: with the days 24 hours apart, and with them 23 or 25. The hour that the clocks skip never counts as time to travel.
 - One command at a time changes a desk's ledger. Another waits for 2s, and then fails. `awards` never waits, and shows an award that's still being waited for as unanswered.
+- A planner isn't started if its log can't be opened. If writing to it fails later, those bytes are lost with no warning, and the session goes on.
 - A desk belongs to one Unix user, since the planners' logs are private.

@@ -49,6 +49,7 @@ pub data Garage {
   is_silent: Bool = false,
   mistakes: Int = 0,
   first_mistake: Mistake? = none,
+  is_log_cut: Bool = false,
 }
 
 pub data Timing { bid_time: Duration, answer_time: Duration }
@@ -410,6 +411,12 @@ pub fn Auction.ignore(edit self, garage: Code, take mistake: Mistake) {
   edit sender = @garage(garage)
   sender.mistakes += 1
   if sender.first_mistake is none { sender.first_mistake = mistake }
+}
+
+pub fn Auction.note_cut_log(edit self, garage: Code) {
+  require @garages.has(garage)
+
+  @garage(garage).is_log_cut = true
 }
 
 // A second bid with the same driver and bus replaces the first.

@@ -9,6 +9,7 @@ import ./auction { Auction, Timing }
 import ./book { Book, Ruling }
 import ./desk { Desk }
 import ./ledger { Ledger }
+import ./logs { PlannerLog }
 import ./planners
 import ./report { Outcome, Report }
 import ./runs
@@ -16,7 +17,14 @@ import ./session
 
 // Only a session or the dispatcher's ruling changes the ledger.
 claim never uses Ledger.save except [session.run, settle]
-claim never uses files except [files.read, Ledger.lock, Ledger.save, planners.Planners.start]
+
+claim never uses files except [
+  files.read,
+  Ledger.lock,
+  Ledger.save,
+  planners.Planners.start,
+  PlannerLog.add,
+]
 
 // Finds cover for bus runs.
 data Options {

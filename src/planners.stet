@@ -5,6 +5,7 @@ import streams { LineReader }
 import system
 import ./codes { Code }
 import ./desk { GarageSetup }
+import ./logs { PlannerLog }
 
 // Far longer than any message. Without it, a planner that ends no line could use up the memory.
 const max_line_bytes = 1 << 20
@@ -12,10 +13,15 @@ const max_line_bytes = 1 << 20
 pub type Event =
   | line(garage: Code, List<u8>)
   | line_too_long(garage: Code)
+  | log_cut(garage: Code)
   // The text follows "its planner", as in "exited with code 1".
   | ended(garage: Code, how: Text)
 
-pub unique type Planners { processes: Children<Code>, readers: Map<Code, LineReader> = Map() }
+pub unique type Planners {
+  processes: Children<Code>,
+  readers: Map<Code, LineReader> = Map(),
+  logs: Map<Code, PlannerLog> = Map(),
+}
 
 pub fn Planners.new() -> Planners { Planners { processes: Children<Code>.new(system.no_limit) } }
 
@@ -25,14 +31,20 @@ pub fn Planners.start(edit self, garage: GarageSetup, folder: Path, log: Path) {
   options = exec.Start {
     input: :pipe,
     output: :pipe,
-    error: :file(log, :append),
+    error: :pipe,
     folder,
     settings: [exec.any_env("COVER_GARAGE", "{garage.name}")],
     // It doesn't get the terminal's Ctrl-C, and nothing that it starts outlives it or this program.
     group: :tree(0s),
   }
 
-  started = exec.start(exec.any_program("sh", ["-c", garage.planner]), options)
+  started: exec.StartResult = {
+    @logs[garage.name] = PlannerLog.open(log)
+    exec.start(exec.any_program("sh", ["-c", garage.planner]), options)
+  } catch e {
+    :failed(e.reason)
+  }
+
   if not @processes.add(garage.name, started, stop: exec.StopOptions { grace: 1s }) {
     panic("a desk lists each garage once")
   }
@@ -76,7 +88,13 @@ pub fn Planners.take_events(edit self) -> List<Event> {
         @split_lines(garage, [], true, edit events)
         events.push(:ended(garage, describe(result.status)))
       }
-      :error(_, _) | :writable(_) => {}
+      :error(garage, bytes) => {
+        edit log = @logs.get(garage) else panic("every planner that started has a log")
+        was_cut = log.is_cut
+        log.add(bytes)
+        if log.is_cut and not was_cut { events.push(:log_cut(garage)) }
+      }
+      :writable(_) => {}
     }
   }
 

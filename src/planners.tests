@@ -1,7 +1,10 @@
 import exec { FakeExec, FakeStreams, Script, Scripts }
+import io
+import system { FakeDisk }
 import ./samples { code }
 
 with Exec, Scripts = FakeExec.new(), Net = FakeStreams.new()
+with Fs, Disk, FileInfo, FileControl = FakeDisk.new()
 
 fn start_north(script: Script) -> Planners {
   Exec.register("sh", script, ["plan north"])
@@ -18,6 +21,7 @@ fn Planners.events_to_the_end(edit self) -> List<Text> {
       seen.push(match event {
         :line(garage, line) => "{garage}: {line.utf8_lossy()}"
         :line_too_long(garage) => "{garage} said too much"
+        :log_cut(garage) => "{garage} logged too much"
         :ended(garage, how) => "{garage} {how}"
       })
     }
@@ -73,4 +77,35 @@ test "a planner that can't start has ended" {
   var planners = start_north(Script { runnable: false })
   planners.send_to_all("anyone?\n")
   expect planners.events_to_the_end() == ["NORTH couldn't be started"]
+}
+
+test "a session adds the first 1 MiB of a planner's errors to its log, and the planner goes on" {
+  io.save("north.log", "earlier\n")
+  (most, extra) = ("x".repeat(1_048_575), each("", "z"))
+  var planners = start_north(Script {
+    steps: [
+      :stderr(most),
+      :sleep(1s),
+      :stderr("y{extra}"),
+      :sleep(1s),
+      :stderr(extra),
+      :stdout("hi\n"),
+    ],
+  })
+
+  warnings: List<Text> = if extra.is_empty() { [] } else { ["NORTH logged too much"] }
+  expect planners.events_to_the_end() == warnings + ["NORTH: hi", "NORTH exited"]
+  expect io.read_text("north.log") == "earlier\n{most}y"
+}
+
+test "a planner is still heard when its log can't be written" {
+  var planners = start_north(Script { steps: [:stderr("oops\n"), :stdout("hi\n")] })
+  Fs.free_bytes = 0
+  expect planners.events_to_the_end() == ["NORTH: hi", "NORTH exited"]
+}
+
+test "a planner isn't started if its log can't be opened" {
+  io.make_folders("north.log")
+  var planners = start_north(Script {})
+  expect planners.events_to_the_end() == ["NORTH couldn't be started (it's a folder)"]
 }

@@ -201,6 +201,8 @@ fn warnings(auction: Auction) -> List<Text> {
       count = garage.mistakes.with_noun("line", "lines")
       lines.push("{name}: ignored {count} from its planner, starting with {describe(first)}")
     }
+
+    if garage.is_log_cut { lines.push("{name}: its log was cut at 1 MiB") }
   }
 
   lines

@@ -297,6 +297,7 @@ fn Session.handle(edit self, event: Event) {
       @auction.hear(garage, message)
     }
     :line_too_long(garage) => @auction.ignore(garage, :unreadable("it's too long"))
+    :log_cut(garage) => @auction.note_cut_log(garage)
     :ended(garage, how) => @auction.lose(garage, how)
   }
 }

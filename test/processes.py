@@ -56,11 +56,11 @@ def all_are_gone(desk):
 def bad_planners_hold_nobody_up():
     planners = dict(
         deaf=STUBBORN, endless_line="cat /dev/zero", babbler="yes", missing="./no-such-planner",
-        closed="exec <&- >&-; sleep 60", good=GOOD)
+        closed="exec <&- >&-; sleep 60", noisy="yes >&2", good=GOOD)
     # The call for this many runs is larger than a pipe holds.
     process = start("bad", planners, run_count=2000, bid_time="3s")
     finish(process, 1, "1 covered, 0 flagged, 1999 gaps", "MISSING: its planner exited with code 127",
-           "BABBLER: ignored", "ENDLESS_LINE: ignored 1 line")
+           "BABBLER: ignored", "ENDLESS_LINE: ignored 1 line", "NOISY: its log was cut at 1 MiB")
     assert all_are_gone("bad")
     assert "no-such-planner" in open("bad/ledger/2027-01-07.MISSING.log").read()
 
@@ -71,6 +71,14 @@ def ctrl_c_prints_the_report():
     os.killpg(process.pid, signal.SIGINT)
     finish(process, 3, "interrupted", "0 covered, 1 flagged, 0 gaps")
     assert all_are_gone("interrupted")
+
+
+def a_flood_of_errors_hides_no_signal():
+    process = start("flooded", dict(north="yes >&2", south="cat >/dev/null; yes >&2"))
+    log = "flooded/ledger/2027-01-07.NORTH.log"
+    wait_until(lambda: os.path.exists(log) and os.path.getsize(log) == 1024 * 1024)
+    os.killpg(process.pid, signal.SIGINT)
+    finish(process, 1, "interrupted", "NORTH: its log was cut", "SOUTH: its log was cut")
 
 
 def a_kill_leaves_a_flag_and_no_planners():
@@ -107,5 +115,6 @@ def only_the_winner_hears_of_an_award():
 only_the_winner_hears_of_an_award()
 bad_planners_hold_nobody_up()
 ctrl_c_prints_the_report()
+a_flood_of_errors_hides_no_signal()
 a_kill_leaves_a_flag_and_no_planners()
 a_bid_is_late_even_if_the_deadline_was_slept_through()
