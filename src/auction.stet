@@ -612,6 +612,13 @@ fn Auction.usable_bids(self, lot: Lot) -> List<Bid> {
 
   var usable = List<Bid>()
   for crew, entry in lot.bids {
+    invariant every seen: Crew {
+      if @could_win(lot.run.id, seen) and not _rest.has(seen) {
+        any bid in usable { bid.crew == seen }
+      }
+    }
+
+    prove lot.has_given_up_on(crew.garage) == (@book.times_awarded(lot.run.id, crew.garage) >= 3)
     if entry.standing is :open
         and @can_award_to(crew.garage)
         and not lot.has_given_up_on(crew.garage)
