@@ -1,5 +1,9 @@
 # Notes
 
+## Open questions
+- **Should a session that fails or crashes flag the day's cover?** Rules 8 and 9 depend on the answer being saved, which is done before anything more is sent or reported. If the disk fails or the program dies just then, the ledger still has the old status. A failed `offer` warns of that, but the next one doesn't.
+- **Should codes have a longest length?** Only a line's length limits them. So a planner whose 100,000 bids each name a driver with a code of nearly 1 MiB could still fill the memory.
+
 ## Rules that must always hold
 1. No driver or bus is awarded runs that overlap, counting the time to travel between them.
 2. No run is in the hands of two garages at once.
@@ -33,6 +37,7 @@
 - Neither of those statuses takes a suffix in the report. Any other answer to an earlier session's award is ignored with a warning.
 - A planner's bytes that aren't UTF-8 are read as U+FFFD. A line that still can't be read, or is over 1 MiB, is ignored with a warning.
 - The report has all of the day's held or flagged awards, but only the gaps among the runs that were just offered.
+- If every run in the file is held, `offer` starts no planner, so it can't hear a change of mind.
 - `offer` refuses to start if the file changes the times or places of a run that's held. It doesn't check whether a run's start has passed.
 - A driver or a bus needs time to travel between every two of its runs, even with a third between them. If the travel times change, the awards already made stand.
 - Runs of nearby service days can clash. If the machine's clocks change between two days, their runs have to fit both ways: with the days 24 hours apart, and with them 23 or 25. The hour that the clocks skip never counts as time to travel.

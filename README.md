@@ -33,12 +33,16 @@ EAST never answered, so it keeps run 63 until you've asked it. If it says yes, r
 
 If it says no, use `release` in place of `confirm`, and run `offer` again. That offers only the runs which no garage holds, so it's also how to retry the gaps, or add the next sick call.
 
+A garage's change of mind is flagged too, in every report for that day until you settle it:
+- `given back, but then confirmed`: the garage confirmed an award that was refused or released. It covers and holds nothing. Tell the garage not to send the bus, and then `release` it.
+- `refused after its session`: the garage refused an award from an earlier `offer`. It keeps its run, driver and bus until you `confirm` or `release` it.
+
 Garages get 30s to bid and 20s to answer, unless you set `--bid-time` and `--answer-time`. Ctrl-C stops the awarding and prints the report. `offer` exits with 0 if everything is covered, 1 if there are gaps, 3 if a garage needs a call, and 2 if it failed.
 
 ## The files
 - **The runs** are CSV, like [example/runs.csv](example/runs.csv). Times count on past midnight, as in 25:30. Runs, places, garages, drivers and buses are named by codes of ASCII letters, digits, `-` and `_`, in either case.
 - **desk.json**, like [example/desk.json](example/desk.json), is in the folder that `--desk` names, or else the current one. It has each garage's planner, as a shell command, and the travel times. A trip counts both ways unless both are listed, and any other pair of places takes `unlisted_travel_minutes`.
-- **ledger/**, beside it, gets a file of awards for each day, and what each planner wrote to standard error.
+- **ledger/**, beside it, gets a file of awards for each day, and the first 1 MiB that each planner wrote to standard error in each session.
 
 ## Writing a planner
 A planner starts in the desk's folder, with its garage's code in `COVER_GARAGE` and no use of the terminal. It reads and writes one JSON object on each line, and has to flush each line. [example/planner.py](example/planner.py) is a whole one.
@@ -52,11 +56,11 @@ A planner starts in the desk's folder, with its garage's code in `COVER_GARAGE` 
 
 | It writes | Meaning |
 |-|-|
-| `{"type":"bid","run":"41","driver":"D7","bus":"N12","overtime":40,"empty_travel":8.5}` | Both costs are money, with at most two decimals. Bid as often as you like, even with one driver for runs that overlap |
+| `{"type":"bid","run":"41","driver":"D7","bus":"N12","overtime":40,"empty_travel":8.5}` | Both costs are money, with at most two decimals. One driver may be bid for runs that overlap. A session keeps your first 100,000 different bids |
 | `{"type":"withdraw","run":"41","driver":"D7","bus":"N12"}` | Takes a bid back |
 | `{"type":"done"}` | No more bids are coming. Keep running, to answer awards |
 | `{"type":"confirm","award":1}` | The run is covered |
-| `{"type":"refuse","award":1,"reason":"flat tire"}` | Gives the run back for good, even after a confirmation. The reason is optional |
+| `{"type":"refuse","award":1,"reason":"flat tire"}` | Gives the run back for good, even after a confirmation. The reason is optional. After three refusals of one run, your other bids for it lapse |
 
 Bytes that aren't UTF-8 are read as U+FFFD. A line that still can't be read is ignored with a warning, which doesn't change the exit code. **That can hide a refusal,** and leave its run listed as covered, so ask a garage about its ignored lines.
 
@@ -65,16 +69,18 @@ Each item says what's proved, and then where its proof stops.
 
 - **No overlaps.** No new award gives a driver or a bus a run that overlaps another it holds, or leaves too little time to travel between them. That counts the held awards of the three days on each side, and uses the travel times in the desk's table. Reading desk.json, and working out when the clocks change and how much of a gap they skip, are only tested.
 - **One garage for a run.** No run is held by two of a day's awards at once.
-- **Bids.** Bidding closes after `--bid-time`, or once the planner of every garage in the desk is done or gone, and nothing is awarded before that. A bid that comes in time, for a run on offer, is recorded at its price, and only its own garage can withdraw or replace it. A withdrawn bid never wins, and nor does one that's read after the deadline, however late the program wakes. Getting the call through the pipes, measuring the time and waking on time are only tested.
-- **Fewest options first.** Each award is for a run with the fewest options at that point, and goes to its cheapest usable bid. A standing bid is usable if its driver and bus are free, and its garage hasn't exited or missed an answer's deadline. Unless it's interrupted or fails, a session dismisses the planners only once no open run has a usable bid. The bids that lose stand, so that includes a run that's reopened. Breaking ties, setting answers' deadlines and letting a silent garage back in are only tested.
-- **Answers.** During a session, an award becomes confirmed, or frees its run, only on a message from its own garage that says so, and such a message about a held award of that session always does it. Withdrawing a bid that has won flags its award. A deadline, a withdrawal or a planner's exit never frees a run, and a session never changes an earlier session's awards. Reading the planners' output into messages, and passing each one on, are only tested.
+- **Bids.** Bidding closes after `--bid-time`, or once the planner of every garage in the desk is done or gone, and nothing is awarded before that. A bid that comes in time, for a run on offer, is recorded at its price, unless it's a new one from a garage that has 100,000 already. No garage has more than that kept. Only a bid's own garage can withdraw or replace it. A withdrawn bid never wins, and nor does one that's read after the deadline, however late the program wakes. Getting the call through the pipes, measuring the time and waking on time are only tested.
+- **Fewest options first.** Each award is for a run with the fewest options at that point, and goes to its cheapest usable bid. A standing bid is usable if its driver and bus are free, and its garage hasn't exited, missed an answer's deadline or refused that run three times. In one session, no garage is awarded the same run more than three times. Unless it's interrupted or fails, a session dismisses the planners only once no open run has a usable bid. The bids that lose stand, so that includes a run that's reopened. Breaking ties, setting answers' deadlines and letting a silent garage back in are only tested.
+- **Answers.** During a session, an award becomes confirmed, or frees its run, only on a message from its own garage that says so, and such a message about a held award of that session always does it. Withdrawing a bid that has won flags its award. A deadline, a withdrawal or a planner's exit never frees a run. Reading the planners' output into messages, and passing each one on, are only tested.
+- **Changes of mind.** Once a session has heard a garage refuse its own award, from any of the day's sessions, nothing but the dispatcher's `confirm` makes that award cover again. An award that its garage confirms after it was given back is flagged, and nothing but `release` clears that. Flagging them in those two ways is all that a session does to an earlier session's awards. Both rules carry over to the next session once the answer is saved, so a crash or a disk failure before that save loses the answer. Reading bytes that aren't UTF-8 is only tested.
+- **Logs.** A planner's log starts with room for 1 MiB. Each piece of its standard error is written only as far as there's room, and the log counts as cut just when some didn't fit. Passing it the pieces, and the warning, are only tested.
 - **Sending.** Each award is saved before it's sent, and goes only to its winner. A session that doesn't fail sends each of its awards once. The notice's wording and the pipes are only tested.
 - **The ledger.** When a session ends without failing, the ledger has the awards that the report is made from. What's saved reads back the same, and only a missing file, or a link to one, is taken for an empty day. `confirm` and `release` save their ruling, and change just the award that they name. The lock, the files' names and surviving a crash are only tested.
-- **The report.** It counts exactly the confirmed awards as cover, flags every other that a garage holds, and counts each remaining offered run as a gap. Every gap is printed, with a line for each garage and a reason for each bid. That a reason is the right one, and printing the first line, the tables and the warnings, are only tested.
-- **The exit code.** `offer` exits with 2 if it fails, or else 3 if an award is flagged or was confirmed after a refusal, or else 1 if there's a gap, or else 0. After a session, 0 means that every run in the file has a confirmed award, with the same times and places. Reading the CSV and the command line is only tested.
+- **The report.** It counts exactly the confirmed awards as cover, flags every other that a garage holds or has confirmed after it was given back, and counts each remaining offered run as a gap. Every gap is printed, with a line for each garage and a reason for each bid. That a reason is the right one, and printing the first line, the tables and the warnings, are only tested.
+- **The exit code.** `offer` exits with 2 if it fails, or else 3 if an award is flagged, or else 1 if there's a gap, or else 0. After a session, 0 means that every run in the file has a confirmed award, with the same times and places. Reading the CSV and the command line is only tested.
 
 Nothing proves that a session ends, or that the program never panics.
 
 **Checked at run time:** a saved day that can't be read, or in which a run is held twice, is refused before anything changes it.
 
-**Tested:** the whole auction and its printed report against a separate model on random mornings; the program under simulated kills, power cuts, disk faults and two sessions at once; and the built program with real signals, planners that hang or flood it with junk, a ledger full of refusals, and 400 runs with 48,000 bids, which takes about a second.
+**Tested:** the whole auction and its printed report against a separate model on random mornings; the program under simulated kills, power cuts, disk faults and two sessions at once; and the built program with real signals, planners that hang or flood it with junk, bids or errors, a ledger full of refusals, and 400 runs with 48,000 bids, which takes about a second.
