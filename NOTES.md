@@ -1,8 +1,8 @@
 # Notes
 
 ## Open questions
-- **Should a session that fails or crashes flag the day's cover?** Rules 8 and 9 depend on the answer being saved, which is done before anything more is sent or reported. If the disk fails or the program dies just then, the ledger still has the old status. A failed `offer` warns of that, but the next one doesn't.
-- **Should codes have a longest length?** Only a line's length limits them. So a planner whose 100,000 bids each name a driver with a code of nearly 1 MiB could still fill the memory.
+- **Should refusing an earlier session's award give the driver's time back?** A refusal does that "at once", but an award that's `refused after its session` is still held, and the dispatcher may yet confirm it. So it counts until it's released.
+- **Should an award that was `given back, but then confirmed` count toward its driver's hours?** It isn't held, so it doesn't, though its garage may still send the driver.
 
 ## Rules that must always hold
 1. No driver or bus is awarded runs that overlap, counting the time to travel between them.
@@ -12,16 +12,26 @@
 5. A bid that came late, or was withdrawn, never wins.
 6. The run with the fewest options is awarded first, to its cheapest bid.
 7. Every run that was offered is in the report, and every gap says why.
-8. An award that was given back and then confirmed stays flagged until the dispatcher releases it, across sessions and crashes.
-9. Once a garage's refusal of its own award has been read, that award never counts as cover again unless the dispatcher confirms it.
+8. Once it's saved that an award was given back and then confirmed, it stays flagged until the dispatcher releases it, across sessions and crashes.
+9. Once a garage's refusal of its own award has been read and saved, that award never counts as cover again unless the dispatcher confirms it.
 10. In one session, no garage is awarded the same run more than three times.
+11. No new award takes its driver over the limit on work or spread, or leaves too little rest around its run, whichever garages and sessions gave them their other runs.
+12. No new award clashes with its driver's rostered duty.
+13. A bid that fits its driver's duties and limits is never turned down because of them.
 
 ## Other rules
 - A withdrawal doesn't free a run that was already awarded, since the two messages may have crossed. Only a refusal that names the award does. A withdrawal flags the award, until the garage confirms or refuses it.
 - Awards go out together. So a refused run may find that its second choice has gone to another run. Taking the fewest options first is a rule of thumb, and may leave a gap that a full search would fill.
-- Travel times come from the dispatcher's own table, and not from the bids. Getting from a garage to a first run, rest breaks and legal hours are left to the garage that confirms.
+- Travel times come from the dispatcher's own table, and not from the bids. Getting from a garage to a first run, breaks within a day, and any rule on hours but the desk's three limits are left to the garage that confirms.
 - All garages use the same codes for drivers and buses. One driver under two codes looks like two drivers.
 - On the night that the clocks change, runs have to fit both by clock time and by the time since 12 hours before noon, which may cost a usable bid. When the clocks go back, a time such as 01:30 comes twice, and runs are taken in the order that their times are written.
+- A driver's pieces on a service day are their duties and their held awards, flagged or not. Work adds up their lengths, so time that's in two overlapping duties counts twice, and so does an award that's also written in the roster.
+- Rest is only needed between pieces of different service days. It's measured as time to travel is when the clocks change, but travel isn't taken out of it. Work and spread go by the written times.
+- A driver who's over the limit on work or spread wins nothing more that day, even a run that wouldn't widen the spread. Too little rest around another piece doesn't stop a run that has enough.
+- A bid that clashes with a duty or breaks a limit isn't usable. Its reason in a gap is the first of a clash with an award, a duty, work, spread and rest, and comes before a planner's exit or silence. The duty that's named is the first row that clashes, in the day's own roster and then the others by date.
+- A refusal in the award's own session, or a release, gives the time back at once. If limits or rosters change, the awards already made stand, and can still be confirmed.
+- `offer` and `hours` read the rosters of the day and the three on each side, once, as they start. They fail if one exists but can't be read, as with an empty file, or a link that leads nowhere or out of the desk's folder. Other commands ignore rosters.
+- `hours` changes nothing, and never waits. It shows only the limits, and not whether an award clashes with a duty that was rostered later.
 - A run's options are the number of different drivers in its usable bids, or of different buses if that's smaller. They're counted again after each award.
 - A tie between runs goes to the earlier start, and then the first code. A tie between bids goes to the first garage, driver and bus by code.
 - Bidding closes early once every planner is done or has exited. A bid is late if it's read after that, or after the deadline, even if it was waiting in the pipe while this program was suspended.
