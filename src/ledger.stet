@@ -8,9 +8,10 @@ import time
 import zone
 import ./awards { Award }
 import ./book { Book, Neighbor }
+import ./calendar { days_in_reach, elapsed_minutes, skipped_near }
 import ./codes { Code }
 import ./runs { Run }
-import ./travel { DayOffset, SkippedTime, Travel, minutes_in_day }
+import ./travel { DayOffset, Travel, minutes_in_day }
 
 data SavedDay { awards: List<Award> }
 
@@ -91,9 +92,6 @@ pub fn Ledger.save(self, all: [Award]) {
 // Where a garage's planner writes its errors.
 pub fn Ledger.log_of(self, garage: Code) -> Path { "{@folder}/{@day}.{garage}.log" }
 
-// A run can end nearly two days after its service day begins, and travel can take a third.
-const days_in_reach = 3
-
 // Whether the three days on each side have been read, and `found` has every award that's held
 // there, both by the clock and by the time that elapses.
 spec fn Ledger.has_read_nearby_days(self, found: [Neighbor]) -> Bool {
@@ -155,36 +153,4 @@ fn held_on(day: time.Date, offset: DayOffset, saved: [Award]) -> List<Neighbor> 
   }
 
   saved.filter(award => award.is_held()).map(award => Neighbor { day, offset, award })
-}
-
-// A day is an hour shorter when the clocks go forward, and an hour longer when they go back.
-fn elapsed_minutes(local_zone: zone.Zone, from: time.Date, to: time.Date) -> DayOffset {
-  clock_change = utc_offset_minutes(local_zone, to) - utc_offset_minutes(local_zone, from)
-  DayOffset(time.days_between(from, to) * minutes_in_day - clock_change)
-}
-
-// At about noon, which is well clear of any change of the clocks.
-fn utc_offset_minutes(local_zone: zone.Zone, day: time.Date) -> Int {
-  local_zone.offset_at(local_zone.start_of_day(day) + 12h).seconds / 60
-}
-
-// Finds where the clocks go forward, if they do while a run of this day or a nearby one could be
-// on.
-fn skipped_near(local_zone: zone.Zone, day: time.Date) -> SkippedTime? {
-  midnight = local_zone.start_of_day(day)
-  var moment = midnight - 24h * days_in_reach
-  while local_zone.next_change(moment) is some(change)
-      and change < midnight + 24h * (days_in_reach + 2) {
-    jump = (local_zone.offset_at(change).seconds - local_zone.offset_at(moment).seconds) / 60
-    if jump > 0 {
-      shown = local_zone.to_local(change)
-      to = time.days_between(day, shown.date) * minutes_in_day
-        + shown.time.ms_since_midnight() / 60_000
-      return SkippedTime { from: i32(to - jump), to: i32(to) }
-    }
-
-    moment = change
-  }
-
-  none
 }

@@ -1,0 +1,39 @@
+// How nearby service days lie against each other, and where the clocks change between them.
+import time
+import zone
+import ./travel { DayOffset, SkippedTime, minutes_in_day }
+
+// A run can end nearly two days after its service day begins, and travel can take a third.
+pub const days_in_reach = 3
+
+// A day is an hour shorter when the clocks go forward, and an hour longer when they go back.
+pub fn elapsed_minutes(local_zone: zone.Zone, from: time.Date, to: time.Date) -> DayOffset {
+  clock_change = utc_offset_minutes(local_zone, to) - utc_offset_minutes(local_zone, from)
+  DayOffset(time.days_between(from, to) * minutes_in_day - clock_change)
+}
+
+// At about noon, which is well clear of any change of the clocks.
+fn utc_offset_minutes(local_zone: zone.Zone, day: time.Date) -> Int {
+  local_zone.offset_at(local_zone.start_of_day(day) + 12h).seconds / 60
+}
+
+// Finds where the clocks go forward, if they do while a run of this day or a nearby one could be
+// on.
+pub fn skipped_near(local_zone: zone.Zone, day: time.Date) -> SkippedTime? {
+  midnight = local_zone.start_of_day(day)
+  var moment = midnight - 24h * days_in_reach
+  while local_zone.next_change(moment) is some(change)
+      and change < midnight + 24h * (days_in_reach + 2) {
+    jump = (local_zone.offset_at(change).seconds - local_zone.offset_at(moment).seconds) / 60
+    if jump > 0 {
+      shown = local_zone.to_local(change)
+      to = time.days_between(day, shown.date) * minutes_in_day
+        + shown.time.ms_since_midnight() / 60_000
+      return SkippedTime { from: i32(to - jump), to: i32(to) }
+    }
+
+    moment = change
+  }
+
+  none
+}
