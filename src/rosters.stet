@@ -1,0 +1,89 @@
+// The drivers' regular duties, which are in a file for each service day.
+import csv
+import error
+import io
+import system
+import time
+import zone
+import ./calendar { days_in_reach, elapsed_minutes }
+import ./codes { Code }
+import ./runs { ClockTime, Run }
+import ./travel { DayOffset, minutes_in_day }
+
+data Row { driver: Code, start: ClockTime, end: ClockTime, from: Code, to: Code }
+  where start.minute < end.minute, "must end after it starts (write 01:30 the next day as 25:30)"
+
+Row is csv.Csv
+
+// A duty takes up its driver as a run does. It has no code of its own, so it goes by the driver's.
+fn Row.run(self) -> Run {
+  Run { id: @driver, start: @start, end: @end, from: @from, to: @to }
+}
+
+// `day` is none for a duty of the roster's own day, and `offset` is then 0.
+pub data Duty { driver: Code, run: Run, day: time.Date?, offset: DayOffset }
+
+// The duties of one service day and those near it. They're kept by driver, since every bid is
+// checked against them.
+pub type Roster { by_driver: Map<Code, List<Duty>> }
+
+pub fn Roster.new(duties: [Duty]) -> Roster {
+  claim every driver: Code {
+    result.duties(driver) == duties.filter(duty => duty.driver == driver)
+  }
+
+  var by_driver = Map<Code, List<Duty>>()
+  for duty in duties { by_driver.get_or_insert(duty.driver, []).push(duty) }
+  Roster { by_driver }
+}
+
+pub fn Roster.duties(self, driver: Code) -> [Duty] {
+  if @by_driver.get(driver) is some(found) { found } else { [] }
+}
+
+fn file_of(folder: Path, day: time.Date) -> Path { "{folder}/{day}.csv" }
+
+fn read_rows(folder: Path, day: time.Date) -> List<Row> {
+  // A day has no roster only if nothing has its name, not even a link that leads nowhere.
+  claim if succeeds {
+    (io.exists(file_of(folder, day)) returned false and result.is_empty())
+      or any io.read_text(file, _) returned text {
+        file == file_of(folder, day) and csv.decode<Row>(text) returned result
+      }
+  }
+
+  file = file_of(folder, day)
+  if not io.exists(file) { return [] }
+  text = io.read_text(file)
+  csv.decode<Row>(text, ',') catch e { fail error.other("{file.display()}: {e}") }
+}
+
+// Reads the day's own roster, and then the nearby ones by date. A gap's reason depends on that
+// order.
+pub fn load(folder: Path, day: time.Date) -> Roster {
+  local_zone = zone.local(system.time_zone())
+  var duties = read_rows(folder, day)
+    .map(row => Duty { driver: row.driver, run: row.run(), day: none, offset: 0 })
+
+  for days_ahead in -days_in_reach..=days_in_reach {
+    if days_ahead == 0 { continue }
+    nearby = day.plus_days(days_ahead) else continue  // The calendar ends there.
+    by_clock = DayOffset(days_ahead * minutes_in_day)
+    elapsed = elapsed_minutes(local_zone, day, nearby)
+    duties.append(duties_on(nearby, by_clock, elapsed, read_rows(folder, nearby)))
+  }
+
+  Roster(duties)
+}
+
+// If the clocks change between the days, a duty is listed at both times, as a nearby award is.
+fn duties_on(day: time.Date, by_clock: DayOffset, elapsed: DayOffset, rows: [Row]) -> List<Duty> {
+  var duties = List<Duty>()
+  for row in rows {
+    duty = Duty { driver: row.driver, run: row.run(), day, offset: by_clock }
+    duties.push(duty)
+    if elapsed != by_clock { duties.push(Duty { ..duty, offset: elapsed }) }
+  }
+
+  duties
+}
