@@ -186,7 +186,7 @@ spec fn Auction.could_win(self, run: Code, crew: Crew) -> Bool {
     and not @book.holds(run)
     and @is_in_touch(crew.garage)
     and @book.times_awarded(run, crew.garage) < 3
-    and @book.has_room_for(@lots[run].run, crew)
+    and @book.could_take(@lots[run].run, crew)
 }
 
 // The same, of a bid for just this run at just this price.
@@ -622,7 +622,7 @@ fn Auction.usable_bids(self, lot: Lot) -> List<Bid> {
     if entry.standing is :open
         and @can_award_to(crew.garage)
         and not lot.has_given_up_on(crew.garage)
-        and @book.clash(lot.run, crew) is none {
+        and @book.allows(lot.run, crew) {
       usable.push(Bid { crew, price: entry.price })
     }
   }

@@ -2,11 +2,12 @@
 // NOTES.md, and shares no code with the program.
 import random
 import ./auction { Auction }
-import ./awards { Money }
+import ./awards { Award, Money }
 import ./book { Ruling }
 import ./protocol { Confirmation, NewBid, Refusal, Withdrawal }
 import ./report
-import ./samples { auction_of, book_of, code, day }
+import ./rosters { Duty }
+import ./samples { auction_in, book_of, code, day, duty }
 
 const garage_names = ["NORTH", "SOUTH"]
 
@@ -20,8 +21,20 @@ data ModelAward { offer: Offer, state: State, due: Duration? }
 
 fn ModelAward.is_given_back(self) -> Bool { @state is :refused | :released | :disputed }
 
+// `day` is -1 for the day before the morning's, and 1 for the day after.
+data ModelDuty { driver: Int, day: Int, times: ModelRun }
+
+// Its times, counted from the start of the morning's day.
+fn ModelDuty.today(self) -> ModelRun {
+  ModelRun { ..@times, start: @times.start + 24 * @day, end: @times.end + 24 * @day }
+}
+
+// What the drivers' hours are judged by, which may change between sessions.
+data Terms { duties: List<ModelDuty> = [] }
+
 type Model {
   runs: List<ModelRun>,
+  terms: Terms,
   bids: List<ModelBid> = [],
   awards: List<ModelAward> = [],
   // How many of the awards are from earlier sessions.
@@ -35,14 +48,34 @@ fn can_follow(first: ModelRun, second: ModelRun) -> Bool {
   first.end * 60 + (if first.to == second.from { 0 } else { 30 }) <= second.start * 60
 }
 
-fn Model.is_usable(self, offer: Offer) -> Bool {
-  if @gone.has(offer.garage) or @silent.has(offer.garage) { return false }
-  refusals = @awards[@earlier..].count(
+fn Model.refusals(self, offer: Offer) -> Int {
+  @awards[@earlier..].count(
     award => award.is_given_back()
       and award.offer.run == offer.run
       and award.offer.garage == offer.garage
   )
-  if refusals >= 3 { return false }
+}
+
+fn Model.is_usable(self, offer: Offer) -> Bool {
+  if @gone.has(offer.garage) or @silent.has(offer.garage) { return false }
+  @refusals(offer) < 3 and @is_free(offer) and @objection(offer) is none
+}
+
+// How the reason begins, if the driver's duties keep them from the run.
+fn Model.objection(self, offer: Offer) -> Text? {
+  wanted = @runs[offer.run]
+  for rostered in @terms.duties.filter(each => each.driver == offer.driver) {
+    if not can_follow(rostered.today(), wanted) and not can_follow(wanted, rostered.today()) {
+      return "has a duty, {clock(rostered.times.start * 60)}-{clock(rostered.times.end * 60)}"
+    }
+  }
+
+  none
+}
+
+fn clock(minutes: Int) -> Text { "{(minutes / 60).zero_pad(2)}:{(minutes % 60).zero_pad(2)}" }
+
+fn Model.is_free(self, offer: Offer) -> Bool {
   @awards.all(award => {
     (held, wanted) = (@runs[award.offer.run], @runs[offer.run])
     is_shared = award.offer.driver == offer.driver or award.offer.bus == offer.bus
@@ -112,24 +145,29 @@ fn Model.settle(edit self, number: Int, ruling: Ruling) -> Bool {
 // The auction and the model, which are both told of everything that happens.
 type Morning { auction: Auction, model: Model, now: Duration = 0s }
 
-fn rows_of(day_runs: [ModelRun]) -> List<Text> {
-  List.filled_by(day_runs.size, at => {
-    ModelRun { start, end, from, to } = day_runs[at]
-    "R{at},{start}:00,{end}:00,P{from},P{to}"
+fn ModelRun.row(self, id: Str) -> Text { "{id},{@start}:00,{@end}:00,P{@from},P{@to}" }
+
+fn Morning.new(model: Model, saved: [Award]) -> Morning {
+  rows = List.filled_by(model.runs.size, at => model.runs[at].row("R{at}"))
+  duties = model.terms.duties.map(rostered => Duty {
+    ..duty(rostered.times.row("D{rostered.driver}")),
+    day: if rostered.day == 0 { none } else { day("2027-01-0{7 + rostered.day}") },
+    offset: i32(rostered.day * 1440),
   })
+
+  Morning { auction: auction_in(book_of(saved, duties: duties), rows.map(row => row[..])), model }
 }
 
 // Ends the session, lets the dispatcher settle some awards, and offers the same runs again.
-fn Morning.next_session(self, rulings: [(Int, Ruling)]) -> Morning {
+fn Morning.next_session(self, rulings: [(Int, Ruling)], terms: Terms) -> Morning {
   var saved = book_of(@auction.book.awards)
-  var model = Model { runs: @model.runs, awards: @model.awards, earlier: @model.awards.size }
+  var model = Model { runs: @model.runs, terms, awards: @model.awards, earlier: @model.awards.size }
   for edit award in model.awards { award.due = none }
   for (number, ruling) in rulings {
     expect (saved.settle(number, ruling) is none) == model.settle(number, ruling)
   }
 
-  rows = rows_of(model.runs)
-  Morning { auction: auction_of(rows.map(row => row[..]), saved.awards), model }
+  Morning(model, saved.awards)
 }
 
 fn Morning.bid(edit self, offer: Offer, overtime: u8, empty_travel: u8) {
@@ -215,6 +253,14 @@ fn rows_under(title: Str, text: Str) -> List<Text> {
     .sorted()
 }
 
+fn has_reason(text: Str, run: Int, reason: Str) -> Bool {
+  lines = lines_under("GAPS", text)
+  heading = lines.find_where(line => line.starts_with("R{run} ")) else return false
+  below = lines[heading + 1..]
+  end = below.find_where(line => not line.starts_with(" ")) else below.size
+  below[..end].any(line => line.contains(reason))
+}
+
 fn Model.rows(self, states: [State]) -> List<Text> {
   var rows = List<Text>()
   for at, award in @awards {
@@ -244,6 +290,14 @@ fn Morning.check_report(self) {
   headings = lines_under("GAPS", text).filter(line => not line.starts_with(" "))
   expect headings.map(line => "{line.cut(' ').0}").sorted() == gaps.map(run => "R{run}")
 
+  for ModelBid { offer, .. } in @model.bids {
+    if @model.refusals(offer) < 3
+        and @model.is_free(offer)
+        and @model.objection(offer) is some(why) {
+      expect gaps.has(offer.run) == has_reason(text, offer.run, "driver D{offer.driver} {why}")
+    }
+  }
+
   // That reason is only for a session that was cut short.
   if @model.is_closed { expect not text.contains("the session ended before") }
 }
@@ -251,6 +305,21 @@ fn Morning.check_report(self) {
 fn random_run(edit rng: random.Rng) -> ModelRun {
   start = 5 + rng.below(4)
   ModelRun { start, end: start + 1 + rng.below(2), from: rng.below(2), to: rng.below(2) }
+}
+
+// Those of the day before end as late as 06:00 on the morning, and some of the day's own fit.
+fn random_duty(edit rng: random.Rng) -> ModelDuty {
+  days_ahead = rng.below(3) - 1
+  start = [20, 2, 0][days_ahead + 1] + rng.below(10)
+  ModelDuty {
+    driver: rng.below(4),
+    day: days_ahead,
+    times: ModelRun { ..random_run(edit rng), start, end: start + 1 },
+  }
+}
+
+fn random_terms(edit rng: random.Rng) -> Terms {
+  Terms { duties: List.filled_by(rng.below(8), _ => random_duty(edit rng)) }
 }
 
 fn random_offer(edit rng: random.Rng) -> Offer {
@@ -286,16 +355,13 @@ fn Morning.play_session(edit self, edit rng: random.Rng) {
 test "the auction makes and reports the same awards as the model" (seed: u32) {
   var rng = random.new(seed)
   day_runs = List.filled_by(5, _ => random_run(edit rng))
-  rows = rows_of(day_runs)
-  var morning = Morning {
-    auction: auction_of(rows.map(row => row[..])),
-    model: Model { runs: day_runs },
-  }
-
-  for _ in 0..3 {
+  has_terms = each(false, true)
+  terms = List.filled_by(4, _ => if has_terms { random_terms(edit rng) } else { Terms {} })
+  var morning = Morning(Model { runs: day_runs, terms: terms[0] }, [])
+  for session in 0..3 {
     morning.play_session(edit rng)
     rulings =
       List.filled_by(5, _ => (rng.below(morning.model.awards.size + 2), Ruling.all[rng.below(2)]))
-    morning = morning.next_session(rulings)
+    morning = morning.next_session(rulings, terms[session + 1])
   }
 }

@@ -3,6 +3,7 @@
 import time
 import ./awards { Award, Crew, Price, Status }
 import ./codes { Code }
+import ./rosters { Duty, Roster }
 import ./runs { Run }
 import ./travel { DayOffset, Travel }
 
@@ -16,6 +17,7 @@ pub type Book {
   pub readonly inherited: Size,
   pub readonly neighbors: List<Neighbor>,
   pub readonly travel: Travel,
+  pub readonly roster: Roster,
   // The positions of the awards that are held. Every bid is checked against those, and a garage
   // that keeps refusing can leave thousands of others.
   held: List<Int>,
@@ -42,6 +44,14 @@ pub type Book {
     }
   }
 
+  // No driver is awarded a run that they can't do along with one of their duties.
+  claim every later in @inherited..@awards.size {
+    award = @awards[later]
+    every duty in @roster.duties(award.crew.driver) {
+      @travel.leaves_time(award.run, duty.run, duty.offset)
+    }
+  }
+
   // Nothing gets around those rules by changing what the awards are judged against.
   claim every method { @has_same_terms(old self) }
 
@@ -49,6 +59,7 @@ pub spec fn Book.has_same_terms(self, other: Book) -> Bool {
   @inherited == other.inherited
     and @neighbors == other.neighbors
     and identical(@travel, other.travel)
+    and identical(@roster, other.roster)
 }
 
 fn has_one_holder_per_run(all: [Award]) -> Bool {
@@ -78,6 +89,17 @@ pub proof fn nobody_is_in_two_places(book: Book, later: Int, earlier: Int, minut
   claim a.crew.driver != b.crew.driver and a.crew.bus != b.crew.bus
 }
 
+// Nor is anybody on a run at a moment when they're on duty.
+pub proof fn nobody_leaves_a_duty(book: Book, at: Int, duty: Duty, minute: Int) {
+  require book.inherited <= at < book.awards.size
+
+  spec (run, crew) = (book.awards[at].run, book.awards[at].crew)
+
+  require book.roster.duties(crew.driver).has(duty), run.start.minute <= minute < run.end.minute
+
+  claim not duty.run.start.minute <= minute - duty.offset < duty.run.end.minute
+}
+
 // The first rule, said without the helper that `Book.open` runs.
 pub proof fn no_run_is_held_twice(book: Book, first: Int, second: Int) {
   require 0 <= first < book.awards.size, 0 <= second < book.awards.size
@@ -91,6 +113,7 @@ pub fn Book.open(
   take saved: List<Award>,
   take neighbors: List<Neighbor>,
   take travel: Travel,
+  take roster: Roster = Roster([]),
 ) -> Book? {
   claim if result is some(book) {
     book.awards == old saved and book.inherited == book.awards.size
@@ -100,6 +123,7 @@ pub fn Book.open(
     book.neighbors == old neighbors and identical(book.travel, old travel)
   }
 
+  claim if result is some(book) { identical(book.roster, old roster) }
   claim (result is not none) == has_one_holder_per_run(old saved)
 
   if not has_one_holder_per_run(saved) { return none }
@@ -108,7 +132,7 @@ pub fn Book.open(
     if award.is_held() { held.push(at) }
   }
 
-  Book { inherited: saved.size, awards: saved, neighbors, travel, held }
+  Book { inherited: saved.size, awards: saved, neighbors, travel, roster, held }
 }
 
 pub spec fn Book.holds(self, run: Code) -> Bool {
@@ -179,11 +203,33 @@ pub fn Book.clash(self, run: Run, crew: Crew) -> Clash? {
   Clash { award: near.award, day: near.day }
 }
 
+// Whether the driver could do the run along with all of their duties.
+pub spec fn Book.is_off_duty_for(self, run: Run, driver: Code) -> Bool {
+  every duty in @roster.duties(driver) { @travel.leaves_time(run, duty.run, duty.offset) }
+}
+
+// Returns the first of the driver's duties that keeps them from doing the run.
+pub fn Book.duty_in_the_way(self, run: Run, driver: Code) -> read Duty? {
+  claim (result is none) == @is_off_duty_for(run, driver)
+
+  @roster.duties(driver).first_where(duty => not @travel.allows_both(run, duty.run, duty.offset))
+}
+
+// Whether the crew could be awarded the run, if no garage holds it.
+pub spec fn Book.could_take(self, run: Run, crew: Crew) -> Bool {
+  @has_room_for(run, crew) and @is_off_duty_for(run, crew.driver)
+}
+
+pub fn Book.allows(self, run: Run, crew: Crew) -> Bool {
+  claim result == @could_take(run, crew)
+
+  @clash(run, crew) is none and @duty_in_the_way(run, crew.driver) is none
+}
+
 // Awards the run, and returns the award's number. Returns none if the run is held already, or the
 // driver or the bus can't do it.
 pub fn Book.add(edit self, run: Run, crew: Crew, price: Price) -> Int? {
-  claim (result is none)
-    == ((old self).holder(run.id) is not none or (old self).clash(run, crew) is not none)
+  claim (result is none) == ((old self).holds(run.id) or not (old self).could_take(run, crew))
   claim if result is some(number) {
     number == @awards.size and @awards == old @awards + [Award { run, crew, price }]
   } else {
@@ -196,7 +242,7 @@ pub fn Book.add(edit self, run: Run, crew: Crew, price: Price) -> Int? {
       == (old self).times_awarded(id, garage) + if is_added { 1 } else { 0 }
   }
 
-  if @holder(run.id) is not none or @clash(run, crew) is not none { return none }
+  if @holder(run.id) is not none or not @allows(run, crew) { return none }
   @held.push(@awards.size)
   @awards.push(Award { run, crew, price })
   @awards.size

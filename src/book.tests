@@ -1,4 +1,4 @@
-import ./samples { book_of, code, crew, day, price, run }
+import ./samples { book_of, code, crew, day, duty, price, run }
 
 fn morning(status: Status) -> Award {
   Award { run: run("R1,06:00,08:00,A,B"), crew: crew("NORTH D1 B1"), price: price(10), status }
@@ -27,6 +27,17 @@ test "last night's run keeps its driver, but not its name" {
   expect book.clash(early, crew("SOUTH D1 B2")) == Clash { award: night, day: day("2027-01-06") }
   expect book.add(early, crew("SOUTH D1 B2"), price(1)) is none
   expect book.add(early, crew("SOUTH D2 B2"), price(1)) == 1
+}
+
+test "a duty keeps its driver from a run, counting travel on both sides" {
+  var book = book_of([], duties: [duty("D1,09:00,12:00,A,B"), duty("D1,10:00,11:00,A,B")])
+  for row in ["R1,06:00,08:31,A,B", "R1,10:00,10:30,A,B", "R1,12:29,13:00,A,B"] {
+    expect book.add(run(row), crew("NORTH D1 B1"), price(1)) is none
+  }
+
+  expect book.add(run("R1,06:00,08:30,A,B"), crew("NORTH D1 B1"), price(1)) == 1
+  expect book.add(run("R2,12:00,13:00,B,B"), crew("SOUTH D1 B1"), price(1)) == 2
+  expect book.add(run("R3,10:00,10:30,A,B"), crew("NORTH D2 D1"), price(1)) == 3
 }
 
 test "a book in which one run is held twice isn't opened" {

@@ -23,6 +23,8 @@ Settings is Json
 pub data Desk { folder: Path, garages: List<GarageSetup>, travel: Travel }
   where not garages.is_empty()
 
+pub fn Desk.roster_folder(self) -> Path { "{@folder}/roster" }
+
 // This is strict, since a misspelled "travel" would otherwise drop the travel times unnoticed.
 fn parse(folder: Path, contents: [u8]) -> Desk {
   claim if succeeds {

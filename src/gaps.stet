@@ -1,4 +1,5 @@
 // Explains why a run that was offered has no cover.
+import time
 import ./auction { Auction, Entry, Garage, Lot, max_refusals }
 import ./awards { Crew, Money }
 import ./book { Clash }
@@ -104,6 +105,10 @@ fn why_lost(auction: Auction, lot: Lot, crew: Crew, entry: Entry) -> Text {
         return describe_clash(lot.run, crew, clash)
       }
 
+      if auction.book.duty_in_the_way(lot.run, crew.driver) is some(duty) {
+        return "driver {crew.driver} has a duty, {describe_busy(lot.run, duty.run, duty.day)}"
+      }
+
       garage = auction.garages[crew.garage]
       if garage.ending is some(ending) { return "its planner {ending}" }
       if garage.is_silent { return "the garage has left another award unanswered" }
@@ -115,9 +120,13 @@ fn why_lost(auction: Auction, lot: Lot, crew: Crew, entry: Entry) -> Text {
 fn describe_clash(run: Run, crew: Crew, clash: Clash) -> Text {
   held = clash.award
   who = if held.crew.driver == crew.driver { "driver {crew.driver}" } else { "bus {crew.bus}" }
-  busy = "{who} has run {held.run.id}, {held.run.hours()}"
-  if clash.day is some(day) { return "{busy} on {day}" }
+  "{who} has run {held.run.id}, {describe_busy(run, held.run, clash.day)}"
+}
 
-  overlaps = run.start.minute < held.run.end.minute and held.run.start.minute < run.end.minute
-  if overlaps { busy } else { "{busy}, which leaves too little time to travel" }
+// Says when the run or duty that's in the way is. `day` is none if it's on the run's own day.
+fn describe_busy(run: Run, busy: Run, day: time.Date?) -> Text {
+  if day is some(other) { return "{busy.hours()} on {other}" }
+
+  overlaps = run.start.minute < busy.end.minute and busy.start.minute < run.end.minute
+  if overlaps { busy.hours() } else { "{busy.hours()}, which leaves too little time to travel" }
 }

@@ -2,7 +2,10 @@ import ./auction { Timing }
 import ./awards { Award }
 import ./book { Neighbor }
 import ./protocol { Withdrawal }
-import ./samples { auction_of, award_runs, book_of, code, crew, day, place_bid, price, refuse, run }
+import ./rosters { Duty }
+import ./samples {
+  auction_in, auction_of, award_runs, book_of, code, crew, day, duty, place_bid, price, refuse, run,
+}
 
 const early = "R1,06:00,09:00,A,B"
 
@@ -83,6 +86,28 @@ test "a clash names the run that's in the way" {
   ]
   expect reasons_for(auction, "R3") == [
     "NORTH: D2/B1 at 5.00: bus B1 has run R1, 06:00-09:00, which leaves too little time to travel",
+  ]
+}
+
+test "the first duty in the way comes after a clash with an award, and before a planner's exit" {
+  held = Award { run: run("R2,07:00,10:00,A,B"), crew: crew("SOUTH D9 B9"), price: price(1) }
+  duties = [
+    duty("D1,12:00,13:00,A,A"),
+    duty("D1,09:10,10:00,A,A"),
+    duty("D1,05:00,09:00,A,A"),
+    Duty { ..duty("D2,22:00,30:01,A,A"), day: day("2027-01-06"), offset: -1440 },
+  ]
+  var auction = auction_in(book_of([held], duties: duties), [early])
+  for words in ["NORTH D1 B9", "NORTH D1 B1", "SOUTH D2 B2"] {
+    place_bid(edit auction, "R1", words, 5)
+  }
+
+  auction.lose(code("NORTH"), "exited")
+  award_runs(edit auction)
+  expect reasons_for(auction, "R1") == [
+    "NORTH: D1/B9 at 5.00: bus B9 has run R2, 07:00-10:00",
+    "NORTH: D1/B1 at 5.00: driver D1 has a duty, 09:10-10:00, which leaves too little time to travel",
+    "SOUTH: D2/B2 at 5.00: driver D2 has a duty, 22:00-30:01 on 2027-01-06",
   ]
 }
 

@@ -10,6 +10,7 @@ import ./awards { Award }
 import ./book { Book, Neighbor }
 import ./calendar { days_in_reach, elapsed_minutes, skipped_near }
 import ./codes { Code }
+import ./rosters { Roster }
 import ./runs { Run }
 import ./travel { DayOffset, Travel, minutes_in_day }
 
@@ -59,7 +60,8 @@ pub fn Ledger.lock(folder: Path, day: time.Date) -> Ledger {
   Ledger { folder, day, lock }
 }
 
-pub fn Ledger.open_book(self, take travel: Travel) -> Book {
+pub fn Ledger.open_book(self, take travel: Travel, take roster: Roster = Roster([])) -> Book {
+  claim if succeeds { identical(result.roster, old roster) }
   claim if succeeds {
     result.travel.has_same_trips(old travel) and result.inherited == result.awards.size
   }
@@ -73,7 +75,7 @@ pub fn Ledger.open_book(self, take travel: Travel) -> Book {
 
   local_zone = zone.local(system.time_zone())
   travel_today = travel.skipping(skipped_near(local_zone, @day))
-  Book.open(read_awards(@folder, @day), @neighbors(local_zone), travel_today)
+  Book.open(read_awards(@folder, @day), @neighbors(local_zone), travel_today, roster)
     else fail error.other("{file_of(@folder, @day).display()} is damaged: a run is held twice")
 }
 

@@ -12,6 +12,7 @@ import ./ledger { Ledger }
 import ./logs { PlannerLog }
 import ./planners
 import ./report { Outcome, Report }
+import ./rosters
 import ./runs
 import ./session
 
@@ -84,6 +85,13 @@ fn offer(
       and every each in listed { opened.accounts_for(each) }
   }
 
+  // Its bids are judged by the rosters of that day.
+  claim before session.run(opened, _, _, _) {
+    last rosters.load(_, rostered) returned roster
+      and rostered == day
+      and identical(opened.book.roster, roster)
+  }
+
   // It waits for all of the desk's garages, for as long as the dispatcher said.
   claim before session.run(opened, _, _, _) {
     opened.timing.bid_time == deadlines.bid_time
@@ -95,9 +103,10 @@ fn offer(
 
   text = io.read_text(file)
   uncovered = runs.parse(text) catch e { fail error.other("{file.display()}: {e}") }
+  roster = rosters.load(setup.roster_folder(), day)
   locked = Ledger.lock(ledger_folder, day)
   opened = Auction(
-    locked.open_book(setup.travel),
+    locked.open_book(setup.travel, roster),
     uncovered,
     setup.garages.map(garage => garage.name),
     Timing { bid_time: deadlines.bid_time, answer_time: deadlines.answer_time },

@@ -5,6 +5,7 @@ import ./awards { Award, Bid, Cost, Crew, Price }
 import ./book { Book, Neighbor }
 import ./codes { Code }
 import ./protocol { Confirmation, NewBid, Refusal }
+import ./rosters { Duty, Roster }
 import ./runs { Run }
 import ./travel { Travel }
 
@@ -24,9 +25,15 @@ pub fn crew(words: Str) -> Crew {
 
 pub fn price(overtime: Cost) -> Price { Price { overtime, empty_travel: 0 } }
 
+// Takes a row of the day's own roster, such as "D1,06:00,09:00,A,B".
+pub fn duty(row: Str) -> Duty {
+  Duty { driver: run(row).id, run: run(row), day: none, offset: 0 }
+}
+
 // A book in which any two places are 30 minutes apart.
-pub fn book_of(saved: [Award], neighbors: [Neighbor] = []) -> Book {
-  Book.open(copy saved, copy neighbors, Travel([], 30)) else panic("a run is held twice")
+pub fn book_of(saved: [Award], neighbors: [Neighbor] = [], duties: [Duty] = []) -> Book {
+  Book.open(copy saved, copy neighbors, Travel([], 30), Roster(duties))
+    else panic("a run is held twice")
 }
 
 pub fn day(text: Str) -> time.Date { time.Date.read(text) else panic("that isn't a date") }
@@ -36,9 +43,11 @@ pub fn bid(crew_words: Str, cost: Cost) -> Bid {
 }
 
 // Offers the runs to the garages NORTH and SOUTH, with 30s to bid and 20s to answer.
-pub fn auction_of(rows: [Str], saved: [Award] = []) -> Auction {
+pub fn auction_of(rows: [Str], saved: [Award] = []) -> Auction { auction_in(book_of(saved), rows) }
+
+pub fn auction_in(book: Book, rows: [Str]) -> Auction {
   timing = Timing { bid_time: 30s, answer_time: 20s }
-  Auction(book_of(saved), rows.map(row => run(row)), [code("NORTH"), code("SOUTH")], timing)
+  Auction(book, rows.map(row => run(row)), [code("NORTH"), code("SOUTH")], timing)
 }
 
 pub fn place_bid(edit auction: Auction, run_id: Str, crew_words: Str, cost: Cost) {
