@@ -512,7 +512,7 @@ pub fn Auction.make_awards(edit self) -> List<Int> {
 
   // They go fewest options first, each to its cheapest bid, until no run could have one.
   claim if not old @is_bidding {
-    ranking.is_ranked(@book.awards[was.size..], (old self).contests(), @book.travel)
+    ranking.is_ranked(@book.awards[was.size..], (old self).contests(), old @book)
   }
 
   claim if not old @is_bidding { @has_nothing_to_award() }
@@ -522,7 +522,7 @@ pub fn Auction.make_awards(edit self) -> List<Int> {
 
   var numbers = List<Int>()
   if @is_bidding or not @may_award_more { return numbers }
-  proposed = ranking.propose(@contests(), @book.travel)
+  proposed = ranking.propose(@contests(), @book)
 
   // The proposals could each win, leave no other bid able to, and don't clash with each other.
   prove every award in proposed { @could_award(award.run, award.crew, award.price) }

@@ -4,6 +4,7 @@ import random
 import ./auction { Auction }
 import ./awards { Award, Money }
 import ./book { Ruling }
+import ./limits { Limit, Limits }
 import ./protocol { Confirmation, NewBid, Refusal, Withdrawal }
 import ./report
 import ./rosters { Duty }
@@ -30,7 +31,7 @@ fn ModelDuty.today(self) -> ModelRun {
 }
 
 // What the drivers' hours are judged by, which may change between sessions.
-data Terms { duties: List<ModelDuty> = [] }
+data Terms { duties: List<ModelDuty> = [], limits: Limits = Limits {} }
 
 type Model {
   runs: List<ModelRun>,
@@ -61,13 +62,35 @@ fn Model.is_usable(self, offer: Offer) -> Bool {
   @refusals(offer) < 3 and @is_free(offer) and @objection(offer) is none
 }
 
-// How the reason begins, if the driver's duties keep them from the run.
+// How the reason begins, if the driver's duties or limits keep them from the run.
 fn Model.objection(self, offer: Offer) -> Text? {
   wanted = @runs[offer.run]
   for rostered in @terms.duties.filter(each => each.driver == offer.driver) {
     if not can_follow(rostered.today(), wanted) and not can_follow(wanted, rostered.today()) {
       return "has a duty, {clock(rostered.times.start * 60)}-{clock(rostered.times.end * 60)}"
     }
+  }
+
+  var pieces: List<ModelRun> = [wanted]
+  for rostered in @terms.duties {
+    if rostered.driver == offer.driver and rostered.day == 0 { pieces.push(rostered.times) }
+  }
+
+  for award in @awards {
+    if award.offer.driver == offer.driver and not award.is_given_back() {
+      pieces.push(@runs[award.offer.run])
+    }
+  }
+
+  work = 60 * pieces.sum(piece => piece.end - piece.start)
+  if @terms.limits.work_minutes is some(limit) and work > limit {
+    return "would work {clock(work)}, over the limit of {clock(limit)}"
+  }
+
+  times = pieces.flat_map(piece => [piece.start, piece.end]).sorted()
+  spread = 60 * (times[times.size - 1] - times[0])
+  if @terms.limits.spread_minutes is some(limit) and spread > limit {
+    return "would have a spread of {clock(spread)}, over the limit of {clock(limit)}"
   }
 
   none
@@ -155,7 +178,10 @@ fn Morning.new(model: Model, saved: [Award]) -> Morning {
     offset: i32(rostered.day * 1440),
   })
 
-  Morning { auction: auction_in(book_of(saved, duties: duties), rows.map(row => row[..])), model }
+  Morning {
+    auction: auction_in(book_of(saved, [], duties, model.terms.limits), rows.map(row => row[..])),
+    model,
+  }
 }
 
 // Ends the session, lets the dispatcher settle some awards, and offers the same runs again.
@@ -318,8 +344,19 @@ fn random_duty(edit rng: random.Rng) -> ModelDuty {
   }
 }
 
+// It's a whole number of hours, which a driver can meet exactly, or a minute to either side.
+fn random_limit(edit rng: random.Rng, most_hours: Int) -> Limit? {
+  if rng.below(3) == 0 { none } else { Limit(60 * (1 + rng.below(most_hours)) + rng.below(3) - 1) }
+}
+
 fn random_terms(edit rng: random.Rng) -> Terms {
-  Terms { duties: List.filled_by(rng.below(8), _ => random_duty(edit rng)) }
+  Terms {
+    duties: List.filled_by(rng.below(8), _ => random_duty(edit rng)),
+    limits: Limits {
+      work_minutes: random_limit(edit rng, 4),
+      spread_minutes: random_limit(edit rng, 7),
+    },
+  }
 }
 
 fn random_offer(edit rng: random.Rng) -> Offer {

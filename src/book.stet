@@ -3,8 +3,9 @@
 import time
 import ./awards { Award, Crew, Price, Status }
 import ./codes { Code }
+import ./limits { Breach, Limits }
 import ./rosters { Duty, Roster }
-import ./runs { Run }
+import ./runs { Piece, Run }
 import ./travel { DayOffset, Travel }
 
 // An award of a nearby service day, whose run may reach into this one.
@@ -18,6 +19,7 @@ pub type Book {
   pub readonly neighbors: List<Neighbor>,
   pub readonly travel: Travel,
   pub readonly roster: Roster,
+  pub readonly limits: Limits,
   // The positions of the awards that are held. Every bid is checked against those, and a garage
   // that keeps refusing can leave thousands of others.
   held: List<Int>,
@@ -25,6 +27,9 @@ pub type Book {
   claim @inherited <= @awards.size
   claim every at in @held { 0 <= at < @awards.size and @awards[at].is_held() }
   claim every at, award in @awards { @held.has(at) or not award.is_held() }
+  claim every i in 0..@held.size {
+    every j in 0..i { @held[j] < @held[i] }
+  }
 
   // Only an earlier session's award is refused after its session.
   claim every at in @inherited..@awards.size { @awards[at].status is not :refused_late }
@@ -52,6 +57,12 @@ pub type Book {
     }
   }
 
+  // A driver who holds a new award is within the limits on work and spread.
+  claim every later in @inherited..@awards.size {
+    award = @awards[later]
+    if award.is_held() { @limits.allow(@pieces_with([], award.crew.driver)) }
+  }
+
   // Nothing gets around those rules by changing what the awards are judged against.
   claim every method { @has_same_terms(old self) }
 
@@ -60,6 +71,7 @@ pub spec fn Book.has_same_terms(self, other: Book) -> Bool {
     and @neighbors == other.neighbors
     and identical(@travel, other.travel)
     and identical(@roster, other.roster)
+    and @limits == other.limits
 }
 
 fn has_one_holder_per_run(all: [Award]) -> Bool {
@@ -114,6 +126,7 @@ pub fn Book.open(
   take neighbors: List<Neighbor>,
   take travel: Travel,
   take roster: Roster = Roster([]),
+  limits: Limits = Limits {},
 ) -> Book? {
   claim if result is some(book) {
     book.awards == old saved and book.inherited == book.awards.size
@@ -123,7 +136,7 @@ pub fn Book.open(
     book.neighbors == old neighbors and identical(book.travel, old travel)
   }
 
-  claim if result is some(book) { identical(book.roster, old roster) }
+  claim if result is some(book) { identical(book.roster, old roster) and book.limits == limits }
   claim (result is not none) == has_one_holder_per_run(old saved)
 
   if not has_one_holder_per_run(saved) { return none }
@@ -132,7 +145,7 @@ pub fn Book.open(
     if award.is_held() { held.push(at) }
   }
 
-  Book { inherited: saved.size, awards: saved, neighbors, travel, roster, held }
+  Book { inherited: saved.size, awards: saved, neighbors, travel, roster, limits, held }
 }
 
 pub spec fn Book.holds(self, run: Code) -> Bool {
@@ -215,15 +228,52 @@ pub fn Book.duty_in_the_way(self, run: Run, driver: Code) -> read Duty? {
   @roster.duties(driver).first_where(duty => not @travel.allows_both(run, duty.run, duty.offset))
 }
 
+// The driver's held awards among these, through any garage.
+pub spec fn pieces_in(all: [Award], driver: Code) -> [Piece] {
+  all
+    .filter(award => award.is_held() and award.crew.driver == driver)
+    .map(award => award.run.piece())
+}
+
+// The driver's pieces on this day, if the awards in `more` were made too.
+pub spec fn Book.pieces_with(self, more: [Award], driver: Code) -> [Piece] {
+  @roster.pieces(driver) + pieces_in(@awards, driver) + pieces_in(more, driver)
+}
+
+// Returns the driver's duties and held awards on this day.
+pub fn Book.pieces(self, driver: Code) -> List<Piece> {
+  claim result == @pieces_with([], driver)
+
+  own = @held.filter(at => @awards[at].crew.driver == driver)
+  @roster.pieces(driver) + own.map(at => @awards[at].run.piece())
+}
+
+// Whether the driver's work and spread leave room for the run, once the awards in `more` are made.
+pub spec fn Book.has_hours_for(self, run: Run, driver: Code, more: [Award]) -> Bool {
+  @limits.allow(@pieces_with(more, driver) + [run.piece()])
+}
+
+// Returns the first limit that the driver would break by doing the run.
+pub fn Book.breach(self, run: Run, driver: Code) -> Breach? {
+  claim (result is none) == @has_hours_for(run, driver, [])
+
+  if @limits == Limits {} { return none }  // This saves going through the awards for every bid.
+  @limits.breaches(@pieces(driver) + [run.piece()]).first()
+}
+
 // Whether the crew could be awarded the run, if no garage holds it.
 pub spec fn Book.could_take(self, run: Run, crew: Crew) -> Bool {
-  @has_room_for(run, crew) and @is_off_duty_for(run, crew.driver)
+  @has_room_for(run, crew)
+    and @is_off_duty_for(run, crew.driver)
+    and @has_hours_for(run, crew.driver, [])
 }
 
 pub fn Book.allows(self, run: Run, crew: Crew) -> Bool {
   claim result == @could_take(run, crew)
 
-  @clash(run, crew) is none and @duty_in_the_way(run, crew.driver) is none
+  @clash(run, crew) is none
+    and @duty_in_the_way(run, crew.driver) is none
+    and @breach(run, crew.driver) is none
 }
 
 // Awards the run, and returns the award's number. Returns none if the run is held already, or the

@@ -40,6 +40,25 @@ test "a duty keeps its driver from a run, counting travel on both sides" {
   expect book.add(run("R3,10:00,10:30,A,B"), crew("NORTH D2 D1"), price(1)) == 3
 }
 
+test "a driver's held awards count toward the limits, through any garage, and no others do" (
+  status: Status,
+) {
+  limits = each(Limits { work_minutes: 179 }, Limits { spread_minutes: 299 })
+  var book = book_of([morning(status)], limits: limits)
+  expect (book.add(run("R2,10:00,11:00,A,B"), crew("SOUTH D1 B2"), price(1)) is none)
+    == (status is :unanswered | :confirmed | :in_doubt | :refused_late)
+
+  // Buses have no limits.
+  expect book.add(run("R3,12:00,13:00,A,B"), crew("NORTH D2 B1"), price(1)) is not none
+}
+
+test "a driver who's over the limit on spread can't have a run that falls inside it" {
+  duties = [duty("D1,05:00,06:00,A,A"), duty("D1,18:00,19:00,A,A")]
+  book = book_of([], [], duties, Limits { spread_minutes: 780 })
+  expect book.breach(run("R1,10:00,11:00,A,A"), code("D1"))
+    == Breach { rule: :spread, minutes: 840, limit: 780 }
+}
+
 test "a book in which one run is held twice isn't opened" {
   expect Book.open([morning(:confirmed), morning(:unanswered)], [], Travel([], 0)) is none
 }

@@ -3,6 +3,7 @@ import error
 import io
 import json { Json }
 import ./codes { Code }
+import ./limits { Limits }
 import ./travel { Travel, Trip, TripMinutes }
 
 pub type ShellLine = Text where not it.is_blank() and not it.has(0), "must be a shell command"
@@ -13,6 +14,7 @@ data Settings {
   garages: List<GarageSetup>,
   travel: List<Trip> = [],
   unlisted_travel_minutes: TripMinutes,
+  driver_limits: Limits = Limits {},
 }
   where not garages.is_empty(), "must list a garage",
     Set.of(garages.map(garage => garage.name)).size == garages.size, "lists a garage twice"
@@ -20,7 +22,7 @@ data Settings {
 Settings is Json
 
 // The planners start in `folder`.
-pub data Desk { folder: Path, garages: List<GarageSetup>, travel: Travel }
+pub data Desk { folder: Path, garages: List<GarageSetup>, travel: Travel, limits: Limits }
   where not garages.is_empty()
 
 pub fn Desk.roster_folder(self) -> Path { "{@folder}/roster" }
@@ -29,7 +31,9 @@ pub fn Desk.roster_folder(self) -> Path { "{@folder}/roster" }
 fn parse(folder: Path, contents: [u8]) -> Desk {
   claim if succeeds {
     any json.decode_strict<Settings>(text) returned written {
-      text == contents and result.travel.follows(written.travel, written.unlisted_travel_minutes)
+      text == contents
+        and result.travel.follows(written.travel, written.unlisted_travel_minutes)
+        and result.limits == written.driver_limits
     }
   }
 
@@ -38,12 +42,15 @@ fn parse(folder: Path, contents: [u8]) -> Desk {
     folder,
     garages: settings.garages,
     travel: Travel(settings.travel, settings.unlisted_travel_minutes),
+    limits: settings.driver_limits,
   }
 }
 
 pub fn load(folder: Path) -> Desk {
   claim if succeeds {
-    last parse returned parsed and identical(result.travel, parsed.travel)
+    last parse returned parsed
+      and identical(result.travel, parsed.travel)
+      and result.limits == parsed.limits
   }
 
   file: Path = "{folder}/desk.json"

@@ -24,3 +24,26 @@ test "a desk with a mistake is refused" {
     ),
   ) fails json.Error { .. }
 }
+
+fn limits_in(written: Str) -> Limits {
+  start = `{"garages":[{"name":"n","planner":"a"}],"unlisted_travel_minutes":45,"driver_limits":`
+  parse(".", "{start}{written}}").limits
+}
+
+test "each limit on a driver's hours is optional" {
+  expect limits_in(`{}`) == Limits {}
+  expect limits_in(`{"work_minutes":1}`) == Limits { work_minutes: 1 }
+  expect limits_in(`{"spread_minutes":1440}`) == Limits { spread_minutes: 1440 }
+}
+
+test "a limit is a whole number from 1 to 1440" {
+  name = each("work_minutes", "spread_minutes")
+  value = each("0", "1441", "-1", "600.5", `"600"`, "null", "true", "[600]")
+  expect limits_in("\{\"{name}\":{value}}") fails json.Error { .. }
+}
+
+test "anything else among the limits is refused" {
+  expect limits_in(
+    each("null", "600", "[]", `{"work":600}`, `{"work_minutes":60,"work_minutes":600}`)
+  ) fails json.Error { .. }
+}

@@ -16,10 +16,11 @@ fn confirming(bids: [Str]) -> Text {
   "{bids.map(bid => "bid {bid}|").join("")}done{"|award|confirm".repeat(bids.size)}"
 }
 
-fn set_desk(north: Str, south: Str) {
+fn set_desk(north: Str, south: Str, limits: Str = "") {
   garages =
     "[\{\"name\":\"north\",\"planner\":\"{north}\"},\{\"name\":\"south\",\"planner\":\"{south}\"}]"
-  write_file("desk.json", "\{\"garages\":{garages},\"unlisted_travel_minutes\":30}")
+  rest = if limits.is_empty() { "" } else { ",\"driver_limits\":{limits}" }
+  write_file("desk.json", "\{\"garages\":{garages},\"unlisted_travel_minutes\":30{rest}}")
 }
 
 fn set_runs(rows: [Str]) {

@@ -4,7 +4,8 @@ import ./auction { Auction, Entry, Garage, Lot, max_refusals }
 import ./awards { Crew, Money }
 import ./book { Clash }
 import ./codes { Code }
-import ./runs { Run }
+import ./limits { Breach }
+import ./runs { Run, hours_and_minutes }
 
 // The cheapest of a garage's bids that lost for one reason, and how many lost for that reason.
 data Loss { crew: Crew, cost: Money, count: Int }
@@ -109,6 +110,10 @@ fn why_lost(auction: Auction, lot: Lot, crew: Crew, entry: Entry) -> Text {
         return "driver {crew.driver} has a duty, {describe_busy(lot.run, duty.run, duty.day)}"
       }
 
+      if auction.book.breach(lot.run, crew.driver) is some(breach) {
+        return "driver {crew.driver} {describe_breach(breach)}"
+      }
+
       garage = auction.garages[crew.garage]
       if garage.ending is some(ending) { return "its planner {ending}" }
       if garage.is_silent { return "the garage has left another award unanswered" }
@@ -129,4 +134,12 @@ fn describe_busy(run: Run, busy: Run, day: time.Date?) -> Text {
 
   overlaps = run.start.minute < busy.end.minute and busy.start.minute < run.end.minute
   if overlaps { busy.hours() } else { "{busy.hours()}, which leaves too little time to travel" }
+}
+
+fn describe_breach(breach: Breach) -> Text {
+  (length, limit) = (hours_and_minutes(breach.minutes), hours_and_minutes(breach.limit))
+  match breach.rule {
+    :work => "would work {length}, over the limit of {limit}"
+    :spread => "would have a spread of {length}, over the limit of {limit}"
+  }
 }

@@ -10,6 +10,7 @@ import ./awards { Award }
 import ./book { Book, Neighbor }
 import ./calendar { days_in_reach, elapsed_minutes, skipped_near }
 import ./codes { Code }
+import ./limits { Limits }
 import ./rosters { Roster }
 import ./runs { Run }
 import ./travel { DayOffset, Travel, minutes_in_day }
@@ -60,8 +61,16 @@ pub fn Ledger.lock(folder: Path, day: time.Date) -> Ledger {
   Ledger { folder, day, lock }
 }
 
-pub fn Ledger.open_book(self, take travel: Travel, take roster: Roster = Roster([])) -> Book {
-  claim if succeeds { identical(result.roster, old roster) }
+pub fn Ledger.open_book(
+  self,
+  take travel: Travel,
+  take roster: Roster = Roster([]),
+  limits: Limits = Limits {},
+) -> Book {
+  claim if succeeds {
+    identical(result.roster, old roster) and result.limits == limits
+  }
+
   claim if succeeds {
     result.travel.has_same_trips(old travel) and result.inherited == result.awards.size
   }
@@ -75,7 +84,7 @@ pub fn Ledger.open_book(self, take travel: Travel, take roster: Roster = Roster(
 
   local_zone = zone.local(system.time_zone())
   travel_today = travel.skipping(skipped_near(local_zone, @day))
-  Book.open(read_awards(@folder, @day), @neighbors(local_zone), travel_today, roster)
+  Book.open(read_awards(@folder, @day), @neighbors(local_zone), travel_today, roster, limits)
     else fail error.other("{file_of(@folder, @day).display()} is damaged: a run is held twice")
 }
 

@@ -85,11 +85,12 @@ fn offer(
       and every each in listed { opened.accounts_for(each) }
   }
 
-  // Its bids are judged by the rosters of that day.
+  // Its bids are judged by the rosters of that day, and the desk's limits.
   claim before session.run(opened, _, _, _) {
     last rosters.load(_, rostered) returned roster
       and rostered == day
       and identical(opened.book.roster, roster)
+      and opened.book.limits == setup.limits
   }
 
   // It waits for all of the desk's garages, for as long as the dispatcher said.
@@ -106,7 +107,7 @@ fn offer(
   roster = rosters.load(setup.roster_folder(), day)
   locked = Ledger.lock(ledger_folder, day)
   opened = Auction(
-    locked.open_book(setup.travel, roster),
+    locked.open_book(setup.travel, roster, setup.limits),
     uncovered,
     setup.garages.map(garage => garage.name),
     Timing { bid_time: deadlines.bid_time, answer_time: deadlines.answer_time },
@@ -168,7 +169,9 @@ fn list_awards(ledger_folder: Path, day: time.Date) -> Text {
 
 fn run(options: Options) -> u8 {
   claim before offer(setup) {
-    last desk.load returned loaded and identical(setup.travel, loaded.travel)
+    last desk.load returned loaded
+      and identical(setup.travel, loaded.travel)
+      and setup.limits == loaded.limits
   }
 
   // Only the dispatcher's own command confirms or releases an award for a garage.

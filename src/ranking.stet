@@ -1,8 +1,9 @@
 // Which run is awarded next, and to which bid. This only proposes awards, and the book decides.
 import ./awards { Award, Bid, Crew }
-import ./book { leaves_free }
+import ./book { Book, leaves_free }
 import ./codes { Code }
-import ./runs { Run }
+import ./limits { Limits }
+import ./runs { Piece, Run }
 import ./travel { Travel }
 
 // An open run, and the bids that could win it now.
@@ -76,19 +77,37 @@ fn Contest.drop_bids_blocked_by(edit self, award: Award, travel: Travel) {
   if @bids.size < count_before { @options = count_options(@bids) }
 }
 
+// `pieces` has all that the driver would have on the day, without this run.
+fn Contest.drop_bids_over_limits(edit self, driver: Code, pieces: [Piece], limits: Limits) {
+  claim @run == old @run
+  claim @bids
+    == (old @bids).filter(bid => bid.crew.driver != driver or limits.allow(pieces + [@run.piece()]))
+
+  if limits.breaches(pieces + [@run.piece()]).is_empty() { return }
+  count_before = @bids.size
+  @bids.retain(bid => bid.crew.driver != driver)
+  if @bids.size < count_before { @options = count_options(@bids) }
+}
+
 // The bids that could still win, once these awards have been made.
-pub spec fn Contest.bids_after(self, made: [Award], travel: Travel) -> [Bid] {
+pub spec fn Contest.bids_after(self, made: [Award], book: Book) -> [Bid] {
   claim every bid: Bid {
     result.has(bid)
       == (@bids.has(bid) and every award in made {
-        award.run.id != @run.id and leaves_free(travel, award, @run, bid.crew, 0)
+        award.run.id != @run.id
+          and leaves_free(book.travel, award, @run, bid.crew, 0)
+          and (bid.crew.driver != award.crew.driver
+            or book.has_hours_for(@run, bid.crew.driver, made))
       })
   }
 
   last = made.last() else return @bids
   if last.run.id == @run.id { return [] }
-  @bids_after(made[..made.size - 1], travel)
-    .filter(bid => leaves_free(travel, last, @run, bid.crew, 0))
+  @bids_after(made[..made.size - 1], book)
+    .filter(bid => leaves_free(book.travel, last, @run, bid.crew, 0))
+    .filter(
+      bid => bid.crew.driver != last.crew.driver or book.has_hours_for(@run, last.crew.driver, made)
+    )
 }
 
 // Whether the award is for the run, and goes to the cheapest of the bids, at that bid's price.
@@ -102,28 +121,28 @@ spec fn goes_to_cheapest(award: Award, run: Run, bids: [Bid]) -> Bool {
 
 // Whether the award may come after those in `made`: no run that can still be awarded has fewer
 // options, and no bid that's left for it is cheaper.
-spec fn may_come_next(award: Award, made: [Award], contests: [Contest], travel: Travel) -> Bool {
+spec fn may_come_next(award: Award, made: [Award], contests: [Contest], book: Book) -> Bool {
   any contest in contests {
-    bids = contest.bids_after(made, travel)
+    bids = contest.bids_after(made, book)
     goes_to_cheapest(award, contest.run, bids) and every other in contests {
-      rivals = other.bids_after(made, travel)
+      rivals = other.bids_after(made, book)
       rivals.is_empty() or options_in(bids) <= options_in(rivals)
     }
   }
 }
 
 // Whether the awards go fewest options first, each to its cheapest bid, until no bid is left.
-pub spec fn is_ranked(made: [Award], contests: [Contest], travel: Travel) -> Bool {
-  (every at in 0..made.size { may_come_next(made[at], made[..at], contests, travel) })
-    and every contest in contests { contest.bids_after(made, travel).is_empty() }
+pub spec fn is_ranked(made: [Award], contests: [Contest], book: Book) -> Bool {
+  (every at in 0..made.size { may_come_next(made[at], made[..at], contests, book) })
+    and every contest in contests { contest.bids_after(made, book).is_empty() }
 }
 
-// Returns awards that don't clash with each other, in the order that they were chosen. The options
-// are counted again after each one.
-pub fn propose(take contests: List<Contest>, travel: Travel) -> List<Award> {
+// Returns awards that don't clash with each other, or add up to too much for a driver, in the order
+// that they were chosen. The options are counted again after each one.
+pub fn propose(take contests: List<Contest>, book: Book) -> List<Award> {
   proved require contests.all_distinct(contest => contest.run.id)
 
-  claim is_ranked(result, old contests, travel)
+  claim is_ranked(result, old contests, book)
   claim every award in result { award.status is :unanswered }
 
   // `waiting` has each of the contests that are left, as it was at the start.
@@ -135,20 +154,20 @@ pub fn propose(take contests: List<Contest>, travel: Travel) -> List<Award> {
     invariant every i in 0..contests.size {
       all.has(waiting[i])
         and contests[i].run == waiting[i].run
-        and contests[i].bids == waiting[i].bids_after(proposed, travel)
+        and contests[i].bids == waiting[i].bids_after(proposed, book)
     }
 
     invariant every each in all {
-      waiting.has(each) or each.bids_after(proposed, travel).is_empty()
+      waiting.has(each) or each.bids_after(proposed, book).is_empty()
     }
 
-    invariant every i in 0..proposed.size { may_come_next(proposed[i], proposed[..i], all, travel) }
+    invariant every i in 0..proposed.size { may_come_next(proposed[i], proposed[..i], all, book) }
 
     // A run that has left `contests` has no bids, so the fewest options here are the fewest of all.
     spec chosen = waiting[at]
     prove every other in all {
-      rivals = other.bids_after(proposed, travel)
-      rivals.is_empty() or options_in(chosen.bids_after(proposed, travel)) <= options_in(rivals)
+      rivals = other.bids_after(proposed, book)
+      rivals.is_empty() or options_in(chosen.bids_after(proposed, book)) <= options_in(rivals)
     }
 
     spec waiting = waiting.with_item_at(at, waiting[waiting.size - 1])[..waiting.size - 1]
@@ -156,8 +175,14 @@ pub fn propose(take contests: List<Contest>, travel: Travel) -> List<Award> {
     contest = contests.swap_remove(at)
     winner = cheapest(contest.bids) else continue
     award = Award { run: contest.run, crew: winner.crew, price: winner.price }
-    for edit other in contests { other.drop_bids_blocked_by(award, travel) }
     proposed.push(award)
+    driver = award.crew.driver
+    pieces = book.pieces(driver)
+      + proposed.filter(each => each.crew.driver == driver).map(each => each.run.piece())
+    for edit other in contests {
+      other.drop_bids_blocked_by(award, book.travel)
+      other.drop_bids_over_limits(driver, pieces, book.limits)
+    }
   }
 
   proposed

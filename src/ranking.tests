@@ -1,7 +1,8 @@
-import ./samples { bid, run }
+import ./rosters { Duty }
+import ./samples { bid, book_of, duty, run }
 
-fn winners(contests: [Contest]) -> List<Text> {
-  propose(copy contests, Travel([], 30))
+fn winners(contests: [Contest], limits: Limits = Limits {}, duties: [Duty] = []) -> List<Text> {
+  propose(copy contests, book_of([], [], duties, limits))
     .map(award => "{award.run.id} {award.crew.garage} {award.crew.driver} {award.crew.bus}")
 }
 
@@ -49,4 +50,15 @@ test "one crew can win runs that follow each other" {
     Contest(run("R1,06:00,09:00,A,B"), [bid("N D1 B1", 5)]),
     Contest(run("R2,09:30,11:00,A,B"), [bid("N D1 B1", 5)]),
   ]) == ["R1 N D1 B1", "R2 N D1 B1"]
+}
+
+test "a driver's duties and new awards add up, until a further run would break a limit" {
+  limits = each(Limits { work_minutes: 240 }, Limits { spread_minutes: 420 })
+  contests = [
+    Contest(run("R1,06:00,07:00,A,A"), [bid("N D1 B1", 5)]),
+    Contest(run("R2,09:00,11:00,A,A"), [bid("S D1 B2", 5)]),
+    Contest(run("R3,11:00,11:01,A,A"), [bid("N D1 B1", 5), bid("N D2 B3", 9)]),
+  ]
+  expect winners(contests, limits, [duty("D1,04:00,05:00,A,A")])
+    == ["R1 N D1 B1", "R2 S D1 B2", "R3 N D2 B3"]
 }

@@ -7,7 +7,7 @@ import time
 import zone
 import ./calendar { days_in_reach, elapsed_minutes }
 import ./codes { Code }
-import ./runs { ClockTime, Run }
+import ./runs { ClockTime, Piece, Run }
 import ./travel { DayOffset, minutes_in_day }
 
 data Row { driver: Code, start: ClockTime, end: ClockTime, from: Code, to: Code }
@@ -39,6 +39,11 @@ pub fn Roster.new(duties: [Duty]) -> Roster {
 
 pub fn Roster.duties(self, driver: Code) -> [Duty] {
   if @by_driver.get(driver) is some(found) { found } else { [] }
+}
+
+// The driver's duties on the roster's own day.
+pub fn Roster.pieces(self, driver: Code) -> List<Piece> {
+  @duties(driver).filter(duty => duty.day is none).map(duty => duty.run.piece())
 }
 
 fn file_of(folder: Path, day: time.Date) -> Path { "{folder}/{day}.csv" }

@@ -10,7 +10,11 @@ pub type MinuteOfDay = Int where 0 <= it < minutes_in_service_day
 pub data ClockTime { minute: MinuteOfDay }
 
 pub ClockTime is Shown {
-  fn text(self) -> Text { "{(@minute / 60).zero_pad(2)}:{(@minute % 60).zero_pad(2)}" }
+  fn text(self) -> Text { hours_and_minutes(@minute) }
+}
+
+pub fn hours_and_minutes(minutes: Int) -> Text {
+  "{(minutes / 60).zero_pad(2)}:{(minutes % 60).zero_pad(2)}"
 }
 
 pub ClockTime is FromText {
@@ -32,6 +36,11 @@ pub data Run { id: Code, start: ClockTime, end: ClockTime, from: Code, to: Code 
 Run is csv.Csv { id as "run" }
 
 pub fn Run.hours(self) -> Text { "{@start}-{@end}" }
+
+// The time that a run or a duty takes up in its driver's service day.
+pub data Piece { start: ClockTime, end: ClockTime } where start.minute < end.minute
+
+pub fn Run.piece(self) -> Piece { Piece { start: @start, end: @end } }
 
 pub data ListedTwice { run: Code }
 

@@ -4,6 +4,7 @@ import ./auction { Auction, Timing }
 import ./awards { Award, Bid, Cost, Crew, Price }
 import ./book { Book, Neighbor }
 import ./codes { Code }
+import ./limits { Limits }
 import ./protocol { Confirmation, NewBid, Refusal }
 import ./rosters { Duty, Roster }
 import ./runs { Run }
@@ -31,8 +32,13 @@ pub fn duty(row: Str) -> Duty {
 }
 
 // A book in which any two places are 30 minutes apart.
-pub fn book_of(saved: [Award], neighbors: [Neighbor] = [], duties: [Duty] = []) -> Book {
-  Book.open(copy saved, copy neighbors, Travel([], 30), Roster(duties))
+pub fn book_of(
+  saved: [Award],
+  neighbors: [Neighbor] = [],
+  duties: [Duty] = [],
+  limits: Limits = Limits {},
+) -> Book {
+  Book.open(copy saved, copy neighbors, Travel([], 30), Roster(duties), limits)
     else panic("a run is held twice")
 }
 
