@@ -1,4 +1,5 @@
 // These tests run the real program on a simulated machine, at a desk with rosters and limits.
+import tasks
 import server/scenarios { CommandResult, run_command, write_file }
 import ./fake_planner { Inboxes, Received }
 import ./main
@@ -68,5 +69,153 @@ test "an award stands whatever the roster becomes, and other commands don't read
     for command in ["awards 2027-02-02", "confirm 2027-02-02 1", "release 2027-02-02 1"] {
       expect run_command(command).exit_code == 0
     }
+  })
+}
+
+// D1 has a duty, and both garages bid D1 for more runs than fit.
+fn set_busy_day() {
+  set_desk(
+    confirming(["41 D1 B1 10", "63 D1 B1 10", "74 D1 B1 10"]),
+    confirming(["52 D1 B2 20"]),
+    `{"work_minutes":600,"spread_minutes":780}`,
+  )
+  set_runs(["41,09:00,12:00,A,A", "52,12:00,15:00,A,A", "63,15:00,16:00,A,A", "74,07:00,08:30,A,A"])
+  set_roster("2027-02-01", ["D2,15:00,23:00,A,A", "D3,06:00,14:00,A,A"])
+  set_roster("2027-02-02", [
+    "D2,06:00,10:00,A,A", "D10,12:00,18:30,A,A", "d1,05:00,09:00,a,a", "D10,04:00,09:00,A,A",
+  ])
+}
+
+test "a driver's duty and their runs from two garages add up" with scenarios {
+  with_desk(() => {
+    set_busy_day()
+    result = run_command(offer)
+    expect result.exit_code == 1
+    expect result.stdout == """
+      2027-02-02: 2 covered, 0 flagged, 2 gaps
+
+      GAPS
+      74 07:00-08:30 from A to A
+        NORTH: D1/B1 at 10.00: driver D1 has a duty, 05:00-09:00
+        SOUTH: no bid
+      63 15:00-16:00 from A to A
+        NORTH: D1/B1 at 10.00: driver D1 would work 11:00, over the limit of 10:00
+        SOUTH: no bid
+
+      COVERED
+      award  run  hours        garage  driver  bus   cost  status
+          1  41   09:00-12:00  NORTH   D1      B1   10.00  confirmed
+          2  52   12:00-15:00  SOUTH   D1      B2   20.00  confirmed
+
+      """
+  })
+}
+
+test "a refusal gives the driver's time back at once" with scenarios {
+  with_desk(() => {
+    set_desk(
+      "bid 41 D1 B1 10|done|award|refuse",
+      confirming(["52 D1 B2 20", "63 D1 B2 20"]),
+      `{"work_minutes":300}`,
+    )
+    set_runs(["41,06:00,10:00,A,A", "52,11:00,14:00,A,A", "63,15:00,17:01,A,A"])
+    result = run_command(offer)
+    expect result.exit_code == 1
+    expect result.stdout == """
+      2027-02-02: 1 covered, 0 flagged, 2 gaps
+
+      GAPS
+      41 06:00-10:00 from A to A
+        NORTH: D1/B1 at 10.00: refused (sick)
+        SOUTH: no bid
+      63 15:00-17:01 from A to A
+        NORTH: no bid
+        SOUTH: D1/B2 at 20.00: driver D1 would work 05:01, over the limit of 05:00
+
+      COVERED
+      award  run  hours        garage  driver  bus   cost  status
+          2  52   11:00-14:00  SOUTH   D1      B2   20.00  confirmed
+
+      """
+  })
+}
+
+test "a bid that an award has put over the limit is no longer an option" with scenarios {
+  with_desk(() => {
+    set_desk(
+      confirming(["41 D1 B1 10", "52 D1 B1 10"]),
+      confirming(["41 D3 B3 30", "52 D2 B2 15", "63 D2 B2 15"]),
+      `{"work_minutes":480}`,
+    )
+    set_runs(["41,06:00,09:00,A,A", "52,07:00,10:00,A,A", "63,13:00,20:00,A,A"])
+    result = run_command(offer)
+    expect result.exit_code == 0
+    expect result.stdout == """
+      2027-02-02: 3 covered, 0 flagged, 0 gaps
+
+      COVERED
+      award  run  hours        garage  driver  bus   cost  status
+          3  41   06:00-09:00  SOUTH   D3      B3   30.00  confirmed
+          2  52   07:00-10:00  NORTH   D1      B1   10.00  confirmed
+          1  63   13:00-20:00  SOUTH   D2      B2   15.00  confirmed
+
+      """
+  })
+}
+
+test "an unanswered award counts in every session, until it's released" with scenarios {
+  with_desk(() => {
+    set_desk(
+      "bid 41 D1 B1 10|bid 52 D1 B1 10|done",
+      confirming(["52 D1 B2 20", "63 D2 B3 20"]),
+      `{"work_minutes":300}`,
+    )
+    set_runs(["41,06:00,10:00,A,A", "52,11:00,14:00,A,A", "63,09:20,10:00,A,A"])
+    set_roster("2027-02-02", ["D2,05:00,09:00,A,B"])
+    result = run_command("{offer} --answer-time 1s")
+    expect result.exit_code == 3
+    expect result.stdout == """
+      2027-02-02: 0 covered, 1 flagged, 2 gaps
+
+      FLAGGED: ask the garage, and then confirm or release the award
+      award  run  hours        garage  driver  bus   cost  status
+          1  41   06:00-10:00  NORTH   D1      B1   10.00  unanswered
+
+      GAPS
+      63 09:20-10:00 from A to A
+        NORTH: no bid
+        SOUTH: D2/B3 at 20.00: driver D2 has a duty, 05:00-09:00, which leaves too little time to travel
+      52 11:00-14:00 from A to A
+        NORTH: D1/B1 at 10.00: driver D1 would work 07:00, over the limit of 05:00
+        SOUTH: D1/B2 at 20.00: driver D1 would work 07:00, over the limit of 05:00
+
+      """
+
+    set_desk("done", confirming(["52 D1 B2 20"]), `{"work_minutes":300}`)
+    expect run_command(offer).stdout.contains("driver D1 would work 07:00")
+    expect run_command("release 2027-02-02 1").exit_code == 0
+    expect run_command(offer).exit_code == 1 and Received.awards == ["41 NORTH", "52 SOUTH"]
+  })
+}
+
+test "an award stands when the limits are tightened, and can still be confirmed" with scenarios {
+  with_desk(() => {
+    set_desk("bid 41 D1 B1 10|done", "done")
+    set_runs(["41,06:00,10:00,A,A"])
+    expect run_command(offer).exit_code == 3
+
+    set_desk("done", "done", `{"work_minutes":1,"spread_minutes":1}`)
+    expect run_command("confirm 2027-02-02 1").exit_code == 0 and run_command(offer).exit_code == 0
+  })
+}
+
+test "two sessions at once can't both use up one driver's hours" with scenarios {
+  with_desk(() => {
+    set_desk(confirming(["41 D1 B1 10", "52 D1 B1 10"]), "done", `{"work_minutes":300}`)
+    set_runs(["41,06:00,10:00,A,A"])
+    write_file("later.csv", "run,start,end,from,to\n52,11:00,14:00,A,A\n")
+    commands = [offer, "offer 2027-02-02 later.csv"]
+    _ = simulate(only: [], () => tasks.map_index(2, at => run_command(commands[at])))
+    expect Received.awards.size == 1
   })
 }
