@@ -93,6 +93,21 @@ fn Model.objection(self, offer: Offer) -> Text? {
     return "would have a spread of {clock(spread)}, over the limit of {clock(limit)}"
   }
 
+  // The model's only pieces on other days are duties.
+  rests = @terms.duties
+    .filter(rostered => rostered.driver == offer.driver and rostered.day != 0)
+    .map(rostered => if rostered.day < 0 {
+      wanted.start - rostered.today().end
+    } else {
+      rostered.today().start - wanted.end
+    })
+
+  if @terms.limits.rest_minutes is some(limit)
+      and rests.min() is some(hours)
+      and 60 * hours < limit {
+    return "would rest {clock(60 * hours)}, under the limit of {clock(limit)}"
+  }
+
   none
 }
 
@@ -355,6 +370,7 @@ fn random_terms(edit rng: random.Rng) -> Terms {
     limits: Limits {
       work_minutes: random_limit(edit rng, 4),
       spread_minutes: random_limit(edit rng, 7),
+      rest_minutes: random_limit(edit rng, 20),
     },
   }
 }

@@ -63,6 +63,11 @@ pub type Book {
     if award.is_held() { @limits.allow(@pieces_with([], award.crew.driver)) }
   }
 
+  // Each new award leaves its driver enough rest on both sides.
+  claim every later in @inherited..@awards.size {
+    @has_rest_around(@awards[later].run.piece(), @awards[later].crew.driver)
+  }
+
   // Nothing gets around those rules by changing what the awards are judged against.
   claim every method { @has_same_terms(old self) }
 
@@ -253,12 +258,47 @@ pub spec fn Book.has_hours_for(self, run: Run, driver: Code, more: [Award]) -> B
   @limits.allow(@pieces_with(more, driver) + [run.piece()])
 }
 
+// Whether the piece is far enough from all that the driver has on other service days.
+pub spec fn Book.has_rest_around(self, piece: Piece, driver: Code) -> Bool {
+  least = @limits.rest_minutes else return true
+  (every near in @neighbors {
+    if near.award.is_held() and near.award.crew.driver == driver {
+      @travel.leaves_rest(piece, near.award.run.piece(), near.offset, least)
+    }
+  })
+    and every duty in @roster.duties(driver) {
+      duty.day is none or @travel.leaves_rest(piece, duty.run.piece(), duty.offset, least)
+    }
+}
+
+// Returns the shortest rest around one of this day's pieces, if that's too short.
+pub fn Book.short_rest(self, piece: Piece, driver: Code) -> Breach? {
+  claim (result is none) == @has_rest_around(piece, driver)
+
+  limit = try @limits.rest_minutes
+  var shortest: Int = limit
+  for near in @neighbors {
+    if near.award.crew.driver == driver and near.award.is_held() {
+      shortest = min(shortest, @travel.rest_between(piece, near.award.run.piece(), near.offset))
+    }
+  }
+
+  for duty in @roster.duties(driver) {
+    if duty.day is not none {
+      shortest = min(shortest, @travel.rest_between(piece, duty.run.piece(), duty.offset))
+    }
+  }
+
+  if shortest < limit { Breach { rule: :rest, minutes: shortest, limit } } else { none }
+}
+
 // Returns the first limit that the driver would break by doing the run.
 pub fn Book.breach(self, run: Run, driver: Code) -> Breach? {
-  claim (result is none) == @has_hours_for(run, driver, [])
+  claim (result is none)
+    == (@has_hours_for(run, driver, []) and @has_rest_around(run.piece(), driver))
 
   if @limits == Limits {} { return none }  // This saves going through the awards for every bid.
-  @limits.breaches(@pieces(driver) + [run.piece()]).first()
+  @limits.breaches(@pieces(driver) + [run.piece()]).first() else @short_rest(run.piece(), driver)
 }
 
 // Whether the crew could be awarded the run, if no garage holds it.
@@ -266,6 +306,7 @@ pub spec fn Book.could_take(self, run: Run, crew: Crew) -> Bool {
   @has_room_for(run, crew)
     and @is_off_duty_for(run, crew.driver)
     and @has_hours_for(run, crew.driver, [])
+    and @has_rest_around(run.piece(), crew.driver)
 }
 
 pub fn Book.allows(self, run: Run, crew: Crew) -> Bool {

@@ -59,6 +59,31 @@ test "a driver who's over the limit on spread can't have a run that falls inside
     == Breach { rule: :spread, minutes: 840, limit: 780 }
 }
 
+test "a run's shortest rest is given, once its work and spread are within their limits" {
+  night = Award { run: run("N1,18:00,23:00,A,B"), crew: crew("NORTH D1 B1"), price: price(10) }
+  neighbors = [Neighbor { day: day("2027-01-06"), offset: -1440, award: night }]
+  duties = [Duty { ..duty("D1,00:00,01:00,A,A"), day: day("2027-01-08"), offset: 1440 }]
+  book = book_of([], neighbors, duties, Limits { work_minutes: 600, rest_minutes: 600 })
+  for (times, expected) in [
+    ("09:00,14:00", "none"),
+    ("08:59,14:00", "rest 599"),
+    ("08:59,14:02", "rest 598"),
+    ("08:57,14:02", "rest 597"),
+    ("08:00,18:01", "work 601"),
+  ] {
+    found = book.breach(run("R1,{times},A,A"), code("D1"))
+    expect (found.map(breach => "{breach.rule.name} {breach.minutes}") else "none") == expected
+  }
+
+  expect book.allows(run("R1,06:00,08:00,A,A"), crew("NORTH D2 B1"))
+}
+
+test "too little rest around another piece doesn't stop a run that has enough" {
+  last_night = Duty { ..duty("D1,18:00,23:00,A,A"), day: day("2027-01-06"), offset: -1440 }
+  book = book_of([], [], [duty("D1,05:00,09:00,A,A"), last_night], Limits { rest_minutes: 600 })
+  expect book.allows(run("R1,09:00,10:00,A,A"), crew("NORTH D1 B1"))
+}
+
 test "a book in which one run is held twice isn't opened" {
   expect Book.open([morning(:confirmed), morning(:unanswered)], [], Travel([], 0)) is none
 }

@@ -3,7 +3,7 @@ import time
 import zone
 import ./travel { DayOffset, SkippedTime, minutes_in_day }
 
-// A run can end nearly two days after its service day begins, and travel can take a third.
+// A run can end nearly two days after its service day begins, and travel or rest can take a third.
 pub const days_in_reach = 3
 
 // A day is an hour shorter when the clocks go forward, and an hour longer when they go back.

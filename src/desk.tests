@@ -34,10 +34,11 @@ test "each limit on a driver's hours is optional" {
   expect limits_in(`{}`) == Limits {}
   expect limits_in(`{"work_minutes":1}`) == Limits { work_minutes: 1 }
   expect limits_in(`{"spread_minutes":1440}`) == Limits { spread_minutes: 1440 }
+  expect limits_in(`{"rest_minutes":600}`) == Limits { rest_minutes: 600 }
 }
 
 test "a limit is a whole number from 1 to 1440" {
-  name = each("work_minutes", "spread_minutes")
+  name = each("work_minutes", "spread_minutes", "rest_minutes")
   value = each("0", "1441", "-1", "600.5", `"600"`, "null", "true", "[600]")
   expect limits_in("\{\"{name}\":{value}}") fails json.Error { .. }
 }

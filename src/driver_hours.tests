@@ -77,7 +77,7 @@ fn set_busy_day() {
   set_desk(
     confirming(["41 D1 B1 10", "63 D1 B1 10", "74 D1 B1 10"]),
     confirming(["52 D1 B2 20"]),
-    `{"work_minutes":600,"spread_minutes":780}`,
+    `{"work_minutes":600,"spread_minutes":780,"rest_minutes":600}`,
   )
   set_runs(["41,09:00,12:00,A,A", "52,12:00,15:00,A,A", "63,15:00,16:00,A,A", "74,07:00,08:30,A,A"])
   set_roster("2027-02-01", ["D2,15:00,23:00,A,A", "D3,06:00,14:00,A,A"])
@@ -217,5 +217,63 @@ test "two sessions at once can't both use up one driver's hours" with scenarios 
     commands = [offer, "offer 2027-02-02 later.csv"]
     _ = simulate(only: [], () => tasks.map_index(2, at => run_command(commands[at])))
     expect Received.awards.size == 1
+  })
+}
+
+test "rest is kept from the duties and awards of the days before and after" with scenarios {
+  with_desk(() => {
+    limits = `{"spread_minutes":780,"rest_minutes":600}`
+    set_desk(
+      confirming(["41 D1 B1 10", "63 D2 B2 10", "74 D2 B2 10"]),
+      confirming(["52 D4 B4 20", "85 D3 B3 20"]),
+      limits,
+    )
+    set_runs([
+      "41,10:29,11:00,A,A", "52,10:30,11:30,A,A", "63,16:00,18:00,A,A", "74,18:00,18:30,A,A",
+      "85,18:15,19:30,A,A",
+    ])
+    set_roster("2027-02-01", ["D1,16:00,24:30,A,A", "D4,16:00,24:30,A,A"])
+    set_roster("2027-02-02", ["D2,05:00,07:00,A,A", "D5,20:00,28:00,A,A"])
+    set_roster("2027-02-03", ["D3,05:00,09:00,A,A"])
+    result = run_command(offer)
+    expect result.exit_code == 1
+    expect result.stdout == """
+      2027-02-02: 2 covered, 0 flagged, 3 gaps
+
+      GAPS
+      41 10:29-11:00 from A to A
+        NORTH: D1/B1 at 10.00: driver D1 would rest 09:59, under the limit of 10:00
+        SOUTH: no bid
+      74 18:00-18:30 from A to A
+        NORTH: D2/B2 at 10.00: driver D2 would have a spread of 13:30, over the limit of 13:00
+        SOUTH: no bid
+      85 18:15-19:30 from A to A
+        NORTH: no bid
+        SOUTH: D3/B3 at 20.00: driver D3 would rest 09:30, under the limit of 10:00
+
+      COVERED
+      award  run  hours        garage  driver  bus   cost  status
+          1  52   10:30-11:30  SOUTH   D4      B4   20.00  confirmed
+          2  63   16:00-18:00  NORTH   D2      B2   10.00  confirmed
+
+      """
+
+    set_desk(confirming(["11 D2 B2 10", "12 D2 B2 10"]), confirming(["11 D5 B5 20"]), limits)
+    set_runs(["11,03:30,04:00,A,A", "12,04:30,06:00,A,A"])
+    next_day = run_command("offer 2027-02-03 runs.csv")
+    expect next_day.exit_code == 1
+    expect next_day.stdout == """
+      2027-02-03: 1 covered, 0 flagged, 1 gap
+
+      GAPS
+      11 03:30-04:00 from A to A
+        NORTH: D2/B2 at 10.00: driver D2 would rest 09:30, under the limit of 10:00
+        SOUTH: D5/B5 at 20.00: driver D5 has a duty, 20:00-28:00 on 2027-02-02
+
+      COVERED
+      award  run  hours        garage  driver  bus   cost  status
+          1  12   04:30-06:00  NORTH   D2      B2   10.00  confirmed
+
+      """
   })
 }

@@ -141,5 +141,6 @@ fn describe_breach(breach: Breach) -> Text {
   match breach.rule {
     :work => "would work {length}, over the limit of {limit}"
     :spread => "would have a spread of {length}, over the limit of {limit}"
+    :rest => "would rest {length}, under the limit of {limit}"
   }
 }

@@ -10,7 +10,7 @@ import ./awards { Award }
 import ./book { Book, Neighbor }
 import ./calendar { days_in_reach, elapsed_minutes, skipped_near }
 import ./codes { Code }
-import ./limits { Limits }
+import ./limits { Limit, Limits }
 import ./rosters { Roster }
 import ./runs { Run }
 import ./travel { DayOffset, Travel, minutes_in_day }
@@ -127,13 +127,14 @@ spec fn has_award(found: [Neighbor], award: Award, offset: Int) -> Bool {
   any near in found { near.award == award and near.offset == offset }
 }
 
-// No run can clash with one that's four days away, even if the clocks lose most of a day in
-// between.
+// No run can clash with one that's four days away, or leave too little rest before it, even if the
+// clocks lose most of a day in between.
 pub proof fn farther_days_cannot_clash(travel: Travel, a: Run, b: Run, offset: DayOffset) {
   require offset > 3 * 24 * 60 or offset < -3 * 24 * 60
   require if travel.skipped is some(skipped) { skipped.to - skipped.from <= 24 * 60 }
 
   claim travel.leaves_time(a, b, offset)
+  claim every limit: Limit { travel.leaves_rest(a.piece(), b.piece(), offset, limit) }
 }
 
 fn Ledger.neighbors(self, local_zone: zone.Zone) -> List<Neighbor> {

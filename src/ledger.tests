@@ -1,7 +1,8 @@
 import random
 import system { FakeDisk, FakeEnv }
 import ./awards { Status }
-import ./samples { crew, day, price, run }
+import ./rosters
+import ./samples { code, crew, day, price, run }
 
 with Fs, Disk, FileInfo, FileControl = FakeDisk.new(), Env = FakeEnv.new()
 
@@ -108,6 +109,36 @@ test "01:50 to 03:00 is ten minutes when the clocks go forward, whichever days t
   expect clash_over_weekend(first.0, first.1, second.0, second.1)
 }
 
+// Gives D1 a piece on that day, as an award or as a duty.
+fn give_piece(date: Str, times: Str, is_duty: Bool) {
+  if not is_duty { return save_day(date, [award_for("N1,{times}", :confirmed)]) }
+  io.make_folders("roster")
+  io.save("roster/{date}.csv", "driver,start,end,from,to\nD1,{times}\n")
+}
+
+fn open_with_rest(date: Str, rest_minutes: Limit) -> Book {
+  roster = rosters.load("roster", day(date))
+  Ledger.lock("ledger", day(date)).open_book(Travel([], 30), roster, Limits { rest_minutes })
+}
+
+test "rest loses the hour that the clocks skip, and doesn't gain the one that they repeat" {
+  Env.vars["TZ"] = "EST5EDT,M3.2.0,M11.1.0"
+  (saturday, sunday, rest) =
+    each(("2027-03-13", "2027-03-14", 540), ("2027-11-06", "2027-11-07", 600))
+  late = (saturday, "14:00,22:00,A,B")
+  early = (sunday, "08:00,12:00,A,B")
+  (held, wanted) = each((late, early), (early, late))
+  give_piece(held.0, held.1, is_duty: each(false, true))
+  expect open_with_rest(wanted.0, 601).breach(run("R1,{wanted.1}"), code("D1"))?.minutes == rest
+}
+
+test "the longest rest reaches the third day away when the clocks go forward" {
+  Env.vars["TZ"] = "EST5EDT,M3.2.0,M11.1.0"
+  give_piece("2027-03-12", "46:00,47:59,A,B", is_duty: each(false, true))
+  expect open_with_rest("2027-03-15", 1440).breach(run("R1,00:00,01:00,A,B"), code("D1"))?.minutes
+    == 1381
+}
+
 // The ways to read a timetable: as if the clocks never changed, as what they show, or as the time
 // that has passed since 12 hours before noon.
 type Reading = as_written | by_the_clock | elapsed
@@ -161,11 +192,17 @@ test "around any change of the clocks, a driver gets two runs only if they fit b
 
   var rng = random.new(seed)
   held = NightRun.draw(edit rng, day(saturday))
-  save_day("{held.date}", [award_for(held.row("N1"), :confirmed)])
+  give_piece("{held.date}", held.row("N1").trim_prefix("N1,"), is_duty: each(false, true))
   for _ in 0..10 {
     wanted = NightRun.draw(edit rng, day(saturday))
     fits = held.can_precede(wanted, local_zone) or wanted.can_precede(held, local_zone)
-    clash = open_day("{wanted.date}").clash(run(wanted.row("R1")), crew("SOUTH D1 B2"))
-    expect (clash is none) == fits
+    book = open_with_rest("{wanted.date}", 30)
+    wanted_run = run(wanted.row("R1"))
+    clash = book.clash(wanted_run, crew("SOUTH D1 B2"))
+    expect (clash is none and book.duty_in_the_way(wanted_run, code("D1")) is none) == fits
+
+    // A rest of 30 minutes is measured as the trip is, but only between service days.
+    is_rested = book.short_rest(wanted_run.piece(), code("D1")) is none
+    expect is_rested == (fits or wanted.date == held.date)
   }
 }

@@ -4,7 +4,11 @@ import ./runs { ClockTime, Piece }
 
 pub type Limit = Int where 1 <= it <= 1440
 
-pub data Limits { work_minutes: Limit? = none, spread_minutes: Limit? = none }
+pub data Limits {
+  work_minutes: Limit? = none,
+  spread_minutes: Limit? = none,
+  rest_minutes: Limit? = none,
+}
 
 pub Limits is Json { null_is_none = false }
 
@@ -46,7 +50,7 @@ pub spec fn Limits.allow(self, pieces: [Piece]) -> Bool {
     }
 }
 
-pub type Rule = work | spread
+pub type Rule = work | spread | rest
 
 pub data Breach { rule: Rule, minutes: Int, limit: Limit }
 

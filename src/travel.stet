@@ -1,7 +1,7 @@
 // How long it takes to get from the end of one run to the start of another.
 import json { Json }
 import ./codes { Code }
-import ./runs { Run }
+import ./runs { Piece, Run }
 
 pub const longest_trip_minutes = 24 * 60
 
@@ -128,4 +128,23 @@ pub fn Travel.allows_both(self, first: Run, second: Run, offset: DayOffset = 0) 
   } else {
     false
   }
+}
+
+// Whether one of the pieces ends at least this many minutes before the other starts.
+pub spec fn Travel.leaves_rest(self, a: Piece, b: Piece, offset: DayOffset, minutes: Int) -> Bool {
+  (start, end) = (b.start.minute + offset, b.end.minute + offset)
+  a.end.minute + minutes + @minutes_lost(a.end.minute, start, offset) <= start
+    or end + minutes + @minutes_lost(end, a.start.minute, offset) <= a.start.minute
+}
+
+// The minutes between two pieces, in either order. It's negative if they overlap.
+pub fn Travel.rest_between(self, first: Piece, second: Piece, offset: DayOffset) -> Int {
+  claim @leaves_rest(first, second, offset, result)
+  claim not @leaves_rest(first, second, offset, result + 1)
+
+  (start, end) = (second.start.minute + offset, second.end.minute + offset)
+  max(
+    start - first.end.minute - @minutes_lost(first.end.minute, start, offset),
+    first.start.minute - end - @minutes_lost(end, first.start.minute, offset),
+  )
 }
