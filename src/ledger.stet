@@ -68,6 +68,30 @@ pub fn Ledger.open_book(
   limits: Limits = Limits {},
 ) -> Book {
   claim if succeeds {
+    any read_book(folder, day) returned opened {
+      folder == @folder and day == @day and identical(result, opened)
+    }
+  }
+
+  claim if succeeds {
+    result.travel.has_same_trips(old travel)
+      and identical(result.roster, old roster)
+      and result.limits == limits
+      and result.inherited == result.awards.size
+  }
+
+  read_book(@folder, @day, travel, roster, limits)
+}
+
+// Without the lock, a book is only good for looking at.
+pub fn read_book(
+  folder: Path,
+  day: time.Date,
+  take travel: Travel,
+  take roster: Roster,
+  limits: Limits,
+) -> Book {
+  claim if succeeds {
     identical(result.roster, old roster) and result.limits == limits
   }
 
@@ -76,16 +100,21 @@ pub fn Ledger.open_book(
   }
 
   claim if succeeds {
-    last skipped_near(_, day) returned skipped and day == @day and skipped == result.travel.skipped
+    last skipped_near(_, near) returned skipped and near == day and skipped == result.travel.skipped
   }
 
-  claim if succeeds { read_awards(@folder, @day) returned result.awards }
-  claim if succeeds { @has_read_nearby_days(result.neighbors) }
+  claim if succeeds { read_awards(folder, day) returned result.awards }
+  claim if succeeds { has_read_nearby_days(folder, day, result.neighbors) }
 
   local_zone = zone.local(system.time_zone())
-  travel_today = travel.skipping(skipped_near(local_zone, @day))
-  Book.open(read_awards(@folder, @day), @neighbors(local_zone), travel_today, roster, limits)
-    else fail error.other("{file_of(@folder, @day).display()} is damaged: a run is held twice")
+  travel_today = travel.skipping(skipped_near(local_zone, day))
+  Book.open(
+    read_awards(folder, day),
+    neighbors(folder, day, local_zone),
+    travel_today,
+    roster,
+    limits,
+  ) else fail error.other("{file_of(folder, day).display()} is damaged: a run is held twice")
 }
 
 // When this returns, the awards will survive a power cut.
@@ -105,15 +134,15 @@ pub fn Ledger.log_of(self, garage: Code) -> Path { "{@folder}/{@day}.{garage}.lo
 
 // Whether the three days on each side have been read, and `found` has every award that's held
 // there, both by the clock and by the time that elapses.
-spec fn Ledger.has_read_nearby_days(self, found: [Neighbor]) -> Bool {
-  every days_ahead in -3..4 { @has_read_day(days_ahead, found) }
+spec fn has_read_nearby_days(folder: Path, today: time.Date, found: [Neighbor]) -> Bool {
+  every days_ahead in -3..4 { has_read_day(folder, today, days_ahead, found) }
 }
 
-spec fn Ledger.has_read_day(self, days_ahead: Int, found: [Neighbor]) -> Bool {
-  if days_ahead != 0 and @day.plus_days(days_ahead) is some(nearby) {
-    any read_awards(folder, day) returned saved {
-      folder == @folder and day == nearby and any elapsed_minutes(_, from, to) returned elapsed {
-        from == @day and to == day and every award in saved {
+spec fn has_read_day(folder: Path, today: time.Date, days_ahead: Int, found: [Neighbor]) -> Bool {
+  if days_ahead != 0 and today.plus_days(days_ahead) is some(nearby) {
+    any read_awards(place, day) returned saved {
+      place == folder and day == nearby and any elapsed_minutes(_, from, to) returned elapsed {
+        from == today and to == day and every award in saved {
           if award.is_held() {
             has_award(found, award, days_ahead * 1440) and has_award(found, award, elapsed)
           }
@@ -137,22 +166,22 @@ pub proof fn farther_days_cannot_clash(travel: Travel, a: Run, b: Run, offset: D
   claim every limit: Limit { travel.leaves_rest(a.piece(), b.piece(), offset, limit) }
 }
 
-fn Ledger.neighbors(self, local_zone: zone.Zone) -> List<Neighbor> {
-  claim if succeeds { @has_read_nearby_days(result) }
+fn neighbors(folder: Path, today: time.Date, local_zone: zone.Zone) -> List<Neighbor> {
+  claim if succeeds { has_read_nearby_days(folder, today, result) }
 
   var found = List<Neighbor>()
   for days_ahead in -days_in_reach..=days_in_reach {
-    invariant every done in -3..days_ahead { @has_read_day(done, found) }
+    invariant every done in -3..days_ahead { has_read_day(folder, today, done, found) }
 
     if days_ahead == 0 { continue }
-    day = @day.plus_days(days_ahead) else continue  // The calendar ends there.
-    saved = read_awards(@folder, day)
+    day = today.plus_days(days_ahead) else continue  // The calendar ends there.
+    saved = read_awards(folder, day)
     by_clock = DayOffset(days_ahead * minutes_in_day)
     found.append(held_on(day, by_clock, saved))
 
     // Timetables differ on how they write the night that the clocks change, so an award is listed
     // at both times, and a new one has to fit with each.
-    elapsed = elapsed_minutes(local_zone, @day, day)
+    elapsed = elapsed_minutes(local_zone, today, day)
     if elapsed != by_clock { found.append(held_on(day, elapsed, saved)) }
   }
 
