@@ -1,6 +1,6 @@
 // These tests run the real program on a simulated machine, at a desk with rosters and limits.
 import tasks
-import server/scenarios { CommandResult, run_command, write_file }
+import server/scenarios { CommandResult, run_command, start_command, wait, write_file }
 import ./fake_planner { Inboxes, Received }
 import ./main
 
@@ -275,5 +275,53 @@ test "rest is kept from the duties and awards of the days before and after" with
           1  12   04:30-06:00  NORTH   D2      B2   10.00  confirmed
 
       """
+  })
+}
+
+test "`hours` lists the day's drivers, and the limits that they break" with scenarios {
+  with_desk(() => {
+    set_busy_day()
+    expect run_command(offer).exit_code == 1
+    result = run_command("hours 2027-02-02")
+    expect result.exit_code == 3
+    expect result.stdout == """
+      driver  first  last   work   spread  limits
+      D1      05:00  15:00  10:00  10:00   ok
+      D10     04:00  18:30  11:30  14:30   breaks work, spread
+      D2      06:00  10:00  04:00  04:00   breaks rest
+
+      """
+
+    // Only the drivers of other days are left.
+    expect run_command("hours 2027-02-03") == CommandResult { stdout: "2027-02-03 has no hours\n" }
+  })
+}
+
+test "`hours` doesn't wait for a session, and counts the awards that are out" with scenarios {
+  with_desk(() => {
+    set_desk("bid 41 D1 B1 10|done", "done")
+    set_runs(["41,06:00,10:00,A,A"])
+    process = start_command(offer)
+    wait(5s)
+    expect run_command("hours 2027-02-02") == CommandResult {
+      stdout: """
+        driver  first  last   work   spread  limits
+        D1      06:00  10:00  04:00  04:00   ok
+
+        """,
+    }
+
+    expect process.wait_for_exit(1m) == 3
+  })
+}
+
+test "`hours` names a roster or a ledger that can't be read" with scenarios {
+  name = each("roster/2027-01-30.csv", "roster/2027-02-05.csv", "ledger/2027-02-03.json")
+  with_desk(() => {
+    set_desk("done", "done")
+    write_file(name, "junk")
+    result = run_command("hours 2027-02-02")
+    expect result.exit_code == 2 and result.stdout.is_empty() and result.stderr.contains(name)
+    expect run_command("hours 2027-02-09").exit_code == 0
   })
 }

@@ -7,7 +7,9 @@ import system
 import time
 import ./auction { Auction, Timing }
 import ./book { Book, Ruling }
+import ./codes { Code }
 import ./desk { Desk }
+import ./hours
 import ./ledger { Ledger }
 import ./logs { PlannerLog }
 import ./planners
@@ -38,7 +40,8 @@ Options is cli.Cli { desk as "--desk FOLDER", command as "COMMAND" }
 type Subcommand =
   // offer the runs in a CSV file, and award them
   | offer(day: time.Date, runs: cli.File, Deadlines)
-  | awards(day: time.Date)               // list a day's awards
+  | awards(day: time.Date)  // list a day's awards
+  | hours(day: time.Date)  // list each driver's hours on a day, and any limits that they break
   | confirm(day: time.Date, award: Int)  // record that a garage has confirmed some other way
   | release(day: time.Date, award: Int)  // take an award back, so that its run can be offered again
 
@@ -167,6 +170,13 @@ fn list_awards(ledger_folder: Path, day: time.Date) -> Text {
   report.of_awards(all, List.filled_by(all.size, at => at + 1))
 }
 
+fn list_hours(setup: Desk, ledger_folder: Path, day: time.Date) -> hours.Listing {
+  claim never uses files except [files.read]
+
+  roster = rosters.load(setup.roster_folder(), day)
+  hours.of_day(day, ledger.read_book(ledger_folder, day, setup.travel, roster, setup.limits))
+}
+
 fn run(options: Options) -> u8 {
   claim before offer(setup) {
     last desk.load returned loaded
@@ -179,7 +189,7 @@ fn run(options: Options) -> u8 {
     match options.command {
       :confirm(_, named) => number == named and ruling is :confirm
       :release(_, named) => number == named and ruling is :release
-      :offer(_, _, _) | :awards(_) => false
+      :offer(_, _, _) | :awards(_) | :hours(_) => false
     }
   }
 
@@ -199,6 +209,15 @@ fn run(options: Options) -> u8 {
     has_covered_every_run()
   }
 
+  // `hours` exits with 3 just when some driver breaks one of the desk's limits.
+  claim if succeeds and options.command is :hours(_) {
+    any ledger.read_book returned opened {
+      (last desk.load returned loaded and opened.limits == loaded.limits)
+        and result
+          == if every driver: Code { hours.is_within_limits(opened, driver) } { 0 } else { 3 }
+    }
+  }
+
   desk_folder: Path = options.desk?.path() else "."
 
   // Every command needs desk.json, so that the wrong folder can't pass for an empty ledger.
@@ -210,6 +229,10 @@ fn run(options: Options) -> u8 {
       (made.text, exit_code(made.outcome))
     }
     :awards(day) => (list_awards(ledger_folder, day), 0)
+    :hours(day) => {
+      listed = list_hours(setup, ledger_folder, day)
+      (listed.text, if listed.has_breach { 3 } else { 0 })
+    }
     :confirm(day, number) => (settle(setup, ledger_folder, day, number, :confirm), 0)
     :release(day, number) => (settle(setup, ledger_folder, day, number, :release), 0)
   }

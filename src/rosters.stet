@@ -37,6 +37,8 @@ pub fn Roster.new(duties: [Duty]) -> Roster {
   Roster { by_driver }
 }
 
+pub fn Roster.drivers(self) -> List<Code> { @by_driver.keys() }
+
 pub fn Roster.duties(self, driver: Code) -> [Duty] {
   if @by_driver.get(driver) is some(found) { found } else { [] }
 }
