@@ -1,6 +1,7 @@
 #!/usr/bin/env python3
 """Runs a morning far larger than a real one through $PROGRAM, and checks what the garages were told.
 
+It does so once with no rosters or limits, and once with a week of rosters and all three limits.
 RUNS, and BIDS for each run from each garage, can be set to make it larger still.
 """
 import itertools
@@ -16,6 +17,8 @@ RUNS = int(os.environ.get("RUNS", 400))
 BIDS = int(os.environ.get("BIDS", 15))
 CREWS = RUNS // 2  # Too few, so that the garages compete for drivers and buses.
 TRAVEL_MINUTES = 30
+LIMITS = dict(work_minutes=420, spread_minutes=600, rest_minutes=600)
+ROSTERED = 5000  # Most of them are never bid, as in a real roster.
 
 
 def plan(garage):
@@ -40,11 +43,11 @@ def plan(garage):
         json.dump(confirmed, file)
 
 
-def write_desk():
+def write_desk(limits):
     planner = f"'{sys.executable}' '{os.path.abspath(__file__)}'"
     garages = [dict(name=f"G{n}", planner=planner) for n in range(GARAGES)]
     with open("desk.json", "w") as file:
-        json.dump(dict(garages=garages, unlisted_travel_minutes=TRAVEL_MINUTES), file)
+        json.dump(dict(garages=garages, unlisted_travel_minutes=TRAVEL_MINUTES, **limits), file)
     rng = random.Random(1)
     with open("runs.csv", "w") as file:
         print("run,start,end,from,to", file=file)
@@ -52,6 +55,23 @@ def write_desk():
             hour, minute = rng.randrange(5, 12), rng.randrange(60)
             print(f"R{n},{hour}:{minute:02},{hour + 3}:{minute:02},"
                   f"P{rng.randrange(5)},P{rng.randrange(5)}", file=file)
+
+
+def write_rosters():
+    """Gives each driver a duty on each day, and returns them by days ahead and driver."""
+    rng = random.Random(2)
+    duties = {}
+    os.mkdir("roster")
+    for days_ahead in range(-3, 4):
+        with open(f"roster/2027-01-{7 + days_ahead:02}.csv", "w") as file:
+            print("driver,start,end,from,to", file=file)
+            for n in range(ROSTERED):
+                start = rng.randrange(4, 20)
+                end = start + rng.randrange(1, 4)
+                duty = {"start": f"{start:02}:00", "end": f"{end:02}:00", "from": "P0", "to": "P1"}
+                duties[days_ahead, f"D{n}"] = duty
+                print(f"D{n}", *duty.values(), sep=",", file=file)
+    return duties
 
 
 def minutes(clock):
@@ -63,8 +83,8 @@ def can_follow(first, second):
     return minutes(first["end"]) + travel <= minutes(second["start"])
 
 
-def main():
-    write_desk()
+def offer():
+    """Returns the awards that the garages confirmed."""
     began = time.monotonic()
     result = subprocess.run(
         [os.environ["PROGRAM"], "offer", "2027-01-07", "runs.csv",
@@ -75,12 +95,52 @@ def main():
     assert result.returncode == 1, result.stderr
 
     awards = [award for n in range(GARAGES) for award in json.load(open(f"G{n}.json"))]
-    assert len(awards) > CREWS, "some crews should do two runs"
     assert summary == f"2027-01-07: {len(awards)} covered, 0 flagged, {RUNS - len(awards)} gaps"
     for a, b in itertools.combinations(awards, 2):
         assert a["run"]["id"] != b["run"]["id"], (a, b)
         if a["driver"] == b["driver"] or a["bus"] == b["bus"]:
             assert can_follow(a["run"], b["run"]) or can_follow(b["run"], a["run"]), (a, b)
+    return awards
+
+
+def broken_limits(pieces, rested, yesterday, tomorrow):
+    """`rested` has the pieces whose rest matters."""
+    work = sum(minutes(piece["end"]) - minutes(piece["start"]) for piece in pieces)
+    spread = max(minutes(a["end"]) - minutes(b["start"]) for a in pieces for b in pieces)
+    rest = min(1440 + minutes(later["start"]) - minutes(earlier["end"])
+               for piece in rested for earlier, later in [(yesterday, piece), (piece, tomorrow)])
+    checks = dict(work=work > LIMITS["work_minutes"], spread=spread > LIMITS["spread_minutes"],
+                  rest=rest < LIMITS["rest_minutes"])
+    return [name for name, is_broken in checks.items() if is_broken]
+
+
+def check_hours(awards, duties):
+    result = subprocess.run([os.environ["PROGRAM"], "hours", "2027-01-07"],
+                            capture_output=True, text=True, timeout=300)
+    assert result.returncode == 3, result.stderr
+    verdicts = {line.split()[0]: line.split(maxsplit=5)[5] for line in result.stdout.splitlines()[1:]}
+    assert list(verdicts) == sorted(f"D{n}" for n in range(ROSTERED))
+    for driver, verdict in verdicts.items():
+        yesterday, duty, tomorrow = (duties[days_ahead, driver] for days_ahead in (-1, 0, 1))
+        won = [award["run"] for award in awards if award["driver"] == driver]
+        pieces = [duty, *won]
+        assert all(can_follow(duty, run) or can_follow(run, duty) for run in won), pieces
+        assert not won or not broken_limits(pieces, won, yesterday, tomorrow), pieces
+        broken = broken_limits(pieces, pieces, yesterday, tomorrow)
+        assert verdict == (f"breaks {', '.join(broken)}" if broken else "ok"), (driver, verdict)
+
+
+def main():
+    write_desk({})
+    assert len(offer()) > CREWS, "some crews should do two runs"
+
+    os.mkdir("limited")
+    os.chdir("limited")
+    write_desk(dict(driver_limits=LIMITS))
+    duties = write_rosters()
+    awards = offer()
+    assert len(awards) > CREWS // 2, "most drivers should have room for a run"
+    check_hours(awards, duties)
 
 
 if "COVER_GARAGE" in os.environ:
