@@ -524,21 +524,28 @@ pub fn Auction.make_awards(edit self) -> List<Int> {
   if @is_bidding or not @may_award_more { return numbers }
   proposed = ranking.propose(@contests(), @book)
 
-  // The proposals could each win, leave no other bid able to, and don't clash with each other.
+  // The proposals could each win, leave no other bid able to, and all fit together.
   prove every award in proposed { @could_award(award.run, award.crew, award.price) }
   prove every run: Code, crew: Crew {
     if @could_win(run, crew) {
-      any award in proposed {
+      not @book.has_hours_for(@lots[run].run, crew.driver, proposed) or any award in proposed {
         award.run.id == run or not book.leaves_free(@book.travel, award, @lots[run].run, crew, 0)
       }
     }
   }
 
+  prove every contest in @contests() {
+    every bid in contest.bids { @book.has_hours_for(contest.run, bid.crew.driver, []) }
+  }
+
   prove every at, award in proposed {
-    every earlier in proposed[..at] {
-      earlier.run.id != award.run.id
-        and book.leaves_free(@book.travel, earlier, award.run, award.crew, 0)
-    }
+    @book.has_hours_for(award.run, award.crew.driver, proposed[..at])
+      and every earlier in proposed[..at] {
+        earlier.run.id != award.run.id
+          and book.leaves_free(@book.travel, earlier, award.run, award.crew, 0)
+      }
+  } by {
+    ranking.ranked_award_fits(proposed, @contests(), @book, at)
   }
 
   for at, award in proposed {
@@ -553,9 +560,11 @@ pub fn Auction.make_awards(edit self) -> List<Int> {
         or @book.times_awarded(run, garage) == (old self).book.times_awarded(run, garage)
     }
 
+    proof book.made_awards_use_same_hours(old @book, proposed[..at], @book)
     numbers.push(@accept(award))
   }
 
+  proof book.made_awards_use_same_hours(old @book, proposed, @book)
   @may_award_more = false
   numbers
 }

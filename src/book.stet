@@ -1,5 +1,7 @@
 // The book of one service day's awards. Every award is made and changed here, so the rules that are
 // claimed here hold whatever the rest of the program does.
+part proofs/book
+
 import time
 import ./awards { Award, Crew, Price, Status }
 import ./codes { Code }
@@ -249,12 +251,15 @@ pub spec fn Book.pieces_with(self, more: [Award], driver: Code) -> [Piece] {
 pub fn Book.pieces(self, driver: Code) -> List<Piece> {
   claim result == @pieces_with([], driver)
 
+  proof held_positions_give_pieces(@awards, @held, driver)
   own = @held.filter(at => @awards[at].crew.driver == driver)
   @roster.pieces(driver) + own.map(at => @awards[at].run.piece())
 }
 
 // Whether the driver's work and spread leave room for the run, once the awards in `more` are made.
 pub spec fn Book.has_hours_for(self, run: Run, driver: Code, more: [Award]) -> Bool {
+  opaque
+
   @limits.allow(@pieces_with(more, driver) + [run.piece()])
 }
 
@@ -361,6 +366,16 @@ pub fn Book.record_answer(edit self, number: Int, garage: Code, answer: Answer) 
     @awards[at] == was[at] or (at == number - 1 and was[at].crew.garage == garage)
   }
 
+  // Only a refusal that's acted on frees a driver or a bus, or gives any time back.
+  claim every run: Run, crew: Crew {
+    if result is not :recorded or answer is not :refuse(_) {
+      @could_take(run, crew) == (old self).could_take(run, crew)
+    }
+  } by {
+    same_holds_give_same_pieces(was, @awards, crew.driver)
+    prove @has_hours_for(run, crew.driver, []) == (old self).has_hours_for(run, crew.driver, [])
+  }
+
   // A garage that answers an award of its own is heard.
   claim (result is :no_such_award) == not @has_awarded(number, garage)
   claim if @has_awarded(number, garage) {
@@ -404,6 +419,7 @@ pub fn Book.record_answer(edit self, number: Int, garage: Code, answer: Answer) 
   }
 
   if not award.is_held() { @held.retain(at => at != number - 1) }
+  proof giving_back_keeps_limits(@limits, @roster, was, @awards)
   :recorded
 }
 
@@ -436,6 +452,7 @@ pub fn Book.settle(edit self, number: Int, ruling: Ruling) -> Rejection? {
   }
 
   if not award.is_held() { @held.retain(at => at != number - 1) }
+  proof giving_back_keeps_limits(@limits, @roster, old @awards, @awards)
   none
 }
 

@@ -18,7 +18,10 @@ pub fn of_day(day: time.Date, book: Book) -> Listing {
 
   var rows: List<List<Text>> = [["driver", "first", "last", "work", "spread", "limits"]]
   var has_breach = false
-  for driver in drivers(book) {
+  listed = drivers(book)
+  for at, driver in listed {
+    invariant has_breach == any seen in listed[..at] { not is_within_limits(book, seen) }
+
     total = Workload.of(book.pieces(driver)) else continue
     broken = broken_rules(book, driver)
     if not broken.is_empty() { has_breach = true }

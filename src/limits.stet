@@ -42,12 +42,25 @@ pub spec fn work_in(pieces: [Piece]) -> Int {
 
 // Whether one driver may have all of these pieces on one service day.
 pub spec fn Limits.allow(self, pieces: [Piece]) -> Bool {
+  opaque
+
   (if @work_minutes is some(most) { work_in(pieces) <= most })
     and if @spread_minutes is some(widest) {
       every a in pieces {
         every b in pieces { b.end.minute - a.start.minute <= widest }
       }
     }
+}
+
+pub spec fn is_part_of(fewer: [Piece], all: [Piece]) -> Bool {
+  work_in(fewer) <= work_in(all) and every piece in fewer { all.has(piece) }
+}
+
+// Taking pieces away never breaks a limit.
+pub proof fn less_is_allowed(limits: Limits, fewer: [Piece], all: [Piece]) {
+  require is_part_of(fewer, all)
+
+  claim if limits.allow(all) { limits.allow(fewer) }
 }
 
 pub type Rule = work | spread | rest

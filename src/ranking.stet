@@ -1,6 +1,6 @@
 // Which run is awarded next, and to which bid. This only proposes awards, and the book decides.
 import ./awards { Award, Bid, Crew }
-import ./book { Book, leaves_free }
+import ./book { Book, awards_use_up_hours, leaves_free }
 import ./codes { Code }
 import ./limits { Limits }
 import ./runs { Piece, Run }
@@ -91,18 +91,29 @@ fn Contest.drop_bids_over_limits(edit self, driver: Code, pieces: [Piece], limit
 
 // The bids that could still win, once these awards have been made.
 pub spec fn Contest.bids_after(self, made: [Award], book: Book) -> [Bid] {
-  claim every bid: Bid {
-    result.has(bid)
-      == (@bids.has(bid) and every award in made {
-        award.run.id != @run.id
-          and leaves_free(book.travel, award, @run, bid.crew, 0)
-          and (bid.crew.driver != award.crew.driver
-            or book.has_hours_for(@run, bid.crew.driver, made))
-      })
+  claim every bid in result { @bids.has(bid) }
+  claim every bid in @bids {
+    if book.has_hours_for(@run, bid.crew.driver, []) {
+      result.has(bid)
+        == (book.has_hours_for(@run, bid.crew.driver, made) and every award in made {
+          award.run.id != @run.id and leaves_free(book.travel, award, @run, bid.crew, 0)
+        })
+    }
   }
 
   last = made.last() else return @bids
   if last.run.id == @run.id { return [] }
+  prove every driver: Code {
+    (if book.has_hours_for(@run, driver, made) {
+      book.has_hours_for(@run, driver, made[..made.size - 1])
+    })
+      and (driver == last.crew.driver
+        or book.has_hours_for(@run, driver, made)
+          == book.has_hours_for(@run, driver, made[..made.size - 1]))
+  } by {
+    awards_use_up_hours(book, @run, driver, made)
+  }
+
   @bids_after(made[..made.size - 1], book)
     .filter(bid => leaves_free(book.travel, last, @run, bid.crew, 0))
     .filter(
@@ -137,6 +148,22 @@ pub spec fn is_ranked(made: [Award], contests: [Contest], book: Book) -> Bool {
     and every contest in contests { contest.bids_after(made, book).is_empty() }
 }
 
+// So each of the awards fits with all that come before it.
+pub proof fn ranked_award_fits(made: [Award], contests: [Contest], book: Book, at: Int) {
+  require is_ranked(made, contests, book), 0 <= at < made.size
+  require every contest in contests {
+    every bid in contest.bids { book.has_hours_for(contest.run, bid.crew.driver, []) }
+  }
+
+  spec award = made[at]
+  claim book.has_hours_for(award.run, award.crew.driver, made[..at])
+  claim every earlier in made[..at] {
+    earlier.run.id != award.run.id and leaves_free(book.travel, earlier, award.run, award.crew, 0)
+  }
+
+  prove may_come_next(award, made[..at], contests, book)
+}
+
 // Returns awards that don't clash with each other, or add up to too much for a driver, in the order
 // that they were chosen. The options are counted again after each one.
 pub fn propose(take contests: List<Contest>, book: Book) -> List<Award> {
@@ -161,6 +188,7 @@ pub fn propose(take contests: List<Contest>, book: Book) -> List<Award> {
       waiting.has(each) or each.bids_after(proposed, book).is_empty()
     }
 
+    invariant every award in proposed { award.status is :unanswered }
     invariant every i in 0..proposed.size { may_come_next(proposed[i], proposed[..i], all, book) }
 
     // A run that has left `contests` has no bids, so the fewest options here are the fewest of all.
@@ -179,9 +207,21 @@ pub fn propose(take contests: List<Contest>, book: Book) -> List<Award> {
     driver = award.crew.driver
     pieces = book.pieces(driver)
       + proposed.filter(each => each.crew.driver == driver).map(each => each.run.piece())
-    for edit other in contests {
+    prove pieces == book.pieces_with(proposed, driver)
+    spec before = proposed[..proposed.size - 1]
+    for done, edit other in contests {
+      invariant contests.size == waiting.size and every i in 0..contests.size {
+        contests[i].run == waiting[i].run
+          and contests[i].bids
+            == waiting[i].bids_after(if i < done { proposed } else { before }, book)
+      }
+
       other.drop_bids_blocked_by(award, book.travel)
       other.drop_bids_over_limits(driver, pieces, book.limits)
+      prove book.has_hours_for(other.run, driver, proposed)
+        == book.limits.allow(pieces + [other.run.piece()])
+      prove other.run.id != award.run.id
+      prove other.bids == waiting[done].bids_after(proposed, book)
     }
   }
 
