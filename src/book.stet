@@ -119,6 +119,47 @@ pub proof fn nobody_leaves_a_duty(book: Book, at: Int, duty: Duty, minute: Int) 
   claim not duty.run.start.minute <= minute - duty.offset < duty.run.end.minute
 }
 
+// Nor do a driver's runs add up to more than the limit on work, whichever garages hold them.
+pub proof fn nobody_is_overworked(book: Book, at: Int) {
+  require book.inherited <= at < book.awards.size, book.awards[at].is_held()
+
+  spec driver = book.awards[at].crew.driver
+  spec duties = book.roster.duties(driver).filter(duty => duty.day is none)
+  spec won = book.awards.filter(award => award.is_held() and award.crew.driver == driver)
+  claim if book.limits.work_minutes is some(most) {
+    duties.sum(duty => duty.run.end.minute - duty.run.start.minute)
+        + won.sum(award => award.run.end.minute - award.run.start.minute)
+      <= most
+  }
+
+  spec (rostered, awarded) = (book.roster.pieces(driver), pieces_in(book.awards, driver))
+  prove book.limits.allow(rostered + awarded)
+  prove limits.work_in(rostered + awarded) == limits.work_in(rostered) + limits.work_in(awarded)
+  prove limits.work_in(rostered) == duties.sum(duty => duty.run.end.minute - duty.run.start.minute)
+  prove limits.work_in(awarded) == won.sum(award => award.run.end.minute - award.run.start.minute)
+}
+
+// Nor does anybody start a run too soon after last night's, or finish too close to tomorrow's.
+pub proof fn nobody_is_short_of_sleep(
+  book: Book,
+  at: Int,
+  near: Neighbor,
+  minute: Int,
+  other: Int,
+) {
+  require book.inherited <= at < book.awards.size, book.neighbors.has(near), near.award.is_held()
+
+  spec (a, b) = (book.awards[at], near.award)
+
+  require a.crew.driver == b.crew.driver
+  require a.run.start.minute <= minute <= a.run.end.minute,
+    b.run.start.minute <= other - near.offset <= b.run.end.minute
+
+  claim if book.limits.rest_minutes is some(least) {
+    minute - other >= least or other - minute >= least
+  }
+}
+
 // The first rule, said without the helper that `Book.open` runs.
 pub proof fn no_run_is_held_twice(book: Book, first: Int, second: Int) {
   require 0 <= first < book.awards.size, 0 <= second < book.awards.size

@@ -172,6 +172,12 @@ fn list_awards(ledger_folder: Path, day: time.Date) -> Text {
 
 fn list_hours(setup: Desk, ledger_folder: Path, day: time.Date) -> hours.Listing {
   claim never uses files except [files.read]
+  claim before ledger.read_book(_, opened, _, given, _) {
+    opened == day
+      and last rosters.load(_, rostered) returned roster
+      and rostered == day
+      and identical(given, roster)
+  }
 
   roster = rosters.load(setup.roster_folder(), day)
   hours.of_day(day, ledger.read_book(ledger_folder, day, setup.travel, roster, setup.limits))

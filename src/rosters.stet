@@ -16,8 +16,9 @@ data Row { driver: Code, start: ClockTime, end: ClockTime, from: Code, to: Code 
 Row is csv.Csv
 
 // A duty takes up its driver as a run does. It has no code of its own, so it goes by the driver's.
-fn Row.run(self) -> Run {
-  Run { id: @driver, start: @start, end: @end, from: @from, to: @to }
+fn Row.duty(self, day: time.Date?, offset: DayOffset) -> Duty {
+  run = Run { id: @driver, start: @start, end: @end, from: @from, to: @to }
+  Duty { driver: @driver, run, day, offset }
 }
 
 // `day` is none for a duty of the roster's own day, and `offset` is then 0.
@@ -65,14 +66,57 @@ fn read_rows(folder: Path, day: time.Date) -> List<Row> {
   csv.decode<Row>(text, ',') catch e { fail error.other("{file.display()}: {e}") }
 }
 
+pub fn load(folder: Path, day: time.Date) -> Roster {
+  claim if succeeds {
+    any read_duties(place, today) returned duties {
+      place == folder and today == day and Roster.new(duties) returned result
+    }
+  }
+
+  Roster(read_duties(folder, day))
+}
+
+// Whether the day's roster has been read, and its rows are just the duties that count as its own.
+spec fn has_read_own_day(folder: Path, today: time.Date, found: [Duty]) -> Bool {
+  any read_rows(place, day) returned rows {
+    place == folder
+      and day == today
+      and found.filter(duty => duty.day is none) == rows.map(row => row.duty(none, 0))
+  }
+}
+
+// Whether a nearby day's roster has been read, and `found` has each row, both by the clock and by
+// the time that elapses.
+spec fn has_read_day(folder: Path, today: time.Date, days_ahead: Int, found: [Duty]) -> Bool {
+  if days_ahead != 0 and today.plus_days(days_ahead) is some(nearby) {
+    any read_rows(place, day) returned rows {
+      place == folder and day == nearby and any elapsed_minutes(_, from, to) returned elapsed {
+        from == today and to == day and every row in rows {
+          has_row(found, row, day, days_ahead * 1440) and has_row(found, row, day, elapsed)
+        }
+      }
+    }
+  }
+}
+
+spec fn has_row(found: [Duty], row: Row, day: time.Date, offset: Int) -> Bool {
+  any duty in found { duty.offset == offset and duty == row.duty(day, duty.offset) }
+}
+
 // Reads the day's own roster, and then the nearby ones by date. A gap's reason depends on that
 // order.
-pub fn load(folder: Path, day: time.Date) -> Roster {
-  local_zone = zone.local(system.time_zone())
-  var duties = read_rows(folder, day)
-    .map(row => Duty { driver: row.driver, run: row.run(), day: none, offset: 0 })
+fn read_duties(folder: Path, day: time.Date) -> List<Duty> {
+  claim if succeeds { has_read_own_day(folder, day, result) }
+  claim if succeeds {
+    every days_ahead in -3..4 { has_read_day(folder, day, days_ahead, result) }
+  }
 
+  local_zone = zone.local(system.time_zone())
+  var duties = read_rows(folder, day).map(row => row.duty(none, 0))
   for days_ahead in -days_in_reach..=days_in_reach {
+    invariant has_read_own_day(folder, day, duties)
+    invariant every done in -3..days_ahead { has_read_day(folder, day, done, duties) }
+
     if days_ahead == 0 { continue }
     nearby = day.plus_days(days_ahead) else continue  // The calendar ends there.
     by_clock = DayOffset(days_ahead * minutes_in_day)
@@ -80,16 +124,20 @@ pub fn load(folder: Path, day: time.Date) -> Roster {
     duties.append(duties_on(nearby, by_clock, elapsed, read_rows(folder, nearby)))
   }
 
-  Roster(duties)
+  duties
 }
 
 // If the clocks change between the days, a duty is listed at both times, as a nearby award is.
 fn duties_on(day: time.Date, by_clock: DayOffset, elapsed: DayOffset, rows: [Row]) -> List<Duty> {
+  claim every duty in result { duty.day == day }
+  claim every row in rows {
+    has_row(result, row, day, by_clock) and has_row(result, row, day, elapsed)
+  }
+
   var duties = List<Duty>()
   for row in rows {
-    duty = Duty { driver: row.driver, run: row.run(), day, offset: by_clock }
-    duties.push(duty)
-    if elapsed != by_clock { duties.push(Duty { ..duty, offset: elapsed }) }
+    duties.push(row.duty(day, by_clock))
+    if elapsed != by_clock { duties.push(row.duty(day, elapsed)) }
   }
 
   duties
