@@ -135,7 +135,11 @@ pub proof fn nobody_is_overworked(book: Book, at: Int) {
   spec (rostered, awarded) = (book.roster.pieces(driver), pieces_in(book.awards, driver))
   prove book.limits.allow(rostered + awarded)
   prove limits.work_in(rostered + awarded) == limits.work_in(rostered) + limits.work_in(awarded)
+
+  // The duties' pieces are as long as the duties.
   prove limits.work_in(rostered) == duties.sum(duty => duty.run.end.minute - duty.run.start.minute)
+
+  // And likewise for the awards.
   prove limits.work_in(awarded) == won.sum(award => award.run.end.minute - award.run.start.minute)
 }
 

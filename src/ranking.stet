@@ -220,7 +220,6 @@ pub fn propose(take contests: List<Contest>, book: Book) -> List<Award> {
       other.drop_bids_over_limits(driver, pieces, book.limits)
       prove book.has_hours_for(other.run, driver, proposed)
         == book.limits.allow(pieces + [other.run.piece()])
-      prove other.run.id != award.run.id
       prove other.bids == waiting[done].bids_after(proposed, book)
     }
   }

@@ -30,14 +30,12 @@ proof fn held_positions_give_pieces(all: [Award], held: [Int], driver: Code) {
     if last.is_held() {
       prove held.has(all.size - 1)
       prove held[held.size - 1] == all.size - 1
-      prove held == held[..held.size - 1] + [all.size - 1]
     }
 
     spec others = if last.is_held() { held[..held.size - 1] } else { held }
     held_positions_give_pieces(earlier, others, driver)
     spec own = others.filter(at => all[at].crew.driver == driver)
     prove own == others.filter(at => earlier[at].crew.driver == driver)
-    prove own.map(at => all[at].run.piece()) == own.map(at => earlier[at].run.piece())
     prove held.filter(at => all[at].crew.driver == driver)
       == own + if last.is_held() and last.crew.driver == driver { [all.size - 1] } else { [] }
   }
