@@ -39,10 +39,32 @@ A garage's change of mind is flagged too, in every report for that day until you
 
 Garages get 30s to bid and 20s to answer, unless you set `--bid-time` and `--answer-time`. Ctrl-C stops the awarding and prints the report. `offer` exits with 0 if everything is covered, 1 if there are gaps, 3 if a garage needs a call, and 2 if it failed.
 
+## Drivers' hours
+No garage sees what a driver has won through another, so the desk can keep count. Put the drivers' regular duties in `roster/DAY.csv`, and any of these limits in desk.json, each from 1 to 1440:
+
+    "driver_limits": { "work_minutes": 600, "spread_minutes": 780, "rest_minutes": 600 }
+
+A driver's *pieces* on a service day are their duties and their held awards, flagged or not, through any garage.
+- **Work** is the sum of the pieces' lengths, without travel.
+- **Spread** is from their first start to their last end.
+- **Rest** is the time between a piece and any piece of another service day.
+
+A bid can't win if its run clashes with one of its driver's duties, counting travel, or if with that run the day's work or spread would be over its limit, or the run would have too little rest on either side. Exactly the limit is allowed, and buses have no limits. Awards that have been made stand if the limits or rosters change. **Duties that are missing from a roster aren't counted,** and a day with no roster has none.
+
+`cover hours DAY` shows whom you can still telephone. It lists each driver with a piece that day, and exits with 3 if any breaks a limit, 2 if it failed, and else 0. It changes nothing, and never waits for a session.
+
+```
+driver  first  last   work   spread  limits
+D1      05:00  15:00  10:00  10:00   ok
+D10     04:00  18:30  11:30  14:30   breaks work, spread
+D2      06:00  10:00  04:00  04:00   breaks rest
+```
+
 ## The files
 - **The runs** are CSV, like [example/runs.csv](example/runs.csv). Times count on past midnight, as in 25:30. Runs, places, garages, drivers and buses are named by codes of ASCII letters, digits, `-` and `_`, in either case.
 - **desk.json**, like [example/desk.json](example/desk.json), is in the folder that `--desk` names, or else the current one. It has each garage's planner, as a shell command, and the travel times. A trip counts both ways unless both are listed, and any other pair of places takes `unlisted_travel_minutes`.
-- **ledger/**, beside it, gets a file of awards for each day, and the first 1 MiB that each planner wrote to standard error in each session.
+- **roster/**, beside it, is optional. A file such as `roster/2027-01-07.csv` has that day's duties, with the columns `driver,start,end,from,to`, written as in the runs. Duties may overlap. `offer` and `hours` read the day's roster and the three on each side, and fail if one is there but can't be read.
+- **ledger/**, also beside it, gets a file of awards for each day, and the first 1 MiB that each planner wrote to standard error in each session.
 
 ## Writing a planner
 A planner starts in the desk's folder, with its garage's code in `COVER_GARAGE` and no use of the terminal. It reads and writes one JSON object on each line, and has to flush each line. [example/planner.py](example/planner.py) is a whole one.
@@ -64,13 +86,19 @@ A planner starts in the desk's folder, with its garage's code in `COVER_GARAGE` 
 
 Bytes that aren't UTF-8 are read as U+FFFD. A line that still can't be read is ignored with a warning, which doesn't change the exit code. **That can hide a refusal,** and leave its run listed as covered, so ask a garage about its ignored lines.
 
+## Two things that it doesn't guard against
+- **A session that fails or crashes doesn't flag the day's cover.** A garage's answer counts once it's saved. If the disk fails or the program dies just before that, a refused award can still be listed as confirmed. A failed `offer` warns of that, but the next one doesn't, so check with the garages.
+- **Codes have no longest length,** apart from the 1 MiB of a planner's line. So a planner that bids with huge codes could fill the memory.
+
 ## What's proved, and what's tested
 Each item says what's proved, and then where its proof stops.
 
 - **No overlaps.** No new award gives a driver or a bus a run that overlaps another it holds, or leaves too little time to travel between them. That counts the held awards of the three days on each side, and uses the travel times in the desk's table. Reading desk.json, and working out when the clocks change and how much of a gap they skip, are only tested.
+- **Duties.** No new award overlaps one of its driver's duties, or leaves too little time to travel between them. That counts every row of the day's roster and the three on each side, and a roster is passed over only if nothing has its name. Reading the CSV and the files' names are only tested.
+- **Hours.** No new award takes its driver over the desk's limit on work or spread, or leaves too little rest around its run. That counts their duties and their held awards from every garage and session. `hours` only reads files, and unless it fails, it exits with 3 just when a driver breaks a limit that day. Reading the limits from desk.json, the changes of the clocks, and the table that `hours` prints are only tested.
 - **One garage for a run.** No run is held by two of a day's awards at once.
 - **Bids.** Bidding closes after `--bid-time`, or once the planner of every garage in the desk is done or gone, and nothing is awarded before that. A bid that comes in time, for a run on offer, is recorded at its price, unless it's a new one from a garage that has 100,000 already. No garage has more than that kept. Only a bid's own garage can withdraw or replace it. A withdrawn bid never wins, and nor does one that's read after the deadline, however late the program wakes. Getting the call through the pipes, measuring the time and waking on time are only tested.
-- **Fewest options first.** Each award is for a run with the fewest options at that point, and goes to its cheapest usable bid. A standing bid is usable if its driver and bus are free, and its garage hasn't exited, missed an answer's deadline or refused that run three times. In one session, no garage is awarded the same run more than three times. Unless it's interrupted or fails, a session dismisses the planners only once no open run has a usable bid. The bids that lose stand, so that includes a run that's reopened. Breaking ties, setting answers' deadlines and letting a silent garage back in are only tested.
+- **Fewest options first.** Each award is for a run with the fewest options at that point, and goes to its cheapest usable bid. A standing bid is usable if its driver and bus are free, its run fits the driver's duties and limits, and its garage hasn't exited, missed an answer's deadline or refused that run three times. In one session, no garage is awarded the same run more than three times. Unless it's interrupted or fails, a session dismisses the planners only once no open run has a usable bid. The bids that lose stand, so that includes a run that's reopened, and a bid that fits once a refusal has given its driver's time back. Breaking ties, setting answers' deadlines, letting a silent garage back in, and that nearby days bring in no awards or duties but their own, are only tested.
 - **Answers.** During a session, an award becomes confirmed, or frees its run, only on a message from its own garage that says so, and such a message about a held award of that session always does it. Withdrawing a bid that has won flags its award. A deadline, a withdrawal or a planner's exit never frees a run. Reading the planners' output into messages, and passing each one on, are only tested.
 - **Changes of mind.** Once a session has heard a garage refuse its own award, from any of the day's sessions, nothing but the dispatcher's `confirm` makes that award cover again. An award that its garage confirms after it was given back is flagged, and nothing but `release` clears that. Flagging them in those two ways is all that a session does to an earlier session's awards. Both rules carry over to the next session once the answer is saved, so a crash or a disk failure before that save loses the answer. Reading bytes that aren't UTF-8 is only tested.
 - **Logs.** A planner's log starts with room for 1 MiB. Each piece of its standard error is written only as far as there's room, and the log counts as cut just when some didn't fit. Passing it the pieces, and the warning, are only tested.
@@ -83,4 +111,4 @@ Nothing proves that a session ends, or that the program never panics.
 
 **Checked at run time:** a saved day that can't be read, or in which a run is held twice, is refused before anything changes it.
 
-**Tested:** the whole auction and its printed report against a separate model on random mornings; the program under simulated kills, power cuts, disk faults and two sessions at once; and the built program with real signals, planners that hang or flood it with junk, bids or errors, a ledger full of refusals, and 400 runs with 48,000 bids, which takes about a second.
+**Tested:** the whole auction and its printed report against a separate model on random mornings, with and without rosters and limits; the program under simulated kills, power cuts, disk faults and two sessions at once; and the built program with real signals, planners that hang or flood it with junk, bids or errors, a ledger full of refusals, and 400 runs with 48,000 bids, which takes about a second, even with a week's rosters for 5,000 drivers.
