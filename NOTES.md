@@ -1,8 +1,7 @@
 # Notes
 
 ## Open questions
-- **Should refusing an earlier session's award give the driver's time back?** A refusal does that "at once", but an award that's `refused after its session` is still held, and the dispatcher may yet confirm it. So it counts until it's released.
-- **Should an award that was `given back, but then confirmed` count toward its driver's hours?** It isn't held, so it doesn't, though its garage may still send the driver.
+- **Should `assign` be able to record cover that breaks a rule?** The ticket doesn't say, and rules 1, 2, 11 and 12 always hold. So it's turned down if the run is held, the driver or the bus isn't free, or the driver would break a limit, even though the garage has said yes.
 
 ## Rules that must always hold
 1. No driver or bus is awarded runs that overlap, counting the time to travel between them.
@@ -10,7 +9,7 @@
 3. A run counts as covered only after its winner has confirmed.
 4. An unanswered award stays with its garage, and is flagged, until that garage answers or the dispatcher settles it. That holds after a crash too.
 5. A bid that came late, or was withdrawn, never wins.
-6. The run with the fewest options is awarded first, to its cheapest bid.
+6. The run with the fewest options is awarded first, to its cheapest bid. Only `assign` awards a run without a bid.
 7. Every run that was offered is in the report, and every gap says why.
 8. Once it's saved that an award was given back and then confirmed, it stays flagged until the dispatcher releases it, across sessions and crashes.
 9. Once a garage's refusal of its own award has been read and saved, that award never counts as cover again unless the dispatcher confirms it.
@@ -18,6 +17,8 @@
 11. No new award takes its driver over the limit on work or spread, or leaves too little rest around its run, whichever garages and sessions gave them their other runs.
 12. No new award clashes with its driver's rostered duty.
 13. A bid that fits its driver's duties and limits is never turned down because of them.
+14. When `assign` exits with 0, it has saved exactly one new award, confirmed, with the run, garage, driver, bus and cost that the dispatcher gave.
+15. An `assign` that's turned down changes no award.
 
 ## Other rules
 - A withdrawal doesn't free a run that was already awarded, since the two messages may have crossed. Only a refusal that names the award does. A withdrawal flags the award, until the garage confirms or refuses it.
@@ -25,12 +26,12 @@
 - Travel times come from the dispatcher's own table, and not from the bids. Getting from a garage to a first run, breaks within a day, and any rule on hours but the desk's three limits are left to the garage that confirms.
 - All garages use the same codes for drivers and buses. One driver under two codes looks like two drivers.
 - On the night that the clocks change, runs have to fit both by clock time and by the time since 12 hours before noon, which may cost a usable bid. When the clocks go back, a time such as 01:30 comes twice, and runs are taken in the order that their times are written.
-- A driver's pieces on a service day are their duties and their held awards, flagged or not. Work adds up their lengths, so time that's in two overlapping duties counts twice, and so does an award that's also written in the roster.
+- A driver's pieces on a service day are their duties and their held awards, flagged or not. So one that's `refused after its session` counts until it's released, and one that's `given back, but then confirmed` doesn't count. Work adds up their lengths, so time that's in two overlapping duties counts twice, and so does an award that's also written in the roster.
 - Rest is only needed between pieces of different service days. It's measured as time to travel is when the clocks change, but travel isn't taken out of it. Work and spread go by the written times.
 - A driver who's over the limit on work or spread wins nothing more that day, even a run that wouldn't widen the spread. Too little rest around another piece doesn't stop a run that has enough.
 - A bid that clashes with a duty or breaks a limit isn't usable. Its reason in a gap is the first of a clash with an award, a duty, work, spread and rest, and comes before a planner's exit or silence. The duty that's named is the first row that clashes, in the day's own roster and then the others by date.
 - A refusal in the award's own session, or a release, gives the time back at once. If limits or rosters change, the awards already made stand, and can still be confirmed.
-- `offer` and `hours` read the rosters of the day and the three on each side, once, as they start. They fail if one exists but can't be read, as with an empty file, or a link that leads nowhere or out of the desk's folder. Other commands ignore rosters.
+- `offer`, `assign` and `hours` read the rosters of the day and the three on each side, once, as they start. They fail if one exists but can't be read, as with an empty file, or a link that leads nowhere or out of the desk's folder. Other commands ignore rosters.
 - `hours` changes nothing, and never waits. It shows only the limits, and not whether an award clashes with a duty that was rostered later.
 - A run's options are the number of different drivers in its usable bids, or of different buses if that's smaller. They're counted again after each award.
 - A tie between runs goes to the earlier start, and then the first code. A tie between bids goes to the first garage, driver and bus by code.
@@ -51,6 +52,9 @@
 - `offer` refuses to start if the file changes the times or places of a run that's held. It doesn't check whether a run's start has passed.
 - A driver or a bus needs time to travel between every two of its runs, even with a third between them. If the travel times change, the awards already made stand.
 - Runs of nearby service days can clash. If the machine's clocks change between two days, their runs have to fit both ways: with the days 24 hours apart, and with them 23 or 25. The hour that the clocks skip never counts as time to travel.
+- `assign` never replaces or confirms an award that holds its run, even one with the same garage, driver and bus. It names that award. Otherwise its reason for turning a driver or a bus down is the one that a bid would get in a gap.
+- `assign`'s COST is digits, with at most two after a point. So 1.500, 1e2 and +5 are refused.
+- If `assign` has saved its award but can't print it, it says so on standard error and exits with 0. If the save itself fails, it exits with 2, and says that the award may be in the ledger.
 - One command at a time changes a desk's ledger. Another waits for 2s, and then fails. `awards` never waits, and shows an award that's still being waited for as unanswered.
 - A planner isn't started if its log can't be opened. If writing to it fails later, those bytes are lost with no warning, and the session goes on.
 - A desk belongs to one Unix user, since the planners' logs are private.
