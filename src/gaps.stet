@@ -2,7 +2,7 @@
 import time
 import ./auction { Auction, Entry, Garage, Lot, max_refusals }
 import ./awards { Crew, Money }
-import ./book { Clash }
+import ./book { Book, Clash }
 import ./codes { Code }
 import ./limits { Breach }
 import ./runs { Run, hours_and_minutes }
@@ -102,24 +102,26 @@ fn why_lost(auction: Auction, lot: Lot, crew: Crew, entry: Entry) -> Text {
         return "the garage has refused this run {max_refusals} times"
       }
 
-      if auction.book.clash(lot.run, crew) is some(clash) {
-        return describe_clash(lot.run, crew, clash)
-      }
-
-      if auction.book.duty_in_the_way(lot.run, crew.driver) is some(duty) {
-        return "driver {crew.driver} has a duty, {describe_busy(lot.run, duty.run, duty.day)}"
-      }
-
-      if auction.book.breach(lot.run, crew.driver) is some(breach) {
-        return "driver {crew.driver} {describe_breach(breach)}"
-      }
-
+      if why_not_allowed(auction.book, lot.run, crew) is some(why) { return why }
       garage = auction.garages[crew.garage]
       if garage.ending is some(ending) { return "its planner {ending}" }
       if garage.is_silent { return "the garage has left another award unanswered" }
       "the session ended before it could be awarded"
     }
   }
+}
+
+// Says what keeps the driver or the bus from doing the run, if anything does.
+pub fn why_not_allowed(book: Book, run: Run, crew: Crew) -> Text? {
+  claim (result is none) == book.could_take(run, crew)
+  claim if result is some(why) { why.size > 0 }
+
+  if book.clash(run, crew) is some(clash) { return describe_clash(run, crew, clash) }
+  if book.duty_in_the_way(run, crew.driver) is some(duty) {
+    return "driver {crew.driver} has a duty, {describe_busy(run, duty.run, duty.day)}"
+  }
+
+  "driver {crew.driver} {describe_breach(try book.breach(run, crew.driver))}"
 }
 
 fn describe_clash(run: Run, crew: Crew, clash: Clash) -> Text {
