@@ -389,6 +389,23 @@ pub fn Book.add(edit self, run: Run, crew: Crew, price: Price) -> Int? {
   @awards.size
 }
 
+// Like `add`, for a garage that has already said yes to the dispatcher.
+pub fn Book.add_confirmed(edit self, run: Run, crew: Crew, price: Price) -> Int? {
+  claim (result is none) == ((old self).holds(run.id) or not (old self).could_take(run, crew))
+  claim if result is some(number) {
+    number == @awards.size
+      and @awards == old @awards + [Award { run, crew, price, status: :confirmed }]
+  } else {
+    @awards == old @awards
+  }
+
+  number = try @add(run, crew, price)
+  spec unanswered = @awards
+  @awards[number - 1].status = :confirmed
+  proof giving_back_keeps_limits(@limits, @roster, unanswered, @awards)
+  number
+}
+
 // What a garage can say about an award. `withdraw` is the withdrawal of the bid behind it.
 pub type Answer = confirm | refuse(Text) | withdraw
 

@@ -84,6 +84,18 @@ test "too little rest around another piece doesn't stop a run that has enough" {
   expect book.allows(run("R1,09:00,10:00,A,A"), crew("NORTH D1 B1"))
 }
 
+test "an award that's confirmed at once takes the next number, and has to fit like any other" {
+  var book = book_of([morning(:unanswered)])
+  later = run("R2,08:29,10:00,A,B")
+  expect book.add_confirmed(run("R1,06:00,08:00,A,B"), crew("SOUTH D2 B2"), price(1)) is none
+  expect book.add_confirmed(later, crew("SOUTH D1 B2"), price(1)) is none
+  expect book.add_confirmed(later, crew("SOUTH D2 B2"), price(1)) == 2
+  expect book.awards == [
+    morning(:unanswered),
+    Award { run: later, crew: crew("SOUTH D2 B2"), price: price(1), status: :confirmed },
+  ]
+}
+
 test "a book in which one run is held twice isn't opened" {
   expect Book.open([morning(:confirmed), morning(:unanswered)], [], Travel([], 0)) is none
 }
