@@ -54,7 +54,7 @@ test "a roster that can't be read stops `offer` before any planner starts" with 
   })
 }
 
-test "an award stands whatever the roster becomes, and other commands don't read it"
+test "an award stands whatever the roster becomes, and listing or settling doesn't read it"
     with scenarios {
   with_desk(() => {
     set_desk("bid 41 D1 B1 10|done", "done")

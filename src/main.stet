@@ -5,6 +5,7 @@ import io
 import sockets
 import system
 import time
+import ./assignments { Assignment, Operands }
 import ./auction { Auction, Timing }
 import ./book { Book, Ruling }
 import ./codes { Code }
@@ -15,11 +16,11 @@ import ./logs { PlannerLog }
 import ./planners
 import ./report { Outcome, Report }
 import ./rosters
-import ./runs
+import ./runs { Run }
 import ./session
 
-// Only a session or the dispatcher's ruling changes the ledger.
-claim never uses Ledger.save except [session.run, settle]
+// Only a session, or the dispatcher's ruling or assignment, changes the ledger.
+claim never uses Ledger.save except [session.run, settle, assign]
 
 claim never uses files except [
   files.read,
@@ -44,6 +45,8 @@ type Subcommand =
   | hours(day: time.Date)  // list each driver's hours on a day, and any limits that they break
   | confirm(day: time.Date, award: Int)  // record that a garage has confirmed some other way
   | release(day: time.Date, award: Int)  // take an award back, so that its run can be offered again
+  // record cover that a garage has agreed to by telephone
+  | assign(day: time.Date, runs: cli.File, Operands)
 
 type Wait = Duration where it > 0s, "must be more than 0s"
 
@@ -69,6 +72,11 @@ spec fn has_covered_every_run() -> Bool {
       every each in listed { report.is_covered(ended, each) }
     }
   }
+}
+
+fn read_runs(file: Path) -> List<Run> {
+  text = io.read_text(file)
+  runs.parse(text) catch e { fail error.other("{file.display()}: {e}") }
 }
 
 fn offer(
@@ -105,8 +113,7 @@ fn offer(
 
   claim if succeeds and result.outcome is :all_covered { has_covered_every_run() }
 
-  text = io.read_text(file)
-  uncovered = runs.parse(text) catch e { fail error.other("{file.display()}: {e}") }
+  uncovered = read_runs(file)
   roster = rosters.load(setup.roster_folder(), day)
   locked = Ledger.lock(ledger_folder, day)
   opened = Auction(
@@ -164,6 +171,16 @@ fn settle(setup: Desk, ledger_folder: Path, day: time.Date, number: Int, ruling:
   report.of_awards(day_book.awards, [number])
 }
 
+fn assign(setup: Desk, ledger_folder: Path, day: time.Date, file: Path, typed: Operands) -> Text {
+  agreed = Assignment(typed, read_runs(file), setup.garages)
+  roster = rosters.load(setup.roster_folder(), day)
+  locked = Ledger.lock(ledger_folder, day)
+  var day_book = locked.open_book(setup.travel, roster, setup.limits)
+  number = agreed.add_to(edit day_book)
+  locked.save(day_book.awards)
+  report.of_awards(day_book.awards, [number])
+}
+
 fn list_awards(ledger_folder: Path, day: time.Date) -> Text {
   all = ledger.read_awards(ledger_folder, day)
   if all.is_empty() { return "{day} has no awards\n" }
@@ -195,7 +212,7 @@ fn run(options: Options) -> u8 {
     match options.command {
       :confirm(_, named) => number == named and ruling is :confirm
       :release(_, named) => number == named and ruling is :release
-      :offer(_, _, _) | :awards(_) | :hours(_) => false
+      :offer(_, _, _) | :awards(_) | :hours(_) | :assign(_, _, _) => false
     }
   }
 
@@ -241,6 +258,7 @@ fn run(options: Options) -> u8 {
     }
     :confirm(day, number) => (settle(setup, ledger_folder, day, number, :confirm), 0)
     :release(day, number) => (settle(setup, ledger_folder, day, number, :release), 0)
+    :assign(day, file, typed) => (assign(setup, ledger_folder, day, file.path(), typed), 0)
   }
 
   io.write_stdout(text)
