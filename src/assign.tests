@@ -1,5 +1,8 @@
 // These tests run the real `cover assign` on a simulated machine.
-import server/scenarios { CommandResult, read_file, run_command, write_file }
+import server/scenarios {
+  CommandResult, check_all_or_nothing, check_concurrent, read_file, run_command, set_disk_fault,
+  start_command, wait, write_file,
+}
 import ./fake_planner { Inboxes, Received }
 import ./main
 
@@ -171,5 +174,43 @@ test "the run has to fit the driver's duties and limits, to the minute" with sce
     expect_turned_down("{assign} 41 NORTH D1 N1 10", "driver D1 {why}")
     write_file("roster/{day}.csv", "driver,start,end,from,to\nD1,{just_fits},A,A\n")
     expect run_command("{assign} 41 NORTH D1 N1 10").exit_code == 0
+  })
+}
+
+test "it waits a little for a session, and then gives up" with scenarios {
+  with_desk(() => {
+    set_desk("sleep 10|done")
+    process = start_command(offer)
+    wait(7s)
+    expect_turned_down("{assign} 41 NORTH D1 N1 10", "another cover is at work")
+    expect run_command("{assign} 41 NORTH D1 N1 10").exit_code == 0
+    expect process.wait_for_exit(1m) == 1
+  })
+}
+
+test "two dispatchers who want one run, driver or number act one after the other" with scenarios {
+  other = each(
+    "{assign} 52X SOUTH D2 S2 20",
+    "assign 2027-02-02 more.csv 11 SOUTH D1 S2 20",
+    "{assign} 41 SOUTH D2 S2 20",
+  )
+  with_desk(() => check_concurrent("{assign} 52X NORTH D1 N1 10", other, busy: ["another cover"]))
+}
+
+test "whatever fails, the award is saved whole or not at all" with scenarios {
+  with_desk(() => {
+    if each(false, true) {
+      expect run_command("{assign} 52X SOUTH D2 S2 20").exit_code == 0
+    }
+
+    check_all_or_nothing("{assign} 41 NORTH D1 N1 10", reads: ["awards 2027-02-01"])
+  })
+}
+
+test "if the save fails, the dispatcher is told to check the ledger" with scenarios {
+  with_desk(() => {
+    expect run_command("{assign} 52X SOUTH D2 S2 20").exit_code == 0
+    set_disk_fault(:full)
+    expect_turned_down("{assign} 41 NORTH D1 N1 10", "check with `cover awards`")
   })
 }

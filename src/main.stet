@@ -177,7 +177,10 @@ fn assign(setup: Desk, ledger_folder: Path, day: time.Date, file: Path, typed: O
   locked = Ledger.lock(ledger_folder, day)
   var day_book = locked.open_book(setup.travel, roster, setup.limits)
   number = agreed.add_to(edit day_book)
-  locked.save(day_book.awards)
+  locked.save(day_book.awards) catch e {
+    fail error.other("{e}. The award may be in the ledger, so check with `cover awards`")
+  }
+
   report.of_awards(day_book.awards, [number])
 }
 
@@ -261,7 +264,13 @@ fn run(options: Options) -> u8 {
     :assign(day, file, typed) => (assign(setup, ledger_folder, day, file.path(), typed), 0)
   }
 
-  io.write_stdout(text)
+  io.write_stdout(text) catch e {
+    if options.command is not :assign(_, _, _) { fail e }
+
+    // A 2 would tell the dispatcher that the cover wasn't recorded.
+    return io.report(0, "cover: the award was saved, but couldn't be printed: {e}")
+  }
+
   code
 }
 

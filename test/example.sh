@@ -23,3 +23,12 @@ expect 0 'refused (the bus failed its inspection)' awards 2027-01-07
 expect 0 confirmed confirm 2027-01-07 2
 expect 1 '4 covered, 0 flagged, 1 gap' offer 2027-01-07 example/runs.csv
 expect 2 'no such file' offer 2027-01-07 missing.csv
+expect 2 'driver D7 has run 41' assign 2027-01-07 example/runs.csv 74 south D7 S8 62.50
+expect 0 confirmed assign 2027-01-07 example/runs.csv 74 south D22 S8 62.50
+expect 0 '5 covered, 0 flagged, 0 gaps' offer 2027-01-07 example/runs.csv
+
+# An award that was saved doesn't pass for one that was turned down, even if it can't be printed.
+# These runs are outside the desk and the working folder, which package.stet has to allow.
+"$PROGRAM" --desk example assign 2027-01-08 "$source/runs.csv" 74 south D22 S8 9 > /dev/full 2> out
+grep -qF 'the award was saved' out
+expect 0 '9.00  confirmed' awards 2027-01-08
