@@ -19,6 +19,7 @@ CREWS = RUNS // 2  # Too few, so that the garages compete for drivers and buses.
 TRAVEL_MINUTES = 30
 LIMITS = dict(work_minutes=420, spread_minutes=600, rest_minutes=600)
 ROSTERED = 5000  # Most of them are never bid, as in a real roster.
+ASSIGNED = range(CREWS - 30, CREWS + 30)  # Drivers to try `assign` with. Half were never bid.
 
 
 def plan(garage):
@@ -130,6 +131,28 @@ def check_hours(awards, duties):
         assert verdict == (f"breaks {', '.join(broken)}" if broken else "ok"), (driver, verdict)
 
 
+def check_assign(awards, duties):
+    """Tries drivers for one more run, and checks that it goes to just those whom it fits."""
+    extra = {"start": "12:00", "end": "15:00", "from": "P0", "to": "P1"}
+    with open("extra.csv", "w") as file:
+        print("run,start,end,from,to", file=file)
+        for n in ASSIGNED:
+            print(f"X{n}", *extra.values(), sep=",", file=file)
+    codes = set()
+    for n in ASSIGNED:
+        yesterday, duty, tomorrow = (duties[days_ahead, f"D{n}"] for days_ahead in (-1, 0, 1))
+        pieces = [duty, *(award["run"] for award in awards if award["driver"] == f"D{n}")]
+        fits = (all(can_follow(piece, extra) or can_follow(extra, piece) for piece in pieces)
+                and not broken_limits([*pieces, extra], [extra], yesterday, tomorrow))
+        result = subprocess.run(
+            [os.environ["PROGRAM"], "assign", "2027-01-07", "extra.csv",
+             f"X{n}", "G0", f"D{n}", f"SPARE{n}", "10"],
+            capture_output=True, text=True, timeout=300)
+        assert result.returncode == (0 if fits else 2), (pieces, result)
+        codes.add(result.returncode)
+    assert codes == {0, 2}, "the run should fit some drivers, and not others"
+
+
 def main():
     write_desk({})
     assert len(offer()) > CREWS, "some crews should do two runs"
@@ -141,6 +164,7 @@ def main():
     awards = offer()
     assert len(awards) > CREWS // 2, "most drivers should have room for a run"
     check_hours(awards, duties)
+    check_assign(awards, duties)
 
 
 if "COVER_GARAGE" in os.environ:
