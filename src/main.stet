@@ -112,6 +112,17 @@ fn offer(
   }
 
   claim if succeeds and result.outcome is :all_covered { has_covered_every_run() }
+  claim if succeeds {
+    last session.run returned ended
+      and last report.of_session(_, reported) returned made
+      and identical(reported, ended)
+      and made == result
+      and (result.outcome is :needs_attention) == report.needs_a_call(ended)
+      and (result.outcome is :has_gaps)
+        == (report.has_a_gap(ended) and not report.needs_a_call(ended))
+  }
+
+  claim io.printed() == []
 
   uncovered = read_runs(file)
   roster = rosters.load(setup.roster_folder(), day)
@@ -172,6 +183,37 @@ fn settle(setup: Desk, ledger_folder: Path, day: time.Date, number: Int, ruling:
 }
 
 fn assign(setup: Desk, ledger_folder: Path, day: time.Date, file: Path, typed: Operands) -> Text {
+  // It saves once if it succeeds, and not at all if it's turned down.
+  claim succeeds == (Ledger.save returned _)
+  claim Ledger.save.calls.size <= 1
+  claim if fails { Ledger.save never called or Ledger.save failed _ }
+  claim never uses programs
+
+  // It saves the day's awards as they were, and after them the one that was asked for, which fits.
+  claim before Ledger.save(held, now) {
+    held.day == day
+      and last Ledger.open_book returned was
+      and last runs.parse returned listed
+      and now.last() is some(added)
+      and now == was.awards + [added]
+      and added.status is :confirmed
+      and typed.ask_for(added.run, added.crew, added.price)
+      and listed.has(added.run)
+      and (any garage in setup.garages { garage.name == added.crew.garage })
+      and not was.holds(added.run.id)
+      and was.could_take(added.run, added.crew)
+  }
+
+  // That's judged by the rosters of that day, and the desk's travel times and limits.
+  claim before Ledger.save(_, _) {
+    last Ledger.open_book returned was
+      and last rosters.load(_, rostered) returned roster
+      and rostered == day
+      and identical(was.roster, roster)
+      and was.travel.has_same_trips(setup.travel)
+      and was.limits == setup.limits
+  }
+
   agreed = Assignment(typed, read_runs(file), setup.garages)
   roster = rosters.load(setup.roster_folder(), day)
   locked = Ledger.lock(ledger_folder, day)
@@ -199,12 +241,24 @@ fn list_hours(setup: Desk, ledger_folder: Path, day: time.Date) -> hours.Listing
       and identical(given, roster)
   }
 
+  claim if succeeds {
+    last ledger.read_book returned opened
+      and opened.limits == setup.limits
+      and result.has_breach == not every driver: Code { hours.is_within_limits(opened, driver) }
+  }
+
   roster = rosters.load(setup.roster_folder(), day)
   hours.of_day(day, ledger.read_book(ledger_folder, day, setup.travel, roster, setup.limits))
 }
 
 fn run(options: Options) -> u8 {
   claim before offer(setup) {
+    last desk.load returned loaded
+      and identical(setup.travel, loaded.travel)
+      and setup.limits == loaded.limits
+  }
+
+  claim before assign(setup) {
     last desk.load returned loaded
       and identical(setup.travel, loaded.travel)
       and setup.limits == loaded.limits
@@ -217,6 +271,16 @@ fn run(options: Options) -> u8 {
       :release(_, named) => number == named and ruling is :release
       :offer(_, _, _) | :awards(_) | :hours(_) | :assign(_, _, _) => false
     }
+  }
+
+  // Nor does anything else add an award that's confirmed already.
+  claim before Book.add_confirmed(_, added, crew, price) {
+    options.command is :assign(_, _, typed) and typed.ask_for(added, crew, price)
+  }
+
+  // `assign` exits with 0 just when it has saved the award.
+  claim if options.command is :assign(_, _, _) {
+    (succeeds and result == 0) == (Ledger.save returned _)
   }
 
   // `offer` prints the report of its session, and its exit code tells the same story.
