@@ -104,22 +104,31 @@ Bytes that aren't UTF-8 are read as U+FFFD. A line that still can't be read is i
 - **Codes have no longest length,** apart from the 1 MiB of a planner's line. So a planner that bids with huge codes could fill the memory.
 
 ## What's proved, and what's tested
-Each item says what's proved, and then where its proof stops.
+A *session* is one `offer`. An award *holds* its run, driver and bus until it's *given back*, which means refused in its own session, or released.
 
-- **No overlaps.** No new award gives a driver or a bus a run that overlaps another it holds, or leaves too little time to travel between them. That counts the held awards of the three days on each side, and uses the travel times in the desk's table. Reading desk.json, and working out when the clocks change and how much of a gap they skip, are only tested.
-- **Duties.** No new award overlaps one of its driver's duties, or leaves too little time to travel between them. That counts every row of the day's roster and the three on each side, and a roster is passed over only if nothing has its name. Reading the CSV and the files' names are only tested.
-- **Hours.** No new award takes its driver over the desk's limit on work or spread, or leaves too little rest around its run. That counts their duties and their held awards from every garage and session. `hours` only reads files, and unless it fails, it exits with 3 just when a driver breaks a limit that day. Reading the limits from desk.json, the changes of the clocks, and the table that `hours` prints are only tested.
+The proofs are about what the program does with what it has read. So these jobs, which the rules below rely on, are only tested:
+- Reading the command line, desk.json, the CSV files and the planners' lines, and passing on each line. A refusal or a withdrawal that can't be read has no effect.
+- Finding the right files. If `roster` or `ledger` is a link that leads nowhere, it can pass for an empty folder.
+- The lock that keeps two commands apart, the pipes, and surviving a crash.
+- Keeping time, and allowing for the nights when the clocks change.
+
+These are proved. An item ends with any other part of it that's only tested.
+
+- **No overlaps.** No new award gives a driver or a bus a run that overlaps another it holds, or leaves less time between them than the desk's travel table asks for. That counts the held awards of the three days on each side.
+- **Duties.** No new award overlaps one of its driver's duties, or leaves too little time to travel between them. That counts every duty that was read from the rosters of the day and the three on each side.
+- **Hours.** No new award takes its driver over the desk's limit on work or spread, or leaves too little rest around its run. That counts their duties and their held awards from every garage and session. `hours` changes no file, and unless it fails, it exits with 3 just when a driver breaks a limit that day. The table that it prints is only tested.
 - **One garage for a run.** No run is held by two of a day's awards at once.
-- **Bids.** Bidding closes after `--bid-time`, or once the planner of every garage in the desk is done or gone, and nothing is awarded before that. A bid that comes in time, for a run on offer, is recorded at its price, unless it's a new one from a garage that has 100,000 already. No garage has more than that kept. Only a bid's own garage can withdraw or replace it. A withdrawn bid never wins, and nor does one that's read after the deadline, however late the program wakes. Getting the call through the pipes, measuring the time and waking on time are only tested.
-- **Fewest options first.** Each of a session's awards is for a run with the fewest options at that point, and goes to its cheapest usable bid. A standing bid is usable if its driver and bus are free, its run fits the driver's duties and limits, and its garage hasn't exited, missed an answer's deadline or refused that run three times. In one session, no garage is awarded the same run more than three times. Unless it's interrupted or fails, a session dismisses the planners only once no open run has a usable bid. The bids that lose stand, so that includes a run that's reopened, and a bid that fits once a refusal has given its driver's time back. Breaking ties, setting answers' deadlines, letting a silent garage back in, and that nearby days bring in no awards or duties but their own, are only tested.
-- **Answers.** During a session, an award becomes confirmed, or frees its run, only on a message from its own garage that says so, and such a message about a held award of that session always does it. Withdrawing a bid that has won flags its award. A deadline, a withdrawal or a planner's exit never frees a run. Reading the planners' output into messages, and passing each one on, are only tested.
-- **Changes of mind.** Once a session has heard a garage refuse its own award, from any of the day's sessions, nothing but the dispatcher's `confirm` makes that award cover again. An award that its garage confirms after it was given back is flagged, and nothing but `release` clears that. Flagging them in those two ways is all that a session does to an earlier session's awards. Both rules carry over to the next session once the answer is saved, so a crash or a disk failure before that save loses the answer. Reading bytes that aren't UTF-8 is only tested.
-- **Logs.** A planner's log starts with room for 1 MiB. Each piece of its standard error is written only as far as there's room, and the log counts as cut just when some didn't fit. Passing it the pieces, and the warning, are only tested.
-- **Sending.** Each award is saved before it's sent, and goes only to its winner. A session that doesn't fail sends each of its awards once. The notice's wording and the pipes are only tested.
-- **The ledger.** When a session ends without failing, the ledger has the awards that the report is made from. What's saved reads back the same, and only a missing file, or a link to one, is taken for an empty day. `confirm` and `release` save their ruling, and change just the award that they name. The lock, the files' names and surviving a crash are only tested.
-- **Cover by telephone.** `assign` exits with 0 just when its one save has succeeded, and saves nothing if it's turned down. It saves the day's awards as they were, and one more, which is confirmed and has the run, garage, driver, bus and cost that you gave. The first four items above hold for that award too, and no planner is started. Reading the command line, the CSV, the codes and the cost, that good operands are accepted, and what it prints are only tested.
-- **The report.** It counts exactly the confirmed awards as cover, flags every other that a garage holds or has confirmed after it was given back, and counts each remaining offered run as a gap. Every gap is printed, with a line for each garage and a reason for each bid. That a reason is the right one, and printing the first line, the tables and the warnings, are only tested.
-- **The exit code.** `offer` exits with 2 if it fails, or else 3 if an award is flagged, or else 1 if there's a gap, or else 0. After a session, 0 means that every run in the file has a confirmed award, with the same times and places. Reading the CSV and the command line is only tested.
+- **Bids.** Bidding closes after `--bid-time`, or once every garage's planner is done or gone, and nothing is awarded before that. A bid for a run on offer is recorded at its price if it's read in time, up to 100,000 different bids for each garage. Only its own garage can withdraw or replace it. A bid never wins while it's withdrawn, or if it was read after the deadline.
+- **Which bids can win.** A bid that's in time and not withdrawn is *usable* if its driver and bus are free, and its run fits the driver's duties and limits. Its garage also mustn't have exited, fallen silent by missing an answer's deadline, or refused that run three times. So no session awards a garage the same run more than three times. Setting those deadlines, letting a silent garage back in, and that nearby days bring in no awards or duties but their own, are only tested.
+- **Fewest options first.** A run's *options* are the different drivers in its usable bids, or the different buses if those are fewer. Of the runs that have any, a session always awards one with the fewest, to its cheapest usable bid. Losing bids stay in play in case of a refusal. Unless it's interrupted or fails, a session dismisses the planners only once no open run has a usable bid. Breaking ties is only tested.
+- **Answers.** During a session, only an award's own garage can confirm it, or free its run by refusing it. If the award is from that session and still held, such an answer always takes effect, and withdrawing its bid flags it. A deadline, a withdrawal or a planner's exit never frees a run.
+- **Changes of mind.** Once a garage has refused its own award, from any of the day's sessions, only your `confirm` can make that award cover again. If a garage confirms an award that was given back, it's flagged until you `release` it. A session changes earlier sessions' awards only by flagging them in these two cases. Both rules carry over to the next session only once the answer is saved.
+- **Logs.** A session adds at most 1 MiB to a planner's log, and counts the log as cut just when something didn't fit. That all of the planner's standard error reaches the log, and the warning, are only tested.
+- **Sending.** A session saves each award before sending it, and sends it only to its winner. If it doesn't fail, it sends each of its awards once. The notice's wording is only tested.
+- **The ledger.** When a session ends without failing, the ledger has the awards that the report is made from. What's saved reads back the same, and a day's file is taken as empty only if it can't be found. `confirm` and `release` save their ruling, and change just the award that they name.
+- **Cover by telephone.** `assign` exits with 0 just when it has saved the award, and saves nothing if it's turned down. It leaves the day's other awards as they were. The new one is confirmed, and has the run, garage, driver, bus and cost that you gave. The first four items above hold for it too, and no planner is started. That a good request is accepted, and what's printed, are only tested.
+- **The report.** Exactly the confirmed awards count as cover. Every other award that's held, or was confirmed after it was given back, is flagged. Each offered run that no award holds is listed as a gap, and a reason is worked out for each garage and each bid. That the reasons are right and are printed, and the report's first line, tables and warnings, are only tested.
+- **The exit code.** `offer` exits with 2 if it fails, or else 3 if an award is flagged, or else 1 if there's a gap, or else 0. After a session, 0 means that every run in the file has a confirmed award, with the same times and places.
 
 Nothing proves that a session ends, or that the program never panics.
 
