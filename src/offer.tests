@@ -293,6 +293,71 @@ test "a refusal counts though its reason is in Latin-1" with scenarios {
   })
 }
 
+// A step that refuses the award in a line which can't be read.
+fn garbled_refusal(number: Int) -> Text {
+  `say {\"type\":\"refuse\",\"reason\":503,\"award\":` + "{number}}"
+}
+
+const three_runs = run_41 + "52,07:00,10:00,A,A\n63,12:00,14:00,A,A\n"
+
+test "a refusal that can't be read flags all of its garage's cover, from any session"
+    with scenarios {
+  with_planners(
+    "bid 41 D1 B1 10|bid 63 D1 B1 30|done|award|confirm|award|confirm|{garbled_refusal(1)}",
+    "bid 52 D2 B2 20|done|award|confirm",
+    () => {
+      write_file("runs.csv", three_runs)
+      first = run_command(offer)
+      expect first.stdout == """
+        2027-01-07: 1 covered, 2 flagged, 0 gaps
+
+        FLAGGED: ask the garage, and then confirm or release the award
+        award  run  hours        garage  driver  bus   cost  status
+            1  41   06:00-09:30  NORTH   D1      B1   10.00  possibly refused
+            3  63   12:00-14:00  NORTH   D1      B1   30.00  possibly refused
+
+        WARNINGS
+        NORTH: ignored 1 line from its planner, starting with one that can't be read ("reason": must be a string)
+
+        COVERED
+        award  run  hours        garage  driver  bus   cost  status
+            2  52   07:00-10:00  SOUTH   D2      B2   20.00  confirmed
+
+        """
+      expect first.exit_code == 3
+
+      expect run_command("confirm 2027-01-07 3").stdout.ends_with("30.00  confirmed\n")
+      again = run_command(offer)
+      expect again.exit_code == 3 and again.stdout.contains("2 covered, 1 flagged, 0 gaps")
+
+      write_file("runs.csv", "run,start,end,from,to\n74,08:00,09:00,A,A\n")
+      set_planners(
+        "bid 74 D1 B9 5|done",
+        "say \{'type':'Refuse','award':2}|bid 74 D3 B3 40|done|award|confirm",
+      )
+      later = run_command(offer)
+      expect later.stdout == """
+        2027-01-07: 2 covered, 2 flagged, 0 gaps
+
+        FLAGGED: ask the garage, and then confirm or release the award
+        award  run  hours        garage  driver  bus   cost  status
+            1  41   06:00-09:30  NORTH   D1      B1   10.00  possibly refused
+            2  52   07:00-10:00  SOUTH   D2      B2   20.00  possibly refused
+
+        WARNINGS
+        SOUTH: ignored 1 line from its planner, starting with one that can't be read (must be JSON, but has a syntax error at byte 1)
+
+        COVERED
+        award  run  hours        garage  driver  bus   cost  status
+            4  74   08:00-09:00  SOUTH   D3      B3   40.00  confirmed
+            3  63   12:00-14:00  NORTH   D1      B1   30.00  confirmed
+
+        """
+      expect later.exit_code == 3
+    },
+  )
+}
+
 test "each session asks a garage three times for one run, and its other bids stand" with scenarios {
   bids = List.filled_by(5, at => "bid 41 D1 B{at + 1} {at + 11}|").join("")
   north = "{bids}bid 52 D1 B1 30|done|{"award|refuse|".repeat(3)}award|confirm"
