@@ -278,6 +278,15 @@ fn Session.handle(edit self, event: Event) {
 
   claim if event is :line(_, line) { protocol.read(line) failed _ or Auction.hear called }
 
+  // A garage that may have refused, in a line that can't be read, is left with no cover.
+  claim if event is :line(garage, line) and protocol.read(line) failed _ {
+    if line.lower_ascii().contains("refuse") {
+      every award in @auction.book.awards {
+        award.crew.garage != garage or award.status is not :confirmed
+      }
+    }
+  }
+
   // However late this program wakes, it hears nothing as part of the bidding after the deadline.
   claim before Auction.hear(hearing, _, _) {
     last Session.now returned now and (now < hearing.timing.bid_time or not hearing.is_bidding)
