@@ -1,7 +1,7 @@
 # Notes
 
 ## Open questions
-- **Should `assign` be able to record cover that breaks a rule?** The ticket doesn't say, and rules 1, 2, 11 and 12 always hold. So it's turned down if the run is held, the driver or the bus isn't free, or the driver would break a limit, even though the garage has said yes.
+None.
 
 ## Rules that must always hold
 1. No driver or bus is awarded runs that overlap, counting the time to travel between them.
@@ -19,6 +19,7 @@
 13. A bid that fits its driver's duties and limits is never turned down because of them.
 14. When `assign` exits with 0, it has saved exactly one new award, confirmed, with the run, garage, driver, bus and cost that the dispatcher gave.
 15. An `assign` that's turned down changes no award.
+16. An award that's `possibly refused` never counts as cover, and keeps its run from other garages.
 
 ## Other rules
 - A withdrawal doesn't free a run that was already awarded, since the two messages may have crossed. Only a refusal that names the award does. A withdrawal flags the award, until the garage confirms or refuses it.
@@ -45,14 +46,15 @@
 - A late answer counts for as long as the session lasts. After that, only the dispatcher can settle the award.
 - A garage's refusal of its own held award from an earlier session makes it `refused after its session`. That's flagged, and keeps its run, driver and bus until the dispatcher confirms or releases it.
 - A garage's confirmation of its own refused or released award, from any of the day's sessions, makes it `given back, but then confirmed`. That holds no run, driver or bus, and replaces the refusal's reason, even in a gap. Confirming it again isn't an ignored line.
-- Neither of those statuses takes a suffix in the report. Any other answer to an earlier session's award is ignored with a warning.
-- A planner's bytes that aren't UTF-8 are read as U+FFFD. A line that still can't be read, or is over 1 MiB, is ignored with a warning.
+- A line that can't be read, and has the letters `refuse` in any mix of cases, makes each of its garage's awards for the day that's `confirmed` at that moment `possibly refused`. Later answers act on that as on `withdrawn, but not refused`. So in the award's own session, a confirmation or a refusal settles it, and a withdrawal makes it `withdrawn, but not refused`. In a later session, only a refusal changes it.
+- None of those three statuses takes a suffix in the report. Any other answer to an earlier session's award is ignored with a warning.
+- A planner's bytes that aren't UTF-8 are read as U+FFFD. A line that still can't be read, or is over 1 MiB with its line ending, counts as an ignored line in the warnings, even if it flagged an award.
 - The report has all of the day's held or flagged awards, but only the gaps among the runs that were just offered.
 - If every run in the file is held, `offer` starts no planner, so it can't hear a change of mind.
 - `offer` refuses to start if the file changes the times or places of a run that's held. It doesn't check whether a run's start has passed.
 - A driver or a bus needs time to travel between every two of its runs, even with a third between them. If the travel times change, the awards already made stand.
 - Runs of nearby service days can clash. If the machine's clocks change between two days, their runs have to fit both ways: with the days 24 hours apart, and with them 23 or 25. The hour that the clocks skip never counts as time to travel.
-- `assign` never replaces or confirms an award that holds its run, even one with the same garage, driver and bus. It names that award. Otherwise its reason for turning a driver or a bus down is the one that a bid would get in a gap.
+- `assign` never records cover that breaks a rule, even though the garage has said yes. It never replaces or confirms an award that holds its run, even one with the same garage, driver and bus. It names that award. Otherwise its reason for turning a driver or a bus down is the one that a bid would get in a gap.
 - `assign`'s COST is digits, with at most two after a point. So 1.500, 1e2 and +5 are refused.
 - If `assign` has saved its award but can't print it, it says so on standard error and exits with 0. If the save itself fails, it exits with 2, and says that the award may be in the ledger.
 - One command at a time changes a desk's ledger. Another waits for 2s, and then fails. `awards` never waits, and shows an award that's still being waited for as unanswered.

@@ -36,6 +36,7 @@ If it says no, use `release` in place of `confirm`, and run `offer` again. That 
 A garage's change of mind is flagged too, in every report for that day until you settle it:
 - `given back, but then confirmed`: the garage confirmed an award that was refused or released. It covers and holds nothing. Tell the garage not to send the bus, and then `release` it.
 - `refused after its session`: the garage refused an award from an earlier `offer`. It keeps its run, driver and bus until you `confirm` or `release` it.
+- `possibly refused`: the award was confirmed, and then its garage sent what may be a refusal, in a line that couldn't be read. It keeps its run, driver and bus too.
 
 Garages get 30s to bid and 20s to answer, unless you set `--bid-time` and `--answer-time`. Ctrl-C stops the awarding and prints the report. `offer` exits with 0 if everything is covered, 1 if there are gaps, 3 if a garage needs a call, and 2 if it failed.
 
@@ -97,7 +98,9 @@ A planner starts in the desk's folder, with its garage's code in `COVER_GARAGE` 
 | `{"type":"confirm","award":1}` | The run is covered |
 | `{"type":"refuse","award":1,"reason":"flat tire"}` | Gives the run back for good, even after a confirmation. The reason is optional. After three refusals of one run, your other bids for it lapse |
 
-Bytes that aren't UTF-8 are read as U+FFFD. A line that still can't be read is ignored with a warning, which doesn't change the exit code. **That can hide a refusal,** and leave its run listed as covered, so ask a garage about its ignored lines.
+Bytes that aren't UTF-8 are read as U+FFFD. A line that still can't be read gets a warning, and the garage's bids stand. If it has the letters `refuse`, in any mix of cases, all of the garage's confirmed awards for the day become `possibly refused`, including those from earlier sessions and `assign`. The planner can still confirm or refuse those from this session, but the session doesn't wait for that.
+
+Other unreadable lines flag nothing, and nor does **any line over 1 MiB** (1,048,576 bytes, counting its line ending). Those can still hide a refusal, so ask a garage about its ignored lines.
 
 ## Two things that it doesn't guard against
 - **A session that fails or crashes doesn't flag the day's cover.** A garage's answer counts once it's saved. If the disk fails or the program dies just before that, a refused award can still be listed as confirmed. A failed `offer` warns of that, but the next one doesn't, so check with the garages.
@@ -107,7 +110,7 @@ Bytes that aren't UTF-8 are read as U+FFFD. A line that still can't be read is i
 A *session* is one `offer`. An award *holds* its run, driver and bus until it's *given back*, which means refused in its own session, or released.
 
 The proofs are about what the program does with what it has read. So these jobs, which the rules below rely on, are only tested:
-- Reading the command line, desk.json, the CSV files and the planners' lines, and passing on each line. A refusal or a withdrawal that can't be read has no effect.
+- Reading the command line, desk.json, the CSV files and the planners' lines, and passing on each line. A withdrawal that can't be read has no effect, and nor does a line over 1 MiB.
 - Finding the right files. If `roster` or `ledger` is a link that leads nowhere, it can pass for an empty folder.
 - The lock that keeps two commands apart, the pipes, and surviving a crash.
 - Keeping time, and allowing for the nights when the clocks change.
@@ -122,7 +125,8 @@ These are proved. An item ends with any other part of it that's only tested.
 - **Which bids can win.** A bid that's in time and not withdrawn is *usable* if its driver and bus are free, and its run fits the driver's duties and limits. Its garage also mustn't have exited, fallen silent by missing an answer's deadline, or refused that run three times. So no session awards a garage the same run more than three times. Setting those deadlines, letting a silent garage back in, and that nearby days bring in no awards or duties but their own, are only tested.
 - **Fewest options first.** A run's *options* are the different drivers in its usable bids, or the different buses if those are fewer. Of the runs that have any, a session always awards one with the fewest, to its cheapest usable bid. Losing bids stay in play in case of a refusal. Unless it's interrupted or fails, a session dismisses the planners only once no open run has a usable bid. Breaking ties is only tested.
 - **Answers.** During a session, only an award's own garage can confirm it, or free its run by refusing it. If the award is from that session and still held, such an answer always takes effect, and withdrawing its bid flags it. A deadline, a withdrawal or a planner's exit never frees a run.
-- **Changes of mind.** Once a garage has refused its own award, from any of the day's sessions, only your `confirm` can make that award cover again. If a garage confirms an award that was given back, it's flagged until you `release` it. A session changes earlier sessions' awards only by flagging them in these two cases. Both rules carry over to the next session only once the answer is saved.
+- **Changes of mind.** Once a garage has refused its own award, from any of the day's sessions, only your `confirm` can make that award cover again. If a garage confirms an award that was given back, it's flagged until you `release` it. Both rules carry over to the next session only once the answer is saved. A session changes earlier sessions' awards only by flagging them, in these two cases or as `possibly refused`.
+- **Unreadable refusals.** A line that can't be read, and has the letters `refuse`, makes each of its garage's confirmed awards for the day `possibly refused`, and changes no other award. Any other unreadable line changes none. Such an award is held and flagged, and isn't cover.
 - **Logs.** A session adds at most 1 MiB to a planner's log, and counts the log as cut just when something didn't fit. That all of the planner's standard error reaches the log, and the warning, are only tested.
 - **Sending.** A session saves each award before sending it, and sends it only to its winner. If it doesn't fail, it sends each of its awards once. The notice's wording is only tested.
 - **The ledger.** When a session ends without failing, the ledger has the awards that the report is made from. What's saved reads back the same, and a day's file is taken as empty only if it can't be found. `confirm` and `release` save their ruling, and change just the award that they name.

@@ -108,7 +108,7 @@ pub type Auction {
   // Skipping a round of awards never passes over a bid.
   claim if not @may_award_more { not @is_bidding and @has_nothing_to_award() }
 
-  // Time, silence, a bad line and a planner's exit never change an award.
+  // Time, silence, an ignored line and a planner's exit never change an award.
   claim every method except [
     garage,
     hear,
@@ -116,6 +116,7 @@ pub type Auction {
     confirm,
     refuse,
     answer,
+    doubt_cover,
     make_awards,
     accept,
   ] { @book.awards == (old self).book.awards }
@@ -413,6 +414,13 @@ pub fn Auction.ignore(edit self, garage: Code, take mistake: Mistake) {
   edit sender = @garage(garage)
   sender.mistakes += 1
   if sender.first_mistake is none { sender.first_mistake = mistake }
+}
+
+// Flags the garage's confirmed awards. No answer becomes due, so the session doesn't wait for them.
+pub fn Auction.doubt_cover(edit self, garage: Code) {
+  claim book.has_doubted_cover(old @book.awards, @book.awards, garage)
+
+  @book.doubt_cover(garage)
 }
 
 pub fn Auction.note_cut_log(edit self, garage: Code) {

@@ -17,7 +17,17 @@ data ModelRun { start: Int, end: Int, from: Int, to: Int }
 
 data Offer { run: Int, garage: Int, driver: Int, bus: Int }
 data ModelBid { offer: Offer, cost: Int }
-type State = unanswered | confirmed | in_doubt | refused | released | disputed | refused_late
+
+type State =
+  | unanswered
+  | confirmed
+  | in_doubt
+  | refused
+  | released
+  | disputed
+  | refused_late
+  | possibly_refused
+
 data ModelAward { offer: Offer, state: State, due: Duration? }
 
 fn ModelAward.is_given_back(self) -> Bool { @state is :refused | :released | :disputed }
@@ -247,6 +257,15 @@ fn Morning.refuse(edit self, garage: Int, award: Int) {
   @model.answer(garage, award, :refused)
 }
 
+fn Morning.garble_refusal(edit self, garage: Int) {
+  @auction.doubt_cover(code(garage_names[garage]))
+  for edit award in @model.awards {
+    if award.offer.garage == garage and award.state is :confirmed {
+      award.state = :possibly_refused
+    }
+  }
+}
+
 fn Morning.lose(edit self, garage: Int) {
   @auction.lose(code(garage_names[garage]), "exited")
   @model.gone.add(garage)
@@ -317,7 +336,7 @@ fn Model.rows(self, states: [State]) -> List<Text> {
 fn Morning.check_report(self) {
   text = report.of_session(day("2027-01-07"), @auction).text
   covered = @model.rows([:confirmed])
-  flagged = @model.rows([:unanswered, :in_doubt, :disputed, :refused_late])
+  flagged = @model.rows([:unanswered, :in_doubt, :disputed, :refused_late, :possibly_refused])
   gaps = List
     .filled_by(@model.runs.size, run => run)
     .filter(run => @model.awards.all(award => award.offer.run != run or award.is_given_back()))
@@ -383,7 +402,7 @@ fn Morning.play_session(edit self, edit rng: random.Rng) {
   var offers = List<Offer>()
   for step in 0..70 {
     // The first steps are all bids, so that there's something to compete for.
-    match if step < 20 { 0 } else { rng.below(50) } {
+    match if step < 20 { 0 } else { rng.below(53) } {
       0..=5 => {
         offers.push(random_offer(edit rng))
         @bid(offers[offers.size - 1], u8(rng.below(3)), u8(rng.below(3)))
@@ -396,6 +415,7 @@ fn Morning.play_session(edit self, edit rng: random.Rng) {
         @refuse(newest.offer.garage, @model.awards.size)
       }
       41 => if rng.below(3) == 0 { @lose(rng.below(2)) }
+      42..=44 => @garble_refusal(rng.below(2))
       else => @advance(5s * (1 + rng.below(4)))
     }
 

@@ -31,6 +31,8 @@ pub type Status =
   | disputed
   // The garage refused it during a later session. It stays held until the dispatcher settles it.
   | refused_late
+  // It was confirmed, and then the garage sent a line that couldn't be read and may be a refusal.
+  | possibly_refused
 
 pub fn Status.describe(self) -> Text {
   match self {
@@ -41,6 +43,7 @@ pub fn Status.describe(self) -> Text {
     :released => "released by the dispatcher"
     :disputed => "given back, but then confirmed"
     :refused_late => "refused after its session"
+    :possibly_refused => "possibly refused"
   }
 }
 
@@ -51,7 +54,7 @@ pub fn Award.is_held(self) -> Bool {
   claim result == (@status is not :refused(_) | :released | :disputed)
 
   match @status {
-    :unanswered | :confirmed | :in_doubt | :refused_late => true
+    :unanswered | :confirmed | :in_doubt | :refused_late | :possibly_refused => true
     :refused(_) | :released | :disputed => false
   }
 }
@@ -60,6 +63,8 @@ pub fn Award.is_held(self) -> Bool {
 pub spec fn Award.is_flagged(self) -> Bool { @status is not :confirmed | :refused(_) | :released }
 
 // Whether the award is cover, or its garage's word alone could make it so.
-pub spec fn Award.could_cover(self) -> Bool { @status is :unanswered | :confirmed | :in_doubt }
+pub spec fn Award.could_cover(self) -> Bool {
+  @status is :unanswered | :confirmed | :in_doubt | :possibly_refused
+}
 
 pub fn Crew.shares_with(self, other: Crew) -> Bool { @driver == other.driver or @bus == other.bus }

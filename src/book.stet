@@ -485,6 +485,44 @@ pub fn Book.record_answer(edit self, number: Int, garage: Code, answer: Answer) 
   :recorded
 }
 
+// The garage may have refused an award, and there's no telling which.
+pub fn Book.doubt_cover(edit self, garage: Code) {
+  spec was = old @awards
+  claim has_doubted_cover(was, @awards, garage)
+
+  // That frees no driver or bus.
+  claim every run: Run, crew: Crew {
+    @could_take(run, crew) == (old self).could_take(run, crew)
+  } by {
+    same_holds_give_same_pieces(was, @awards, crew.driver)
+    prove @has_hours_for(run, crew.driver, []) == (old self).has_hours_for(run, crew.driver, [])
+  }
+
+  for done, at in @held {
+    invariant @awards.size == was.size and every i, award in was {
+      @awards[i] == if @held[..done].has(i) { doubted(award, garage) } else { award }
+    }
+
+    edit award = @awards[at]
+    if award.status is :confirmed and award.crew.garage == garage {
+      award.status = :possibly_refused
+    }
+  }
+
+  proof giving_back_keeps_limits(@limits, @roster, was, @awards)
+}
+
+spec fn doubted(award: Award, garage: Code) -> Award {
+  is_its_cover = award.crew.garage == garage and award.status is :confirmed
+  if is_its_cover { Award { ..award, status: :possibly_refused } } else { award }
+}
+
+// Whether each of the garage's confirmed awards is now possibly refused, and nothing else has
+// changed.
+pub spec fn has_doubted_cover(was: [Award], now: [Award], garage: Code) -> Bool {
+  now.size == was.size and every at, award in was { now[at] == doubted(award, garage) }
+}
+
 // What the dispatcher learned from the garage some other way, as by telephone.
 pub type Ruling = confirm | release
 

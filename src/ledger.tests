@@ -34,7 +34,9 @@ test "the latest run and the longest trip reach the second day after, in either 
   late = ("2027-01-05", "N1,46:00,47:59,A,B")
   early = ("2027-01-07", "R1,23:58,24:30,A,B")
   (held, wanted) = each((late, early), (early, late))
-  save_day(held.0, [award_for(held.1, each(:unanswered, :confirmed, :in_doubt, :refused_late))])
+  save_day(held.0, [
+    award_for(held.1, each(:unanswered, :confirmed, :in_doubt, :refused_late, :possibly_refused)),
+  ])
 
   book = Ledger.lock("ledger", day(wanted.0)).open_book(Travel([], 1440))
   expect book.clash(run(wanted.1), crew("SOUTH D1 B2")) is some(clash) and clash.day == day(held.0)

@@ -358,6 +358,42 @@ test "a refusal that can't be read flags all of its garage's cover, from any ses
   )
 }
 
+test "only a line that may be a refusal flags cover, and a later answer still counts"
+    with scenarios {
+  garbled = garbled_refusal(1)
+  (steps, status) = each(
+    ("confirm|{garbled}", "possibly refused"),
+    ("confirm|sleep 1|write %FFrEfUsEd", "possibly refused"),
+    ("confirm|say finished|say refusal", "confirmed"),
+    ("confirm|{garbled}|confirm", "confirmed"),
+    ("confirm|{garbled}|refuse", "refused (sick)"),
+    ("confirm|{garbled}|withdraw 41 D1 B1", "withdrawn, but not refused"),
+    ("{garbled}|exit 0", "unanswered"),
+  )
+  with_planners("bid 41 D1 B1 10|{garbled}|done|award|{steps}", "done", () => {
+    write_file("runs.csv", run_41)
+    expect run_command(offer).stdout.contains("NORTH: ignored") and scenarios.now() < 5_000
+    expect run_command("awards 2027-01-07").stdout.ends_with("10.00  {status}\n")
+  })
+}
+
+test "a run that's possibly refused goes to nobody else until it's released" with scenarios {
+  // R2 is awarded first, and its refusal starts another round.
+  north = "bid R1 D1 B1 5|done|award|confirm|{garbled_refusal(2)}|exit 1"
+  south = "bid R1 D2 B2 9|bid R2 D3 B3 9|done|award|sleep 5|refuse"
+  with_planners(north, south, () => {
+    for _ in 0..2 {
+      result = run_command(offer)
+      expect result.exit_code == 3 and result.stdout.contains("5.00  possibly refused\n")
+      expect not Received.awards.has("R1 SOUTH")
+    }
+
+    expect run_command("release 2027-01-07 2").exit_code == 0
+    set_planners("done", "bid R1 D2 B2 9|done|award|confirm")
+    expect run_command(offer).stdout.contains("1 covered, 0 flagged, 1 gap")
+  })
+}
+
 test "each session asks a garage three times for one run, and its other bids stand" with scenarios {
   bids = List.filled_by(5, at => "bid 41 D1 B{at + 1} {at + 11}|").join("")
   north = "{bids}bid 52 D1 B1 30|done|{"award|refuse|".repeat(3)}award|confirm"

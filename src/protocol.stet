@@ -36,6 +36,9 @@ pub fn Withdrawal.crew(self, garage: Code) -> Crew {
 // Bytes that aren't UTF-8 are read as U+FFFD, so that a refusal isn't lost over its reason.
 pub fn read(line: [u8]) -> Message { json.decode<Message>(line.utf8_lossy()) }
 
+// Whether a line that can't be read may have been meant as a refusal.
+pub fn may_be_refusal(line: [u8]) -> Bool { line.lower_ascii().contains("refuse") }
+
 type Notice = call(Call) | closed | award(AwardNotice)
 
 Notice is Json { tag = :member("type") }

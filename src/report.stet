@@ -33,7 +33,8 @@ fn sections(auction: Auction) -> Sections {
   for at, award in auction.book.awards {
     match award.status {
       :confirmed => covered.push(at + 1)
-      :unanswered | :in_doubt | :disputed | :refused_late => flagged.push(at + 1)
+      :unanswered | :in_doubt | :disputed | :refused_late | :possibly_refused =>
+        flagged.push(at + 1)
       :refused(_) | :released => {}
     }
   }
@@ -136,7 +137,7 @@ fn award_table(all: [Award], numbers: [Int], status: fn(Int) -> Text) -> Text {
 fn why_flagged(auction: Auction, number: Int) -> Text {
   award = auction.book.awards[number - 1]
   status = award.status.describe()
-  if award.status is :disputed | :refused_late { return status }
+  if award.status is :disputed | :refused_late | :possibly_refused { return status }
   if number <= auction.book.inherited { return "{status} in an earlier session" }
   if auction.garages[award.crew.garage].ending is some(ending) {
     "{status}, and its planner {ending}"

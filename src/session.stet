@@ -168,6 +168,7 @@ spec fn continues(now: Auction, was: Auction) -> Bool {
 spec fn is_kept(was: Award, now: Award) -> Bool {
   now == was
     or now == Award { ..was, status: if was.is_held() { :refused_late } else { :disputed } }
+    or (was.status is :confirmed and now == Award { ..was, status: :possibly_refused })
 }
 
 fn Session.now(self) -> Duration { Clock.monotonic() - @began }
@@ -287,6 +288,15 @@ fn Session.handle(edit self, event: Event) {
     }
   }
 
+  // Its cover becomes possibly refused. Apart from that, only a message changes an award.
+  claim if Auction.hear never called {
+    if event is :line(garage, line) and line.lower_ascii().contains("refuse") {
+      book.has_doubted_cover(old @auction.book.awards, @auction.book.awards, garage)
+    } else {
+      @auction.book.awards == old @auction.book.awards
+    }
+  }
+
   // However late this program wakes, it hears nothing as part of the bidding after the deadline.
   claim before Auction.hear(hearing, _, _) {
     last Session.now returned now and (now < hearing.timing.bid_time or not hearing.is_bidding)
@@ -301,7 +311,11 @@ fn Session.handle(edit self, event: Event) {
 
   match event {
     :line(garage, line) => {
-      message = protocol.read(line) catch e { return @auction.ignore(garage, :unreadable("{e}")) }
+      message = protocol.read(line) catch e {
+        if protocol.may_be_refusal(line) { @auction.doubt_cover(garage) }
+        return @auction.ignore(garage, :unreadable("{e}"))
+      }
+
       @close_bidding_if_due()
       @auction.hear(garage, message)
     }

@@ -112,7 +112,14 @@ def only_the_winner_hears_of_an_award():
     assert heard == dict(north=["call", "closed"], south=["call", "closed", "award"]), heard
 
 
+def a_garbled_refusal_counts_up_to_1_mib():
+    for size, code, text in (2**20, 3, "possibly refused"), (2**20 + 1, 0, "it's too long"):
+        padding = size - len("refuse\n")
+        finish(start(f"long{size}", dict(north=f"{GOOD}; printf '%{padding}srefuse\\n' x")), code, text)
+
+
 only_the_winner_hears_of_an_award()
+a_garbled_refusal_counts_up_to_1_mib()
 bad_planners_hold_nobody_up()
 ctrl_c_prints_the_report()
 a_flood_of_errors_hides_no_signal()
