@@ -71,3 +71,68 @@ test "a broken link in the ledger doesn't hide last night's award" with scenario
     expect read_file("ledger/2027-01-07.json") is none
   })
 }
+
+// `reach` is how many days it reads on each side of its own.
+table Command | arguments: Str         | reads_rosters: Bool | reach: Int {
+  offer       | offer                  | true                | 3
+  assign      | assign                 | true                | 3
+  hours       | hours                  | true                | 3
+  awards      | "awards 2027-01-07"    | false               | 0
+  confirm     | "confirm 2027-01-07 1" | false               | 3
+  release     | "release 2027-01-07 1" | false               | 3
+}
+
+table Folder | extension: Str {
+  roster     | "csv"
+  ledger     | "json"
+}
+
+type Target = original | missing | broken_link | itself | below_a_file
+type DaysAhead = Int where -4 <= it <= 4
+
+const saved_day = """
+  \{"awards":[\{"run":\{"id":"9","start":"12:00","end":"13:00","from":"A","to":"A"},
+    "crew":\{"garage":"NORTH","driver":"D9","bus":"B9"},
+    "price":\{"overtime":10.00,"empty_travel":0.00},"status":"confirmed"}]}
+  """
+
+test "a command fails just when a folder or a day that it reads is a broken link" (
+  command: Command,
+  folder: Folder,
+  days_ahead: DaysAhead?,
+  target: Target,
+) with scenarios {
+  with_desk(() => {
+    for date in 3..=11 {
+      write_file("roster/2027-01-{date.zero_pad(2)}.csv", "driver,start,end,from,to\n")
+      write_file("ledger/2027-01-{date.zero_pad(2)}.json", saved_day)
+    }
+
+    (parent, name): (Path, Text) = if days_ahead is some(days) {
+      ("./{folder.name}", "2027-01-{(7 + days).zero_pad(2)}.{folder.extension}")
+    } else {
+      (".", folder.name)
+    }
+
+    rename("{parent}/{name}", "{parent}/moved")
+    link("{parent}/broken", "gone")
+    write_file("{parent.display()}/plain", "")
+    link("{parent}/{name}", match target {
+      :original => "moved"
+      :missing => "gone"
+      :broken_link => "broken"
+      :itself => "./{name}"
+      :below_a_file => "plain/gone"
+    })
+
+    is_read =
+      (folder is :ledger or command.reads_rosters) and (days_ahead else 0).abs() <= command.reach
+    if is_read and target is not :original {
+      before = read_file("ledger/2027-01-07.json")
+      expect_failure(command.arguments, name)
+      expect read_file("ledger/2027-01-07.json") == before
+    } else {
+      expect run_command(command.arguments).exit_code == 0
+    }
+  })
+}
