@@ -20,6 +20,7 @@ None.
 14. When `assign` exits with 0, it has saved exactly one new award, confirmed, with the run, garage, driver, bus and cost that the dispatcher gave.
 15. An `assign` that's turned down changes no award.
 16. An award that's `possibly refused` never counts as cover, and keeps its run from other garages.
+17. Duties or awards behind a broken link are never taken to be none.
 
 ## Other rules
 - A withdrawal doesn't free a run that was already awarded, since the two messages may have crossed. Only a refusal that names the award does. A withdrawal flags the award, until the garage confirms or refuses it.
@@ -32,7 +33,8 @@ None.
 - A driver who's over the limit on work or spread wins nothing more that day, even a run that wouldn't widen the spread. Too little rest around another piece doesn't stop a run that has enough.
 - A bid that clashes with a duty or breaks a limit isn't usable. Its reason in a gap is the first of a clash with an award, a duty, work, spread and rest, and comes before a planner's exit or silence. The duty that's named is the first row that clashes, in the day's own roster and then the others by date.
 - A refusal in the award's own session, or a release, gives the time back at once. If limits or rosters change, the awards already made stand, and can still be confirmed.
-- `offer`, `assign` and `hours` read the rosters of the day and the three on each side, once, as they start. They fail if one exists but can't be read, as with an empty file, or a link that leads nowhere or out of the desk's folder. Other commands ignore rosters.
+- `offer`, `assign` and `hours` read the rosters of the day and the three on each side, once, as they start. They fail if one exists but can't be read, as with an empty file, or a link that leads nowhere or out of the desk's folder. They also fail if `roster` is a link that leads nowhere, or isn't a folder. Other commands ignore rosters.
+- A command fails if `ledger`, or the file of a day that it reads, is a link that leads nowhere. `awards` reads just its own day. The others, even `confirm` and `release`, also read the three on each side. A failure over a link names the path, and comes before any planner starts or any award changes.
 - `hours` changes nothing, and never waits. It shows only the limits, and not whether an award clashes with a duty that was rostered later.
 - A run's options are the number of different drivers in its usable bids, or of different buses if that's smaller. They're counted again after each award.
 - A tie between runs goes to the earlier start, and then the first code. A tie between bids goes to the first garage, driver and bus by code.

@@ -77,8 +77,10 @@ D2      06:00  10:00  04:00  04:00   breaks rest
 ## The files
 - **The runs** are CSV, like [example/runs.csv](example/runs.csv). Times count on past midnight, as in 25:30. Runs, places, garages, drivers and buses are named by codes of ASCII letters, digits, `-` and `_`, in either case.
 - **desk.json**, like [example/desk.json](example/desk.json), is in the folder that `--desk` names, or else the current one. It has each garage's planner, as a shell command, and the travel times. A trip counts both ways unless both are listed, and any other pair of places takes `unlisted_travel_minutes`.
-- **roster/**, beside it, is optional. A file such as `roster/2027-01-07.csv` has that day's duties, with the columns `driver,start,end,from,to`, written as in the runs. Duties may overlap. `offer`, `assign` and `hours` read the day's roster and the three on each side, and fail if one is there but can't be read.
+- **roster/**, beside it, is optional. A file such as `roster/2027-01-07.csv` has that day's duties, with the columns `driver,start,end,from,to`, written as in the runs. Duties may overlap. `offer`, `assign` and `hours` read the day's roster and the three on each side, and fail if one is there but can't be read, or if `roster` isn't a folder.
 - **ledger/**, also beside it, gets a file of awards for each day, and the first 1 MiB that each planner wrote to standard error in each session.
+
+A roster or a day of the ledger that's absent counts as empty. But if it or its folder is a link that leads nowhere, a command that reads it names the link, changes no award and exits with 2.
 
 ## Writing a planner
 A planner starts in the desk's folder, with its garage's code in `COVER_GARAGE` and no use of the terminal. It reads and writes one JSON object on each line, and has to flush each line. [example/planner.py](example/planner.py) is a whole one.
@@ -111,7 +113,7 @@ A *session* is one `offer`. An award *holds* its run, driver and bus until it's 
 
 The proofs are about what the program does with what it has read. So these jobs, which the rules below rely on, are only tested:
 - Reading the command line, desk.json, the CSV files and the planners' lines, and passing on each line. A withdrawal that can't be read has no effect, and nor does a line over 1 MiB.
-- Finding the right files. If `roster` or `ledger` is a link that leads nowhere, it can pass for an empty folder.
+- Finding the right files. One that's misnamed counts as absent.
 - The lock that keeps two commands apart, the pipes, and surviving a crash.
 - Keeping time, and allowing for the nights when the clocks change.
 
@@ -129,7 +131,8 @@ These are proved. An item ends with any other part of it that's only tested.
 - **Unreadable refusals.** A line that can't be read, and has the letters `refuse`, makes each of its garage's confirmed awards for the day `possibly refused`, and changes no other award. Any other unreadable line changes none. Such an award is held and flagged, and isn't cover.
 - **Logs.** A session adds at most 1 MiB to a planner's log, and counts the log as cut just when something didn't fit. That all of the planner's standard error reaches the log, and the warning, are only tested.
 - **Sending.** A session saves each award before sending it, and sends it only to its winner. If it doesn't fail, it sends each of its awards once. The notice's wording is only tested.
-- **The ledger.** When a session ends without failing, the ledger has the awards that the report is made from. What's saved reads back the same, and a day's file is taken as empty only if it can't be found. `confirm` and `release` save their ruling, and change just the award that they name.
+- **The ledger.** When a session ends without failing, the ledger has the awards that the report is made from. What's saved reads back the same. `confirm` and `release` save their ruling, and change just the award that they name.
+- **Broken links.** A day's roster or ledger file is passed over only if nothing has its name, not even a link, and its folder is either absent too or leads to a real folder. The message for a broken link, and that working links work, are only tested.
 - **Cover by telephone.** `assign` exits with 0 just when it has saved the award, and saves nothing if it's turned down. It leaves the day's other awards as they were. The new one is confirmed, and has the run, garage, driver, bus and cost that you gave. The first four items above hold for it too, and no planner is started. That a good request is accepted, and what's printed, are only tested.
 - **The report.** Exactly the confirmed awards count as cover. Every other award that's held, or was confirmed after it was given back, is flagged. Each offered run that no award holds is listed as a gap, and a reason is worked out for each garage and each bid. That the reasons are right and are printed, and the report's first line, tables and warnings, are only tested.
 - **The exit code.** `offer` exits with 2 if it fails, or else 3 if an award is flagged, or else 1 if there's a gap, or else 0. After a session, 0 means that every run in the file has a confirmed award, with the same times and places.

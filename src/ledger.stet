@@ -10,6 +10,7 @@ import ./awards { Award }
 import ./book { Book, Neighbor }
 import ./calendar { days_in_reach, elapsed_minutes, skipped_near }
 import ./codes { Code }
+import ./day_files
 import ./limits { Limit, Limits }
 import ./rosters { Roster }
 import ./runs { Run }
@@ -31,18 +32,17 @@ fn awards_in(contents: [u8]) -> List<Award> { json.decode_saved<SavedDay>(conten
 
 // This needs no lock, since a save replaces the whole file at once.
 pub fn read_awards(folder: Path, day: time.Date) -> List<Award> {
-  // Only a missing file counts as an empty day.
+  // Only an absent file counts as an empty day, and never a link that leads nowhere.
   claim if succeeds {
-    (any io.read(file, _) failed problem {
-      file == file_of(folder, day) and problem.reason is :missing and result.is_empty()
-    })
+    (day_files.was_found_absent(folder, file_of(folder, day)) and result.is_empty())
       or any io.read(file, _) returned contents {
         file == file_of(folder, day) and awards_in(contents) returns saved and saved == result
       }
   }
 
   file = file_of(folder, day)
-  contents = io.read(file) catch io.Error { reason: :missing, .. } { return [] }
+  if day_files.is_absent(folder, file) { return [] }
+  contents = io.read(file)
   awards_in(contents) catch e { fail error.other("{file.display()} is damaged: {e}") }
 }
 

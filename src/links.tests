@@ -87,7 +87,7 @@ table Folder | extension: Str {
   ledger     | "json"
 }
 
-type Target = original | missing | broken_link | itself | below_a_file
+type Target = original | missing | broken_link | circle | below_a_file
 type DaysAhead = Int where -4 <= it <= 4
 
 const saved_day = """
@@ -116,12 +116,13 @@ test "a command fails just when a folder or a day that it reads is a broken link
 
     rename("{parent}/{name}", "{parent}/moved")
     link("{parent}/broken", "gone")
+    link("{parent}/circle", "circle")
     write_file("{parent.display()}/plain", "")
     link("{parent}/{name}", match target {
       :original => "moved"
       :missing => "gone"
       :broken_link => "broken"
-      :itself => "./{name}"
+      :circle => "circle"
       :below_a_file => "plain/gone"
     })
 

@@ -7,6 +7,7 @@ import time
 import zone
 import ./calendar { days_in_reach, elapsed_minutes }
 import ./codes { Code }
+import ./day_files
 import ./runs { ClockTime, Piece, Run }
 import ./travel { DayOffset, minutes_in_day }
 
@@ -52,16 +53,16 @@ pub fn Roster.pieces(self, driver: Code) -> List<Piece> {
 fn file_of(folder: Path, day: time.Date) -> Path { "{folder}/{day}.csv" }
 
 fn read_rows(folder: Path, day: time.Date) -> List<Row> {
-  // A day has no roster only if nothing has its name, not even a link that leads nowhere.
+  // A day has no roster only if it's absent, and never because of a link that leads nowhere.
   claim if succeeds {
-    (io.exists(file_of(folder, day)) returned false and result.is_empty())
+    (day_files.was_found_absent(folder, file_of(folder, day)) and result.is_empty())
       or any io.read_text(file, _) returned text {
         file == file_of(folder, day) and csv.decode<Row>(text) returned result
       }
   }
 
   file = file_of(folder, day)
-  if not io.exists(file) { return [] }
+  if day_files.is_absent(folder, file) { return [] }
   text = io.read_text(file)
   csv.decode<Row>(text, ',') catch e { fail error.other("{file.display()}: {e}") }
 }

@@ -41,12 +41,7 @@ test "across a change of the clocks, each row is listed at both times before the
 }
 
 test "a desk needn't have rosters, and a roster needn't have duties" {
-  match each(0..3) {
-    0 => {}
-    1 => io.save("roster", "This file has nothing to do with the program.")
-    else => write_roster("2027-01-07", "")
-  }
-
+  if each(false, true) { write_roster("2027-01-07", "") }
   expect duties_of("D1", "2027-01-07").is_empty()
 }
 

@@ -32,3 +32,10 @@ expect 0 '5 covered, 0 flagged, 0 gaps' offer 2027-01-07 example/runs.csv
 "$PROGRAM" --desk example assign 2027-01-08 "$source/runs.csv" 74 south D22 S8 9 > /dev/full 2> out
 grep -qF 'the award was saved' out
 expect 0 '9.00  confirmed' awards 2027-01-08
+
+# The ledger may be a link to a folder outside the desk, but not to one that has gone.
+mv example/ledger elsewhere
+ln -s ../elsewhere example/ledger
+expect 0 'has no awards' awards 2027-01-09
+mv elsewhere gone
+expect 2 '"example/ledger" is a link that leads nowhere' awards 2027-01-08
