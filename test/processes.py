@@ -1,6 +1,7 @@
 #!/usr/bin/env python3
 """Tries $PROGRAM against real pipes, signals and badly behaved planners, in an empty folder."""
 import fcntl
+import itertools
 import json
 import os
 import signal
@@ -73,6 +74,36 @@ def ctrl_c_prints_the_report():
     assert all_are_gone("interrupted")
 
 
+def ctrl_c_while_the_winners_are_chosen_awards_nothing(delay=0.1):
+    desk = f"choosing{delay}"
+    os.mkdir(desk)
+    for garage in "ABC":
+        with open(f"{desk}/{garage}.bids", "w") as file:
+            for run, n in itertools.product(range(400), range(40)):
+                print(json.dumps(dict(type="bid", run=f"R{run}", driver=f"{garage}D{n}",
+                                      bus=f"{garage}B{n}", overtime=n, empty_travel=0)), file=file)
+    planners = {garage: f"cat {garage}.bids; {DONE}; cat >{garage}.heard" for garage in "ABC"}
+    process = start(desk, planners, run_count=400)
+    assert "taking bids" in process.stdout.readline()
+    assert "bidding has closed" in process.stdout.readline()
+    time.sleep(delay)
+
+    # Holding the program still shows whether the signal is in time, on a machine of any speed.
+    process.send_signal(signal.SIGSTOP)
+    os.waitpid(process.pid, os.WUNTRACED)
+    has_begun_saving = any(not name.endswith(".log") for name in os.listdir(f"{desk}/ledger"))
+    process.send_signal(signal.SIGINT)
+    process.send_signal(signal.SIGCONT)
+    if has_begun_saving:
+        finish(process, 3, "0 covered, 120 flagged, 280 gaps")
+        assert delay > 0.001, "the signal never came in time"
+        return ctrl_c_while_the_winners_are_chosen_awards_nothing(delay / 2)
+
+    finish(process, 1, "0 covered, 0 flagged, 400 gaps", "the session ended before it could be awarded")
+    assert not os.path.exists(f"{desk}/ledger/2027-01-07.json")
+    assert not any('"award"' in open(f"{desk}/{garage}.heard").read() for garage in planners)
+
+
 def a_flood_of_errors_hides_no_signal():
     process = start("flooded", dict(north="yes >&2", south="cat >/dev/null; yes >&2"))
     log = "flooded/ledger/2027-01-07.NORTH.log"
@@ -103,6 +134,23 @@ def a_bid_is_late_even_if_the_deadline_was_slept_through():
     finish(process, 1, "0 covered, 0 flagged, 1 gap", "D1/B1 at 1.00: came after bidding closed")
 
 
+def a_signal_counts_even_if_the_deadline_was_slept_through():
+    """The deadline and the signal are both waiting when it wakes, so this tries many desks at once."""
+    north = f"{BID}; read call; touch called; cat >/dev/null"
+    processes = []
+    for desk in (f"asleep{n}" for n in range(20)):
+        processes.append(start(desk, dict(north=north), bid_time="4s"))
+        wait_until(lambda: os.path.exists(f"{desk}/called"))
+        time.sleep(0.05)
+        processes[-1].send_signal(signal.SIGSTOP)
+    time.sleep(4.1)
+    for process in processes:
+        process.send_signal(signal.SIGTERM)
+        process.send_signal(signal.SIGCONT)
+    for process in processes:
+        finish(process, 1, "interrupted", "0 covered, 0 flagged, 1 gap")
+
+
 def only_the_winner_hears_of_an_award():
     dearer = BID.replace('"overtime":1', '"overtime":2')
     confirm = """sed -un 's/.*"type":"award".*/{"type":"confirm","award":1}/p'"""
@@ -122,6 +170,8 @@ only_the_winner_hears_of_an_award()
 a_garbled_refusal_counts_up_to_1_mib()
 bad_planners_hold_nobody_up()
 ctrl_c_prints_the_report()
+ctrl_c_while_the_winners_are_chosen_awards_nothing()
 a_flood_of_errors_hides_no_signal()
 a_kill_leaves_a_flag_and_no_planners()
 a_bid_is_late_even_if_the_deadline_was_slept_through()
+a_signal_counts_even_if_the_deadline_was_slept_through()
