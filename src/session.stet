@@ -10,6 +10,7 @@ import ./desk { Desk }
 import ./ledger { Ledger }
 import ./planners { Event, Planners }
 import ./protocol
+import ./ranking
 
 // How long the planners get to exit once the session is over.
 const exit_time = 2s
@@ -69,6 +70,11 @@ pub fn run(take auction: Auction, desk: Desk, ledger: Ledger, signals: SignalQue
   spec was = (old auction).book.awards
   claim if succeeds { has_sent(was.size, result.book.awards.size) }
 
+  // A new award is saved only if no signal has come, even while the winners were being chosen.
+  claim before Ledger.save(_, stored) {
+    if stored.size > was.size + Planners.send.calls.size { has_found_no_signal() }
+  }
+
   // At the end, the ledger has the awards that the report is made from.
   claim if succeeds { ledger_has(result.book.awards, was) }
 
@@ -109,6 +115,13 @@ spec fn was_sent(wanted: Int) -> Bool {
         garage == award.crew.garage and line == notice
       }
   }
+}
+
+// Whether it has looked for a signal since it last chose any winners, and has never found one.
+spec fn has_found_no_signal() -> Bool {
+  SignalQueue.next called
+    and not SignalQueue.next returned some(_)
+    and after ranking.propose returned _ { SignalQueue.next returned none }
 }
 
 // Whether the ledger has these awards now, if it had `at_first` when the call began.
