@@ -38,7 +38,7 @@ A garage's change of mind is flagged too, in every report for that day until you
 - `refused after its session`: the garage refused an award from an earlier `offer`. It keeps its run, driver and bus until you `confirm` or `release` it.
 - `possibly refused`: the award was confirmed, and then its garage sent what may be a refusal, in a line that couldn't be read. It keeps its run, driver and bus too.
 
-Garages get 30s to bid and 20s to answer, unless you set `--bid-time` and `--answer-time`. Ctrl-C stops the awarding and prints the report. `offer` exits with 0 if everything is covered, 1 if there are gaps, 3 if a garage needs a call, and 2 if it failed.
+Garages get 30s to bid and 20s to answer, unless you set `--bid-time` and `--answer-time`. Ctrl-C or SIGTERM stops the awarding and prints the report. Awards that were already being saved are still sent, and answers count for the 2s that the planners get to exit. `offer` exits with 0 if everything is covered, 1 if there are gaps, 3 if a garage needs a call, and 2 if it failed.
 
 ## Cover that you find by telephone
 If you ring a garage about a gap and it says yes, record that with `cover assign DAY RUNS RUN GARAGE DRIVER BUS COST`:
@@ -131,6 +131,7 @@ These are proved. An item ends with any other part of it that's only tested.
 - **Unreadable refusals.** A line that can't be read, and has the letters `refuse`, makes each of its garage's confirmed awards for the day `possibly refused`, and changes no other award. Any other unreadable line changes none. Such an award is held and flagged, and isn't cover.
 - **Logs.** A session adds at most 1 MiB to a planner's log, and counts the log as cut just when something didn't fit. That all of the planner's standard error reaches the log, and the warning, are only tested.
 - **Sending.** A session saves each award before sending it, and sends it only to its winner. If it doesn't fail, it sends each of its awards once. The notice's wording is only tested.
+- **Ctrl-C.** A session looks for a signal after choosing winners and before saving their awards, and saves no new award once it has found one. That a signal is found as soon as it has arrived is only tested.
 - **The ledger.** When a session ends without failing, the ledger has the awards that the report is made from. What's saved reads back the same. `confirm` and `release` save their ruling, and change just the award that they name.
 - **Broken links.** A day's roster or ledger file is passed over only if nothing has its name, not even a link, and its folder is either absent too or leads to a real folder. The message for a broken link, and that working links work, are only tested.
 - **Cover by telephone.** `assign` exits with 0 just when it has saved the award, and saves nothing if it's turned down. It leaves the day's other awards as they were. The new one is confirmed, and has the run, garage, driver, bus and cost that you gave. The first four items above hold for it too, and no planner is started. That a good request is accepted, and what's printed, are only tested.

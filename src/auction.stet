@@ -507,57 +507,69 @@ pub fn Auction.next_deadline(self) -> Duration? {
   if @is_bidding { @timing.bid_time } else { @answers_due.values().min() }
 }
 
-// Awards every open run that has a usable bid, and returns the numbers of the new awards.
-pub fn Auction.make_awards(edit self) -> List<Int> {
-  // The awards that were there are left as they were, and the new ones begin unanswered.
-  spec was = (old self).book.awards
-  claim @book.awards.size >= was.size and @book.awards[..was.size] == was
-  claim every award in @book.awards[was.size..] { award.status is :unanswered }
-  claim result == range_list(was.size + 1, @book.awards.size + 1)
+// Whether the proposed awards could each win, all fit together, and leave no other bid able to win.
+// There are none until the bidding has closed.
+pub spec fn Auction.is_whole_round(self, proposed: [Award]) -> Bool {
+  if @is_bidding { return proposed.is_empty() }
+  (every at, award in proposed {
+    award.status is :unanswered
+      and @could_award(award.run, award.crew, award.price)
+      and @fits_after(proposed[..at], award.run, award.crew)
+  })
+    and every run: Code, crew: Crew {
+      if @could_win(run, crew) { not @fits_after(proposed, @lots[run].run, crew) }
+    }
+}
 
-  // Each is for a bid that could win, at that bid's price.
-  claim every award in @book.awards[was.size..] {
-    (old self).could_award(award.run, award.crew, award.price)
+// Whether those awards would leave the run open, and the crew the time to do it.
+spec fn Auction.fits_after(self, made: [Award], run: Run, crew: Crew) -> Bool {
+  @book.has_hours_for(run, crew.driver, made) and every award in made {
+    award.run.id != run.id and book.leaves_free(@book.travel, award, run, crew, 0)
   }
+}
+
+// Chooses a winner for every open run that has a usable bid. Nothing changes until they're passed
+// to `make_awards`, so the caller can still drop them.
+pub fn Auction.propose_awards(self) -> List<Award> {
+  claim @is_whole_round(result)
 
   // They go fewest options first, each to its cheapest bid, until no run could have one.
-  claim if not old @is_bidding {
-    ranking.is_ranked(@book.awards[was.size..], (old self).contests(), old @book)
-  }
+  claim if not @is_bidding { ranking.is_ranked(result, @contests(), @book) }
 
-  claim if not old @is_bidding { @has_nothing_to_award() }
-
-  // The bids that lose stand, in case a run is reopened.
-  claim @keeps_losing_bids(old self)
-
-  var numbers = List<Int>()
-  if @is_bidding or not @may_award_more { return numbers }
+  if @is_bidding or not @may_award_more { return [] }
   proposed = ranking.propose(@contests(), @book)
 
-  // The proposals could each win, leave no other bid able to, and all fit together.
   prove every award in proposed { @could_award(award.run, award.crew, award.price) }
   prove every run: Code, crew: Crew {
-    if @could_win(run, crew) {
-      not @book.has_hours_for(@lots[run].run, crew.driver, proposed) or any award in proposed {
-        award.run.id == run or not book.leaves_free(@book.travel, award, @lots[run].run, crew, 0)
-      }
-    }
+    if @could_win(run, crew) { not @fits_after(proposed, @lots[run].run, crew) }
   }
 
   prove every contest in @contests() {
     every bid in contest.bids { @book.has_hours_for(contest.run, bid.crew.driver, []) }
   }
 
-  prove every at, award in proposed {
-    @book.has_hours_for(award.run, award.crew.driver, proposed[..at])
-      and every earlier in proposed[..at] {
-        earlier.run.id != award.run.id
-          and book.leaves_free(@book.travel, earlier, award.run, award.crew, 0)
-      }
-  } by {
+  prove every at, award in proposed { @fits_after(proposed[..at], award.run, award.crew) } by {
     ranking.ranked_award_fits(proposed, @contests(), @book, at)
   }
 
+  proposed
+}
+
+// Adds the proposed awards to the book, and returns their numbers.
+pub fn Auction.make_awards(edit self, proposed: [Award]) -> List<Int> {
+  proved require @is_whole_round(proposed)
+
+  // The awards that were there are left as they were.
+  spec was = (old self).book.awards
+  claim @book.awards == was + proposed
+  claim result == range_list(was.size + 1, @book.awards.size + 1)
+  claim if not old @is_bidding { @has_nothing_to_award() }
+
+  // The bids that lose stand, in case a run is reopened.
+  claim @keeps_losing_bids(old self)
+
+  var numbers = List<Int>()
+  if @is_bidding { return numbers }
   for at, award in proposed {
     invariant identical(@garages, old @garages) and @offers_same_runs(old self)
     invariant @book.awards == was + proposed[..at] and @keeps_losing_bids(old self)

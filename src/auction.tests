@@ -6,7 +6,7 @@ const overlapping = "R2,07:00,10:00,A,B"
 // Closes the bidding if it's open, and describes the awards that can then be made.
 fn Auction.next_winners(edit self) -> List<Text> {
   _ = @close_bidding_if_due(30s)
-  @make_awards().map(number => {
+  @make_awards(@propose_awards()).map(number => {
     award = @book.awards[number - 1]
     "{award.run.id} {award.crew.garage} {award.crew.driver}"
   })
@@ -16,9 +16,9 @@ test "nothing is awarded until the deadline" {
   var auction = auction_of([early])
   place_bid(edit auction, "R1", "NORTH D1 B1", 10)
   auction.finish_bidding(code("NORTH"))
-  expect not auction.close_bidding_if_due(29.999s) and auction.make_awards().is_empty()
-  expect auction.close_bidding_if_due(30s) and auction.make_awards() == [1]
-  expect not auction.close_bidding_if_due(31s) and auction.make_awards().is_empty()
+  expect not auction.close_bidding_if_due(29.999s) and auction.propose_awards().is_empty()
+  expect auction.close_bidding_if_due(30s) and auction.make_awards(auction.propose_awards()) == [1]
+  expect not auction.close_bidding_if_due(31s) and auction.propose_awards().is_empty()
 }
 
 test "bidding closes early once every garage has finished or gone" {
@@ -47,7 +47,8 @@ test "a bid's price can change until the deadline, and not after it" {
   place_bid(edit auction, "R1", "NORTH D1 B1", 20)
   expect auction.close_bidding_if_due(30s)
   place_bid(edit auction, "R1", "NORTH D1 B1", 99)
-  expect auction.make_awards() == [1] and auction.book.awards[0].price == price(20)
+  expect auction.make_awards(auction.propose_awards()) == [1]
+    and auction.book.awards[0].price == price(20)
 }
 
 test "a driver that two garages offer does only one of two overlapping runs" {

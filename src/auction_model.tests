@@ -278,7 +278,10 @@ fn Morning.advance(edit self, time: Duration) {
   @now += time
   _ = @auction.close_bidding_if_due(@now)
   @auction.expire_waits(@now)
-  for number in @auction.make_awards() { @auction.await_answer(number, @now) }
+  for number in @auction.make_awards(@auction.propose_awards()) {
+    @auction.await_answer(number, @now)
+  }
+
   @model.advance(@now)
 }
 

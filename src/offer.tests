@@ -480,6 +480,21 @@ test "a signal during the bidding ends it with no awards" with scenarios {
   })
 }
 
+test "an award that's being saved when a signal comes is sent, and its answer counts"
+    with scenarios {
+  (answer, summary) = each(("confirm", "1 covered, 0 flagged"), ("refuse", "0 covered, 0 flagged"))
+  with_planners("bid R1 D1 B1 5|sleep 10|done|award|{answer}", "bid R1 D2 B2 9|done", () => {
+    process = start_command(offer)
+    wait(5s)
+    set_disk_fault(:slow(4s))
+    wait(7s)
+    expect Received.awards.is_empty()
+    process.signal(:int)
+    expect process.wait_for_exit(1m) == 1 and Received.awards == ["R1 NORTH"]
+    expect process.stdout().contains(summary) and process.stderr().contains("interrupted")
+  })
+}
+
 test "after a signal, a refusal is recorded but not acted on, and silence is flagged"
     with scenarios {
   with_planners(

@@ -70,7 +70,7 @@ pub fn place_bid(edit auction: Auction, run_id: Str, crew_words: Str, cost: Cost
 // Closes the bidding if it's open, and makes the awards that it can.
 pub fn award_runs(edit auction: Auction) {
   _ = auction.close_bidding_if_due(30s)
-  for number in auction.make_awards() { auction.await_answer(number, 30s) }
+  for number in auction.make_awards(auction.propose_awards()) { auction.await_answer(number, 30s) }
 }
 
 pub fn confirm(edit auction: Auction, garage: Str, award: Int) {

@@ -70,6 +70,11 @@ pub fn run(take auction: Auction, desk: Desk, ledger: Ledger, signals: SignalQue
   spec was = (old auction).book.awards
   claim if succeeds { has_sent(was.size, result.book.awards.size) }
 
+  // The awards that it makes are those that the auction has just proposed.
+  claim before Auction.make_awards(awarding, made) {
+    last Auction.propose_awards(proposing) returned made and identical(proposing, awarding)
+  }
+
   // A new award is saved only if no signal has come, even while the winners were being chosen.
   claim before Ledger.save(_, stored) {
     if stored.size > was.size + Planners.send.calls.size { has_found_no_signal() }
@@ -225,20 +230,11 @@ fn Session.bid_and_award(edit self, ledger: Ledger, signals: SignalQueue) {
 
     @close_bidding_if_due()
     @auction.expire_waits(@now())
-    spec known = @saved.size
-    numbers = @auction.make_awards()
-    prove every number in known + 1..@auction.book.awards.size + 1 {
-      numbers[number - known - 1] == number
-    }
+    proposed = @auction.propose_awards()
 
-    @save_and_send(ledger, numbers)
-    prove every number in known + 1..@auction.book.awards.size + 1 { was_sent(number) } by {
-      prove numbers[number - known - 1] == number
-    }
-
-    prove every number in was.size + 1..known + 1 { was_sent(number) }
-    prove has_sent(was.size, @auction.book.awards.size)
-    for number in numbers { @auction.await_answer(number, @now()) }
+    // A signal may have come while those were chosen, or along with whatever ended the last wait.
+    if signals.next(wait: 0s) is not none { break }
+    @save_and_send(ledger, proposed)
 
     deadline = @auction.next_deadline() else return
     time_left = max(deadline - @now(), 0s)
@@ -249,39 +245,50 @@ fn Session.bid_and_award(edit self, ledger: Ledger, signals: SignalQueue) {
       @handle(event)
     }
 
-    if signal is not none {
-      return Log.line("cover: interrupted, so nothing more will be awarded")
-    }
+    if signal is not none { break }
   }
+
+  Log.line("cover: interrupted, so nothing more will be awarded")
 }
 
-// Saves the book if it has changed, and then sends the new awards. In the other order, a crash
-// could leave a garage with an award that the next session knows nothing about.
-fn Session.save_and_send(edit self, ledger: Ledger, new_numbers: [Int]) {
-  proved require every number in new_numbers { @saved.size < number <= @auction.book.awards.size }
+// Saving comes first, so that no time passes after the caller's check for a signal. Sending comes
+// last, or a crash could leave a garage with an award that the next session knows nothing about.
+fn Session.save_and_send(edit self, ledger: Ledger, proposed: [Award]) {
+  proved require @auction.is_whole_round(proposed)
 
+  spec was = old @auction.book.awards
   claim before Planners.send(_, _, _) {
-    last Ledger.save(_, stored) returned _ and stored == old @auction.book.awards
+    last Ledger.save(_, stored) returned _ and stored == was + proposed
   }
 
   claim if succeeds {
     @saved == @auction.book.awards and ledger_has(@saved, old @saved)
   }
 
-  claim if succeeds {
-    Planners.send.calls.size == new_numbers.size
-      and every number in new_numbers { was_sent(number) }
-  }
+  claim if succeeds { has_sent(was.size, @auction.book.awards.size) }
+  claim if succeeds { @auction.is_bidding or @auction.has_nothing_to_award() }
+  claim @auction.book.awards == if succeeds { was + proposed } else { was }
+  claim continues(@auction, old @auction)
 
-  all = @auction.book.awards
-  if all == @saved { return }
-  ledger.save(all)
-  @saved = all
-  for number in new_numbers {
-    award = all[number - 1]
+  @save(ledger, proposed)
+  numbers = @auction.make_awards(proposed)
+  for done, number in numbers {
+    invariant has_sent(was.size, was.size + done)
+    invariant @auction.is_bidding or @auction.has_nothing_to_award()
+
+    award = @auction.book.awards[number - 1]
     notice = protocol.award_notice(ledger.day, number, award, @auction.timing.answer_time)
     @planners.send(award.crew.garage, notice)
+    @auction.await_answer(number, @now())
   }
+}
+
+// Saves the book's awards, followed by the proposed ones, unless there's nothing new.
+fn Session.save(edit self, ledger: Ledger, proposed: [Award]) {
+  if proposed.is_empty() and @auction.book.awards == @saved { return }
+  all = @auction.book.awards + proposed
+  ledger.save(all)
+  @saved = all
 }
 
 fn Session.handle(edit self, event: Event) {
@@ -353,7 +360,7 @@ fn Session.wind_down(edit self, ledger: Ledger) {
     invariant follows_answers(old @auction.book.awards, @auction.book.awards)
     invariant continues(@auction, old @auction) and heeds_second_thoughts(@auction.book.awards)
 
-    @save_and_send(ledger, [])
+    @save(ledger, [])
     if @planners.have_all_ended() { return }
     @planners.wait()
     for event in @planners.take_events() {
