@@ -142,4 +142,4 @@ Nothing proves that a session ends, or that the program never panics.
 
 **Checked at run time:** a saved day that can't be read, or in which a run is held twice, is refused before anything changes it.
 
-**Tested:** the whole auction and its printed report against a separate model on random mornings, with and without rosters and limits; the program under simulated kills, power cuts, disk faults and two sessions or `assign`s at once; and the built program with real signals, planners that hang or flood it with junk, bids or errors, a ledger full of refusals, and 400 runs with 48,000 bids, which takes about a second, even with a week's rosters for 5,000 drivers.
+**Tested:** the whole auction and its printed report against a separate model on random mornings, with and without rosters and limits; the program under simulated kills, power cuts, disk faults and two sessions or `assign`s at once; and the built program with real signals and links, planners that hang or flood it with junk, bids or errors, a ledger full of refusals, and 400 runs with 48,000 bids, which takes about a second, even with a week's rosters for 5,000 drivers. With 400,000 bids, and a garage that refuses 600 awards one after another, it takes about 7s.

@@ -54,6 +54,21 @@ pub data Garage {
 
 pub data Timing { bid_time: Duration, answer_time: Duration }
 
+// Something that may let a bid win, though the last round of awards left none that could.
+type Opening =
+  | first_round
+  // The run is open again, and the driver and the bus are free.
+  | refusal(run: Code, Crew)
+  | end_of_silence(garage: Code)
+
+fn Opening.may_help(self, run: Code, crew: Crew) -> Bool {
+  match self {
+    :first_round => true
+    :refusal(reopened, freed) => crew.shares_with(freed) or run == reopened
+    :end_of_silence(garage) => crew.garage == garage
+  }
+}
+
 pub type Auction {
   pub readonly book: Book,
   pub readonly lots: Map<Code, Lot>,
@@ -62,8 +77,9 @@ pub type Auction {
   pub readonly is_bidding: Bool = true,
   // When the answer to each award is due, for those that are still being waited for.
   answers_due: Map<Int, Duration> = Map(),
-  // Whether anything has happened since the last awards that could allow more.
-  may_award_more: Bool = true,
+  // Those since the last round. A round judges only the bids that they may help, since a garage
+  // that keeps refusing can start thousands of rounds.
+  openings: List<Opening> = [:first_round],
 }
   claim @garages.size > 0
   claim every id, lot in @lots { lot.run.id == id }
@@ -105,8 +121,11 @@ pub type Auction {
     }
   }
 
-  // Skipping a round of awards never passes over a bid.
-  claim if not @may_award_more { not @is_bidding and @has_nothing_to_award() }
+  // Going by the openings never passes over a bid that could win.
+  claim if @is_bidding { @openings.has(:first_round) }
+  claim every run: Code, crew: Crew {
+    if @could_win(run, crew) { @has_opening_for(run, crew) }
+  }
 
   // Time, silence, an ignored line and a planner's exit never change an award.
   claim every method except [
@@ -536,7 +555,7 @@ pub fn Auction.propose_awards(self) -> List<Award> {
   // They go fewest options first, each to its cheapest bid, until no run could have one.
   claim if not @is_bidding { ranking.is_ranked(result, @contests(), @book) }
 
-  if @is_bidding or not @may_award_more { return [] }
+  if @is_bidding or @openings.is_empty() { return [] }
   proposed = ranking.propose(@contests(), @book)
 
   prove every award in proposed { @could_award(award.run, award.crew, award.price) }
@@ -587,7 +606,7 @@ pub fn Auction.make_awards(edit self, proposed: [Award]) -> List<Int> {
   }
 
   proof book.made_awards_use_same_hours(old @book, proposed, @book)
-  @may_award_more = false
+  @openings.clear()
   numbers
 }
 
@@ -651,6 +670,7 @@ fn Auction.usable_bids(self, lot: Lot) -> List<Bid> {
 
     prove lot.has_given_up_on(crew.garage) == (@book.times_awarded(lot.run.id, crew.garage) >= 3)
     if entry.standing is :open
+        and @has_opening_for(lot.run.id, crew)
         and @can_award_to(crew.garage)
         and not lot.has_given_up_on(crew.garage)
         and @book.allows(lot.run, crew) {
@@ -661,18 +681,22 @@ fn Auction.usable_bids(self, lot: Lot) -> List<Bid> {
   usable
 }
 
+fn Auction.has_opening_for(self, run: Code, crew: Crew) -> Bool {
+  @openings.any(opening => opening.may_help(run, crew))
+}
+
 // Each award to a garage that doesn't answer would tie up another run.
 fn Auction.can_award_to(self, garage: Code) -> Bool {
   @garage(garage).ending is none and not @garage(garage).is_silent
 }
 
 fn Auction.accept(edit self, proposed: Award) -> Int {
-  proved require not @is_bidding and @may_award_more
+  proved require not @is_bidding
 
   // So none of the panics below can cut a morning short.
   proved require @could_award(proposed.run, proposed.crew, proposed.price)
 
-  claim result == @book.awards.size and identical(@garages, old @garages) and @may_award_more
+  claim result == @book.awards.size and identical(@garages, old @garages)
   claim @book.awards == old @book.awards + [Award { ..proposed, status: :unanswered }]
   claim @keeps_losing_bids(old self)
   claim every run: Code, crew: Crew {
@@ -744,7 +768,9 @@ fn Auction.answer(edit self, garage: Code, number: Int, answer: Answer) -> Mista
     :earlier_session => return :earlier_award(number)
     :flagged | :given_back => {}
     :recorded => {
-      if answer is :refuse(_) or @garage(garage).is_silent { @may_award_more = true }
+      award = @book.awards[number - 1]
+      if answer is :refuse(_) { @openings.push(:refusal(award.run.id, award.crew)) }
+      if @garage(garage).is_silent { @openings.push(:end_of_silence(garage)) }
       @garage(garage).is_silent = false
       _ = @answers_due.swap_remove(number)
     }

@@ -383,6 +383,13 @@ pub fn Book.add(edit self, run: Run, crew: Crew, price: Price) -> Int? {
       == (old self).times_awarded(id, garage) + if is_added { 1 } else { 0 }
   }
 
+  // An award never makes room for another.
+  claim every other: Run, rival: Crew {
+    (old self).could_take(other, rival) or not @could_take(other, rival)
+  } by {
+    made_awards_use_same_hours(old self, @awards[(old @awards).size..], self)
+  }
+
   if @holder(run.id) is not none or not @allows(run, crew) { return none }
   @held.push(@awards.size)
   @awards.push(Award { run, crew, price })
@@ -428,9 +435,12 @@ pub fn Book.record_answer(edit self, number: Int, garage: Code, answer: Answer) 
     @awards[at] == was[at] or (at == number - 1 and was[at].crew.garage == garage)
   }
 
-  // Only a refusal that's acted on frees a driver or a bus, or gives any time back.
+  // Only a refusal that's acted on frees a driver or a bus, or gives any time back, and only to the
+  // award's own.
   claim every run: Run, crew: Crew {
-    if result is not :recorded or answer is not :refuse(_) {
+    if result is not :recorded
+        or answer is not :refuse(_)
+        or not crew.shares_with(was[number - 1].crew) {
       @could_take(run, crew) == (old self).could_take(run, crew)
     }
   } by {

@@ -1,6 +1,7 @@
 #!/usr/bin/env python3
 """Checks that $PROGRAM's time doesn't grow with the losing bids times the rounds of awards.
 A garage that refuses all that it wins starts a new round each time."""
+import functools
 import json
 import os
 import resource
@@ -47,8 +48,13 @@ def offer(garages, files={}, settings={}):
     return after.ru_utime + after.ru_stime - before.ru_utime - before.ru_stime, awards
 
 
+@functools.cache
+def seconds_for_refuser_alone():
+    return offer(dict(X=REFUSER))[0]
+
+
 def check(title, garages, **desk):
-    apart = offer(garages, **desk)[0] + offer(dict(X=REFUSER), **desk)[0]
+    apart = offer(garages, **desk)[0] + seconds_for_refuser_alone()
     together, awards = offer(dict(garages, X=REFUSER), **desk)
     print(f"{title}: {apart:.2f}s apart, {together:.2f}s together, for {len(awards)} awards")
     assert together < 4 * apart

@@ -41,10 +41,12 @@ proof fn held_positions_give_pieces(all: [Award], held: [Int], driver: Code) {
   }
 }
 
-// A change of status leaves the pieces alone, unless it changes what's held.
+// A change of status leaves a driver's pieces alone, unless it changes what they hold.
 proof fn same_holds_give_same_pieces(was: [Award], now: [Award], driver: Code) {
   require differ_only_in_status(was, now)
-  require every at in 0..was.size { now[at].is_held() == was[at].is_held() }
+  require every at in 0..was.size {
+    was[at].crew.driver != driver or now[at].is_held() == was[at].is_held()
+  }
 
   claim pieces_in(now, driver) == pieces_in(was, driver)
 
