@@ -46,7 +46,7 @@ None.
 - A session keeps each garage's first 100,000 different bids for the runs on offer, counting late and withdrawn ones. Each further one is an ignored line. The garage can still replace or withdraw a kept bid, win and answer.
 - A session adds at most the first 1 MiB of a planner's standard error to its log, and drops the rest without stopping the planner. That garage's last warning then says so. Neither this warning nor the one on bids changes the exit code.
 - A garage that lets an award's deadline pass wins nothing more until it answers one. Nor does one whose planner has exited.
-- SIGTERM and SIGHUP end a session as Ctrl-C does. The planners then get their usual 2s to exit, and not the rest of their time to answer.
+- SIGTERM and SIGHUP end a session as Ctrl-C does. Awards that go out together are saved together, so all or none of them are sent. The planners then get their usual 2s to exit, and not the rest of their time to answer.
 - A late answer counts for as long as the session lasts. After that, only the dispatcher can settle the award.
 - A garage's refusal of its own held award from an earlier session makes it `refused after its session`. That's flagged, and keeps its run, driver and bus until the dispatcher confirms or releases it.
 - A garage's confirmation of its own refused or released award, from any of the day's sessions, makes it `given back, but then confirmed`. That holds no run, driver or bus, and replaces the refusal's reason, even in a gap. Confirming it again isn't an ignored line.

@@ -133,7 +133,7 @@ These are proved. An item ends with any other part of it that's only tested.
 - **Sending.** A session saves each award before sending it, and sends it only to its winner. If it doesn't fail, it sends each of its awards once. The notice's wording is only tested.
 - **Ctrl-C.** A session looks for a signal after choosing winners and before saving their awards, and saves no new award once it has found one. That a signal is found as soon as it has arrived is only tested.
 - **The ledger.** When a session ends without failing, the ledger has the awards that the report is made from. What's saved reads back the same. `confirm` and `release` save their ruling, and change just the award that they name.
-- **Broken links.** A day's roster or ledger file is passed over only if nothing has its name, not even a link, and its folder is either absent too or leads to a real folder. The message for a broken link, and that working links work, are only tested.
+- **Broken links.** A day's roster or ledger file is passed over only if nothing has its name, not even a link, and its folder is either absent too or leads to a real folder. That a broken link stops the command before any planner starts, its message, and that working links work, are only tested.
 - **Cover by telephone.** `assign` exits with 0 just when it has saved the award, and saves nothing if it's turned down. It leaves the day's other awards as they were. The new one is confirmed, and has the run, garage, driver, bus and cost that you gave. The first four items above hold for it too, and no planner is started. That a good request is accepted, and what's printed, are only tested.
 - **The report.** Exactly the confirmed awards count as cover. Every other award that's held, or was confirmed after it was given back, is flagged. Each offered run that no award holds is listed as a gap, and a reason is worked out for each garage and each bid. That the reasons are right and are printed, and the report's first line, tables and warnings, are only tested.
 - **The exit code.** `offer` exits with 2 if it fails, or else 3 if an award is flagged, or else 1 if there's a gap, or else 0. After a session, 0 means that every run in the file has a confirmed award, with the same times and places.
