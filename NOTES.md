@@ -35,7 +35,8 @@ None.
 - A bid that clashes with a duty or breaks a limit isn't usable. Its reason in a gap is the first of a clash with an award, a duty, work, spread and rest, and comes before a planner's exit or silence. The duty that's named is the first row that clashes, in the day's own roster and then the others by date.
 - A refusal in the award's own session, or a release, gives the time back at once. If limits or rosters change, the awards already made stand, and can still be confirmed.
 - `offer`, `assign` and `hours` read the rosters of the day and the three on each side, once, as they start. They fail if one exists but can't be read, as with an empty file, or a link that leads nowhere or out of the desk's folder. They also fail if `roster` is a link that leads nowhere, or isn't a folder. Other commands ignore rosters.
-- A command fails if `ledger`, or the file of a day that it reads, is a link that leads nowhere. `awards` reads just its own day. The others, even `confirm` and `release`, also read the three on each side. A failure over a link names the path, and comes before any planner starts or any award changes.
+- A command fails if `ledger`, or the file of a day that it reads, is a link that leads nowhere. `awards` reads just its own day. The others, even `confirm` and `release`, also read the three on each side. Such a failure names the path, and comes before any planner starts or any award changes.
+- A day whose ledger file is a working link can be read, but a command fails when it comes to save it.
 - `hours` changes nothing, and never waits. It shows only the limits, and not whether an award clashes with a duty that was rostered later.
 - A run's options are the number of different drivers in its usable bids, or of different buses if that's smaller. They're counted again after each award.
 - A tie between runs goes to the earlier start, and then the first code. A tie between bids goes to the first garage, driver and bus by code.

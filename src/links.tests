@@ -73,13 +73,13 @@ test "a broken link in the ledger doesn't hide last night's award" with scenario
 }
 
 // `reach` is how many days it reads on each side of its own.
-table Command | arguments: Str         | reads_rosters: Bool | reach: Int {
-  offer       | offer                  | true                | 3
-  assign      | assign                 | true                | 3
-  hours       | hours                  | true                | 3
-  awards      | "awards 2027-01-07"    | false               | 0
-  confirm     | "confirm 2027-01-07 1" | false               | 3
-  release     | "release 2027-01-07 1" | false               | 3
+table Command | arguments: Str         | reads_rosters: Bool | reach: Int | saves: Bool {
+  offer       | offer                  | true                | 3          | true
+  assign      | assign                 | true                | 3          | true
+  hours       | hours                  | true                | 3          | false
+  awards      | "awards 2027-01-07"    | false               | 0          | false
+  confirm     | "confirm 2027-01-07 1" | false               | 3          | true
+  release     | "release 2027-01-07 1" | false               | 3          | true
 }
 
 table Folder | extension: Str {
@@ -96,7 +96,7 @@ const saved_day = """
     "price":\{"overtime":10.00,"empty_travel":0.00},"status":"confirmed"}]}
   """
 
-test "a command fails just when a folder or a day that it reads is a broken link" (
+test "a command fails just when it reads through a broken link, or saves a day that is a link" (
   command: Command,
   folder: Folder,
   days_ahead: DaysAhead?,
@@ -132,6 +132,10 @@ test "a command fails just when a folder or a day that it reads is a broken link
       before = read_file("ledger/2027-01-07.json")
       expect_failure(command.arguments, name)
       expect read_file("ledger/2027-01-07.json") == before
+    } else if folder is :ledger and days_ahead == 0 and command.saves {
+      result = run_command(command.arguments)
+      expect result.exit_code == 2 and result.stderr.contains("access is denied")
+      expect read_file("ledger/moved") == saved_day and Received.awards.is_empty()
     } else {
       expect run_command(command.arguments).exit_code == 0
     }
