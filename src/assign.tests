@@ -4,39 +4,19 @@ import server/scenarios {
   start_command, wait, write_file,
 }
 import ./fake_planner { Inboxes, Received }
-import ./main
+import ./sample_desk { set_desk, set_roster, set_runs, with_desk }
 
 with Received = Inboxes {}
 
 const assign = "assign 2027-02-01 runs.csv"
 const offer = "offer 2027-02-01 runs.csv"
 
-// NORTH's planner follows these steps (see fake_planner.tests), and SOUTH's makes no bid.
-fn set_desk(north: Str = "done", limits: Str = `{}`) {
-  garages =
-    "[\{\"name\":\"NORTH\",\"planner\":\"{north}\"},\{\"name\":\"SOUTH\",\"planner\":\"done\"}]"
-  write_file(
-    "desk.json",
-    "\{\"garages\":{garages},\"unlisted_travel_minutes\":30,\"driver_limits\":{limits}}",
+fn set_run_files() {
+  set_runs(["41,06:00,09:30,A,B", "52X,23:00,25:30,B,A"])
+  set_runs(
+    ["11,01:00,02:00,A,A", "61,09:59,11:00,A,A", "62,10:00,11:00,A,A", "63,14:00,16:00,A,A"],
+    "more.csv",
   )
-}
-
-fn with_desk(scene: fn()) {
-  scenarios.run(main.main, autostart: false, other_programs: _ => fake_planner.play(), () => {
-    set_desk()
-    write_file("runs.csv", "run,start,end,from,to\n41,06:00,09:30,A,B\n52X,23:00,25:30,B,A\n")
-    write_file(
-      "more.csv",
-      """
-        run,start,end,from,to
-        11,01:00,02:00,A,A
-        61,09:59,11:00,A,A
-        62,10:00,11:00,A,A
-        63,14:00,16:00,A,A
-        """,
-    )
-    scene()
-  })
 }
 
 fn expect_turned_down(command: Str, why: Str) {
@@ -49,6 +29,7 @@ fn expect_turned_down(command: Str, why: Str) {
 
 test "assigned cover is like any other confirmed award" with scenarios {
   with_desk(() => {
+    set_run_files()
     set_desk("bid 41 D1 N1 40|done|award|confirm")
     expect run_command("{assign} 52x south d8 s3 62.5") == CommandResult {
       stdout: """
@@ -112,6 +93,7 @@ test "assigned cover is like any other confirmed award" with scenarios {
 
 test "its run isn't offered, and its garage's refusal is flagged" with scenarios {
   with_desk(() => {
+    set_run_files()
     expect run_command("{assign} 41 NORTH D1 N1 10").exit_code == 0
     set_desk("refuse 1|bid 41 D2 N2 5|done")
     result = run_command(offer)
@@ -125,6 +107,7 @@ test "a negative cost, or a file that can't be read, is named" with scenarios {
   name =
     each("runs.csv", "roster/2027-01-29.csv", "ledger/2027-02-01.json", "ledger/2027-02-04.json")
   with_desk(() => {
+    set_run_files()
     expect_turned_down("{assign} 41 NORTH D1 N1 -5", `cost "-5"`)
     write_file(name, "junk")
     expect_turned_down("{assign} 41 NORTH D1 N1 5", name)
@@ -133,6 +116,7 @@ test "a negative cost, or a file that can't be read, is named" with scenarios {
 
 test "an unanswered award keeps its run, even from its own garage" with scenarios {
   with_desk(() => {
+    set_run_files()
     set_desk("bid 41 D1 N1 40|done")
     expect run_command(offer).exit_code == 3
     expect_turned_down(
@@ -145,6 +129,7 @@ test "an unanswered award keeps its run, even from its own garage" with scenario
 test "the driver and the bus have to be free, counting travel and nearby days" with scenarios {
   (crew, who) = each(("SOUTH d1 S2", "driver D1"), ("SOUTH D2 n1", "bus N1"))
   with_desk(() => {
+    set_run_files()
     for id in ["41", "52X"] {
       expect run_command("{assign} {id} NORTH D1 N1 10").exit_code == 0
     }
@@ -169,16 +154,18 @@ test "the run has to fit the driver's duties and limits, to the minute" with sce
     ("2027-01-31", "18:00,20:01", "18:00,20:00", "would rest 09:59, under the limit of 10:00"),
   )
   with_desk(() => {
+    set_run_files()
     set_desk(limits: `{"work_minutes":300,"spread_minutes":600,"rest_minutes":600}`)
-    write_file("roster/{day}.csv", "driver,start,end,from,to\nD1,{too_much},A,A\n")
+    set_roster(day, ["D1,{too_much},A,A"])
     expect_turned_down("{assign} 41 NORTH D1 N1 10", "driver D1 {why}")
-    write_file("roster/{day}.csv", "driver,start,end,from,to\nD1,{just_fits},A,A\n")
+    set_roster(day, ["D1,{just_fits},A,A"])
     expect run_command("{assign} 41 NORTH D1 N1 10").exit_code == 0
   })
 }
 
 test "it waits a little for a session, and then gives up" with scenarios {
   with_desk(() => {
+    set_run_files()
     set_desk("sleep 10|done")
     process = start_command(offer)
     wait(7s)
@@ -194,11 +181,15 @@ test "two dispatchers who want one run, driver or number act one after the other
     "assign 2027-02-02 more.csv 11 SOUTH D1 S2 20",
     "{assign} 41 SOUTH D2 S2 20",
   )
-  with_desk(() => check_concurrent("{assign} 52X NORTH D1 N1 10", other, busy: ["another cover"]))
+  with_desk(() => {
+    set_run_files()
+    check_concurrent("{assign} 52X NORTH D1 N1 10", other, busy: ["another cover"])
+  })
 }
 
 test "whatever fails, the award is saved whole or not at all" with scenarios {
   with_desk(() => {
+    set_run_files()
     if each(false, true) {
       expect run_command("{assign} 52X SOUTH D2 S2 20").exit_code == 0
     }
@@ -209,6 +200,7 @@ test "whatever fails, the award is saved whole or not at all" with scenarios {
 
 test "if the save fails, the dispatcher is told to check the ledger" with scenarios {
   with_desk(() => {
+    set_run_files()
     expect run_command("{assign} 52X SOUTH D2 S2 20").exit_code == 0
     set_disk_fault(:full)
     expect_turned_down("{assign} 41 NORTH D1 N1 10", "check with `cover awards`")

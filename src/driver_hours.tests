@@ -1,36 +1,12 @@
 // These tests run the real program on a simulated machine, at a desk with rosters and limits.
 import tasks
 import server/scenarios { CommandResult, run_command, start_command, wait, write_file }
-import ./fake_planner { Inboxes, Received }
-import ./main
+import ./fake_planner { Inboxes, Received, confirming }
+import ./sample_desk { set_desk, set_roster, set_runs, with_desk }
 
 with Received = Inboxes {}
 
 const offer = "offer 2027-02-02 runs.csv"
-
-fn with_desk(scene: fn()) {
-  scenarios.run(main.main, autostart: false, other_programs: _ => fake_planner.play(), scene)
-}
-
-// The steps of a planner that makes these bids, and confirms whatever it wins.
-fn confirming(bids: [Str]) -> Text {
-  "{bids.map(bid => "bid {bid}|").join("")}done{"|award|confirm".repeat(bids.size)}"
-}
-
-fn set_desk(north: Str, south: Str, limits: Str = "") {
-  garages =
-    "[\{\"name\":\"north\",\"planner\":\"{north}\"},\{\"name\":\"south\",\"planner\":\"{south}\"}]"
-  rest = if limits.is_empty() { "" } else { ",\"driver_limits\":{limits}" }
-  write_file("desk.json", "\{\"garages\":{garages},\"unlisted_travel_minutes\":30{rest}}")
-}
-
-fn set_runs(rows: [Str]) {
-  write_file("runs.csv", "run,start,end,from,to\n{rows.join("\n")}\n")
-}
-
-fn set_roster(day: Str, rows: [Str]) {
-  write_file("roster/{day}.csv", "driver,start,end,from,to\n{rows.join("\n")}\n")
-}
 
 test "a driver who's on duty loses a run to a dearer bid" with scenarios {
   (day, row) = each(("2027-02-02", "d1,05:00,06:01,a,a"), ("2027-02-01", "D1,22:00,29:31,A,B"))
@@ -77,7 +53,7 @@ fn set_busy_day() {
   set_desk(
     confirming(["41 D1 B1 10", "63 D1 B1 10", "74 D1 B1 10"]),
     confirming(["52 D1 B2 20"]),
-    `{"work_minutes":600,"spread_minutes":780,"rest_minutes":600}`,
+    limits: `{"work_minutes":600,"spread_minutes":780,"rest_minutes":600}`,
   )
   set_runs(["41,09:00,12:00,A,A", "52,12:00,15:00,A,A", "63,15:00,16:00,A,A", "74,07:00,08:30,A,A"])
   set_roster("2027-02-01", ["D2,15:00,23:00,A,A", "D3,06:00,14:00,A,A"])
@@ -116,7 +92,7 @@ test "a refusal gives the driver's time back at once" with scenarios {
     set_desk(
       "bid 41 D1 B1 10|done|award|refuse",
       confirming(["52 D1 B2 20", "63 D1 B2 20"]),
-      `{"work_minutes":300}`,
+      limits: `{"work_minutes":300}`,
     )
     set_runs(["41,06:00,10:00,A,A", "52,11:00,14:00,A,A", "63,15:00,17:01,A,A"])
     result = run_command(offer)
@@ -145,7 +121,7 @@ test "a bid that an award has put over the limit is no longer an option" with sc
     set_desk(
       confirming(["41 D1 B1 10", "52 D1 B1 10"]),
       confirming(["41 D3 B3 30", "52 D2 B2 15", "63 D2 B2 15"]),
-      `{"work_minutes":480}`,
+      limits: `{"work_minutes":480}`,
     )
     set_runs(["41,06:00,09:00,A,A", "52,07:00,10:00,A,A", "63,13:00,20:00,A,A"])
     result = run_command(offer)
@@ -168,7 +144,7 @@ test "an unanswered award counts in every session, until it's released" with sce
     set_desk(
       "bid 41 D1 B1 10|bid 52 D1 B1 10|done",
       confirming(["52 D1 B2 20", "63 D2 B3 20"]),
-      `{"work_minutes":300}`,
+      limits: `{"work_minutes":300}`,
     )
     set_runs(["41,06:00,10:00,A,A", "52,11:00,14:00,A,A", "63,09:20,10:00,A,A"])
     set_roster("2027-02-02", ["D2,05:00,09:00,A,B"])
@@ -191,7 +167,7 @@ test "an unanswered award counts in every session, until it's released" with sce
 
       """
 
-    set_desk("done", confirming(["52 D1 B2 20"]), `{"work_minutes":300}`)
+    set_desk("done", confirming(["52 D1 B2 20"]), limits: `{"work_minutes":300}`)
     expect run_command(offer).stdout.contains("driver D1 would work 07:00")
     expect run_command("release 2027-02-02 1").exit_code == 0
     expect run_command(offer).exit_code == 1 and Received.awards == ["41 NORTH", "52 SOUTH"]
@@ -204,16 +180,16 @@ test "an award stands when the limits are tightened, and can still be confirmed"
     set_runs(["41,06:00,10:00,A,A"])
     expect run_command(offer).exit_code == 3
 
-    set_desk("done", "done", `{"work_minutes":1,"spread_minutes":1}`)
+    set_desk("done", "done", limits: `{"work_minutes":1,"spread_minutes":1}`)
     expect run_command("confirm 2027-02-02 1").exit_code == 0 and run_command(offer).exit_code == 0
   })
 }
 
 test "two sessions at once can't both use up one driver's hours" with scenarios {
   with_desk(() => {
-    set_desk(confirming(["41 D1 B1 10", "52 D1 B1 10"]), "done", `{"work_minutes":300}`)
+    set_desk(confirming(["41 D1 B1 10", "52 D1 B1 10"]), "done", limits: `{"work_minutes":300}`)
     set_runs(["41,06:00,10:00,A,A"])
-    write_file("later.csv", "run,start,end,from,to\n52,11:00,14:00,A,A\n")
+    set_runs(["52,11:00,14:00,A,A"], "later.csv")
     commands = [offer, "offer 2027-02-02 later.csv"]
     _ = simulate(only: [], () => tasks.map_index(2, at => run_command(commands[at])))
     expect Received.awards.size == 1
@@ -226,7 +202,7 @@ test "rest is kept from the duties and awards of the days before and after" with
     set_desk(
       confirming(["41 D1 B1 10", "63 D2 B2 10", "74 D2 B2 10"]),
       confirming(["52 D4 B4 20", "85 D3 B3 20"]),
-      limits,
+      limits: limits,
     )
     set_runs([
       "41,10:29,11:00,A,A", "52,10:30,11:30,A,A", "63,16:00,18:00,A,A", "74,18:00,18:30,A,A",
@@ -258,7 +234,11 @@ test "rest is kept from the duties and awards of the days before and after" with
 
       """
 
-    set_desk(confirming(["11 D2 B2 10", "12 D2 B2 10"]), confirming(["11 D5 B5 20"]), limits)
+    set_desk(
+      confirming(["11 D2 B2 10", "12 D2 B2 10"]),
+      confirming(["11 D5 B5 20"]),
+      limits: limits,
+    )
     set_runs(["11,03:30,04:00,A,A", "12,04:30,06:00,A,A"])
     next_day = run_command("offer 2027-02-03 runs.csv")
     expect next_day.exit_code == 1

@@ -11,6 +11,11 @@ import io
 import json
 import tasks
 
+// The steps of a planner that makes these bids, and confirms whatever it wins.
+pub fn confirming(bids: [Str]) -> Text {
+  "{bids.map(bid => "bid {bid}|").join("")}done{"|award|confirm".repeat(bids.size)}"
+}
+
 pub fn play() -> u8 {
   follow_steps() catch _ { 99 }
 }

@@ -3,7 +3,7 @@ import file_details
 import io
 import server/scenarios { main_host, read_file, run_command, write_file }
 import ./fake_planner { Inboxes, Received }
-import ./main
+import ./sample_desk { set_desk, set_roster, set_runs, with_desk }
 
 with Received = Inboxes {}
 
@@ -11,19 +11,9 @@ const offer = "offer 2027-01-07 runs.csv"
 const assign = "assign 2027-01-07 runs.csv 41 NORTH D1 B1 10"
 const hours = "hours 2027-01-07"
 
-// NORTH bids D1 for run 41, which is at 01:00 to 04:00.
-fn with_desk(scene: fn() fails io.Error) {
-  scenarios.run(main.main, autostart: false, other_programs: _ => fake_planner.play(), () => {
-    write_file("runs.csv", "run,start,end,from,to\n41,01:00,04:00,A,A\n")
-    write_file(
-      "desk.json",
-      """
-        \{"garages":[\{"name":"NORTH","planner":"bid 41 D1 B1 10|done|award|confirm"}],
-         "unlisted_travel_minutes":30}
-        """,
-    )
-    scene()
-  })
+fn set_bid_for_early_run() {
+  set_desk("bid 41 D1 B1 10|done|award|confirm")
+  set_runs(["41,01:00,04:00,A,A"])
 }
 
 fn link(at: Path, target: Path) {
@@ -42,6 +32,7 @@ fn expect_failure(command: Str, bad_path: Str) {
 
 test "a broken link to the rosters doesn't drop their duties" with scenarios {
   with_desk(() => {
+    set_bid_for_early_run()
     write_file("winter/2027-01-07.csv", "driver,start,end,from,to\nD1,00:00,12:00,A,A\n")
     link("roster", "winter")
     expect run_command(assign).stderr.contains("driver D1 has a duty")
@@ -53,6 +44,7 @@ test "a broken link to the rosters doesn't drop their duties" with scenarios {
 
 test "a file in place of the rosters' folder is refused" with scenarios {
   with_desk(() => {
+    set_bid_for_early_run()
     write_file("roster", "driver,start,end,from,to\nD1,00:00,12:00,A,A\n")
     expect_failure(each(offer, assign, hours), "roster")
   })
@@ -60,7 +52,8 @@ test "a file in place of the rosters' folder is refused" with scenarios {
 
 test "a broken link in the ledger doesn't hide last night's award" with scenarios {
   with_desk(() => {
-    write_file("night.csv", "run,start,end,from,to\n9,22:00,27:00,A,A\n")
+    set_bid_for_early_run()
+    set_runs(["9,22:00,27:00,A,A"], "night.csv")
     expect run_command("assign 2027-01-06 night.csv 9 NORTH D1 B1 10").exit_code == 0
     rename("ledger/2027-01-06.json", "ledger/old.json")
     link("ledger/2027-01-06.json", "old.json")
@@ -103,8 +96,9 @@ test "a command fails just when it reads through a broken link, or saves a day t
   target: Target,
 ) with scenarios {
   with_desk(() => {
+    set_bid_for_early_run()
     for date in 3..=11 {
-      write_file("roster/2027-01-{date.zero_pad(2)}.csv", "driver,start,end,from,to\n")
+      set_roster("2027-01-{date.zero_pad(2)}", [])
       write_file("ledger/2027-01-{date.zero_pad(2)}.json", saved_day)
     }
 

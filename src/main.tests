@@ -1,5 +1,11 @@
 // These tests run the real main on a simulated machine.
-import server/scenarios { CommandResult, check_all_or_nothing, check_concurrent, run_command }
+import server/scenarios {
+  CommandResult, check_all_or_nothing, check_concurrent, run_command, write_file,
+}
+import ./fake_planner { Inboxes, Received }
+import ./sample_desk { with_desk }
+
+with Received = Inboxes {}
 
 // This is written out, so that a change which couldn't read today's ledgers fails here.
 const saved_day = """
@@ -16,15 +22,11 @@ const saved_day = """
   ]}
   """
 
-const desk_json = `{"garages":[{"name":"north","planner":"north"}],"unlisted_travel_minutes":30}`
-
-fn with_ledger(scene: fn()) {
-  files: [(Str, [u8])] = [("desk.json", desk_json), ("ledger/2027-01-07.json", saved_day)]
-  scenarios.run(main, autostart: false, files: files, scene)
-}
+fn set_ledger() { write_file("ledger/2027-01-07.json", saved_day) }
 
 test "a day's awards are listed" with scenarios {
-  with_ledger(() => {
+  with_desk(() => {
+    set_ledger()
     expect run_command("awards 2027-01-07").stdout == """
       award  run  hours        garage  driver  bus   cost  status
           2  R2   05:00-08:00  SOUTH   D2      B2   20.00  refused (sick)
@@ -38,14 +40,16 @@ test "a day's awards are listed" with scenarios {
 }
 
 test "a folder that isn't a desk is refused" with scenarios {
-  with_ledger(() => {
+  with_desk(() => {
+    set_ledger()
     result = run_command("--desk elsewhere awards 2027-01-07")
     expect result.exit_code == 2 and result.stderr.contains("no such file")
   })
 }
 
 test "the dispatcher settles flagged awards" with scenarios {
-  with_ledger(() => {
+  with_desk(() => {
+    set_ledger()
     expect run_command("confirm 2027-01-07 1").stdout.ends_with("12.50  confirmed\n")
     expect run_command("release 2027-01-07 3").exit_code == 0
     listed = run_command("awards 2027-01-07").stdout
@@ -73,9 +77,15 @@ test "two dispatchers at once act as if one came after the other" (
   first: Concurrent,
   second: Concurrent,
 ) with scenarios {
-  with_ledger(() => check_concurrent(first.arguments, second.arguments, busy: ["another cover"]))
+  with_desk(() => {
+    set_ledger()
+    check_concurrent(first.arguments, second.arguments, busy: ["another cover"])
+  })
 }
 
 test "whatever fails, a ruling is saved whole or not at all" with scenarios {
-  with_ledger(() => check_all_or_nothing("confirm 2027-01-07 1", reads: ["awards 2027-01-07"]))
+  with_desk(() => {
+    set_ledger()
+    check_all_or_nothing("confirm 2027-01-07 1", reads: ["awards 2027-01-07"])
+  })
 }

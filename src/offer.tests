@@ -1,68 +1,53 @@
 // These tests run the real `cover offer` on a simulated machine, against fake planners.
 import tasks
 import server/scenarios {
-  CommandResult, kill, power_loss, set_disk_fault, run_command, start_command, wait, write_file,
+  CommandResult, kill, power_loss, set_disk_fault, run_command, start_command, wait,
 }
 import ./fake_planner { Inboxes, Received }
-import ./main
+import ./sample_desk { set_desk, set_runs, with_desk }
 
 with Received = Inboxes {}
 
 const offer = "offer 2027-01-07 runs.csv"
-const two_runs = "run,start,end,from,to\nR1,06:00,09:00,A,B\nR2,07:00,10:00,A,B\n"
 
-fn set_planners(north: Str, south: Str) {
-  garages =
-    "[\{\"name\":\"north\",\"planner\":\"{north}\"},\{\"name\":\"south\",\"planner\":\"{south}\"}]"
-  write_file("desk.json", "\{\"garages\":{garages},\"unlisted_travel_minutes\":30}")
-}
+test "both runs are covered, though both garages offer one driver" with scenarios {
+  with_desk(() => {
+    set_desk(
+      "bid R1 D1 B1 5|bid R1 D2 B2 50|done|award|confirm",
+      "bid R2 D1 B3 20|done|award|confirm",
+    )
+    expect run_command(offer) == CommandResult {
+      stdout: """
+        2027-01-07: 2 covered, 0 flagged, 0 gaps
 
-// The runs R1 and R2 overlap, and the planners follow these steps (see fake_planner.tests).
-fn with_planners(north: Str, south: Str, scene: fn()) {
-  scenarios.run(main.main, autostart: false, other_programs: _ => fake_planner.play(), () => {
-    write_file("runs.csv", two_runs)
-    set_planners(north, south)
-    scene()
+        COVERED
+        award  run  hours        garage  driver  bus   cost  status
+            2  R1   06:00-09:00  NORTH   D2      B2   50.00  confirmed
+            1  R2   07:00-10:00  SOUTH   D1      B3   20.00  confirmed
+
+        """,
+      stderr: "cover: taking bids for up to 30s\ncover: bidding has closed\n",
+    }
   })
 }
 
-test "both runs are covered, though both garages offer one driver" with scenarios {
-  with_planners(
-    "bid R1 D1 B1 5|bid R1 D2 B2 50|done|award|confirm",
-    "bid R2 D1 B3 20|done|award|confirm",
-    () => {
-      expect run_command(offer) == CommandResult {
-        stdout: """
-          2027-01-07: 2 covered, 0 flagged, 0 gaps
-
-          COVERED
-          award  run  hours        garage  driver  bus   cost  status
-              2  R1   06:00-09:00  NORTH   D2      B2   50.00  confirmed
-              1  R2   07:00-10:00  SOUTH   D1      B3   20.00  confirmed
-
-          """,
-        stderr: "cover: taking bids for up to 30s\ncover: bidding has closed\n",
-      }
-    },
-  )
-}
-
 test "a refused run is reopened, and a late bid only shows up in a gap's reasons" with scenarios {
-  with_planners(
-    "bid R1 D1 B1 5|done|award|sleep 5|refuse",
-    "bid R1 D2 B2 9|sleep 31|bid R2 D3 B3 1|award|confirm",
-    () => {
-      result = run_command(offer)
-      expect result.exit_code == 1 and Received.awards == ["R1 NORTH", "R1 SOUTH"]
-      expect result.stdout.starts_with("2027-01-07: 1 covered, 0 flagged, 1 gap\n")
-      expect result.stdout.contains("SOUTH: D3/B3 at 1.00: came after bidding closed\n")
-    },
-  )
+  with_desk(() => {
+    set_desk(
+      "bid R1 D1 B1 5|done|award|sleep 5|refuse",
+      "bid R1 D2 B2 9|sleep 31|bid R2 D3 B3 1|award|confirm",
+    )
+    result = run_command(offer)
+    expect result.exit_code == 1 and Received.awards == ["R1 NORTH", "R1 SOUTH"]
+    expect result.stdout.starts_with("2027-01-07: 1 covered, 0 flagged, 1 gap\n")
+    expect result.stdout.contains("SOUTH: D3/B3 at 1.00: came after bidding closed\n")
+  })
 }
 
 test "an unanswered award goes to nobody else until the dispatcher releases it" with scenarios {
   north = "bid R1 D1 B1 5|done|award|{each("sleep 3600", "exit 1", "withdraw R1 D1 B1", "say ok")}"
-  with_planners(north, "bid R1 D2 B2 9|done|award|confirm", () => {
+  with_desk(() => {
+    set_desk(north, "bid R1 D2 B2 9|done|award|confirm")
     for _ in 0..2 {
       result = run_command(offer)
       expect result.exit_code == 3 and result.stdout.contains("0 covered, 1 flagged, 1 gap")
@@ -70,21 +55,23 @@ test "an unanswered award goes to nobody else until the dispatcher releases it" 
     }
 
     expect run_command("release 2027-01-07 1").exit_code == 0
-    set_planners("done", "bid R1 D2 B2 9|done|award|confirm")
+    set_desk("done", "bid R1 D2 B2 9|done|award|confirm")
     expect run_command(offer).stdout.contains("1 covered, 0 flagged, 1 gap")
     expect Received.awards == ["R1 NORTH", "R1 SOUTH"]
   })
 }
 
 test "an answer that comes as the session ends is saved" with scenarios {
-  with_planners("bid R1 D1 B1 5|done|award|sleep 21|confirm", "done", () => {
+  with_desk(() => {
+    set_desk("bid R1 D1 B1 5|done|award|sleep 21|confirm", "done")
     expect run_command(offer).stdout.contains("1 covered, 0 flagged")
     expect run_command("awards 2027-01-07").stdout.ends_with("  confirmed\n")
   })
 }
 
 test "a planner that fails or babbles is reported, and holds nobody up" with scenarios {
-  with_planners("say hello|exit 7", "bid R1 D2 B2 9|done|award|confirm", () => {
+  with_desk(() => {
+    set_desk("say hello|exit 7", "bid R1 D2 B2 9|done|award|confirm")
     result = run_command(offer)
     expect result.stdout.contains("1 covered") and scenarios.now() < 5_000
     expect result.stdout.contains("NORTH: its planner exited with code 7\n")
@@ -93,8 +80,9 @@ test "a planner that fails or babbles is reported, and holds nobody up" with sce
 }
 
 test "a driver who's on last night's run isn't awarded this morning's" with scenarios {
-  with_planners("bid R1 D1 B1 5|done|award|confirm", "done", () => {
-    write_file("night.csv", "run,start,end,from,to\nR1,22:00,29:45,A,B\n")
+  with_desk(() => {
+    set_desk("bid R1 D1 B1 5|done|award|confirm", "done")
+    set_runs(["R1,22:00,29:45,A,B"], "night.csv")
     expect run_command("offer 2027-01-06 night.csv").exit_code == 0
     expect run_command(offer).stdout.contains("driver D1 has run R1, 22:00-29:45 on 2027-01-06")
   })
@@ -102,17 +90,15 @@ test "a driver who's on last night's run isn't awarded this morning's" with scen
 
 test "the desk's travel times decide whether one driver can do both runs" with scenarios {
   minutes = each(10, 11)
-  with_planners("done", "done", () => {
-    planner = "bid R1 D1 B1 5|bid R2 D1 B2 5|done|award|confirm|award|confirm"
-    write_file("runs.csv", "run,start,end,from,to\nR1,06:00,09:00,A,B\nR2,09:10,10:00,C,D\n")
-    write_file(
-      "desk.json",
-      """
-        \{"garages":[\{"name":"north","planner":"{planner}"}],"unlisted_travel_minutes":0,
-         "travel":[\{"from":"B","to":"C","minutes":{minutes}},\{"from":"C","to":"B","minutes":1}]}
+  with_desk(() => {
+    set_desk(
+      "bid R1 D1 B1 5|bid R2 D1 B2 5|done|award|confirm|award|confirm",
+      travel: """
+        [\{"from":"B","to":"C","minutes":{minutes}},\{"from":"C","to":"B","minutes":1}]
         """,
+      unlisted_minutes: 0,
     )
-
+    set_runs(["R1,06:00,09:00,A,B", "R2,09:10,10:00,C,D"])
     result = run_command(offer)
     if minutes == 10 {
       expect result.exit_code == 0 and Received.awards == ["R1 NORTH", "R2 NORTH"]
@@ -124,19 +110,20 @@ test "the desk's travel times decide whether one driver can do both runs" with s
 
 test "bids are taken for the whole of --bid-time, and no longer" with scenarios {
   (delay, winner) = each((59, "R1 SOUTH"), (61, "R1 NORTH"))
-  with_planners(
-    "bid R1 D1 B1 9|done|award|sleep 3|confirm",
-    "sleep {delay}|bid R1 D2 B2 5|award|confirm",
-    () => {
-      expect run_command("{offer} --bid-time 60s --answer-time 10s").stdout.contains("1 covered")
-      expect Received.awards == [winner]
-    },
-  )
+  with_desk(() => {
+    set_desk(
+      "bid R1 D1 B1 9|done|award|sleep 3|confirm",
+      "sleep {delay}|bid R1 D2 B2 5|award|confirm",
+    )
+    expect run_command("{offer} --bid-time 60s --answer-time 10s").stdout.contains("1 covered")
+    expect Received.awards == [winner]
+  })
 }
 
 test "an answer is waited for during the whole of --answer-time" with scenarios {
   (delay, summary) = each((59, "1 covered, 0 flagged"), (65, "0 covered, 1 flagged"))
-  with_planners("bid R1 D1 B1 9|award|sleep {delay}|confirm", "done", () => {
+  with_desk(() => {
+    set_desk("bid R1 D1 B1 9|award|sleep {delay}|confirm", "done")
     expect run_command("{offer} --bid-time 10s --answer-time 60s").stdout.contains(summary)
   })
 }
@@ -147,7 +134,8 @@ test "a garage can't confirm, refuse or withdraw another's award" with scenarios
     (`say {\"type\":\"refuse\",\"award\":1}`, "an answer to award 1, which it wasn't sent"),
     ("withdraw R1 D1 B1", "the withdrawal of a bid for run R1 that it hadn't made"),
   )
-  with_planners("bid R1 D1 B1 5|done", "bid R1 D2 B2 9|done|sleep 1|{step}", () => {
+  with_desk(() => {
+    set_desk("bid R1 D1 B1 5|done", "bid R1 D2 B2 9|done|sleep 1|{step}")
     result = run_command(offer)
     expect result.exit_code == 3 and Received.awards == ["R1 NORTH"]
     expect result.stdout.contains(
@@ -157,19 +145,17 @@ test "a garage can't confirm, refuse or withdraw another's award" with scenarios
   })
 }
 
-const run_41 = "run,start,end,from,to\n41,06:00,09:30,A,A\n"
+const run_41 = "41,06:00,09:30,A,A"
 
 // NORTH refuses award 1 and then confirms it, and SOUTH gets the run.
-fn with_change_of_mind(scene: fn()) {
-  north = "bid 41 D1 B1 10|done|award|refuse|confirm"
-  with_planners(north, "bid 41 D2 B2 20|done|award|confirm", () => {
-    write_file("runs.csv", run_41)
-    scene()
-  })
+fn set_change_of_mind() {
+  set_desk("bid 41 D1 B1 10|done|award|refuse|confirm", "bid 41 D2 B2 20|done|award|confirm")
+  set_runs([run_41])
 }
 
 test "a confirmation after a refusal is in every report until it's released" with scenarios {
-  with_change_of_mind(() => {
+  with_desk(() => {
+    set_change_of_mind()
     for _ in 0..2 {
       result = run_command(offer)
       expect result.exit_code == 3
@@ -207,24 +193,26 @@ test "a confirmation after a refusal is in every report until it's released" wit
 }
 
 test "a confirmation after a refusal is still flagged after a crash" with scenarios {
-  with_planners("bid R1 D1 B1 5|done|award|refuse|sleep 1|confirm", "bid R1 D2 B2 9|done", () => {
+  with_desk(() => {
+    set_desk("bid R1 D1 B1 5|done|award|refuse|sleep 1|confirm", "bid R1 D2 B2 9|done")
     _ = start_command(offer)
     wait(5s)
     if each(false, true) { kill() } else { power_loss() }
 
     expect run_command("confirm 2027-01-07 2").exit_code == 0
-    set_planners("refuse 1|done", "done")
+    set_desk("refuse 1|done", "done")
     result = run_command(offer)
     expect result.exit_code == 3 and result.stdout.contains("  given back, but then confirmed\n")
   })
 }
 
 test "both garages change their minds in a later session" with scenarios {
-  with_change_of_mind(() => {
+  with_desk(() => {
+    set_change_of_mind()
     expect run_command(offer).exit_code == 3 and run_command("release 2027-01-07 1").exit_code == 0
 
-    write_file("runs.csv", run_41 + "52,07:00,10:00,A,A\n")
-    set_planners(
+    set_runs([run_41, "52,07:00,10:00,A,A"])
+    set_desk(
       "confirm 1|bid 52 D1 B1 30|done|award|confirm",
       "refuse 2|bid 52 D2 B2 5|done|award|confirm",
     )
@@ -259,10 +247,11 @@ test "both garages change their minds in a later session" with scenarios {
 }
 
 test "only the dispatcher can undo the refusal of an earlier session's award" with scenarios {
-  with_planners("bid R1 D1 B1 5|done|award|confirm", "done", () => {
+  with_desk(() => {
+    set_desk("bid R1 D1 B1 5|done|award|confirm", "done")
     expect run_command(offer).stdout.contains("1 covered")
 
-    set_planners("refuse 1|refuse 1|confirm 1|done", "done")
+    set_desk("refuse 1|refuse 1|confirm 1|done", "done")
     result = run_command(offer)
     expect result.exit_code == 3 and result.stdout.contains("0 covered, 1 flagged, 1 gap")
     expect result.stdout.contains(
@@ -270,15 +259,16 @@ test "only the dispatcher can undo the refusal of an earlier session's award" wi
     )
 
     expect run_command("confirm 2027-01-07 1").exit_code == 0
-    set_planners("done", "done")
+    set_desk("done", "done")
     expect run_command(offer).stdout.contains("1 covered, 0 flagged, 1 gap")
   })
 }
 
 test "a refusal counts though its reason is in Latin-1" with scenarios {
   refusal = `{\"type\":\"refuse\",\"award\":1,\"reason\":\"pneu%20crev%E9\"}%0A`
-  with_planners("bid 41 D1 B1 10|done|award|confirm|write {refusal}", "done", () => {
-    write_file("runs.csv", run_41)
+  with_desk(() => {
+    set_desk("bid 41 D1 B1 10|done|award|confirm|write {refusal}", "done")
+    set_runs([run_41])
     result = run_command(offer)
     expect result.stdout == """
       2027-01-07: 0 covered, 0 flagged, 1 gap
@@ -298,64 +288,62 @@ fn garbled_refusal(number: Int) -> Text {
   `say {\"type\":\"refuse\",\"reason\":503,\"award\":` + "{number}}"
 }
 
-const three_runs = run_41 + "52,07:00,10:00,A,A\n63,12:00,14:00,A,A\n"
-
 test "a refusal that can't be read flags all of its garage's cover, from any session"
     with scenarios {
-  with_planners(
-    "bid 41 D1 B1 10|bid 63 D1 B1 30|done|award|confirm|award|confirm|{garbled_refusal(1)}",
-    "bid 52 D2 B2 20|done|award|confirm",
-    () => {
-      write_file("runs.csv", three_runs)
-      first = run_command(offer)
-      expect first.stdout == """
-        2027-01-07: 1 covered, 2 flagged, 0 gaps
+  with_desk(() => {
+    set_desk(
+      "bid 41 D1 B1 10|bid 63 D1 B1 30|done|award|confirm|award|confirm|{garbled_refusal(1)}",
+      "bid 52 D2 B2 20|done|award|confirm",
+    )
+    set_runs([run_41, "52,07:00,10:00,A,A", "63,12:00,14:00,A,A"])
+    first = run_command(offer)
+    expect first.stdout == """
+      2027-01-07: 1 covered, 2 flagged, 0 gaps
 
-        FLAGGED: ask the garage, and then confirm or release the award
-        award  run  hours        garage  driver  bus   cost  status
-            1  41   06:00-09:30  NORTH   D1      B1   10.00  possibly refused
-            3  63   12:00-14:00  NORTH   D1      B1   30.00  possibly refused
+      FLAGGED: ask the garage, and then confirm or release the award
+      award  run  hours        garage  driver  bus   cost  status
+          1  41   06:00-09:30  NORTH   D1      B1   10.00  possibly refused
+          3  63   12:00-14:00  NORTH   D1      B1   30.00  possibly refused
 
-        WARNINGS
-        NORTH: ignored 1 line from its planner, starting with one that can't be read ("reason": must be a string)
+      WARNINGS
+      NORTH: ignored 1 line from its planner, starting with one that can't be read ("reason": must be a string)
 
-        COVERED
-        award  run  hours        garage  driver  bus   cost  status
-            2  52   07:00-10:00  SOUTH   D2      B2   20.00  confirmed
+      COVERED
+      award  run  hours        garage  driver  bus   cost  status
+          2  52   07:00-10:00  SOUTH   D2      B2   20.00  confirmed
 
-        """
-      expect first.exit_code == 3
+      """
+    expect first.exit_code == 3
 
-      expect run_command("confirm 2027-01-07 3").stdout.ends_with("30.00  confirmed\n")
-      again = run_command(offer)
-      expect again.exit_code == 3 and again.stdout.contains("2 covered, 1 flagged, 0 gaps")
+    expect run_command("confirm 2027-01-07 3").stdout.ends_with("30.00  confirmed\n")
+    again = run_command(offer)
+    expect again.exit_code == 3 and again.stdout.contains("2 covered, 1 flagged, 0 gaps")
 
-      write_file("runs.csv", "run,start,end,from,to\n74,08:00,09:00,A,A\n")
-      set_planners(
-        "bid 74 D1 B9 5|done",
-        "say \{'type':'Refuse','award':2}|bid 74 D3 B3 40|done|award|confirm",
-      )
-      later = run_command(offer)
-      expect later.stdout == """
-        2027-01-07: 2 covered, 2 flagged, 0 gaps
+    set_runs(["74,08:00,09:00,A,A"])
+    set_desk(
+      "bid 74 D1 B9 5|done",
+      "say \{'type':'Refuse','award':2}|bid 74 D3 B3 40|done|award|confirm",
+    )
+    later = run_command(offer)
+    expect later.stdout == """
+      2027-01-07: 2 covered, 2 flagged, 0 gaps
 
-        FLAGGED: ask the garage, and then confirm or release the award
-        award  run  hours        garage  driver  bus   cost  status
-            1  41   06:00-09:30  NORTH   D1      B1   10.00  possibly refused
-            2  52   07:00-10:00  SOUTH   D2      B2   20.00  possibly refused
+      FLAGGED: ask the garage, and then confirm or release the award
+      award  run  hours        garage  driver  bus   cost  status
+          1  41   06:00-09:30  NORTH   D1      B1   10.00  possibly refused
+          2  52   07:00-10:00  SOUTH   D2      B2   20.00  possibly refused
 
-        WARNINGS
-        SOUTH: ignored 1 line from its planner, starting with one that can't be read (must be JSON, but has a syntax error at byte 1)
+      WARNINGS
+      SOUTH: ignored 1 line from its planner, starting with one that can't be read (must be JSON, but has a syntax error at byte 1)
 
-        COVERED
-        award  run  hours        garage  driver  bus   cost  status
-            4  74   08:00-09:00  SOUTH   D3      B3   40.00  confirmed
-            3  63   12:00-14:00  NORTH   D1      B1   30.00  confirmed
+      COVERED
+      award  run  hours        garage  driver  bus   cost  status
+          4  74   08:00-09:00  SOUTH   D3      B3   40.00  confirmed
+          3  63   12:00-14:00  NORTH   D1      B1   30.00  confirmed
 
-        """
-      expect later.exit_code == 3
-    },
-  )
+      """
+    expect later.exit_code == 3
+  })
 }
 
 test "only a line that may be a refusal flags cover, and a later answer still counts"
@@ -370,8 +358,9 @@ test "only a line that may be a refusal flags cover, and a later answer still co
     ("confirm|{garbled}|withdraw 41 D1 B1", "withdrawn, but not refused"),
     ("{garbled}|exit 0", "unanswered"),
   )
-  with_planners("bid 41 D1 B1 10|{garbled}|done|award|{steps}", "done", () => {
-    write_file("runs.csv", run_41)
+  with_desk(() => {
+    set_desk("bid 41 D1 B1 10|{garbled}|done|award|{steps}", "done")
+    set_runs([run_41])
     expect run_command(offer).stdout.contains("NORTH: ignored") and scenarios.now() < 5_000
     expect run_command("awards 2027-01-07").stdout.ends_with("10.00  {status}\n")
   })
@@ -381,7 +370,8 @@ test "a run that's possibly refused goes to nobody else until it's released" wit
   // R2 is awarded first, and its refusal starts another round.
   north = "bid R1 D1 B1 5|done|award|confirm|{garbled_refusal(2)}|exit 1"
   south = "bid R1 D2 B2 9|bid R2 D3 B3 9|done|award|sleep 5|refuse"
-  with_planners(north, south, () => {
+  with_desk(() => {
+    set_desk(north, south)
     for _ in 0..2 {
       result = run_command(offer)
       expect result.exit_code == 3 and result.stdout.contains("5.00  possibly refused\n")
@@ -389,7 +379,7 @@ test "a run that's possibly refused goes to nobody else until it's released" wit
     }
 
     expect run_command("release 2027-01-07 2").exit_code == 0
-    set_planners("done", "bid R1 D2 B2 9|done|award|confirm")
+    set_desk("done", "bid R1 D2 B2 9|done|award|confirm")
     expect run_command(offer).stdout.contains("1 covered, 0 flagged, 1 gap")
   })
 }
@@ -397,8 +387,9 @@ test "a run that's possibly refused goes to nobody else until it's released" wit
 test "each session asks a garage three times for one run, and its other bids stand" with scenarios {
   bids = List.filled_by(5, at => "bid 41 D1 B{at + 1} {at + 11}|").join("")
   north = "{bids}bid 52 D1 B1 30|done|{"award|refuse|".repeat(3)}award|confirm"
-  with_planners(north, "bid 41 D1 B9 50|done|award|refuse", () => {
-    write_file("runs.csv", run_41 + "52,07:00,10:00,A,A\n")
+  with_desk(() => {
+    set_desk(north, "bid 41 D1 B9 50|done|award|refuse")
+    set_runs([run_41, "52,07:00,10:00,A,A"])
     result = run_command(offer)
     expect result.exit_code == 1
     expect result.stdout == """
@@ -423,11 +414,12 @@ test "each session asks a garage three times for one run, and its other bids sta
 }
 
 test "runs that are all covered aren't offered again, and can't be changed" with scenarios {
-  with_planners("bid R1 D1 B1 5|done|award|confirm", "bid R2 D2 B2 5|done|award|confirm", () => {
+  with_desk(() => {
+    set_desk("bid R1 D1 B1 5|done|award|confirm", "bid R2 D2 B2 5|done|award|confirm")
     first = run_command(offer)
     expect first.exit_code == 0 and run_command(offer) == CommandResult { stdout: first.stdout }
 
-    write_file("runs.csv", two_runs.replace("09:00", "09:30"))
+    set_runs(["R1,06:00,09:30,A,B", "R2,07:00,10:00,A,B"])
     changed = run_command(offer)
     expect changed.exit_code == 2 and changed.stderr.contains("run R1 has changed since award 1")
     expect Received.awards.sorted() == ["R1 NORTH", "R2 SOUTH"]
@@ -435,7 +427,8 @@ test "runs that are all covered aren't offered again, and can't be changed" with
 }
 
 test "a confirmation that can't be saved isn't reported as cover" with scenarios {
-  with_planners("bid R1 D1 B1 5|done|award|sleep {each(10, 21)}|confirm", "done", () => {
+  with_desk(() => {
+    set_desk("bid R1 D1 B1 5|done|award|sleep {each(10, 21)}|confirm", "done")
     process = start_command(offer)
     wait(5s)
     set_disk_fault(:full)
@@ -449,29 +442,28 @@ test "a confirmation that can't be saved isn't reported as cover" with scenarios
 test "the dispatcher is warned when the ledger may show cover that was taken back" with scenarios {
   // After 20s, SOUTH's answer is overdue, and the planners have been dismissed.
   second_thoughts = "sleep {each(10, 21)}|{each("refuse", "withdraw R1 D1 B1")}"
-  with_planners(
-    "bid R1 D1 B1 5|done|award|confirm|{second_thoughts}",
-    "bid R2 D2 B2 5|done",
-    () => {
-      process = start_command(offer)
-      wait(5s)
-      set_disk_fault(each(:full, :error))
-      expect process.wait_for_exit(1m) == 2
-      expect process.stderr().contains("check even the confirmed ones with the garages")
-    },
-  )
+  with_desk(() => {
+    set_desk("bid R1 D1 B1 5|done|award|confirm|{second_thoughts}", "bid R2 D2 B2 5|done")
+    process = start_command(offer)
+    wait(5s)
+    set_disk_fault(each(:full, :error))
+    expect process.wait_for_exit(1m) == 2
+    expect process.stderr().contains("check even the confirmed ones with the garages")
+  })
 }
 
 test "a mistake in the runs stops it before anything is offered" with scenarios {
-  with_planners("bid R1 D1 B1 5|done|award|confirm", "done", () => {
-    write_file("runs.csv", two_runs + "R3,7am,10:00,A,B\n")
+  with_desk(() => {
+    set_desk("bid R1 D1 B1 5|done|award|confirm", "done")
+    set_runs(["R1,06:00,09:00,A,B", "R2,07:00,10:00,A,B", "R3,7am,10:00,A,B"])
     result = run_command(offer)
     expect result.exit_code == 2 and result.stderr.contains("line 4") and Received.awards.is_empty()
   })
 }
 
 test "a signal during the bidding ends it with no awards" with scenarios {
-  with_planners("bid R1 D1 B1 5|done|award|confirm", "sleep 3600", () => {
+  with_desk(() => {
+    set_desk("bid R1 D1 B1 5|done|award|confirm", "sleep 3600")
     process = start_command(offer)
     wait(5s)
     process.signal(each(:int, :term, :hup))
@@ -483,7 +475,8 @@ test "a signal during the bidding ends it with no awards" with scenarios {
 test "an award that's being saved when a signal comes is sent, and its answer counts"
     with scenarios {
   (answer, summary) = each(("confirm", "1 covered, 0 flagged"), ("refuse", "0 covered, 0 flagged"))
-  with_planners("bid R1 D1 B1 5|sleep 10|done|award|{answer}", "bid R1 D2 B2 9|done", () => {
+  with_desk(() => {
+    set_desk("bid R1 D1 B1 5|sleep 10|done|award|{answer}", "bid R1 D2 B2 9|done")
     process = start_command(offer)
     wait(5s)
     set_disk_fault(:slow(4s))
@@ -497,28 +490,26 @@ test "an award that's being saved when a signal comes is sent, and its answer co
 
 test "after a signal, a refusal is recorded but not acted on, and silence is flagged"
     with scenarios {
-  with_planners(
-    "bid R1 D1 B1 5|done|award|sleep 6|refuse",
-    "bid R1 D2 B2 9|bid R2 D3 B3 9|done",
-    () => {
-      process = start_command(offer)
-      wait(5s)
-      process.signal(:int)
-      expect process.wait_for_exit(5s) == 3 and Received.awards.sorted() == ["R1 NORTH", "R2 SOUTH"]
-      expect process.stdout().starts_with("2027-01-07: 0 covered, 1 flagged, 1 gap\n")
-      expect run_command("awards 2027-01-07").stdout.contains("refused (sick)")
-    },
-  )
+  with_desk(() => {
+    set_desk("bid R1 D1 B1 5|done|award|sleep 6|refuse", "bid R1 D2 B2 9|bid R2 D3 B3 9|done")
+    process = start_command(offer)
+    wait(5s)
+    process.signal(:int)
+    expect process.wait_for_exit(5s) == 3 and Received.awards.sorted() == ["R1 NORTH", "R2 SOUTH"]
+    expect process.stdout().starts_with("2027-01-07: 0 covered, 1 flagged, 1 gap\n")
+    expect run_command("awards 2027-01-07").stdout.contains("refused (sick)")
+  })
 }
 
 test "an award that was out when the machine failed is flagged, and not offered again"
     with scenarios {
-  with_planners("bid R1 D1 B1 5|done|award|sleep 10|confirm", "done", () => {
+  with_desk(() => {
+    set_desk("bid R1 D1 B1 5|done|award|sleep 10|confirm", "done")
     _ = start_command(offer)
     wait(5s)
     if each(false, true) { kill() } else { power_loss() }
 
-    set_planners("done", "bid R1 D2 B2 9|bid R2 D1 B2 9|done|award|confirm")
+    set_desk("done", "bid R1 D2 B2 9|bid R2 D1 B2 9|done|award|confirm")
     result = run_command(offer)
     expect result.exit_code == 3 and Received.awards == ["R1 NORTH"]
     expect result.stdout.contains("unanswered in an earlier session")
@@ -527,7 +518,8 @@ test "an award that was out when the machine failed is flagged, and not offered 
 }
 
 test "an award that can't be saved isn't sent" with scenarios {
-  with_planners("bid R1 D1 B1 5|sleep 10|done|award|confirm", "done", () => {
+  with_desk(() => {
+    set_desk("bid R1 D1 B1 5|sleep 10|done|award|confirm", "done")
     process = start_command(offer)
     wait(5s)
     set_disk_fault(:full)
@@ -536,12 +528,13 @@ test "an award that can't be saved isn't sent" with scenarios {
 }
 
 test "whatever fails, no run or driver reaches two garages" with scenarios {
-  with_planners("bid R1 D1 B1 5|done|award|confirm", "done", () => {
+  with_desk(() => {
+    set_desk("bid R1 D1 B1 5|done|award|confirm", "done")
     _ = simulate(() => run_command(offer))
     north_was_told = Received.awards.has("R1 NORTH")
 
     // SOUTH now bids for the same run, and offers the same driver for one that overlaps it.
-    set_planners("done", "bid R1 D2 B2 9|bid R2 D1 B3 9|done|award|confirm|award|confirm")
+    set_desk("done", "bid R1 D2 B2 9|bid R2 D1 B3 9|done|award|confirm|award|confirm")
     result = run_command(offer)
     expect result.exit_code != 2
     if north_was_told { expect Received.awards == ["R1 NORTH"] }
@@ -550,7 +543,8 @@ test "whatever fails, no run or driver reaches two garages" with scenarios {
 
 test "of two sessions at once, only one awards the run" with scenarios {
   thinking_time = each(0, 10)
-  with_planners("bid R1 D1 B1 5|sleep {thinking_time}|done|award|confirm", "done", () => {
+  with_desk(() => {
+    set_desk("bid R1 D1 B1 5|sleep {thinking_time}|done|award|confirm", "done")
     results = simulate(only: [], () => tasks.map_index(2, _ => run_command(offer)))
     expect Received.awards == ["R1 NORTH"]
     for result in results {
