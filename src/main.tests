@@ -2,8 +2,8 @@
 import server/scenarios {
   CommandResult, check_all_or_nothing, check_concurrent, run_command, write_file,
 }
-import ./fake_planner { Inboxes, Received }
-import ./sample_desk { with_desk }
+import ./scenarios/fake_planner { Inboxes, Received }
+import ./scenarios/sample_desk { with_desk }
 
 with Received = Inboxes {}
 

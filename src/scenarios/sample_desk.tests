@@ -1,7 +1,7 @@
 // The desk at which tests run the real program, on a simulated machine with fake planners.
 import server/scenarios { write_file }
 import ./fake_planner
-import ./main
+import ../main
 
 // Plays the scene at a desk whose garages make no bids. Its runs, R1 and R2, overlap.
 pub fn with_desk<E>(scene: fn() fails E) {
