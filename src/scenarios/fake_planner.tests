@@ -1,6 +1,7 @@
 // A planner for scenario tests. Its command in desk.json is a list of steps, with | between them:
 //
 //     bid R1 D1 B1 10        withdraw R1 D1 B1        done
+//     bid R1 D1 B1 10 2.5    bids with a cost for empty travel, after the one for overtime
 //     award                  waits for an award, and notes it in Received
 //     confirm, refuse        answers the latest award, or the one whose number follows
 //     sleep 5                say TEXT                 exit 3
@@ -25,8 +26,8 @@ fn follow_steps() -> u8 {
   _ = input.read_line()
   for step in Env.args()[1].text().split('|') {
     match step.words().list() {
-      ["bid", run, driver, bus, cost] =>
-        say("\"bid\",{bid_fields(run, driver, bus)},\"overtime\":{cost},\"empty_travel\":0")
+      ["bid", run, driver, bus, overtime] => bid(run, driver, bus, overtime, "0")
+      ["bid", run, driver, bus, overtime, travel] => bid(run, driver, bus, overtime, travel)
       ["withdraw", run, driver, bus] => say("\"withdraw\",{bid_fields(run, driver, bus)}")
       ["done"] => say("\"done\"")
       ["award"] => award = next_award(edit input) else return 0
@@ -45,6 +46,11 @@ fn follow_steps() -> u8 {
 
   while next_award(edit input) is not none {}
   0
+}
+
+fn bid(run: Str, driver: Str, bus: Str, overtime: Str, empty_travel: Str) {
+  costs = "\"overtime\":{overtime},\"empty_travel\":{empty_travel}"
+  say("\"bid\",{bid_fields(run, driver, bus)},{costs}")
 }
 
 fn bid_fields(run: Str, driver: Str, bus: Str) -> Text {

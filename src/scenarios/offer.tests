@@ -1,6 +1,6 @@
 // Ordinary sessions of `cover offer`: which bids win, and which runs are offered.
 import server/scenarios { CommandResult, run_command }
-import ./fake_planner { Inboxes, Received }
+import ./fake_planner { Inboxes, Received, confirming }
 import ./sample_desk { set_desk, set_runs, with_desk }
 
 with Received = Inboxes {}
@@ -26,6 +26,37 @@ test "both runs are covered, though both garages offer one driver" with scenario
         """,
       stderr: "cover: taking bids for up to 30s\ncover: bidding has closed\n",
     }
+  })
+}
+
+test "one driver is one option, ties go by code, and a bid can be replaced or withdrawn"
+    with scenarios {
+  with_desk(() => {
+    replaced = "bid 41 D2 B2 50|bid 41 D2 B2 30 8.5"
+    withdrawn = "bid 74 D6 B6 7|withdraw 74 D6 B6"
+    set_desk("{replaced}|{withdrawn}|{confirming(["41 D1 B1 5", "63 D5 B5 20"])}", confirming([
+      "52 D1 B3 90", "52 D1 B4 91", "52 D1 B7 92", "41 D3 B8 10 29", "63 D4 B4 20",
+    ]))
+    set_runs([
+      "41,06:00,09:00,A,A", "52,07:00,10:00,A,A", "63,12:00,14:00,A,A", "74,15:00,16:00,A,A",
+    ])
+    result = run_command("offer 2027-02-01 runs.csv")
+    expect result.exit_code == 1
+    expect result.stdout == """
+      2027-02-01: 3 covered, 0 flagged, 1 gap
+
+      GAPS
+      74 15:00-16:00 from A to A
+        NORTH: D6/B6 at 7.00: withdrawn
+        SOUTH: no bid
+
+      COVERED
+      award  run  hours        garage  driver  bus   cost  status
+          2  41   06:00-09:00  NORTH   D2      B2   38.50  confirmed
+          1  52   07:00-10:00  SOUTH   D1      B3   90.00  confirmed
+          3  63   12:00-14:00  NORTH   D5      B5   20.00  confirmed
+
+      """
   })
 }
 
@@ -97,6 +128,39 @@ test "the desk's travel times decide whether one driver can do both runs" with s
     } else {
       expect result.exit_code == 1 and Received.awards == ["R1 NORTH"]
     }
+  })
+}
+
+test "a trip counts both ways unless both are listed, and any other takes the unlisted time"
+    with scenarios {
+  with_desk(() => {
+    set_desk(
+      confirming(["41 D1 B1 10", "52 D1 B1 10", "63 D2 B1 10", "74 D1 B2 10"]),
+      south: none,
+      travel: """
+        [\{"from":"A","to":"B","minutes":20},\{"from":"B","to":"C","minutes":10},
+         \{"from":"C","to":"B","minutes":50}]
+        """,
+    )
+    set_runs([
+      "41,06:00,08:00,A,B", "52,08:20,09:00,A,C", "63,09:49,11:00,B,B", "74,09:30,10:00,D,D",
+    ])
+    result = run_command("offer 2027-02-01 runs.csv")
+    expect result.exit_code == 1
+    expect result.stdout == """
+      2027-02-01: 3 covered, 0 flagged, 1 gap
+
+      GAPS
+      63 09:49-11:00 from B to B
+        NORTH: D2/B1 at 10.00: bus B1 has run 52, 08:20-09:00, which leaves too little time to travel
+
+      COVERED
+      award  run  hours        garage  driver  bus   cost  status
+          1  41   06:00-08:00  NORTH   D1      B1   10.00  confirmed
+          2  52   08:20-09:00  NORTH   D1      B1   10.00  confirmed
+          3  74   09:30-10:00  NORTH   D1      B2   10.00  confirmed
+
+      """
   })
 }
 

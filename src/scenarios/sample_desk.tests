@@ -12,17 +12,18 @@ pub fn with_desk<E>(scene: fn() fails E) {
   })
 }
 
-// Each garage's planner follows the given steps (see fake_planner.tests). `travel` and `limits` are
-// JSON.
+// Each garage's planner follows the given steps (see fake_planner.tests), and none leaves the
+// garage out. `travel` and `limits` are JSON.
 pub fn set_desk(
   north: Str = "done",
-  south: Str = "done",
+  south: Str? = "done",
   west: Str? = none,
   travel: Str? = none,
   unlisted_minutes: Int = 30,
   limits: Str? = none,
 ) {
-  var garages: List<Text> = [garage("north", north), garage("south", south)]
+  var garages: List<Text> = [garage("north", north)]
+  if south is some(steps) { garages.push(garage("south", steps)) }
   if west is some(steps) { garages.push(garage("west", steps)) }
 
   var members = "\"garages\":[{garages.join(",")}],\"unlisted_travel_minutes\":{unlisted_minutes}"
