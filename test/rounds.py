@@ -3,49 +3,32 @@
 A garage that refuses all that it wins starts a new round each time."""
 import functools
 import json
-import os
-import resource
-import subprocess
-import tempfile
+
+from desks import CONFIRM_ALL, DAY, DONE, LONG_DEADLINES, REFUSE_ALL, Desk, bid, saved_award
 
 RUNS = [f"R{n:03}" for n in range(400)]
 REFUSER = [("XD", f"XB{n}", 1) for n in range(3)]
 
-ANSWER = r"""sed -un 's/.*"award":\([0-9]*\).*/{"type":"%s","award":\1}/p'"""
 
-
-def write(path, text):
-    os.makedirs(os.path.dirname(path), exist_ok=True)
-    with open(path, "w") as file:
-        file.write(text)
-
-
-def offer(garages, files={}, settings={}):
+def offer(garages, last_night=(), duties=(), **settings):
     """Each garage bids all of its (driver, bus, cost) for every run. X refuses, and the rest confirm.
     Returns the processor time, and the awards in order."""
-    desk = tempfile.mkdtemp(dir=".")
-    write(f"{desk}/runs.csv", "run,start,end,from,to\n" + "".join(f"{run},06:00,10:00,A,A\n" for run in RUNS))
-    planners = []
+    planners = {name: f"cat {name}.bids; {DONE}; {REFUSE_ALL if name == 'X' else CONFIRM_ALL}"
+                for name in garages}
+    desk = Desk(planners, [f"{run},06:00,10:00,A,A" for run in RUNS], **settings)
     for name, crews in garages.items():
-        bids = [dict(type="bid", run=run, driver=driver, bus=bus, overtime=cost, empty_travel=0)
-                for run in RUNS for driver, bus, cost in crews]
-        write(f"{desk}/{name}.bids", "".join(json.dumps(line) + "\n" for line in [*bids, dict(type="done")]))
-        answer = ANSWER % ("refuse" if name == "X" else "confirm")
-        planners.append(dict(name=name, planner=f"cat {name}.bids; {answer}"))
-    write(f"{desk}/desk.json", json.dumps(dict(garages=planners, unlisted_travel_minutes=30, **settings)))
-    for path, text in files.items():
-        write(f"{desk}/{path}", text)
+        desk.write(f"{name}.bids", [bid(run, *crew) for run in RUNS for crew in crews])
+    if last_night:
+        desk.set_awards("2027-01-06", last_night)
+    if duties:
+        desk.set_roster(DAY, duties)
 
-    before = resource.getrusage(resource.RUSAGE_CHILDREN)
-    result = subprocess.run(
-        [os.environ["PROGRAM"], "offer", "2027-01-07", "runs.csv", "--bid-time", "2m", "--answer-time", "2m"],
-        cwd=desk, capture_output=True, text=True, timeout=300)
-    after = resource.getrusage(resource.RUSAGE_CHILDREN)
+    result = desk.offer(*LONG_DEADLINES)
     assert result.returncode == 1 and "WARNINGS" not in result.stdout, result.stderr
 
     awards = [(award["run"]["id"], award["crew"]["driver"], award["crew"]["bus"])
-              for award in json.load(open(f"{desk}/ledger/2027-01-07.json"))["awards"]]
-    return after.ru_utime + after.ru_stime - before.ru_utime - before.ru_stime, awards
+              for award in json.loads(desk.read(f"ledger/{DAY}.json"))["awards"]]
+    return result.cpu_seconds, awards
 
 
 @functools.cache
@@ -78,14 +61,11 @@ def whatever_the_bids_lost_to():
     garages = dict(A=[(f"D{d}", f"B{(d + n) % 125}", 50 + d) for d in range(125) for n in range(2)])
     check("awards, with X's crew in other bids", dict(garages, B=[("XD", "B1", 500), ("D1", "XB0", 500)]))
 
-    night = [dict(run={"id": f"N{d}", "start": "24:00", "end": "31:00", "from": "A", "to": "A"},
-                  crew=dict(garage="A", driver=f"D{d}", bus=f"B{d}"),
-                  price=dict(overtime=1, empty_travel=0), status="confirmed") for d in range(120)]
-    check("last night's awards", garages, files={"ledger/2027-01-06.json": json.dumps(dict(awards=night))})
+    night = [saved_award(f"N{d},24:00,31:00,A,A", "A", f"D{d}", f"B{d}", "confirmed") for d in range(120)]
+    check("last night's awards", garages, last_night=night)
 
-    roster = "driver,start,end,from,to\n" + "".join(f"D{d},12:00,20:00,A,A\n" for d in range(120))
-    check("duties and limits", garages, files={"roster/2027-01-07.csv": roster},
-          settings=dict(driver_limits=dict(work_minutes=600)))
+    duties = [f"D{d},12:00,20:00,A,A" for d in range(120)]
+    check("duties and limits", garages, duties=duties, driver_limits=dict(work_minutes=600))
 
 
 whatever_the_bids_lost_to()

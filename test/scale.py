@@ -8,9 +8,10 @@ import itertools
 import json
 import os
 import random
-import subprocess
 import sys
 import time
+
+from desks import DAY, LONG_DEADLINES, Desk
 
 GARAGES = 8
 RUNS = int(os.environ.get("RUNS", 400))
@@ -44,34 +45,30 @@ def plan(garage):
         json.dump(confirmed, file)
 
 
-def write_desk(limits):
+def new_desk(**settings):
     planner = f"'{sys.executable}' '{os.path.abspath(__file__)}'"
-    garages = [dict(name=f"G{n}", planner=planner) for n in range(GARAGES)]
-    with open("desk.json", "w") as file:
-        json.dump(dict(garages=garages, unlisted_travel_minutes=TRAVEL_MINUTES, **limits), file)
     rng = random.Random(1)
-    with open("runs.csv", "w") as file:
-        print("run,start,end,from,to", file=file)
-        for n in range(RUNS):
-            hour, minute = rng.randrange(5, 12), rng.randrange(60)
-            print(f"R{n},{hour}:{minute:02},{hour + 3}:{minute:02},"
-                  f"P{rng.randrange(5)},P{rng.randrange(5)}", file=file)
+    runs = []
+    for n in range(RUNS):
+        hour, minute = rng.randrange(5, 12), rng.randrange(60)
+        runs.append(f"R{n},{hour}:{minute:02},{hour + 3}:{minute:02},P{rng.randrange(5)},P{rng.randrange(5)}")
+    return Desk({f"G{n}": planner for n in range(GARAGES)}, runs,
+                unlisted_travel_minutes=TRAVEL_MINUTES, **settings)
 
 
-def write_rosters():
+def write_rosters(desk):
     """Gives each driver a duty on each day, and returns them by days ahead and driver."""
     rng = random.Random(2)
     duties = {}
-    os.mkdir("roster")
     for days_ahead in range(-3, 4):
-        with open(f"roster/2027-01-{7 + days_ahead:02}.csv", "w") as file:
-            print("driver,start,end,from,to", file=file)
-            for n in range(ROSTERED):
-                start = rng.randrange(4, 20)
-                end = start + rng.randrange(1, 4)
-                duty = {"start": f"{start:02}:00", "end": f"{end:02}:00", "from": "P0", "to": "P1"}
-                duties[days_ahead, f"D{n}"] = duty
-                print(f"D{n}", *duty.values(), sep=",", file=file)
+        rows = []
+        for n in range(ROSTERED):
+            start = rng.randrange(4, 20)
+            end = start + rng.randrange(1, 4)
+            duty = {"start": f"{start:02}:00", "end": f"{end:02}:00", "from": "P0", "to": "P1"}
+            duties[days_ahead, f"D{n}"] = duty
+            rows.append(",".join([f"D{n}", *duty.values()]))
+        desk.set_roster(f"2027-01-{7 + days_ahead:02}", rows)
     return duties
 
 
@@ -84,19 +81,16 @@ def can_follow(first, second):
     return minutes(first["end"]) + travel <= minutes(second["start"])
 
 
-def offer():
+def offer(desk):
     """Returns the awards that the garages confirmed."""
     began = time.monotonic()
-    result = subprocess.run(
-        [os.environ["PROGRAM"], "offer", "2027-01-07", "runs.csv",
-         "--bid-time", "2m", "--answer-time", "2m"],
-        capture_output=True, text=True, timeout=300)
+    result = desk.offer(*LONG_DEADLINES)
     summary = result.stdout.partition("\n")[0]
     print(f"{summary}, from {RUNS * BIDS * GARAGES} bids in {time.monotonic() - began:.1f}s")
     assert result.returncode == 1, result.stderr
 
-    awards = [award for n in range(GARAGES) for award in json.load(open(f"G{n}.json"))]
-    assert summary == f"2027-01-07: {len(awards)} covered, 0 flagged, {RUNS - len(awards)} gaps"
+    awards = [award for n in range(GARAGES) for award in json.loads(desk.read(f"G{n}.json"))]
+    assert summary == f"{DAY}: {len(awards)} covered, 0 flagged, {RUNS - len(awards)} gaps"
     for a, b in itertools.combinations(awards, 2):
         assert a["run"]["id"] != b["run"]["id"], (a, b)
         if a["driver"] == b["driver"] or a["bus"] == b["bus"]:
@@ -115,9 +109,8 @@ def broken_limits(pieces, rested, yesterday, tomorrow):
     return [name for name, is_broken in checks.items() if is_broken]
 
 
-def check_hours(awards, duties):
-    result = subprocess.run([os.environ["PROGRAM"], "hours", "2027-01-07"],
-                            capture_output=True, text=True, timeout=300)
+def check_hours(desk, awards, duties):
+    result = desk.run("hours", DAY)
     assert result.returncode == 3, result.stderr
     verdicts = {line.split()[0]: line.split(maxsplit=5)[5] for line in result.stdout.splitlines()[1:]}
     assert list(verdicts) == sorted(f"D{n}" for n in range(ROSTERED))
@@ -131,40 +124,31 @@ def check_hours(awards, duties):
         assert verdict == (f"breaks {', '.join(broken)}" if broken else "ok"), (driver, verdict)
 
 
-def check_assign(awards, duties):
+def check_assign(desk, awards, duties):
     """Tries drivers for one more run, and checks that it goes to just those whom it fits."""
     extra = {"start": "12:00", "end": "15:00", "from": "P0", "to": "P1"}
-    with open("extra.csv", "w") as file:
-        print("run,start,end,from,to", file=file)
-        for n in ASSIGNED:
-            print(f"X{n}", *extra.values(), sep=",", file=file)
+    desk.set_runs([",".join([f"X{n}", *extra.values()]) for n in ASSIGNED], "extra.csv")
     codes = set()
     for n in ASSIGNED:
         yesterday, duty, tomorrow = (duties[days_ahead, f"D{n}"] for days_ahead in (-1, 0, 1))
         pieces = [duty, *(award["run"] for award in awards if award["driver"] == f"D{n}")]
         fits = (all(can_follow(piece, extra) or can_follow(extra, piece) for piece in pieces)
                 and not broken_limits([*pieces, extra], [extra], yesterday, tomorrow))
-        result = subprocess.run(
-            [os.environ["PROGRAM"], "assign", "2027-01-07", "extra.csv",
-             f"X{n}", "G0", f"D{n}", f"SPARE{n}", "10"],
-            capture_output=True, text=True, timeout=300)
+        result = desk.run("assign", DAY, "extra.csv", f"X{n}", "G0", f"D{n}", f"SPARE{n}", "10")
         assert result.returncode == (0 if fits else 2), (pieces, result)
         codes.add(result.returncode)
     assert codes == {0, 2}, "the run should fit some drivers, and not others"
 
 
 def main():
-    write_desk({})
-    assert len(offer()) > CREWS, "some crews should do two runs"
+    assert len(offer(new_desk())) > CREWS, "some crews should do two runs"
 
-    os.mkdir("limited")
-    os.chdir("limited")
-    write_desk(dict(driver_limits=LIMITS))
-    duties = write_rosters()
-    awards = offer()
+    desk = new_desk(driver_limits=LIMITS)
+    duties = write_rosters(desk)
+    awards = offer(desk)
     assert len(awards) > CREWS // 2, "most drivers should have room for a run"
-    check_hours(awards, duties)
-    check_assign(awards, duties)
+    check_hours(desk, awards, duties)
+    check_assign(desk, awards, duties)
 
 
 if "COVER_GARAGE" in os.environ:
