@@ -64,7 +64,7 @@ test "a run is assigned unless an award holds it, and that award stays as it was
   }
 
   var book = book_of([earlier])
-  if status is :unanswered | :confirmed | :in_doubt | :refused_late | :possibly_refused {
+  if status is :unanswered | :confirmed | :withdrawn | :refused_late | :possibly_refused {
     expect agreed.add_to(edit book) fails :run_held(1, _)
     expect book.awards == [earlier]
   } else {

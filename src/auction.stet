@@ -135,7 +135,7 @@ pub type Auction {
     confirm,
     refuse,
     answer,
-    doubt_cover,
+    flag_possible_refusal,
     make_awards,
     accept,
   ] { @book.awards == (old self).book.awards }
@@ -231,7 +231,7 @@ pub spec fn Auction.has_nothing_to_award(self) -> Bool {
 }
 
 // Whether this session gave the garage an award with that number.
-spec fn Auction.has_awarded(self, number: Int, garage: Code) -> Bool {
+spec fn Auction.has_awarded_in_this_session(self, number: Int, garage: Code) -> Bool {
   @book.inherited < number <= @book.awards.size and @book.awards[number - 1].crew.garage == garage
 }
 
@@ -372,12 +372,12 @@ pub fn Auction.hear(edit self, garage: Code, message: Message) {
   }
 
   // A garage that says it will send a bus never has the award put down as given back.
-  claim if message is :confirm(said) and @book.has_awarded(said.award, garage) {
+  claim if message is :confirm(said) and @book.has_awarded_in_any_session(said.award, garage) {
     @book.awards[said.award - 1].status is not :refused(_) | :released
   }
 
   // A winner's confirmation covers the run, or is disputed if the award had been given back.
-  claim if message is :confirm(said) and @book.has_awarded(said.award, garage) {
+  claim if message is :confirm(said) and @book.has_awarded_in_any_session(said.award, garage) {
     if was[said.award - 1].is_held() {
       said.award <= @book.inherited or @book.awards[said.award - 1].status is :confirmed
     } else {
@@ -397,12 +397,12 @@ pub fn Auction.hear(edit self, garage: Code, message: Message) {
   }
 
   // An award that its garage has refused isn't cover, whichever session it's from.
-  claim if message is :refuse(said) and @book.has_awarded(said.award, garage) {
+  claim if message is :refuse(said) and @book.has_awarded_in_any_session(said.award, garage) {
     not @book.awards[said.award - 1].could_cover()
   }
 
   // Refusing one of this session's awards frees the run.
-  claim if message is :refuse(said) and (old self).has_awarded(said.award, garage) {
+  claim if message is :refuse(said) and (old self).has_awarded_in_this_session(said.award, garage) {
     not @book.awards[said.award - 1].is_held()
   }
 
@@ -411,7 +411,8 @@ pub fn Auction.hear(edit self, garage: Code, message: Message) {
     every at, award in was {
       is_named =
         at >= @book.inherited and award.run.id == said.run and award.crew == said.crew(garage)
-      @book.awards[at].status == if is_named and award.is_held() { :in_doubt } else { award.status }
+      @book.awards[at].status
+        == if is_named and award.is_held() { :withdrawn } else { award.status }
     }
   }
 
@@ -436,10 +437,10 @@ pub fn Auction.ignore(edit self, garage: Code, take mistake: Mistake) {
 }
 
 // Flags the garage's confirmed awards. No answer becomes due, so the session doesn't wait for them.
-pub fn Auction.doubt_cover(edit self, garage: Code) {
-  claim book.has_doubted_cover(old @book.awards, @book.awards, garage)
+pub fn Auction.flag_possible_refusal(edit self, garage: Code) {
+  claim book.has_flagged_possible_refusal(old @book.awards, @book.awards, garage)
 
-  @book.doubt_cover(garage)
+  @book.flag_possible_refusal(garage)
 }
 
 pub fn Auction.note_cut_log(edit self, garage: Code) {
@@ -761,7 +762,7 @@ fn Auction.refuse(edit self, garage: Code, number: Int, reason: Str) -> Mistake?
 
 fn Auction.answer(edit self, garage: Code, number: Int, answer: Answer) -> Mistake? {
   // The dispatcher is told that a garage had no such award only if that's so.
-  claim (result is some(:no_such_award(_))) == not @book.has_awarded(number, garage)
+  claim (result is some(:no_such_award(_))) == not @book.has_awarded_in_any_session(number, garage)
 
   match @book.record_answer(number, garage, answer) {
     :no_such_award => return :no_such_award(number)

@@ -144,7 +144,7 @@ test "silence, an exit or a withdrawal doesn't pass an award to a second garage"
 
   auction.expire_waits(50s)
   expect auction.next_winners().is_empty() and auction.next_deadline() is none
-  expect auction.book.awards[0].status == if event == 3 { :in_doubt } else { :unanswered }
+  expect auction.book.awards[0].status == if event == 3 { :withdrawn } else { :unanswered }
 }
 
 test "a garage that has missed a deadline wins nothing more until it answers" {

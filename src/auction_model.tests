@@ -21,7 +21,7 @@ data ModelBid { offer: Offer, cost: Int }
 type State =
   | unanswered
   | confirmed
-  | in_doubt
+  | withdrawn
   | refused
   | released
   | disputed
@@ -243,7 +243,7 @@ fn Morning.withdraw(edit self, offer: Offer) {
   @auction.hear(code(garage_names[offer.garage]), :withdraw(Withdrawal { run, driver, bus }))
   @model.bids.retain(bid => bid.offer != offer)
   for edit award in @model.awards[@model.earlier..] {
-    if award.offer == offer and not award.is_given_back() { award.state = :in_doubt }
+    if award.offer == offer and not award.is_given_back() { award.state = :withdrawn }
   }
 }
 
@@ -258,7 +258,7 @@ fn Morning.refuse(edit self, garage: Int, award: Int) {
 }
 
 fn Morning.garble_refusal(edit self, garage: Int) {
-  @auction.doubt_cover(code(garage_names[garage]))
+  @auction.flag_possible_refusal(code(garage_names[garage]))
   for edit award in @model.awards {
     if award.offer.garage == garage and award.state is :confirmed {
       award.state = :possibly_refused
@@ -339,7 +339,7 @@ fn Model.rows(self, states: [State]) -> List<Text> {
 fn Morning.check_report(self) {
   text = report.of_session(day("2027-01-07"), @auction).text
   covered = @model.rows([:confirmed])
-  flagged = @model.rows([:unanswered, :in_doubt, :disputed, :refused_late, :possibly_refused])
+  flagged = @model.rows([:unanswered, :withdrawn, :disputed, :refused_late, :possibly_refused])
   gaps = List
     .filled_by(@model.runs.size, run => run)
     .filter(run => @model.awards.all(award => award.offer.run != run or award.is_given_back()))

@@ -1,4 +1,5 @@
 // Bids, and the awards that are made from them.
+import json { Json }
 import ./codes { Code }
 import ./runs { Run }
 
@@ -23,7 +24,7 @@ pub type Status =
   | unanswered
   | confirmed
   // The garage withdrew the bid, without refusing the award.
-  | in_doubt
+  | withdrawn
   | refused(Text)
   // The dispatcher took it back.
   | released
@@ -34,11 +35,14 @@ pub type Status =
   // It was confirmed, and then the garage sent a line that couldn't be read and may be a refusal.
   | possibly_refused
 
+// The ledger keeps the name that it has always had for that status.
+pub Status is Json { withdrawn as "in_doubt" }
+
 pub fn Status.describe(self) -> Text {
   match self {
     :unanswered => "unanswered"
     :confirmed => "confirmed"
-    :in_doubt => "withdrawn, but not refused"
+    :withdrawn => "withdrawn, but not refused"
     :refused(reason) => if reason.is_blank() { "refused" } else { "refused ({reason})" }
     :released => "released by the dispatcher"
     :disputed => "given back, but then confirmed"
@@ -54,7 +58,7 @@ pub fn Award.is_held(self) -> Bool {
   claim result == (@status is not :refused(_) | :released | :disputed)
 
   match @status {
-    :unanswered | :confirmed | :in_doubt | :refused_late | :possibly_refused => true
+    :unanswered | :confirmed | :withdrawn | :refused_late | :possibly_refused => true
     :refused(_) | :released | :disputed => false
   }
 }
@@ -64,7 +68,7 @@ pub spec fn Award.is_flagged(self) -> Bool { @status is not :confirmed | :refuse
 
 // Whether the award is cover, or its garage's word alone could make it so.
 pub spec fn Award.could_cover(self) -> Bool {
-  @status is :unanswered | :confirmed | :in_doubt | :possibly_refused
+  @status is :unanswered | :confirmed | :withdrawn | :possibly_refused
 }
 
 pub fn Crew.shares_with(self, other: Crew) -> Bool { @driver == other.driver or @bus == other.bus }

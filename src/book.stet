@@ -205,7 +205,7 @@ pub spec fn Book.holds(self, run: Code) -> Bool {
 }
 
 // Whether any of the day's sessions gave the garage an award with that number.
-pub spec fn Book.has_awarded(self, number: Int, garage: Code) -> Bool {
+pub spec fn Book.has_awarded_in_any_session(self, number: Int, garage: Code) -> Bool {
   1 <= number <= @awards.size and @awards[number - 1].crew.garage == garage
 }
 
@@ -409,7 +409,7 @@ pub fn Book.add_confirmed(edit self, run: Run, crew: Crew, price: Price) -> Int?
   number = try @add(run, crew, price)
   spec unanswered = @awards
   @awards[number - 1].status = :confirmed
-  proof giving_back_keeps_limits(@limits, @roster, unanswered, @awards)
+  proof holding_no_more_keeps_limits(@limits, @roster, unanswered, @awards)
   number
 }
 
@@ -449,14 +449,14 @@ pub fn Book.record_answer(edit self, number: Int, garage: Code, answer: Answer) 
   }
 
   // A garage that answers an award of its own is heard.
-  claim (result is :no_such_award) == not @has_awarded(number, garage)
-  claim if @has_awarded(number, garage) {
+  claim (result is :no_such_award) == not @has_awarded_in_any_session(number, garage)
+  claim if @has_awarded_in_any_session(number, garage) {
     (before, status) = (was[number - 1], @awards[number - 1].status)
     if before.is_held() and number > @inherited {
       result is :recorded and match answer {
         :confirm => status is :confirmed
         :refuse(_) => status is :refused(_)
-        :withdraw => status is :in_doubt
+        :withdraw => status is :withdrawn
       }
     } else if not before.is_held() and answer is :confirm {
       result is :flagged and status is :disputed
@@ -487,18 +487,18 @@ pub fn Book.record_answer(edit self, number: Int, garage: Code, answer: Answer) 
     :confirm => award.status = :confirmed
     :refuse(reason) => award.status = :refused(reason)
     // A withdrawal may have crossed with the award, which the garage could still go on to confirm.
-    :withdraw => award.status = :in_doubt
+    :withdraw => award.status = :withdrawn
   }
 
   if not award.is_held() { @held.retain(at => at != number - 1) }
-  proof giving_back_keeps_limits(@limits, @roster, was, @awards)
+  proof holding_no_more_keeps_limits(@limits, @roster, was, @awards)
   :recorded
 }
 
 // The garage may have refused an award, and there's no telling which.
-pub fn Book.doubt_cover(edit self, garage: Code) {
+pub fn Book.flag_possible_refusal(edit self, garage: Code) {
   spec was = old @awards
-  claim has_doubted_cover(was, @awards, garage)
+  claim has_flagged_possible_refusal(was, @awards, garage)
 
   // That frees no driver or bus.
   claim every run: Run, crew: Crew {
@@ -510,7 +510,7 @@ pub fn Book.doubt_cover(edit self, garage: Code) {
 
   for done, at in @held {
     invariant @awards.size == was.size and every i, award in was {
-      @awards[i] == if @held[..done].has(i) { doubted(award, garage) } else { award }
+      @awards[i] == if @held[..done].has(i) { after_possible_refusal(award, garage) } else { award }
     }
 
     edit award = @awards[at]
@@ -519,18 +519,19 @@ pub fn Book.doubt_cover(edit self, garage: Code) {
     }
   }
 
-  proof giving_back_keeps_limits(@limits, @roster, was, @awards)
+  proof holding_no_more_keeps_limits(@limits, @roster, was, @awards)
 }
 
-spec fn doubted(award: Award, garage: Code) -> Award {
+spec fn after_possible_refusal(award: Award, garage: Code) -> Award {
   is_its_cover = award.crew.garage == garage and award.status is :confirmed
   if is_its_cover { Award { ..award, status: :possibly_refused } } else { award }
 }
 
 // Whether each of the garage's confirmed awards is now possibly refused, and nothing else has
 // changed.
-pub spec fn has_doubted_cover(was: [Award], now: [Award], garage: Code) -> Bool {
-  now.size == was.size and every at, award in was { now[at] == doubted(award, garage) }
+pub spec fn has_flagged_possible_refusal(was: [Award], now: [Award], garage: Code) -> Bool {
+  now.size == was.size
+    and every at, award in was { now[at] == after_possible_refusal(award, garage) }
 }
 
 // What the dispatcher learned from the garage some other way, as by telephone.
@@ -562,7 +563,7 @@ pub fn Book.settle(edit self, number: Int, ruling: Ruling) -> Rejection? {
   }
 
   if not award.is_held() { @held.retain(at => at != number - 1) }
-  proof giving_back_keeps_limits(@limits, @roster, old @awards, @awards)
+  proof holding_no_more_keeps_limits(@limits, @roster, old @awards, @awards)
   none
 }
 

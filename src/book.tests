@@ -6,7 +6,7 @@ fn morning(status: Status) -> Award {
 
 test "a held award keeps its run, driver and bus from every garage" {
   var book =
-    book_of([morning(each(:unanswered, :confirmed, :in_doubt, :refused_late, :possibly_refused))])
+    book_of([morning(each(:unanswered, :confirmed, :withdrawn, :refused_late, :possibly_refused))])
   overlapping = run("R2,08:29,10:00,A,B")
   expect book.add(run("R1,06:00,08:00,A,B"), crew("SOUTH D2 B2"), price(1)) is none
   expect book.add(overlapping, crew("SOUTH D1 B2"), price(1)) is none
@@ -47,7 +47,7 @@ test "a driver's held awards count toward the limits, through any garage, and no
   limits = each(Limits { work_minutes: 179 }, Limits { spread_minutes: 299 })
   var book = book_of([morning(status)], limits: limits)
   expect (book.add(run("R2,10:00,11:00,A,B"), crew("SOUTH D1 B2"), price(1)) is none)
-    == (status is :unanswered | :confirmed | :in_doubt | :refused_late | :possibly_refused)
+    == (status is :unanswered | :confirmed | :withdrawn | :refused_late | :possibly_refused)
 
   // Buses have no limits.
   expect book.add(run("R3,12:00,13:00,A,B"), crew("NORTH D2 B1"), price(1)) is not none
@@ -123,9 +123,9 @@ test "an award follows its garage's last word, but a refusal is final" {
 }
 
 test "a withdrawal never frees an awarded run" {
-  expect status_after([:withdraw]) == :in_doubt
+  expect status_after([:withdraw]) == :withdrawn
   expect status_after([:withdraw, :confirm]) == :confirmed
-  expect status_after([:confirm, :withdraw]) == :in_doubt
+  expect status_after([:confirm, :withdraw]) == :withdrawn
   expect status_after([:confirm, :withdraw, :refuse("sick")]) == :refused("sick")
 }
 
@@ -149,7 +149,7 @@ test "a garage can't answer for another, and can only refuse an earlier session'
 
 test "the dispatcher can confirm or release a held award, and can't bring one back" {
   var book =
-    book_of([morning(each(:unanswered, :confirmed, :in_doubt, :refused_late, :possibly_refused))])
+    book_of([morning(each(:unanswered, :confirmed, :withdrawn, :refused_late, :possibly_refused))])
   expect book.settle(1, :confirm) is none and book.awards[0].status == :confirmed
   expect book.settle(1, :release) is none and book.awards[0].status == :released
   expect book.settle(1, :confirm) == :given_back and book.settle(2, :release) == :no_such_award

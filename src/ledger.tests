@@ -27,7 +27,7 @@ test "the latest run and the longest trip reach the second day after, in either 
   early = ("2027-01-07", "R1,23:58,24:30,A,B")
   (held, wanted) = each((late, early), (early, late))
   save_day(held.0, [
-    award_for(held.1, each(:unanswered, :confirmed, :in_doubt, :refused_late, :possibly_refused)),
+    award_for(held.1, each(:unanswered, :confirmed, :withdrawn, :refused_late, :possibly_refused)),
   ])
 
   book = Ledger.lock("ledger", day(wanted.0)).open_book(Travel([], 1440))

@@ -33,7 +33,7 @@ fn sections(auction: Auction) -> Sections {
   for at, award in auction.book.awards {
     match award.status {
       :confirmed => covered.push(at + 1)
-      :unanswered | :in_doubt | :disputed | :refused_late | :possibly_refused =>
+      :unanswered | :withdrawn | :disputed | :refused_late | :possibly_refused =>
         flagged.push(at + 1)
       :refused(_) | :released => {}
     }

@@ -165,9 +165,10 @@ spec fn heard_refusal(winner: Code, number: Int) -> Bool {
 // once it had been given back is disputed.
 spec fn heeds_second_thoughts(now: [Award]) -> Bool {
   every Auction.hear(hearing, garage, message) returned _ {
-    if message is :refuse(said) and hearing.book.has_awarded(said.award, garage) {
+    if message is :refuse(said) and hearing.book.has_awarded_in_any_session(said.award, garage) {
       now.get(said.award - 1) is some(award) and not award.could_cover()
-    } else if message is :confirm(said) and hearing.book.has_awarded(said.award, garage) {
+    } else if message is :confirm(said)
+        and hearing.book.has_awarded_in_any_session(said.award, garage) {
       hearing.book.awards[said.award - 1].is_held() or now.get(said.award - 1)?.status == :disputed
     } else {
       true
@@ -311,7 +312,7 @@ fn Session.handle(edit self, event: Event) {
   // Its cover becomes possibly refused. Apart from that, only a message changes an award.
   claim if Auction.hear never called {
     if event is :line(garage, line) and line.lower_ascii().contains("refuse") {
-      book.has_doubted_cover(old @auction.book.awards, @auction.book.awards, garage)
+      book.has_flagged_possible_refusal(old @auction.book.awards, @auction.book.awards, garage)
     } else {
       @auction.book.awards == old @auction.book.awards
     }
@@ -332,7 +333,7 @@ fn Session.handle(edit self, event: Event) {
   match event {
     :line(garage, line) => {
       message = protocol.read(line) catch e {
-        if protocol.may_be_refusal(line) { @auction.doubt_cover(garage) }
+        if protocol.may_be_refusal(line) { @auction.flag_possible_refusal(garage) }
         return @auction.ignore(garage, :unreadable("{e}"))
       }
 

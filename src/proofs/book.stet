@@ -55,7 +55,8 @@ proof fn same_holds_give_same_pieces(was: [Award], now: [Award], driver: Code) {
   }
 }
 
-proof fn giving_back_takes_pieces_away(was: [Award], now: [Award], driver: Code) {
+// A change of status adds to no driver's pieces, unless it makes an award held again.
+proof fn holding_no_more_adds_no_piece(was: [Award], now: [Award], driver: Code) {
   require differ_only_in_status(was, now)
   require every at in 0..was.size { was[at].is_held() or not now[at].is_held() }
 
@@ -64,12 +65,12 @@ proof fn giving_back_takes_pieces_away(was: [Award], now: [Award], driver: Code)
   if was.size > 0 {
     last_award_adds_its_piece(was, driver)
     last_award_adds_its_piece(now, driver)
-    giving_back_takes_pieces_away(was[..was.size - 1], now[..now.size - 1], driver)
+    holding_no_more_adds_no_piece(was[..was.size - 1], now[..now.size - 1], driver)
   }
 }
 
 // So it never takes a driver over a limit.
-proof fn giving_back_keeps_limits(rules: Limits, roster: Roster, was: [Award], now: [Award]) {
+proof fn holding_no_more_keeps_limits(rules: Limits, roster: Roster, was: [Award], now: [Award]) {
   require differ_only_in_status(was, now)
   require every at in 0..was.size { was[at].is_held() or not now[at].is_held() }
 
@@ -78,7 +79,7 @@ proof fn giving_back_keeps_limits(rules: Limits, roster: Roster, was: [Award], n
       rules.allow(roster.pieces(driver) + pieces_in(now, driver))
     }
   } by {
-    giving_back_takes_pieces_away(was, now, driver)
+    holding_no_more_adds_no_piece(was, now, driver)
     limits.less_is_allowed(
       rules,
       roster.pieces(driver) + pieces_in(now, driver),
