@@ -4,11 +4,12 @@ part proofs/book
 
 import time
 import ./awards { Award, Crew, Price, Status }
+import ./calendar { DayOffset }
 import ./codes { Code }
 import ./limits { Breach, Limits }
 import ./rosters { Duty, Roster }
 import ./runs { Piece, Run }
-import ./travel { DayOffset, Travel }
+import ./travel { Travel }
 
 // An award of a nearby service day, whose run may reach into this one.
 pub data Neighbor { day: time.Date, offset: DayOffset, award: Award }

@@ -1,7 +1,14 @@
 // How nearby service days lie against each other, and where the clocks change between them.
 import time
 import zone
-import ./travel { DayOffset, SkippedTime, minutes_in_day }
+
+pub const minutes_in_day = 24 * 60
+
+// How many minutes after one service day's 00:00 another's comes.
+pub type DayOffset = i32
+
+// The times that the clocks jump over as they go forward, in minutes from the service day's 00:00.
+pub data SkippedTime { from: i32, to: i32 } where from < to
 
 // A run can end nearly two days after its service day begins, and travel or rest can take a third.
 pub const days_in_reach = 3

@@ -8,13 +8,13 @@ import time
 import zone
 import ./awards { Award }
 import ./book { Book, Neighbor }
-import ./calendar { days_in_reach, elapsed_minutes, skipped_near }
+import ./calendar { DayOffset, days_in_reach, elapsed_minutes, minutes_in_day, skipped_near }
 import ./codes { Code }
 import ./day_files
 import ./limits { Limit, Limits }
 import ./rosters { Roster }
 import ./runs { Run }
-import ./travel { DayOffset, Travel, minutes_in_day }
+import ./travel { Travel }
 
 data SavedDay { awards: List<Award> }
 

@@ -5,11 +5,10 @@ import io
 import system
 import time
 import zone
-import ./calendar { days_in_reach, elapsed_minutes }
+import ./calendar { DayOffset, days_in_reach, elapsed_minutes, minutes_in_day }
 import ./codes { Code }
 import ./day_files
 import ./runs { ClockTime, Piece, Run }
-import ./travel { DayOffset, minutes_in_day }
 
 data Row { driver: Code, start: ClockTime, end: ClockTime, from: Code, to: Code }
   where start.minute < end.minute, "must end after it starts (write 01:30 the next day as 25:30)"

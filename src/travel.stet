@@ -1,5 +1,6 @@
 // How long it takes to get from the end of one run to the start of another.
 import json { Json }
+import ./calendar { DayOffset, SkippedTime, minutes_in_day }
 import ./codes { Code }
 import ./runs { Piece, Run }
 
@@ -8,11 +9,6 @@ pub const longest_trip_minutes = 24 * 60
 pub type TripMinutes = Int where 0 <= it <= longest_trip_minutes
 
 pub data Trip is Json { from: Code, to: Code, minutes: TripMinutes }
-
-pub const minutes_in_day = 24 * 60
-
-// The times that the clocks jump over as they go forward, in minutes from the service day's 00:00.
-pub data SkippedTime { from: i32, to: i32 } where from < to
 
 pub type Travel {
   listed: Map<Code, Map<Code, TripMinutes>>,
@@ -92,9 +88,6 @@ pub fn Travel.minutes(self, from: Code, to: Code) -> TripMinutes {
 fn Travel.listed_minutes(self, from: Code, to: Code) -> TripMinutes? {
   (try @listed.get(from)).get(to)
 }
-
-// How many minutes after one service day's 00:00 another's comes.
-pub type DayOffset = i32
 
 // How many of the minutes between two runs never happen. An offset that isn't whole days has
 // allowed for the change of the clocks already.
