@@ -5,7 +5,6 @@ import system { FakeDisk, FakeEnv }
 import time
 import zone
 import ./book { Book }
-import ./calendar { elapsed_minutes }
 import ./ledger { Ledger }
 import ./limits { Limit, Limits }
 import ./rosters
@@ -15,14 +14,6 @@ import ./samples { code, crew, day, run }
 import ./travel { Travel }
 
 with Fs, Disk, FileInfo, FileControl = FakeDisk.new(), Env = FakeEnv.new()
-
-test "a day is an hour shorter when the clocks go forward, and longer when they go back" {
-  eastern = zone.local("EST5EDT,M3.2.0,M11.1.0")
-  expect elapsed_minutes(eastern, day("2027-03-13"), day("2027-03-14")) == 1380
-  expect elapsed_minutes(eastern, day("2027-03-14"), day("2027-03-13")) == -1380
-  expect elapsed_minutes(eastern, day("2027-03-14"), day("2027-03-15")) == 1440
-  expect elapsed_minutes(eastern, day("2027-11-06"), day("2027-11-07")) == 1500
-}
 
 // Whether one driver is kept from doing both runs, in a zone whose clocks change at 02:00 on
 // Sunday.

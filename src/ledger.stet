@@ -8,7 +8,7 @@ import time
 import zone
 import ./awards { Award }
 import ./book { Book, Neighbor }
-import ./calendar { DayOffset, days_in_reach, elapsed_minutes, minutes_in_day, skipped_near }
+import ./calendar { DayOffset, NearbyDay, nearby_days, skipped_near }
 import ./codes { Code }
 import ./day_files
 import ./limits { Limit, Limits }
@@ -132,28 +132,26 @@ pub fn Ledger.save(self, all: [Award]) {
 // Where a garage's planner writes its errors.
 pub fn Ledger.log_of(self, garage: Code) -> Path { "{@folder}/{@day}.{garage}.log" }
 
-// Whether the three days on each side have been read, and `found` has every award that's held
-// there, both by the clock and by the time that elapses.
+// Whether each of the calendar's nearby days has been read, and `found` has every award that's held
+// there, at each of that day's offsets.
 spec fn has_read_nearby_days(folder: Path, today: time.Date, found: [Neighbor]) -> Bool {
-  every days_ahead in -3..4 { has_read_day(folder, today, days_ahead, found) }
-}
-
-spec fn has_read_day(folder: Path, today: time.Date, days_ahead: Int, found: [Neighbor]) -> Bool {
-  if days_ahead != 0 and today.plus_days(days_ahead) is some(nearby) {
-    any read_awards(place, day) returned saved {
-      place == folder and day == nearby and any elapsed_minutes(_, from, to) returned elapsed {
-        from == today and to == day and every award in saved {
-          if award.is_held() {
-            has_award(found, award, days_ahead * 1440) and has_award(found, award, elapsed)
-          }
-        }
-      }
-    }
+  any nearby_days(_, from) returned days {
+    from == today and every near in days { has_read_day(folder, near, found) }
   }
 }
 
-spec fn has_award(found: [Neighbor], award: Award, offset: Int) -> Bool {
-  any near in found { near.award == award and near.offset == offset }
+spec fn has_read_day(folder: Path, near: NearbyDay, found: [Neighbor]) -> Bool {
+  any read_awards(place, day) returned saved {
+    place == folder and day == near.day and has_held_awards(found, near, saved)
+  }
+}
+
+spec fn has_held_awards(found: [Neighbor], near: NearbyDay, saved: [Award]) -> Bool {
+  every offset in near.offsets {
+    every award in saved {
+      if award.is_held() { found.has(Neighbor { day: near.day, offset, award }) }
+    }
+  }
 }
 
 // No run can clash with one that's four days away, or leave too little rest before it, even if the
@@ -170,28 +168,23 @@ fn neighbors(folder: Path, today: time.Date, local_zone: zone.Zone) -> List<Neig
   claim if succeeds { has_read_nearby_days(folder, today, result) }
 
   var found = List<Neighbor>()
-  for days_ahead in -days_in_reach..=days_in_reach {
-    invariant every done in -3..days_ahead { has_read_day(folder, today, done, found) }
+  days = nearby_days(local_zone, today)
+  for at, near in days {
+    invariant every done in days[..at] { has_read_day(folder, done, found) }
 
-    if days_ahead == 0 { continue }
-    day = today.plus_days(days_ahead) else continue  // The calendar ends there.
-    saved = read_awards(folder, day)
-    by_clock = DayOffset(days_ahead * minutes_in_day)
-    found.append(held_on(day, by_clock, saved))
-
-    // Timetables differ on how they write the night that the clocks change, so an award is listed
-    // at both times, and a new one has to fit with each.
-    elapsed = elapsed_minutes(local_zone, today, day)
-    if elapsed != by_clock { found.append(held_on(day, elapsed, saved)) }
+    found.append(held_on(near, read_awards(folder, near.day)))
   }
 
   found
 }
 
-fn held_on(day: time.Date, offset: DayOffset, saved: [Award]) -> List<Neighbor> {
-  claim every award in saved {
-    result.has(Neighbor { day, offset, award }) == award.is_held()
+fn held_on(near: NearbyDay, saved: [Award]) -> List<Neighbor> {
+  claim every offset in near.offsets {
+    every award in saved {
+      result.has(Neighbor { day: near.day, offset, award }) == award.is_held()
+    }
   }
 
-  saved.filter(award => award.is_held()).map(award => Neighbor { day, offset, award })
+  held = saved.filter(award => award.is_held())
+  near.offsets.flat_map(offset => held.map(award => Neighbor { day: near.day, offset, award }))
 }

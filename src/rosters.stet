@@ -5,7 +5,7 @@ import io
 import system
 import time
 import zone
-import ./calendar { DayOffset, days_in_reach, elapsed_minutes, minutes_in_day }
+import ./calendar { DayOffset, NearbyDay, nearby_days }
 import ./codes { Code }
 import ./day_files
 import ./runs { ClockTime, Piece, Run }
@@ -85,22 +85,17 @@ spec fn has_read_own_day(folder: Path, today: time.Date, found: [Duty]) -> Bool 
   }
 }
 
-// Whether a nearby day's roster has been read, and `found` has each row, both by the clock and by
-// the time that elapses.
-spec fn has_read_day(folder: Path, today: time.Date, days_ahead: Int, found: [Duty]) -> Bool {
-  if days_ahead != 0 and today.plus_days(days_ahead) is some(nearby) {
-    any read_rows(place, day) returned rows {
-      place == folder and day == nearby and any elapsed_minutes(_, from, to) returned elapsed {
-        from == today and to == day and every row in rows {
-          has_row(found, row, day, days_ahead * 1440) and has_row(found, row, day, elapsed)
-        }
-      }
-    }
+// Whether a nearby day's roster has been read, and `found` has each row at each of its offsets.
+spec fn has_read_day(folder: Path, near: NearbyDay, found: [Duty]) -> Bool {
+  any read_rows(place, day) returned rows {
+    place == folder and day == near.day and has_rows(found, near, rows)
   }
 }
 
-spec fn has_row(found: [Duty], row: Row, day: time.Date, offset: Int) -> Bool {
-  any duty in found { duty.offset == offset and duty == row.duty(day, duty.offset) }
+spec fn has_rows(found: [Duty], near: NearbyDay, rows: [Row]) -> Bool {
+  every row in rows {
+    every offset in near.offsets { found.has(row.duty(near.day, offset)) }
+  }
 }
 
 // Reads the day's own roster, and then the nearby ones by date. A gap's reason depends on that
@@ -108,36 +103,30 @@ spec fn has_row(found: [Duty], row: Row, day: time.Date, offset: Int) -> Bool {
 fn read_duties(folder: Path, day: time.Date) -> List<Duty> {
   claim if succeeds { has_read_own_day(folder, day, result) }
   claim if succeeds {
-    every days_ahead in -3..4 { has_read_day(folder, day, days_ahead, result) }
+    any nearby_days(_, from) returned days {
+      from == day and every near in days { has_read_day(folder, near, result) }
+    }
   }
 
-  local_zone = zone.local(system.time_zone())
   var duties = read_rows(folder, day).map(row => row.duty(none, 0))
-  for days_ahead in -days_in_reach..=days_in_reach {
+  days = nearby_days(zone.local(system.time_zone()), day)
+  for at, near in days {
     invariant has_read_own_day(folder, day, duties)
-    invariant every done in -3..days_ahead { has_read_day(folder, day, done, duties) }
+    invariant every done in days[..at] { has_read_day(folder, done, duties) }
 
-    if days_ahead == 0 { continue }
-    nearby = day.plus_days(days_ahead) else continue  // The calendar ends there.
-    by_clock = DayOffset(days_ahead * minutes_in_day)
-    elapsed = elapsed_minutes(local_zone, day, nearby)
-    duties.append(duties_on(nearby, by_clock, elapsed, read_rows(folder, nearby)))
+    duties.append(duties_on(near, read_rows(folder, near.day)))
   }
 
   duties
 }
 
-// If the clocks change between the days, a duty is listed at both times, as a nearby award is.
-fn duties_on(day: time.Date, by_clock: DayOffset, elapsed: DayOffset, rows: [Row]) -> List<Duty> {
-  claim every duty in result { duty.day == day }
-  claim every row in rows {
-    has_row(result, row, day, by_clock) and has_row(result, row, day, elapsed)
-  }
+fn duties_on(near: NearbyDay, rows: [Row]) -> List<Duty> {
+  claim every duty in result { duty.day == near.day }
+  claim has_rows(result, near, rows)
 
   var duties = List<Duty>()
   for row in rows {
-    duties.push(row.duty(day, by_clock))
-    if elapsed != by_clock { duties.push(row.duty(day, elapsed)) }
+    for offset in near.offsets { duties.push(row.duty(near.day, offset)) }
   }
 
   duties
