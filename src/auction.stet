@@ -154,7 +154,7 @@ pub type Auction {
 
   // The runs, and what their awards are judged against, stay as they were given.
   claim every method except [garage] {
-    @offers_same_runs(old self) and @book.has_same_terms(old @book)
+    @offers_same_runs(old self) and @book.has_same_basis(old @book)
   }
 
   // A garage is passed over only once its planner has ended, or has missed a deadline.
@@ -544,7 +544,7 @@ pub spec fn Auction.is_whole_round(self, proposed: [Award]) -> Bool {
 // Whether those awards would leave the run open, and the crew the time to do it.
 spec fn Auction.fits_after(self, made: [Award], run: Run, crew: Crew) -> Bool {
   @book.has_hours_for(run, crew.driver, made) and every award in made {
-    award.run.id != run.id and book.leaves_free(@book.travel, award, run, crew, 0)
+    award.run.id != run.id and book.leaves_free(@book.terms.travel, award, run, crew, 0)
   }
 }
 

@@ -41,11 +41,11 @@ fn ModelDuty.today(self) -> ModelRun {
 }
 
 // What the drivers' hours are judged by, which may change between sessions.
-data Terms { duties: List<ModelDuty> = [], limits: Limits = Limits {} }
+data ModelTerms { duties: List<ModelDuty> = [], limits: Limits = Limits {} }
 
 type Model {
   runs: List<ModelRun>,
-  terms: Terms,
+  terms: ModelTerms,
   bids: List<ModelBid> = [],
   awards: List<ModelAward> = [],
   // How many of the awards are from earlier sessions.
@@ -210,7 +210,7 @@ fn Morning.new(model: Model, saved: [Award]) -> Morning {
 }
 
 // Ends the session, lets the dispatcher settle some awards, and offers the same runs again.
-fn Morning.next_session(self, rulings: [(Int, Ruling)], terms: Terms) -> Morning {
+fn Morning.next_session(self, rulings: [(Int, Ruling)], terms: ModelTerms) -> Morning {
   var saved = book_of(@auction.book.awards)
   var model = Model { runs: @model.runs, terms, awards: @model.awards, earlier: @model.awards.size }
   for edit award in model.awards { award.due = none }
@@ -386,8 +386,8 @@ fn random_limit(edit rng: random.Rng, most_hours: Int) -> Limit? {
   if rng.below(3) == 0 { none } else { Limit(60 * (1 + rng.below(most_hours)) + rng.below(3) - 1) }
 }
 
-fn random_terms(edit rng: random.Rng) -> Terms {
-  Terms {
+fn random_terms(edit rng: random.Rng) -> ModelTerms {
+  ModelTerms {
     duties: List.filled_by(rng.below(8), _ => random_duty(edit rng)),
     limits: Limits {
       work_minutes: random_limit(edit rng, 4),
@@ -432,7 +432,7 @@ test "the auction makes and reports the same awards as the model" (seed: u32) {
   var rng = random.new(seed)
   day_runs = List.filled_by(5, _ => random_run(edit rng))
   has_terms = each(false, true)
-  terms = List.filled_by(4, _ => if has_terms { random_terms(edit rng) } else { Terms {} })
+  terms = List.filled_by(4, _ => if has_terms { random_terms(edit rng) } else { ModelTerms {} })
   var morning = Morning(Model { runs: day_runs, terms: terms[0] }, [])
   for session in 0..3 {
     morning.play_session(edit rng)

@@ -11,6 +11,9 @@ import ./rosters { Duty, Roster }
 import ./runs { Piece, Run }
 import ./travel { Travel }
 
+// What a new award is judged by, besides the other awards.
+pub data Terms { travel: Travel, roster: Roster, limits: Limits }
+
 // An award of a nearby service day, whose run may reach into this one.
 pub data Neighbor { day: time.Date, offset: DayOffset, award: Award }
 
@@ -20,9 +23,7 @@ pub type Book {
   // How many of the awards are from earlier sessions, whose travel times may have been different.
   pub readonly inherited: Size,
   pub readonly neighbors: List<Neighbor>,
-  pub readonly travel: Travel,
-  pub readonly roster: Roster,
-  pub readonly limits: Limits,
+  pub readonly terms: Terms,
   // The positions of the awards that are held. Every bid is checked against those, and a garage
   // that keeps refusing can leave thousands of others.
   held: List<Int>,
@@ -43,27 +44,27 @@ pub type Book {
   // No driver or bus is awarded a run that it can't do along with another that it holds.
   claim every later in @inherited..@awards.size {
     every earlier in 0..later {
-      can_stand_together(@travel, @awards[later], @awards[earlier], 0)
+      can_stand_together(@terms.travel, @awards[later], @awards[earlier], 0)
     }
   }
   claim every later in @inherited..@awards.size {
     every neighbor in @neighbors {
-      can_stand_together(@travel, @awards[later], neighbor.award, neighbor.offset)
+      can_stand_together(@terms.travel, @awards[later], neighbor.award, neighbor.offset)
     }
   }
 
   // No driver is awarded a run that they can't do along with one of their duties.
   claim every later in @inherited..@awards.size {
     award = @awards[later]
-    every duty in @roster.duties(award.crew.driver) {
-      @travel.leaves_time(award.run, duty.run, duty.offset)
+    every duty in @terms.roster.duties(award.crew.driver) {
+      @terms.travel.leaves_time(award.run, duty.run, duty.offset)
     }
   }
 
   // A driver who holds a new award is within the limits on work and spread.
   claim every later in @inherited..@awards.size {
     award = @awards[later]
-    if award.is_held() { @limits.allow(@pieces_with([], award.crew.driver)) }
+    if award.is_held() { @terms.limits.allow(@pieces_with([], award.crew.driver)) }
   }
 
   // Each new award leaves its driver enough rest on both sides.
@@ -72,14 +73,10 @@ pub type Book {
   }
 
   // Nothing gets around those rules by changing what the awards are judged against.
-  claim every method { @has_same_terms(old self) }
+  claim every method { @has_same_basis(old self) }
 
-pub spec fn Book.has_same_terms(self, other: Book) -> Bool {
-  @inherited == other.inherited
-    and @neighbors == other.neighbors
-    and identical(@travel, other.travel)
-    and identical(@roster, other.roster)
-    and @limits == other.limits
+pub spec fn Book.has_same_basis(self, other: Book) -> Bool {
+  @inherited == other.inherited and @neighbors == other.neighbors and identical(@terms, other.terms)
 }
 
 fn has_one_holder_per_run(all: [Award]) -> Bool {
@@ -115,7 +112,8 @@ pub proof fn nobody_leaves_a_duty(book: Book, at: Int, duty: Duty, minute: Int) 
 
   spec (run, crew) = (book.awards[at].run, book.awards[at].crew)
 
-  require book.roster.duties(crew.driver).has(duty), run.start.minute <= minute < run.end.minute
+  require book.terms.roster.duties(crew.driver).has(duty),
+    run.start.minute <= minute < run.end.minute
 
   claim not duty.run.start.minute <= minute - duty.offset < duty.run.end.minute
 }
@@ -125,16 +123,16 @@ pub proof fn nobody_is_overworked(book: Book, at: Int) {
   require book.inherited <= at < book.awards.size, book.awards[at].is_held()
 
   spec driver = book.awards[at].crew.driver
-  spec duties = book.roster.duties(driver).filter(duty => duty.day is none)
+  spec duties = book.terms.roster.duties(driver).filter(duty => duty.day is none)
   spec won = book.awards.filter(award => award.is_held() and award.crew.driver == driver)
-  claim if book.limits.work_minutes is some(most) {
+  claim if book.terms.limits.work_minutes is some(most) {
     duties.sum(duty => duty.run.end.minute - duty.run.start.minute)
         + won.sum(award => award.run.end.minute - award.run.start.minute)
       <= most
   }
 
-  spec (rostered, awarded) = (book.roster.pieces(driver), pieces_in(book.awards, driver))
-  prove book.limits.allow(rostered + awarded)
+  spec (rostered, awarded) = (book.terms.roster.pieces(driver), pieces_in(book.awards, driver))
+  prove book.terms.limits.allow(rostered + awarded)
   prove limits.work_in(rostered + awarded) == limits.work_in(rostered) + limits.work_in(awarded)
 
   // The duties' pieces are as long as the duties.
@@ -160,7 +158,7 @@ pub proof fn nobody_is_short_of_sleep(
   require a.run.start.minute <= minute <= a.run.end.minute,
     b.run.start.minute <= other - near.offset <= b.run.end.minute
 
-  claim if book.limits.rest_minutes is some(least) {
+  claim if book.terms.limits.rest_minutes is some(least) {
     minute - other >= least or other - minute >= least
   }
 }
@@ -177,19 +175,16 @@ pub proof fn no_run_is_held_twice(book: Book, first: Int, second: Int) {
 pub fn Book.open(
   take saved: List<Award>,
   take neighbors: List<Neighbor>,
-  take travel: Travel,
-  take roster: Roster = Roster([]),
-  limits: Limits = Limits {},
+  take terms: Terms,
 ) -> Book? {
   claim if result is some(book) {
     book.awards == old saved and book.inherited == book.awards.size
   }
 
   claim if result is some(book) {
-    book.neighbors == old neighbors and identical(book.travel, old travel)
+    book.neighbors == old neighbors and identical(book.terms, old terms)
   }
 
-  claim if result is some(book) { identical(book.roster, old roster) and book.limits == limits }
   claim (result is not none) == has_one_holder_per_run(old saved)
 
   if not has_one_holder_per_run(saved) { return none }
@@ -198,7 +193,7 @@ pub fn Book.open(
     if award.is_held() { held.push(at) }
   }
 
-  Book { inherited: saved.size, awards: saved, neighbors, travel, roster, limits, held }
+  Book { inherited: saved.size, awards: saved, neighbors, terms, held }
 }
 
 pub spec fn Book.holds(self, run: Code) -> Bool {
@@ -226,8 +221,10 @@ pub proof fn open_runs_were_given_back(book: Book, run: Code, garage: Code) {
 
 // Whether the crew could do the run along with all that its driver and its bus hold.
 pub spec fn Book.has_room_for(self, run: Run, crew: Crew) -> Bool {
-  (every award in @awards { leaves_free(@travel, award, run, crew, 0) })
-    and every near in @neighbors { leaves_free(@travel, near.award, run, crew, near.offset) }
+  (every award in @awards { leaves_free(@terms.travel, award, run, crew, 0) })
+    and every near in @neighbors {
+      leaves_free(@terms.travel, near.award, run, crew, near.offset)
+    }
 }
 
 // Whether the crew could do the run, as far as this one award goes.
@@ -261,24 +258,28 @@ pub data Clash { award: Award, day: time.Date? }
 pub fn Book.clash(self, run: Run, crew: Crew) -> Clash? {
   claim (result is none) == @has_room_for(run, crew)
 
-  if @held.first_where(at => blocks(@travel, @awards[at], run, crew)) is some(at) {
+  if @held.first_where(at => blocks(@terms.travel, @awards[at], run, crew)) is some(at) {
     return Clash { award: @awards[at], day: none }
   }
 
-  near = try @neighbors.first_where(near => blocks(@travel, near.award, run, crew, near.offset))
+  near =
+    try @neighbors.first_where(near => blocks(@terms.travel, near.award, run, crew, near.offset))
   Clash { award: near.award, day: near.day }
 }
 
 // Whether the driver could do the run along with all of their duties.
 pub spec fn Book.is_off_duty_for(self, run: Run, driver: Code) -> Bool {
-  every duty in @roster.duties(driver) { @travel.leaves_time(run, duty.run, duty.offset) }
+  every duty in @terms.roster.duties(driver) {
+    @terms.travel.leaves_time(run, duty.run, duty.offset)
+  }
 }
 
 // Returns the first of the driver's duties that keeps them from doing the run.
 pub fn Book.duty_in_the_way(self, run: Run, driver: Code) -> read Duty? {
   claim (result is none) == @is_off_duty_for(run, driver)
 
-  @roster.duties(driver).first_where(duty => not @travel.allows_both(run, duty.run, duty.offset))
+  @terms.roster.duties(driver)
+    .first_where(duty => not @terms.travel.allows_both(run, duty.run, duty.offset))
 }
 
 // The driver's held awards among these, through any garage.
@@ -290,7 +291,7 @@ pub spec fn pieces_in(all: [Award], driver: Code) -> [Piece] {
 
 // The driver's pieces on this day, if the awards in `more` were made too.
 pub spec fn Book.pieces_with(self, more: [Award], driver: Code) -> [Piece] {
-  @roster.pieces(driver) + pieces_in(@awards, driver) + pieces_in(more, driver)
+  @terms.roster.pieces(driver) + pieces_in(@awards, driver) + pieces_in(more, driver)
 }
 
 // Returns the driver's duties and held awards on this day.
@@ -299,26 +300,26 @@ pub fn Book.pieces(self, driver: Code) -> List<Piece> {
 
   proof held_positions_give_pieces(@awards, @held, driver)
   own = @held.filter(at => @awards[at].crew.driver == driver)
-  @roster.pieces(driver) + own.map(at => @awards[at].run.piece())
+  @terms.roster.pieces(driver) + own.map(at => @awards[at].run.piece())
 }
 
 // Whether the driver's work and spread leave room for the run, once the awards in `more` are made.
 pub spec fn Book.has_hours_for(self, run: Run, driver: Code, more: [Award]) -> Bool {
   opaque
 
-  @limits.allow(@pieces_with(more, driver) + [run.piece()])
+  @terms.limits.allow(@pieces_with(more, driver) + [run.piece()])
 }
 
 // Whether the piece is far enough from all that the driver has on other service days.
 pub spec fn Book.has_rest_around(self, piece: Piece, driver: Code) -> Bool {
-  least = @limits.rest_minutes else return true
+  least = @terms.limits.rest_minutes else return true
   (every near in @neighbors {
     if near.award.is_held() and near.award.crew.driver == driver {
-      @travel.leaves_rest(piece, near.award.run.piece(), near.offset, least)
+      @terms.travel.leaves_rest(piece, near.award.run.piece(), near.offset, least)
     }
   })
-    and every duty in @roster.duties(driver) {
-      duty.day is none or @travel.leaves_rest(piece, duty.run.piece(), duty.offset, least)
+    and every duty in @terms.roster.duties(driver) {
+      duty.day is none or @terms.travel.leaves_rest(piece, duty.run.piece(), duty.offset, least)
     }
 }
 
@@ -326,17 +327,18 @@ pub spec fn Book.has_rest_around(self, piece: Piece, driver: Code) -> Bool {
 pub fn Book.short_rest(self, piece: Piece, driver: Code) -> Breach? {
   claim (result is none) == @has_rest_around(piece, driver)
 
-  limit = try @limits.rest_minutes
+  limit = try @terms.limits.rest_minutes
   var shortest: Int = limit
   for near in @neighbors {
     if near.award.crew.driver == driver and near.award.is_held() {
-      shortest = min(shortest, @travel.rest_between(piece, near.award.run.piece(), near.offset))
+      shortest =
+        min(shortest, @terms.travel.rest_between(piece, near.award.run.piece(), near.offset))
     }
   }
 
-  for duty in @roster.duties(driver) {
+  for duty in @terms.roster.duties(driver) {
     if duty.day is not none {
-      shortest = min(shortest, @travel.rest_between(piece, duty.run.piece(), duty.offset))
+      shortest = min(shortest, @terms.travel.rest_between(piece, duty.run.piece(), duty.offset))
     }
   }
 
@@ -348,8 +350,10 @@ pub fn Book.breach(self, run: Run, driver: Code) -> Breach? {
   claim (result is none)
     == (@has_hours_for(run, driver, []) and @has_rest_around(run.piece(), driver))
 
-  if @limits == Limits {} { return none }  // This saves going through the awards for every bid.
-  @limits.breaches(@pieces(driver) + [run.piece()]).first() else @short_rest(run.piece(), driver)
+  // This saves going through the awards for every bid.
+  if @terms.limits == Limits {} { return none }
+  @terms.limits.breaches(@pieces(driver) + [run.piece()]).first()
+    else @short_rest(run.piece(), driver)
 }
 
 // Whether the crew could be awarded the run, if no garage holds it.
@@ -410,7 +414,7 @@ pub fn Book.add_confirmed(edit self, run: Run, crew: Crew, price: Price) -> Int?
   number = try @add(run, crew, price)
   spec unanswered = @awards
   @awards[number - 1].status = :confirmed
-  proof holding_no_more_keeps_limits(@limits, @roster, unanswered, @awards)
+  proof holding_no_more_keeps_limits(@terms.limits, @terms.roster, unanswered, @awards)
   number
 }
 
@@ -492,7 +496,7 @@ pub fn Book.record_answer(edit self, number: Int, garage: Code, answer: Answer) 
   }
 
   if not award.is_held() { @held.retain(at => at != number - 1) }
-  proof holding_no_more_keeps_limits(@limits, @roster, was, @awards)
+  proof holding_no_more_keeps_limits(@terms.limits, @terms.roster, was, @awards)
   :recorded
 }
 
@@ -520,7 +524,7 @@ pub fn Book.flag_possible_refusal(edit self, garage: Code) {
     }
   }
 
-  proof holding_no_more_keeps_limits(@limits, @roster, was, @awards)
+  proof holding_no_more_keeps_limits(@terms.limits, @terms.roster, was, @awards)
 }
 
 spec fn after_possible_refusal(award: Award, garage: Code) -> Award {
@@ -564,7 +568,7 @@ pub fn Book.settle(edit self, number: Int, ruling: Ruling) -> Rejection? {
   }
 
   if not award.is_held() { @held.retain(at => at != number - 1) }
-  proof holding_no_more_keeps_limits(@limits, @roster, old @awards, @awards)
+  proof holding_no_more_keeps_limits(@terms.limits, @terms.roster, old @awards, @awards)
   none
 }
 

@@ -1,4 +1,4 @@
-import ./samples { book_of, code, crew, day, duty, price, run }
+import ./samples { book_of, code, crew, day, duty, price, run, terms_of }
 
 fn morning(status: Status) -> Award {
   Award { run: run("R1,06:00,08:00,A,B"), crew: crew("NORTH D1 B1"), price: price(10), status }
@@ -98,7 +98,7 @@ test "an award that's confirmed at once takes the next number, and has to fit li
 }
 
 test "a book in which one run is held twice isn't opened" {
-  expect Book.open([morning(:confirmed), morning(:unanswered)], [], Travel([], 0)) is none
+  expect Book.open([morning(:confirmed), morning(:unanswered)], [], terms_of(0)) is none
 }
 
 fn book_with_new_award() -> Book {

@@ -10,8 +10,7 @@ import ./limits { Limit, Limits }
 import ./rosters
 import ./runs
 import ./sample_ledger { award_for, open_day, save_day }
-import ./samples { code, crew, day, run }
-import ./travel { Travel }
+import ./samples { code, crew, day, run, terms_of }
 
 with Fs, Disk, FileInfo, FileControl = FakeDisk.new(), Env = FakeEnv.new()
 
@@ -68,8 +67,8 @@ fn give_piece(date: Str, times: Str, is_duty: Bool) {
 }
 
 fn open_with_rest(date: Str, rest_minutes: Limit) -> Book {
-  roster = rosters.load("roster", day(date))
-  Ledger.lock("ledger", day(date)).open_book(Travel([], 30), roster, Limits { rest_minutes })
+  terms = terms_of(30, rosters.load("roster", day(date)), Limits { rest_minutes })
+  Ledger.lock("ledger", day(date)).open_book(terms)
 }
 
 test "rest loses the hour that the clocks skip, and doesn't gain the one that they repeat" {

@@ -2,8 +2,11 @@
 import error
 import io
 import json { Json }
+import time
+import ./book { Terms }
 import ./codes { Code }
 import ./limits { Limits }
+import ./rosters
 import ./travel { Travel, Trip, TripMinutes }
 
 pub type ShellLine = Text where not it.is_blank() and not it.has(0), "must be a shell command"
@@ -25,7 +28,13 @@ Settings is Json
 pub data Desk { folder: Path, garages: List<GarageSetup>, travel: Travel, limits: Limits }
   where not garages.is_empty()
 
-pub fn Desk.roster_folder(self) -> Path { "{@folder}/roster" }
+pub fn Desk.ledger_folder(self) -> Path { "{@folder}/ledger" }
+fn Desk.roster_folder(self) -> Path { "{@folder}/roster" }
+
+// Reads the rosters of the day and those near it.
+pub fn Desk.read_terms(self, day: time.Date) -> Terms {
+  Terms { travel: @travel, roster: rosters.load(@roster_folder(), day), limits: @limits }
+}
 
 // This is strict, since a misspelled "travel" would otherwise drop the travel times unnoticed.
 fn parse(folder: Path, contents: [u8]) -> Desk {

@@ -10,7 +10,7 @@ pub data Listing { text: Text, has_breach: Bool }
 
 pub spec fn is_within_limits(book: Book, driver: Code) -> Bool {
   pieces = book.pieces_with([], driver)
-  book.limits.allow(pieces) and every piece in pieces { book.has_rest_around(piece, driver) }
+  book.terms.limits.allow(pieces) and every piece in pieces { book.has_rest_around(piece, driver) }
 }
 
 pub fn of_day(day: time.Date, book: Book) -> Listing {
@@ -45,14 +45,14 @@ fn drivers(book: Book) -> List<Code> {
     result.has(driver) or book.pieces_with([], driver).is_empty()
   }
 
-  Set.of(book.roster.drivers() + book.awards.map(award => award.crew.driver)).keys().sorted()
+  Set.of(book.terms.roster.drivers() + book.awards.map(award => award.crew.driver)).keys().sorted()
 }
 
 fn broken_rules(book: Book, driver: Code) -> List<Rule> {
   claim result.is_empty() == is_within_limits(book, driver)
 
   pieces = book.pieces(driver)
-  var broken = book.limits.breaches(pieces).map(breach => breach.rule)
+  var broken = book.terms.limits.breaches(pieces).map(breach => breach.rule)
   if pieces.any(piece => book.short_rest(piece, driver) is not none) { broken.push(:rest) }
   broken
 }

@@ -7,12 +7,11 @@ import system
 import time
 import zone
 import ./awards { Award }
-import ./book { Book, Neighbor }
+import ./book { Book, Neighbor, Terms }
 import ./calendar { DayOffset, NearbyDay, nearby_days, skipped_near }
 import ./codes { Code }
 import ./day_files
-import ./limits { Limit, Limits }
-import ./rosters { Roster }
+import ./limits { Limit }
 import ./runs { Run }
 import ./travel { Travel }
 
@@ -61,60 +60,42 @@ pub fn Ledger.lock(folder: Path, day: time.Date) -> Ledger {
   Ledger { folder, day, lock }
 }
 
-pub fn Ledger.open_book(
-  self,
-  take travel: Travel,
-  take roster: Roster = Roster([]),
-  limits: Limits = Limits {},
-) -> Book {
+pub fn Ledger.open_book(self, take terms: Terms) -> Book {
   claim if succeeds {
     any read_book(folder, day) returned opened {
       folder == @folder and day == @day and identical(result, opened)
     }
   }
 
-  claim if succeeds {
-    result.travel.has_same_trips(old travel)
-      and identical(result.roster, old roster)
-      and result.limits == limits
-      and result.inherited == result.awards.size
-  }
+  claim if succeeds { is_opened_on(result, old terms) }
 
-  read_book(@folder, @day, travel, roster, limits)
+  read_book(@folder, @day, terms)
 }
 
 // Without the lock, a book is only good for looking at.
-pub fn read_book(
-  folder: Path,
-  day: time.Date,
-  take travel: Travel,
-  take roster: Roster,
-  limits: Limits,
-) -> Book {
+pub fn read_book(folder: Path, day: time.Date, take terms: Terms) -> Book {
+  claim if succeeds { is_opened_on(result, old terms) }
   claim if succeeds {
-    identical(result.roster, old roster) and result.limits == limits
-  }
-
-  claim if succeeds {
-    result.travel.has_same_trips(old travel) and result.inherited == result.awards.size
-  }
-
-  claim if succeeds {
-    last skipped_near(_, near) returned skipped and near == day and skipped == result.travel.skipped
+    last skipped_near(_, near) returned skipped
+      and near == day
+      and skipped == result.terms.travel.skipped
   }
 
   claim if succeeds { read_awards(folder, day) returned result.awards }
   claim if succeeds { has_read_nearby_days(folder, day, result.neighbors) }
 
   local_zone = zone.local(system.time_zone())
-  travel_today = travel.skipping(skipped_near(local_zone, day))
-  Book.open(
-    read_awards(folder, day),
-    neighbors(folder, day, local_zone),
-    travel_today,
-    roster,
-    limits,
-  ) else fail error.other("{file_of(folder, day).display()} is damaged: a run is held twice")
+  terms_today = Terms { ..terms, travel: terms.travel.skipping(skipped_near(local_zone, day)) }
+  Book.open(read_awards(folder, day), neighbors(folder, day, local_zone), terms_today)
+    else fail error.other("{file_of(folder, day).display()} is damaged: a run is held twice")
+}
+
+// Whether the book has no new awards yet, and goes by these trips, duties and limits.
+spec fn is_opened_on(opened: Book, terms: Terms) -> Bool {
+  opened.inherited == opened.awards.size
+    and opened.terms.travel.has_same_trips(terms.travel)
+    and identical(opened.terms.roster, terms.roster)
+    and opened.terms.limits == terms.limits
 }
 
 // When this returns, the awards will survive a power cut.

@@ -1,7 +1,7 @@
 import system { FakeDisk, FakeEnv }
 import ./awards { Status }
 import ./sample_ledger { award_for, open_day, save_day }
-import ./samples { crew, day, run }
+import ./samples { crew, day, run, terms_of }
 
 with Fs, Disk, FileInfo, FileControl = FakeDisk.new(), Env = FakeEnv.new()
 
@@ -30,7 +30,7 @@ test "the latest run and the longest trip reach the second day after, in either 
     award_for(held.1, each(:unanswered, :confirmed, :withdrawn, :refused_late, :possibly_refused)),
   ])
 
-  book = Ledger.lock("ledger", day(wanted.0)).open_book(Travel([], 1440))
+  book = Ledger.lock("ledger", day(wanted.0)).open_book(terms_of(travel_minutes: 1440))
   expect book.clash(run(wanted.1), crew("SOUTH D1 B2")) is some(clash) and clash.day == day(held.0)
 }
 

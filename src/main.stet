@@ -7,15 +7,16 @@ import system
 import time
 import ./assignments { Assignment, Operands }
 import ./auction { Auction, Timing }
-import ./book { Book, Ruling }
+import ./book { Book, Ruling, Terms }
 import ./codes { Code }
 import ./desk { Desk }
 import ./hours
 import ./ledger { Ledger }
+import ./limits { Limits }
 import ./logs { PlannerLog }
 import ./planners
 import ./report { Outcome, Report }
-import ./rosters
+import ./rosters { Roster }
 import ./runs { Run }
 import ./session
 
@@ -79,18 +80,12 @@ fn read_runs(file: Path) -> List<Run> {
   runs.parse(text) catch e { fail error.other("{file.display()}: {e}") }
 }
 
-fn offer(
-  setup: Desk,
-  ledger_folder: Path,
-  day: time.Date,
-  file: Path,
-  deadlines: Deadlines,
-) -> Report {
+fn offer(setup: Desk, day: time.Date, file: Path, deadlines: Deadlines) -> Report {
   // The session starts from the day's ledger and the desk's travel times, with all of the file's
   // runs.
   claim before session.run(opened, _, held, _) {
     held.day == day
-      and opened.book.travel.has_same_trips(setup.travel)
+      and opened.book.terms.travel.has_same_trips(setup.travel)
       and (last Ledger.open_book returned saved and identical(opened.book, saved))
       and last runs.parse returned listed
       and every each in listed { opened.accounts_for(each) }
@@ -100,8 +95,8 @@ fn offer(
   claim before session.run(opened, _, _, _) {
     last rosters.load(_, rostered) returned roster
       and rostered == day
-      and identical(opened.book.roster, roster)
-      and opened.book.limits == setup.limits
+      and identical(opened.book.terms.roster, roster)
+      and opened.book.terms.limits == setup.limits
   }
 
   // It waits for all of the desk's garages, for as long as the dispatcher said.
@@ -125,10 +120,10 @@ fn offer(
   claim io.printed() == []
 
   uncovered = read_runs(file)
-  roster = rosters.load(setup.roster_folder(), day)
-  locked = Ledger.lock(ledger_folder, day)
+  terms = setup.read_terms(day)
+  locked = Ledger.lock(setup.ledger_folder(), day)
   opened = Auction(
-    locked.open_book(setup.travel, roster, setup.limits),
+    locked.open_book(terms),
     uncovered,
     setup.garages.map(garage => garage.name),
     Timing { bid_time: deadlines.bid_time, answer_time: deadlines.answer_time },
@@ -157,7 +152,7 @@ NotSettled is Shown {
   }
 }
 
-fn settle(setup: Desk, ledger_folder: Path, day: time.Date, number: Int, ruling: Ruling) -> Text {
+fn settle(setup: Desk, day: time.Date, number: Int, ruling: Ruling) -> Text {
   // A ruling is saved, and changes just the status of the award that it names.
   claim if succeeds { Ledger.save returned _ }
   claim before Ledger.save(held, now) {
@@ -175,14 +170,16 @@ fn settle(setup: Desk, ledger_folder: Path, day: time.Date, number: Int, ruling:
       }
   }
 
-  locked = Ledger.lock(ledger_folder, day)
-  var day_book = locked.open_book(setup.travel)
+  // A ruling adds no award, so it needs no duties or limits, and a damaged roster mustn't stop it.
+  terms = Terms { travel: setup.travel, roster: Roster([]), limits: Limits {} }
+  locked = Ledger.lock(setup.ledger_folder(), day)
+  var day_book = locked.open_book(terms)
   if day_book.settle(number, ruling) is some(why) { fail NotSettled { day, number, why } }
   locked.save(day_book.awards)
   report.of_awards(day_book.awards, [number])
 }
 
-fn assign(setup: Desk, ledger_folder: Path, day: time.Date, file: Path, typed: Operands) -> Text {
+fn assign(setup: Desk, day: time.Date, file: Path, typed: Operands) -> Text {
   // It saves once if it succeeds, and not at all if it's turned down.
   claim succeeds == (Ledger.save returned _)
   claim Ledger.save.calls.size <= 1
@@ -209,15 +206,15 @@ fn assign(setup: Desk, ledger_folder: Path, day: time.Date, file: Path, typed: O
     last Ledger.open_book returned was
       and last rosters.load(_, rostered) returned roster
       and rostered == day
-      and identical(was.roster, roster)
-      and was.travel.has_same_trips(setup.travel)
-      and was.limits == setup.limits
+      and identical(was.terms.roster, roster)
+      and was.terms.travel.has_same_trips(setup.travel)
+      and was.terms.limits == setup.limits
   }
 
   agreed = Assignment(typed, read_runs(file), setup.garages)
-  roster = rosters.load(setup.roster_folder(), day)
-  locked = Ledger.lock(ledger_folder, day)
-  var day_book = locked.open_book(setup.travel, roster, setup.limits)
+  terms = setup.read_terms(day)
+  locked = Ledger.lock(setup.ledger_folder(), day)
+  var day_book = locked.open_book(terms)
   number = agreed.add_to(edit day_book)
   locked.save(day_book.awards) catch e {
     fail error.other("{e}. The award may be in the ledger, so check with `cover awards`")
@@ -226,29 +223,29 @@ fn assign(setup: Desk, ledger_folder: Path, day: time.Date, file: Path, typed: O
   report.of_awards(day_book.awards, [number])
 }
 
-fn list_awards(ledger_folder: Path, day: time.Date) -> Text {
-  all = ledger.read_awards(ledger_folder, day)
+fn list_awards(setup: Desk, day: time.Date) -> Text {
+  all = ledger.read_awards(setup.ledger_folder(), day)
   if all.is_empty() { return "{day} has no awards\n" }
   report.of_awards(all, List.filled_by(all.size, at => at + 1))
 }
 
-fn list_hours(setup: Desk, ledger_folder: Path, day: time.Date) -> hours.Listing {
+fn list_hours(setup: Desk, day: time.Date) -> hours.Listing {
   claim never uses files except [files.read]
-  claim before ledger.read_book(_, opened, _, given, _) {
+  claim before ledger.read_book(_, opened, given) {
     opened == day
       and last rosters.load(_, rostered) returned roster
       and rostered == day
-      and identical(given, roster)
+      and identical(given.roster, roster)
   }
 
   claim if succeeds {
     last ledger.read_book returned opened
-      and opened.limits == setup.limits
+      and opened.terms.limits == setup.limits
       and result.has_breach == not every driver: Code { hours.is_within_limits(opened, driver) }
   }
 
-  roster = rosters.load(setup.roster_folder(), day)
-  hours.of_day(day, ledger.read_book(ledger_folder, day, setup.travel, roster, setup.limits))
+  terms = setup.read_terms(day)
+  hours.of_day(day, ledger.read_book(setup.ledger_folder(), day, terms))
 }
 
 fn run(options: Options) -> u8 {
@@ -302,30 +299,27 @@ fn run(options: Options) -> u8 {
   // `hours` exits with 3 just when some driver breaks one of the desk's limits.
   claim if succeeds and options.command is :hours(_) {
     any ledger.read_book returned opened {
-      (last desk.load returned loaded and opened.limits == loaded.limits)
+      (last desk.load returned loaded and opened.terms.limits == loaded.limits)
         and result
           == if every driver: Code { hours.is_within_limits(opened, driver) } { 0 } else { 3 }
     }
   }
 
-  desk_folder: Path = options.desk?.path() else "."
-
   // Every command needs desk.json, so that the wrong folder can't pass for an empty ledger.
-  setup = desk.load(desk_folder)
-  ledger_folder: Path = "{desk_folder}/ledger"
+  setup = desk.load(options.desk?.path() else ".")
   (text, code): (Text, u8) = match options.command {
     :offer(day, file, deadlines) => {
-      made = offer(setup, ledger_folder, day, file.path(), deadlines)
+      made = offer(setup, day, file.path(), deadlines)
       (made.text, exit_code(made.outcome))
     }
-    :awards(day) => (list_awards(ledger_folder, day), 0)
+    :awards(day) => (list_awards(setup, day), 0)
     :hours(day) => {
-      listed = list_hours(setup, ledger_folder, day)
+      listed = list_hours(setup, day)
       (listed.text, if listed.has_breach { 3 } else { 0 })
     }
-    :confirm(day, number) => (settle(setup, ledger_folder, day, number, :confirm), 0)
-    :release(day, number) => (settle(setup, ledger_folder, day, number, :release), 0)
-    :assign(day, file, typed) => (assign(setup, ledger_folder, day, file.path(), typed), 0)
+    :confirm(day, number) => (settle(setup, day, number, :confirm), 0)
+    :release(day, number) => (settle(setup, day, number, :release), 0)
+    :assign(day, file, typed) => (assign(setup, day, file.path(), typed), 0)
   }
 
   io.write_stdout(text) catch e {

@@ -96,7 +96,7 @@ pub spec fn Contest.bids_after(self, made: [Award], book: Book) -> [Bid] {
     if book.has_hours_for(@run, bid.crew.driver, []) {
       result.has(bid)
         == (book.has_hours_for(@run, bid.crew.driver, made) and every award in made {
-          award.run.id != @run.id and leaves_free(book.travel, award, @run, bid.crew, 0)
+          award.run.id != @run.id and leaves_free(book.terms.travel, award, @run, bid.crew, 0)
         })
     }
   }
@@ -115,7 +115,7 @@ pub spec fn Contest.bids_after(self, made: [Award], book: Book) -> [Bid] {
   }
 
   @bids_after(made[..made.size - 1], book)
-    .filter(bid => leaves_free(book.travel, last, @run, bid.crew, 0))
+    .filter(bid => leaves_free(book.terms.travel, last, @run, bid.crew, 0))
     .filter(
       bid => bid.crew.driver != last.crew.driver or book.has_hours_for(@run, last.crew.driver, made)
     )
@@ -158,7 +158,8 @@ pub proof fn ranked_award_fits(made: [Award], contests: [Contest], book: Book, a
   spec award = made[at]
   claim book.has_hours_for(award.run, award.crew.driver, made[..at])
   claim every earlier in made[..at] {
-    earlier.run.id != award.run.id and leaves_free(book.travel, earlier, award.run, award.crew, 0)
+    earlier.run.id != award.run.id
+      and leaves_free(book.terms.travel, earlier, award.run, award.crew, 0)
   }
 
   prove may_come_next(award, made[..at], contests, book)
@@ -216,10 +217,10 @@ pub fn propose(take contests: List<Contest>, book: Book) -> List<Award> {
             == waiting[i].bids_after(if i < done { proposed } else { before }, book)
       }
 
-      other.drop_bids_blocked_by(award, book.travel)
-      other.drop_bids_over_limits(driver, pieces, book.limits)
+      other.drop_bids_blocked_by(award, book.terms.travel)
+      other.drop_bids_over_limits(driver, pieces, book.terms.limits)
       prove book.has_hours_for(other.run, driver, proposed)
-        == book.limits.allow(pieces + [other.run.piece()])
+        == book.terms.limits.allow(pieces + [other.run.piece()])
       prove other.bids == waiting[done].bids_after(proposed, book)
     }
   }

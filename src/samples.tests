@@ -2,13 +2,13 @@
 import time
 import ./auction { Auction, Timing }
 import ./awards { Award, Bid, Cost, Crew, Price }
-import ./book { Book, Neighbor }
+import ./book { Book, Neighbor, Terms }
 import ./codes { Code }
 import ./limits { Limits }
 import ./protocol { Confirmation, NewBid, Refusal }
 import ./rosters { Duty, Roster }
 import ./runs { Run }
-import ./travel { Travel }
+import ./travel { Travel, TripMinutes }
 
 pub fn code(text: Str) -> Code { Code.read(text) else panic("that isn't a code") }
 
@@ -31,6 +31,14 @@ pub fn duty(row: Str) -> Duty {
   Duty { driver: run(row).id, run: run(row), day: none, offset: 0 }
 }
 
+pub fn terms_of(
+  travel_minutes: TripMinutes = 30,
+  take roster: Roster = Roster([]),
+  limits: Limits = Limits {},
+) -> Terms {
+  Terms { travel: Travel([], travel_minutes), roster, limits }
+}
+
 // A book in which any two places are 30 minutes apart.
 pub fn book_of(
   saved: [Award],
@@ -38,7 +46,7 @@ pub fn book_of(
   duties: [Duty] = [],
   limits: Limits = Limits {},
 ) -> Book {
-  Book.open(copy saved, copy neighbors, Travel([], 30), Roster(duties), limits)
+  Book.open(copy saved, copy neighbors, terms_of(30, Roster(duties), limits))
     else panic("a run is held twice")
 }
 

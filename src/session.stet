@@ -180,7 +180,7 @@ spec fn heeds_second_thoughts(now: [Award]) -> Bool {
 // earlier sessions, unless a garage's change of mind has flagged them.
 spec fn continues(now: Auction, was: Auction) -> Bool {
   now.offers_same_runs(was)
-    and now.book.has_same_terms(was.book)
+    and now.book.has_same_basis(was.book)
     and every at in 0..was.book.inherited { is_kept(was.book.awards[at], now.book.awards[at]) }
 }
 

@@ -101,7 +101,7 @@ pub proof fn awards_use_up_hours(book: Book, run: Run, driver: Code, made: [Awar
   prove pieces_in(made, driver)
     == pieces_in(earlier, driver) + pieces_in([made[made.size - 1]], driver)
   limits.less_is_allowed(
-    book.limits,
+    book.terms.limits,
     book.pieces_with(earlier, driver) + [run.piece()],
     book.pieces_with(made, driver) + [run.piece()],
   )
@@ -109,7 +109,7 @@ pub proof fn awards_use_up_hours(book: Book, run: Run, driver: Code, made: [Awar
 
 // Awards count the same before they're made and after, and never give a driver more time.
 pub proof fn made_awards_use_same_hours(was: Book, made: [Award], now: Book) {
-  require now.has_same_terms(was), now.awards == was.awards + made
+  require now.has_same_basis(was), now.awards == was.awards + made
 
   claim every run: Run, driver: Code {
     now.has_hours_for(run, driver, []) == was.has_hours_for(run, driver, made)
@@ -121,7 +121,7 @@ pub proof fn made_awards_use_same_hours(was: Book, made: [Award], now: Book) {
     if was.has_hours_for(run, driver, made) { was.has_hours_for(run, driver, []) }
   } by {
     limits.less_is_allowed(
-      was.limits,
+      was.terms.limits,
       was.pieces_with([], driver) + [run.piece()],
       was.pieces_with(made, driver) + [run.piece()],
     )
