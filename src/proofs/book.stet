@@ -1,5 +1,92 @@
-// Lemmas about a driver's pieces, as awards are made and given back.
+// First the harms that the book's rules prevent, and then the lemmas that its proofs use.
 part of book
+
+// What the rule on clashes is for, said without the travel table: nobody is on two runs at once.
+pub proof fn nobody_is_in_two_places(book: Book, later: Int, earlier: Int, minute: Int) {
+  require book.inherited <= later < book.awards.size, 0 <= earlier < later
+
+  spec (a, b) = (book.awards[later], book.awards[earlier])
+
+  require a.is_held(), b.is_held()
+  require a.run.start.minute <= minute < a.run.end.minute,
+    b.run.start.minute <= minute < b.run.end.minute
+
+  claim a.crew.driver != b.crew.driver and a.crew.bus != b.crew.bus
+}
+
+// Nor is anybody on a run at a moment when they're on duty.
+pub proof fn nobody_leaves_a_duty(book: Book, at: Int, duty: Duty, minute: Int) {
+  require book.inherited <= at < book.awards.size
+
+  spec (run, crew) = (book.awards[at].run, book.awards[at].crew)
+
+  require book.terms.roster.duties(crew.driver).has(duty),
+    run.start.minute <= minute < run.end.minute
+
+  claim not duty.run.start.minute <= minute - duty.offset < duty.run.end.minute
+}
+
+// Nor do a driver's runs add up to more than the limit on work, whichever garages hold them.
+pub proof fn nobody_is_overworked(book: Book, at: Int) {
+  require book.inherited <= at < book.awards.size, book.awards[at].is_held()
+
+  spec driver = book.awards[at].crew.driver
+  spec duties = book.terms.roster.duties(driver).filter(duty => duty.day is none)
+  spec won = book.awards.filter(award => award.is_held() and award.crew.driver == driver)
+  claim if book.terms.limits.work_minutes is some(most) {
+    duties.sum(duty => duty.run.end.minute - duty.run.start.minute)
+        + won.sum(award => award.run.end.minute - award.run.start.minute)
+      <= most
+  }
+
+  spec (rostered, awarded) = (book.terms.roster.pieces(driver), pieces_in(book.awards, driver))
+  prove book.terms.limits.allow(rostered + awarded)
+  prove limits.work_in(rostered + awarded) == limits.work_in(rostered) + limits.work_in(awarded)
+
+  // The duties' pieces are as long as the duties.
+  prove limits.work_in(rostered) == duties.sum(duty => duty.run.end.minute - duty.run.start.minute)
+
+  // And likewise for the awards.
+  prove limits.work_in(awarded) == won.sum(award => award.run.end.minute - award.run.start.minute)
+}
+
+// Nor does anybody start a run too soon after last night's, or finish too close to tomorrow's.
+pub proof fn nobody_is_short_of_sleep(
+  book: Book,
+  at: Int,
+  near: Neighbor,
+  minute: Int,
+  other: Int,
+) {
+  require book.inherited <= at < book.awards.size, book.neighbors.has(near), near.award.is_held()
+
+  spec (a, b) = (book.awards[at], near.award)
+
+  require a.crew.driver == b.crew.driver
+  require a.run.start.minute <= minute <= a.run.end.minute,
+    b.run.start.minute <= other - near.offset <= b.run.end.minute
+
+  claim if book.terms.limits.rest_minutes is some(least) {
+    minute - other >= least or other - minute >= least
+  }
+}
+
+// The rule of one garage for a run, said without the helper that `Book.open` runs.
+pub proof fn no_run_is_held_twice(book: Book, first: Int, second: Int) {
+  require 0 <= first < book.awards.size, 0 <= second < book.awards.size
+
+  spec (a, b) = (book.awards[first], book.awards[second])
+  claim if a.is_held() and b.is_held() and a.run.id == b.run.id { first == second }
+}
+
+// For a run that's open, the times that a garage was awarded it are the times that it refused.
+pub proof fn open_runs_were_given_back(book: Book, run: Code, garage: Code) {
+  require not book.holds(run)
+
+  claim book.times_awarded(run, garage) == book.awards[book.inherited..].count(award => {
+    award.run.id == run and award.crew.garage == garage and not award.is_held()
+  })
+}
 
 pub proof fn last_award_adds_its_piece(all: [Award], driver: Code) {
   require all.size > 0
