@@ -196,10 +196,23 @@ pub fn Book.add_confirmed(edit self, run: Run, crew: Crew, price: Price) -> Int?
   }
 
   number = try @add(run, crew, price)
-  spec unanswered = @awards
-  @awards[number - 1].status = :confirmed
-  proof holding_no_more_keeps_limits(@terms.limits, @terms.roster, unanswered, @awards)
+  @set_status(number, :confirmed)
   number
+}
+
+fn Book.set_status(edit self, number: Int, take status: Status) {
+  proved require 1 <= number <= @awards.size
+  proved require status is not :refused_late or number <= @inherited
+
+  // An award that was given back is never held again, since another may have taken its place.
+  proved require @awards[number - 1].is_held()
+    or not Award { ..@awards[number - 1], status }.is_held()
+
+  edit award = @awards[number - 1]
+  was_held = award.is_held()
+  award.status = status
+  if was_held and not award.is_held() { @held.retain(at => at != number - 1) }
+  proof holding_no_more_keeps_limits(@terms, old @awards, @awards)
 }
 
 pub spec fn differ_only_in_status(was: [Award], now: [Award]) -> Bool {

@@ -13,6 +13,26 @@ pub type Receipt =
   | earlier_session
   | no_such_award
 
+// Whether an award still has its run.
+type Hold = held | given_back
+
+// Which session made an award.
+type Origin = this_session | earlier_session
+
+// What becomes of a garage's answer to its own award, and the award's new status, if it gets one.
+table effect_of(hold: Hold, origin: Origin, answer: Answer) -> (Receipt, Status?) {
+  :held       | :this_session    | :confirm        => (:recorded, :confirmed)
+  :held       | :this_session    | :refuse(reason) => (:recorded, :refused(reason))
+  // A withdrawal may have crossed with the award, which the garage could still go on to confirm.
+  :held       | :this_session    | :withdraw       => (:recorded, :withdrawn)
+  // These two are changes of mind.
+  :held       | :earlier_session | :refuse(_)      => (:flagged, :refused_late)
+  :given_back | _                | :confirm        => (:flagged, :disputed)
+  // Anything else is ignored.
+  :given_back | :this_session    | _               => (:given_back, none)
+  _           | :earlier_session | _               => (:earlier_session, none)
+}
+
 // Records what a garage said about one of the day's awards.
 pub fn Book.record_answer(edit self, number: Int, garage: Code, answer: Answer) -> Receipt {
   spec was = old @awards
@@ -56,31 +76,14 @@ pub fn Book.record_answer(edit self, number: Int, garage: Code, answer: Answer) 
   }
 
   if not 1 <= number <= @awards.size { return :no_such_award }
-  edit award = @awards[number - 1]
+  award = @awards[number - 1]
   if award.crew.garage != garage { return :no_such_award }
-  if not award.is_held() and answer is :confirm {
-    award.status = :disputed
-    return :flagged
-  }
 
-  if number <= @inherited {
-    if not award.is_held() or answer is not :refuse(_) { return :earlier_session }
-    award.status = :refused_late
-    return :flagged
-  }
-
-  if not award.is_held() { return :given_back }
-
-  match answer {
-    :confirm => award.status = :confirmed
-    :refuse(reason) => award.status = :refused(reason)
-    // A withdrawal may have crossed with the award, which the garage could still go on to confirm.
-    :withdraw => award.status = :withdrawn
-  }
-
-  if not award.is_held() { @held.retain(at => at != number - 1) }
-  proof holding_no_more_keeps_limits(@terms.limits, @terms.roster, was, @awards)
-  :recorded
+  hold: Hold = if award.is_held() { :held } else { :given_back }
+  origin: Origin = if number > @inherited { :this_session } else { :earlier_session }
+  (receipt, change) = effect_of(hold, origin, answer)
+  if change is some(status) { @set_status(number, status) }
+  receipt
 }
 
 // The garage may have refused an award, and there's no telling which.
@@ -107,7 +110,7 @@ pub fn Book.flag_possible_refusal(edit self, garage: Code) {
     }
   }
 
-  proof holding_no_more_keeps_limits(@terms.limits, @terms.roster, was, @awards)
+  proof holding_no_more_keeps_limits(@terms, was, @awards)
 }
 
 spec fn after_possible_refusal(award: Award, garage: Code) -> Award {

@@ -21,15 +21,13 @@ pub fn Book.settle(edit self, number: Int, ruling: Ruling) -> Rejection? {
   }
 
   if not 1 <= number <= @awards.size { return :no_such_award }
-  edit award = @awards[number - 1]
+  award = @awards[number - 1]
   ends_dispute = award.status is :disputed and ruling is :release
   if not award.is_held() and not ends_dispute { return :given_back }
-  award.status = match ruling {
+  @set_status(number, match ruling {
     :confirm => :confirmed
     :release => :released
-  }
+  })
 
-  if not award.is_held() { @held.retain(at => at != number - 1) }
-  proof holding_no_more_keeps_limits(@terms.limits, @terms.roster, old @awards, @awards)
   none
 }

@@ -157,10 +157,11 @@ proof fn holding_no_more_adds_no_piece(was: [Award], now: [Award], driver: Code)
 }
 
 // So it never takes a driver over a limit.
-proof fn holding_no_more_keeps_limits(rules: Limits, roster: Roster, was: [Award], now: [Award]) {
+proof fn holding_no_more_keeps_limits(terms: Terms, was: [Award], now: [Award]) {
   require differ_only_in_status(was, now)
   require every at in 0..was.size { was[at].is_held() or not now[at].is_held() }
 
+  spec (rules, roster) = (terms.limits, terms.roster)
   claim every driver: Code {
     if rules.allow(roster.pieces(driver) + pieces_in(was, driver)) {
       rules.allow(roster.pieces(driver) + pieces_in(now, driver))
