@@ -17,15 +17,16 @@ pub data Lot {
   run: Run,
   bids: Map<Crew, Entry> = Map(),
   // How many times each garage has been awarded the run.
-  wins: Map<Code, Int> = Map(),
+  times_awarded: Map<Code, Int> = Map(),
 }
 
-// A garage that offered a sick driver with ten buses would otherwise be asked ten times.
-pub const max_refusals = 3
+// For one garage and one run, in a session. A garage that offered a sick driver with ten buses
+// would otherwise be asked ten times.
+pub const max_times_awarded = 3
 
 // This is for a run that's open, so every award of it has been refused.
 pub fn Lot.has_given_up_on(self, garage: Code) -> Bool {
-  (@wins.get(garage) else 0) >= max_refusals
+  (@times_awarded.get(garage) else 0) >= max_times_awarded
 }
 
 // Why a line from a planner was ignored.
@@ -117,7 +118,7 @@ pub type Auction {
   claim every run: Code, garage: Code { @book.times_awarded(run, garage) <= 3 }
   claim every run: Code, garage: Code {
     if @lots.get(run) is some(lot) {
-      (lot.wins.get(garage) else 0) == @book.times_awarded(run, garage)
+      (lot.times_awarded.get(garage) else 0) == @book.times_awarded(run, garage)
     }
   }
 
@@ -129,11 +130,8 @@ pub type Auction {
 
   // Time, silence, an ignored line and a planner's exit never change an award.
   claim every method except [
-    garage,
     hear,
     withdraw_bid,
-    confirm,
-    refuse,
     answer,
     flag_possible_refusal,
     make_awards,
@@ -141,40 +139,40 @@ pub type Auction {
   ] { @book.awards == (old self).book.awards }
 
   // Nothing but a garage's message opens a bid.
-  claim every method except [garage, hear, add_bid] {
+  claim every method except [hear, add_bid] {
     every run: Code, crew: Crew {
       (old self).has_open_bid(run, crew) or not @has_open_bid(run, crew)
     }
   }
 
   // Nothing but a garage's message or an award takes one away.
-  claim every method except [garage, hear, add_bid, withdraw_bid, make_awards, accept] {
+  claim every method except [hear, add_bid, withdraw_bid, make_awards, accept] {
     identical(@lots, old @lots)
   }
 
   // The runs, and what their awards are judged against, stay as they were given.
-  claim every method except [garage] {
+  claim every method {
     @offers_same_runs(old self) and @book.has_same_basis(old @book)
   }
 
   // A garage is passed over only once its planner has ended, or has missed a deadline.
-  claim every method except [garage, lose, expire_waits] {
+  claim every method except [lose, expire_waits] {
     every name: Code { @is_in_touch(name) or not (old self).is_in_touch(name) }
   }
 
   // Bidding waits for a garage until it says that it's done, or its planner ends.
-  claim every method except [garage, lose, hear, finish_bidding] {
+  claim every method except [lose, hear, finish_bidding] {
     every name: Code { @may_still_bid(name) == (old self).may_still_bid(name) }
   }
 
   // Nothing in a session undoes a refusal, or ends a dispute.
-  claim every method except [garage] {
+  claim every method {
     book.keeps_refusals_and_disputes((old self).book.awards, @book.awards)
   }
 
   // Bidding closes in just one way, and never opens again.
-  claim every method except [garage, close_bidding_if_due] { @is_bidding == old @is_bidding }
-  claim every method except [garage] { (old self).is_bidding or not @is_bidding }
+  claim every method except [close_bidding_if_due] { @is_bidding == old @is_bidding }
+  claim every method { (old self).is_bidding or not @is_bidding }
 
 spec fn Auction.entry(self, run: Code, crew: Crew) -> Entry? { (try @lots.get(run)).bids.get(crew) }
 
@@ -273,7 +271,7 @@ pub fn Auction.new(take book: Book, uncovered: [Run], garages: [Code], timing: T
 
   var lots = Map<Code, Lot>()
   for run in uncovered {
-    invariant every _, lot in lots { lot.bids.is_empty() and lot.wins.is_empty() }
+    invariant every _, lot in lots { lot.bids.is_empty() and lot.times_awarded.is_empty() }
 
     if book.holder(run.id) is some(number) {
       awarded = book.awards[number - 1].run
@@ -284,10 +282,6 @@ pub fn Auction.new(take book: Book, uncovered: [Run], garages: [Code], timing: T
   }
 
   Auction { book, lots, garages: Map.of(garages, name => (name, Garage {})), timing }
-}
-
-fn Auction.garage(self, name: Code) -> edit Garage {
-  @garages.get(name) else panic("only the auction's own garages have planners")
 }
 
 // Acts on a message from a garage's planner.
@@ -420,8 +414,8 @@ pub fn Auction.hear(edit self, garage: Code, message: Message) {
     :bid(offered) => @add_bid(offered.run, offered.by(garage))
     :withdraw(withdrawal) => @withdraw_bid(withdrawal.run, withdrawal.crew(garage))
     :done => return @finish_bidding(garage)
-    :confirm(confirmation) => @confirm(garage, confirmation.award)
-    :refuse(refusal) => @refuse(garage, refusal.award, refusal.reason else "")
+    :confirm(confirmation) => @answer(garage, confirmation.award, :confirm)
+    :refuse(refusal) => @answer(garage, refusal.award, :refuse(refusal.reason else ""))
   }
 
   if mistake is some(made) { @ignore(garage, made) }
@@ -431,7 +425,7 @@ pub fn Auction.hear(edit self, garage: Code, message: Message) {
 pub fn Auction.ignore(edit self, garage: Code, take mistake: Mistake) {
   require @garages.has(garage)
 
-  edit sender = @garage(garage)
+  edit sender = @garages[garage]
   sender.mistakes += 1
   if sender.first_mistake is none { sender.first_mistake = mistake }
 }
@@ -446,7 +440,7 @@ pub fn Auction.flag_possible_refusal(edit self, garage: Code) {
 pub fn Auction.note_cut_log(edit self, garage: Code) {
   require @garages.has(garage)
 
-  @garage(garage).is_log_cut = true
+  @garages[garage].is_log_cut = true
 }
 
 // A second bid with the same driver and bus replaces the first.
@@ -464,7 +458,7 @@ fn Auction.add_bid(edit self, run: Code, bid: Bid) -> Mistake? {
 
   edit lot = @lots.get(run) else return :not_offered(run)
   if not lot.bids.has(bid.crew) {
-    edit sender = @garages.get(bid.crew.garage) else panic("only the auction's own garages bid")
+    edit sender = @garages[bid.crew.garage]
     if sender.bids_kept >= max_bids { return :too_many_bids }
     sender.bids_kept += 1
   }
@@ -492,7 +486,7 @@ fn Auction.withdraw_bid(edit self, run: Code, crew: Crew) -> Mistake? {
 }
 
 fn Auction.finish_bidding(edit self, garage: Code) {
-  if @is_bidding { @garage(garage).has_finished_bidding = true }
+  if @is_bidding { @garages[garage].has_finished_bidding = true }
 }
 
 // The garage's planner has ended, so its bids can't be confirmed. It keeps the awards that it has.
@@ -504,7 +498,7 @@ pub fn Auction.lose(edit self, garage: Code, ending: Str) {
       and @may_still_bid(name) == ((old self).may_still_bid(name) and name != garage)
   }
 
-  @garage(garage).ending = ending
+  @garages[garage].ending = ending
   @answers_due.retain((number, _) => @book.awards[number - 1].crew.garage != garage)
 }
 
@@ -688,7 +682,7 @@ fn Auction.has_opening_for(self, run: Code, crew: Crew) -> Bool {
 
 // Each award to a garage that doesn't answer would tie up another run.
 fn Auction.can_award_to(self, garage: Code) -> Bool {
-  @garage(garage).ending is none and not @garage(garage).is_silent
+  @garages[garage].ending is none and not @garages[garage].is_silent
 }
 
 fn Auction.accept(edit self, proposed: Award) -> Int {
@@ -714,7 +708,7 @@ fn Auction.accept(edit self, proposed: Award) -> Int {
   if entry.standing is not :open { panic("only open bids are proposed") }
   number = @book.add(lot.run, proposed.crew, entry.price) else panic("proposed awards don't clash")
   entry.standing = :awarded(number)
-  lot.wins.increment(proposed.crew.garage)
+  lot.times_awarded.increment(proposed.crew.garage)
   number
 }
 
@@ -742,24 +736,14 @@ pub fn Auction.expire_waits(edit self, now: Duration) {
     }
 
     if due <= now {
-      garage = @book.awards[number - 1].crew.garage
-      edit silent = @garages.get(garage) else panic("only the auction's own garages win")
-      silent.is_silent = true
+      @garages[@book.awards[number - 1].crew.garage].is_silent = true
     }
   }
 
   @answers_due.retain((_, due) => due > now)
 }
 
-fn Auction.confirm(edit self, garage: Code, number: Int) -> Mistake? {
-  @answer(garage, number, :confirm)
-}
-
-// Reopens the run to the bids that are left, and frees the driver and bus for other runs.
-fn Auction.refuse(edit self, garage: Code, number: Int, reason: Str) -> Mistake? {
-  @answer(garage, number, :refuse(reason))
-}
-
+// A refusal reopens its run to the bids that are left, and frees the driver and bus for other runs.
 fn Auction.answer(edit self, garage: Code, number: Int, answer: Answer) -> Mistake? {
   // The dispatcher is told that a garage had no such award only if that's so.
   claim (result is some(:no_such_award(_))) == not @book.has_awarded_in_any_session(number, garage)
@@ -771,8 +755,8 @@ fn Auction.answer(edit self, garage: Code, number: Int, answer: Answer) -> Mista
     :recorded => {
       award = @book.awards[number - 1]
       if answer is :refuse(_) { @openings.push(:refusal(award.run.id, award.crew)) }
-      if @garage(garage).is_silent { @openings.push(:end_of_silence(garage)) }
-      @garage(garage).is_silent = false
+      if @garages[garage].is_silent { @openings.push(:end_of_silence(garage)) }
+      @garages[garage].is_silent = false
       _ = @answers_due.swap_remove(number)
     }
   }

@@ -88,16 +88,17 @@ fn awaiting_north() -> Auction {
 test "a confirmation ends the wait" {
   var auction = awaiting_north()
   expect auction.next_deadline() == 50s
-  expect auction.confirm(code("SOUTH"), 1) == :no_such_award(1) and auction.next_deadline() == 50s
-  expect auction.confirm(code("NORTH"), 1) is none and auction.next_deadline() is none
+  expect auction.answer(code("SOUTH"), 1, :confirm) == :no_such_award(1)
+    and auction.next_deadline() == 50s
+  expect auction.answer(code("NORTH"), 1, :confirm) is none and auction.next_deadline() is none
   expect auction.book.awards[0].status == :confirmed and auction.next_winners().is_empty()
 }
 
 test "a refused run goes to the next bid, and never back to the refused one" {
   var auction = awaiting_north()
-  expect auction.refuse(code("NORTH"), 1, "sick") is none
+  expect auction.answer(code("NORTH"), 1, :refuse("sick")) is none
   expect auction.next_winners() == ["R1 SOUTH D2"]
-  expect auction.refuse(code("SOUTH"), 2, "sick") is none
+  expect auction.answer(code("SOUTH"), 2, :refuse("sick")) is none
   expect auction.next_winners().is_empty()
 }
 
@@ -114,13 +115,16 @@ test "after a garage's third refusal of a run, its other bids for it are no opti
 
   // Each award counts once, whatever else its garage says of it.
   for number in 2..=3 {
-    for _ in 0..2 { expect auction.refuse(code("NORTH"), number, "sick") is none }
-    expect auction.confirm(code("NORTH"), number) is none
+    for _ in 0..2 {
+      expect auction.answer(code("NORTH"), number, :refuse("sick")) is none
+    }
+
+    expect auction.answer(code("NORTH"), number, :confirm) is none
     expect auction.next_winners() == ["R2 NORTH D1"]
   }
 
-  expect auction.refuse(code("NORTH"), 4, "sick") is none
-  expect auction.refuse(code("SOUTH"), 1, "no bus") is none
+  expect auction.answer(code("NORTH"), 4, :refuse("sick")) is none
+  expect auction.answer(code("SOUTH"), 1, :refuse("no bus")) is none
   expect auction.next_winners() == ["R2 SOUTH D2", "R1 SOUTH D3"]
 }
 
@@ -129,7 +133,7 @@ test "a refusal frees the driver for a run that had lost out" {
   place_bid(edit auction, "R1", "NORTH D1 B1", 10)
   place_bid(edit auction, "R2", "SOUTH D1 B2", 10)
   expect auction.next_winners() == ["R1 NORTH D1"]
-  expect auction.refuse(code("NORTH"), 1, "no bus") is none
+  expect auction.answer(code("NORTH"), 1, :refuse("no bus")) is none
   expect auction.next_winners() == ["R2 SOUTH D1"]
 }
 
@@ -158,15 +162,17 @@ test "a garage that has missed a deadline wins nothing more until it answers" {
   expect auction.next_deadline() == 50s
 
   auction.expire_waits(50s)
-  expect auction.refuse(code("SOUTH"), 2, "sick") is none and auction.next_winners().is_empty()
-  expect auction.confirm(code("NORTH"), 1) is none and auction.next_winners() == ["R2 NORTH D3"]
+  expect auction.answer(code("SOUTH"), 2, :refuse("sick")) is none
+    and auction.next_winners().is_empty()
+  expect auction.answer(code("NORTH"), 1, :confirm) is none
+    and auction.next_winners() == ["R2 NORTH D3"]
   expect auction.book.awards[0].status == :confirmed
 }
 
 test "a confirmation after a refusal is a dispute, and covers nothing" {
   var auction = awaiting_north()
-  expect auction.refuse(code("NORTH"), 1, "sick") is none
-  expect auction.confirm(code("NORTH"), 1) is none
+  expect auction.answer(code("NORTH"), 1, :refuse("sick")) is none
+  expect auction.answer(code("NORTH"), 1, :confirm) is none
   expect auction.book.awards[0].status == :disputed and auction.next_winners() == ["R1 SOUTH D2"]
 }
 

@@ -1,6 +1,6 @@
 // Explains why a run that was offered has no cover.
 import time
-import ./auction { Auction, Entry, Garage, Lot, max_refusals }
+import ./auction { Auction, Entry, Garage, Lot, max_times_awarded }
 import ./awards { Crew, Money }
 import ./book { Book, Clash }
 import ./codes { Code }
@@ -99,7 +99,7 @@ fn why_lost(auction: Auction, lot: Lot, crew: Crew, entry: Entry) -> Text {
     :awarded(number) => auction.book.awards[number - 1].status.describe()
     :open => {
       if lot.has_given_up_on(crew.garage) {
-        return "the garage has refused this run {max_refusals} times"
+        return "the garage has refused this run {max_times_awarded} times"
       }
 
       if why_not_allowed(auction.book, lot.run, crew) is some(why) { return why }
