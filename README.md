@@ -1,11 +1,15 @@
 # cover
-Finds cover for bus runs when drivers call in sick. It pipes the uncovered runs to every garage's planning program at once, gathers bids until a deadline, and awards the runs with the fewest options first, each to its cheapest bid. A refused run goes to the next bid. Then it prints the confirmed cover, the awards that need a phone call, and the gaps with their reasons.
+`cover` is a Linux command that helps a bus dispatcher find cover when drivers call in sick. You give it a file of the uncovered runs. It offers them to every garage's planning program, or *planner*, at once. The planners bid with a driver, a bus and a cost, and `cover` awards each run to one bid and asks that garage to confirm. Then it prints which runs are covered, which awards need a phone call, and which runs are still *gaps*, with the reasons.
+
+It works in a folder called the *desk*, which has your settings and a *ledger* of each day's awards. Each use of `cover offer` is one *session*, and the ledger keeps a later session from giving the same run, driver or bus away again.
 
 ## Try it
-The example's planners need Python 3.
+The folder `example` is a desk with three garages and five uncovered runs. Its planners need Python 3. Run these commands from the top of the project, and if you've tried them before, remove `example/ledger` first.
 
     stet build -o tmp/cover
     tmp/cover --desk example offer 2027-01-07 example/runs.csv --answer-time 3s
+
+After two lines about its progress, it prints this report:
 
 ```
 2027-01-07: 3 covered, 1 flagged, 1 gap
@@ -26,19 +30,41 @@ award  run  hours        garage  driver  bus    cost  status
     5  52   06:30-10:00  SOUTH   D21     S3    87.00  confirmed
     3  85   14:00-18:00  NORTH   D7      N12  105.00  confirmed
 ```
-EAST never answered, so it keeps run 63 until you've asked it. If it says yes, record that:
+Three runs are covered. Run 74 is a gap, since the only driver who was bid for it couldn't get there in time. EAST never answered, so it keeps run 63 until you've asked it. If it says yes, record that by the award's number, and then list the day's awards:
 
     tmp/cover --desk example confirm 2027-01-07 2
     tmp/cover --desk example awards 2027-01-07
 
-If it says no, use `release` in place of `confirm`, and run `offer` again. That offers only the runs which no garage holds, so it's also how to retry the gaps, or add the next sick call.
+If it says no, use `release` in place of `confirm`, and run `offer` again. That leaves out the runs that a garage already has, so it's also how to retry the gaps, or add the next sick call.
 
-A garage's change of mind is flagged too, in every report for that day until you settle it:
-- `given back, but then confirmed`: the garage confirmed an award that was refused or released. It covers and holds nothing. Tell the garage not to send the bus, and then `release` it.
-- `refused after its session`: the garage refused an award from an earlier `offer`. It keeps its run, driver and bus until you `confirm` or `release` it.
-- `possibly refused`: the award was confirmed, and then its garage sent what may be a refusal, in a line that couldn't be read. It keeps its run, driver and bus too.
+`offer` exits with 0 if everything is covered, 1 if there are gaps, 3 if a garage needs a call, and 2 if it failed.
 
-Garages get 30s to bid and 20s to answer, unless you set `--bid-time` and `--answer-time`. Ctrl-C or SIGTERM stops the awarding and prints the report. Awards that were already being saved are still sent, and answers count for the 2s that the planners get to exit. `offer` exits with 0 if everything is covered, 1 if there are gaps, 3 if a garage needs a call, and 2 if it failed.
+## What each status means, and what to do
+An award *holds* its run, driver and bus. While it's held, no other garage can have the run, and the driver and the bus can't have another that clashes with it. That lasts until the award is *given back*, which means that its garage refused it in the session that made it, or that you released it.
+
+Only a `confirmed` award counts as cover. A *flagged* award needs a phone call, and stays in every report for its day until it's settled.
+
+| Status | What happened | Held | Flagged | What you should do |
+|-|-|-|-|-|
+| `confirmed` | The garage said yes, through its planner or to you. | Yes | No | Do nothing. If the cover falls through, `release` it. |
+| `unanswered` | The garage hasn't answered. | Yes | Yes | Ask the garage, and then `confirm` or `release` it. |
+| `withdrawn, but not refused` | The garage withdrew its winning bid, but didn't refuse the award. The two messages may have crossed. | Yes | Yes | Ask the garage, and then `confirm` or `release` it. |
+| `possibly refused` | It was confirmed, and then its garage sent a line that couldn't be read, and may be a refusal. | Yes | Yes | Ask the garage, and then `confirm` or `release` it. |
+| `refused after its session` | The garage refused an award from an earlier `offer` or an `assign`. | Yes | Yes | Ask the garage, and then `confirm` or `release` it. |
+| `given back, but then confirmed` | The garage confirmed an award that had been refused or released. Another garage may have the run by now. | No | Yes | Tell the garage not to send the bus, and then `release` it. You can't `confirm` it. |
+| `refused`, with any reason | The garage refused it in its own session, which reopened the run to the other bids. | No | No | Do nothing, unless the run is a gap. |
+| `released by the dispatcher` | You took it back with `release`. | No | No | If the run still needs cover, `offer` or `assign` it. |
+
+To `unanswered` and `withdrawn, but not refused`, the report adds "in an earlier session" if the award is from one, or else how the planner ended, if it ended early.
+
+## How runs are awarded
+Garages get 30s to bid and 20s to answer an award, unless you set `--bid-time` and `--answer-time`. Bidding closes early once every planner is done or has exited.
+
+A bid is *usable* if it came in time and isn't withdrawn, its driver and bus are free, counting travel, and its run fits the driver's duties and limits. Its garage also mustn't have refused that run three times in this session, and its planner has to be running. A garage that misses an answer's deadline is *silent*, and its bids aren't usable until it answers an award.
+
+A run's *options* are the different drivers in its usable bids, or the different buses if those are fewer. The run with the fewest options is awarded first, to its cheapest usable bid. If that garage refuses, the run goes to the bids that are left.
+
+Ctrl-C, SIGTERM or SIGHUP stops the awarding and prints the report. Awards that were already being saved are still sent. The planners then get 2s to answer and exit, and not the rest of `--answer-time`.
 
 ## Cover that you find by telephone
 If you ring a garage about a gap and it says yes, record that with `cover assign DAY RUNS RUN GARAGE DRIVER BUS COST`:
@@ -58,7 +84,7 @@ No garage sees what a driver has won through another, so the desk can keep count
 
     "driver_limits": { "work_minutes": 600, "spread_minutes": 780, "rest_minutes": 600 }
 
-A driver's *pieces* on a service day are their duties and their held awards, flagged or not, through any garage.
+A *service day* is the date that a timetable lists a run under, even if it goes on past midnight. A driver's *pieces* on a service day are their duties and their held awards, flagged or not, through any garage.
 - **Work** is the sum of the pieces' lengths, without travel.
 - **Spread** is from their first start to their last end.
 - **Rest** is the time between a piece and any piece of another service day.
@@ -104,28 +130,33 @@ Bytes that aren't UTF-8 are read as U+FFFD. A line that still can't be read gets
 
 Other unreadable lines flag nothing, and nor does **any line over 1 MiB** (1,048,576 bytes, counting its line ending). Those can still hide a refusal, so ask a garage about its ignored lines.
 
-## Two things that it doesn't guard against
+## What it doesn't guard against
 - **A session that fails or crashes doesn't flag the day's cover.** A garage's answer counts once it's saved. If the disk fails or the program dies just before that, a refused award can still be listed as confirmed. A failed `offer` warns of that, but the next one doesn't, so check with the garages.
+- **A slip in a name gets no warning.** A misspelled place gets the unlisted travel time. A misnamed roster's duties are skipped, and so are those of driver `007` if the roster says `7`.
+- **A night run can go to two garages** if you offer it under two service days, such as at 25:30 on one and at 01:30 on the next.
+- **A confirmation can't change the driver, bus or cost, and an answer can't name another day.** Such members of a planner's line are ignored, so the answer applies to this day's award as it was sent.
+- **A planner that crashes or is stopped once its input has closed gets no warning,** even if it was about to refuse.
+- **Replacing the `ledger` folder during an `offer` defeats the lock** that lets only one command change the ledger at a time. The session can then erase an `assign`.
 - **Codes have no longest length,** apart from the 1 MiB of a planner's line. So a planner that bids with huge codes could fill the memory.
 
 ## What's proved, and what's tested
-A *session* is one `offer`. An award *holds* its run, driver and bus until it's *given back*, which means refused in its own session, or released.
+A rule that's proved has been checked by Stet's prover for every input. One that's only tested has been tried on chosen or random cases.
 
-The proofs are about what the program does with what it has read. So these jobs, which the rules below rely on, are only tested:
-- Reading the command line, desk.json, the CSV files and the planners' lines, and passing on each line. A withdrawal that can't be read has no effect, and nor does a line over 1 MiB.
-- Finding the right files. One that's misnamed counts as absent.
-- The lock that keeps two commands apart, the pipes, and surviving a crash.
-- Keeping time, and allowing for the nights when the clocks change.
+The proofs are about what the program does with what it has read. So they rely on these jobs, which are only tested:
+- It reads the command line, desk.json, the CSV files and the planners' lines, and passes on each line. A withdrawal that can't be read has no effect, and nor does a line over 1 MiB.
+- It finds the right files. One that's misnamed counts as absent.
+- It keeps two commands apart with a lock, talks to the planners through pipes, and survives a crash.
+- It keeps time, and allows for the nights when the clocks change.
 
-These are proved. An item ends with any other part of it that's only tested.
+The rules below are proved. Where a part of one is only tested, its last sentence says so.
 
 - **No overlaps.** No new award gives a driver or a bus a run that overlaps another it holds, or leaves less time between them than the desk's travel table asks for. That counts the held awards of the three days on each side.
 - **Duties.** No new award overlaps one of its driver's duties, or leaves too little time to travel between them. That counts every duty that was read from the rosters of the day and the three on each side.
 - **Hours.** No new award takes its driver over the desk's limit on work or spread, or leaves too little rest around its run. That counts their duties and their held awards from every garage and session. `hours` changes no file, and unless it fails, it exits with 3 just when a driver breaks a limit that day. The table that it prints is only tested.
 - **One garage for a run.** No run is held by two of a day's awards at once.
 - **Bids.** Bidding closes after `--bid-time`, or once every garage's planner is done or gone, and nothing is awarded before that. A bid for a run on offer is recorded at its price if it's read in time, up to 100,000 different bids for each garage. Only its own garage can withdraw or replace it. A bid never wins while it's withdrawn, or if it was read after the deadline.
-- **Which bids can win.** A bid that's in time and not withdrawn is *usable* if its driver and bus are free, and its run fits the driver's duties and limits. Its garage also mustn't have exited, fallen silent by missing an answer's deadline, or refused that run three times. So no session awards a garage the same run more than three times. Setting those deadlines, letting a silent garage back in, and that nearby days bring in no awards or duties but their own, are only tested.
-- **Fewest options first.** A run's *options* are the different drivers in its usable bids, or the different buses if those are fewer. Of the runs that have any, a session always awards one with the fewest, to its cheapest usable bid. Losing bids stay in play in case of a refusal. Unless it's interrupted or fails, a session dismisses the planners only once no open run has a usable bid. Breaking ties is only tested.
+- **Which bids can win.** Only a usable bid wins, and no session awards a garage the same run more than three times. Setting the deadlines for answers, letting a silent garage back in, and that nearby days bring in no awards or duties but their own, are only tested.
+- **Fewest options first.** Of the runs that have any options, a session always awards one with the fewest, to its cheapest usable bid. Losing bids stay in play in case of a refusal. Unless it's interrupted or fails, a session dismisses the planners only once no open run has a usable bid. Breaking ties is only tested.
 - **Answers.** During a session, only an award's own garage can confirm it, or free its run by refusing it. If the award is from that session and still held, such an answer always takes effect, and withdrawing its bid flags it. A deadline, a withdrawal or a planner's exit never frees a run.
 - **Changes of mind.** Once a garage has refused its own award, from any of the day's sessions, only your `confirm` can make that award cover again. If a garage confirms an award that was given back, it's flagged until you `release` it. Both rules carry over to the next session only once the answer is saved. A session changes earlier sessions' awards only by flagging them, in these two cases or as `possibly refused`.
 - **Unreadable refusals.** A line that can't be read, and has the letters `refuse`, makes each of its garage's confirmed awards for the day `possibly refused`, and changes no other award. Any other unreadable line changes none. Such an award is held and flagged, and isn't cover.
@@ -140,6 +171,14 @@ These are proved. An item ends with any other part of it that's only tested.
 
 Nothing proves that a session ends, or that the program never panics.
 
-**Checked at run time:** a saved day that can't be read, or in which a run is held twice, is refused before anything changes it.
+One rule is checked as the program runs: a saved day that can't be read, or in which a run is held twice, is refused before anything changes it.
 
-**Tested:** the whole auction and its printed report against a separate model on random mornings, with and without rosters and limits; the program under simulated kills, power cuts, disk faults and two sessions or `assign`s at once; and the built program with real signals and links, planners that hang or flood it with junk, bids or errors, a ledger full of refusals, and 400 runs with 48,000 bids, which takes about a second, even with a week's rosters for 5,000 drivers. With 400,000 bids, and a garage that refuses 600 awards one after another, it takes about 7s.
+The tests try the program in three ways:
+- They compare the whole auction and its printed report with a separate model, on random mornings with and without rosters and limits.
+- They run it on a simulated machine, with kills, power cuts, disk faults, and two sessions or `assign`s at once.
+- They run the built program with real signals and links, planners that hang or flood it with junk, bids or errors, and a ledger full of refusals. A morning of 400 runs and 48,000 bids takes about a second, even with a week's rosters for 5,000 drivers. With 400,000 bids, and a garage that refuses 600 awards one after another, it takes about 7s.
+
+## Finding your way in the code
+`src/main.stet` has the commands. `session.stet` connects the planners, the clock and the ledger to `auction.stet`, which keeps the bids and has `ranking.stet` choose the winners. Every award is made and changed in `book.stet` and its parts in `book/`.
+
+A module's tests are beside it. Those in `src/scenarios/` run whole commands at the desk that `sample_desk.tests` sets up. The scripts in `test/` run the built program, and the Python ones share `desks.py`. To check a change, run `stet prove --thorough` and then `stet test --thorough --scripts`.
