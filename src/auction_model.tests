@@ -1,5 +1,5 @@
 // Compares the auction with a slow model on random mornings. The model is written from the rules in
-// NOTES.md, and shares no code with the program.
+// README.md and NOTES.md, and shares no code with the program.
 import random
 import ./auction { Auction }
 import ./awards { Award, Money }
