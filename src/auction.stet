@@ -323,8 +323,6 @@ pub fn Auction.hear(edit self, garage: Code, message: Message) {
         and message is :refuse(said)
         and said.award == at + 1
     }
-  } by {
-    cases message
   }
 
   // A bid becomes open only if it comes while the bidding is, and a withdrawal ends that.

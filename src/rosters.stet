@@ -111,7 +111,6 @@ fn read_duties(folder: Path, day: time.Date) -> List<Duty> {
   var duties = read_rows(folder, day).map(row => row.duty(none, 0))
   days = nearby_days(zone.local(system.time_zone()), day)
   for at, near in days {
-    invariant has_read_own_day(folder, day, duties)
     invariant every done in days[..at] { has_read_day(folder, done, duties) }
 
     duties.append(duties_on(near, read_rows(folder, near.day)))

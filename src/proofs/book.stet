@@ -168,6 +168,8 @@ proof fn holding_no_more_keeps_limits(terms: Terms, was: [Award], now: [Award]) 
     }
   } by {
     holding_no_more_adds_no_piece(was, now, driver)
+
+    // What the driver has now is part of what was allowed before.
     limits.less_is_allowed(
       rules,
       roster.pieces(driver) + pieces_in(now, driver),
